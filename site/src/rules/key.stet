@@ -1,0 +1,84 @@
+// The branching key. Each fork asks about one feature, and offers two answers.
+import ./look { Feature, Look, Trait }
+import ./species { Species, look_different }
+
+pub type Key = name(Species) | fork(Fork)
+
+pub data Fork { feature: Feature, first: Lead, second: Lead }
+
+// An answer, such as "pointed or flat", and the rest of the key for a specimen that fits it.
+pub data Lead { traits: List<Trait>, rest: Key }
+
+pub fn Lead.fits(self, look: Look) -> Bool { @traits.any(wanted => look.has(wanted)) }
+
+// Every name that someone could reach by giving only answers that are true of `look`.
+pub spec fn names_reached(key: Key, look: Look) -> [Species] {
+  match key {
+    :name(kind) => [kind]
+    :fork(fork) => (if fork.first.fits(look) { names_reached(fork.first.rest, look) } else { [] })
+      + (if fork.second.fits(look) { names_reached(fork.second.rest, look) } else { [] })
+  }
+}
+
+pub fn build(kinds: [Species]) -> Key {
+  proved require kinds.size > 0 and look_different(kinds)
+  claim every kind in kinds { names_reached(result, kind.look) == [kind] }
+  claim terminates
+  decreases kinds.size
+
+  split = best_split(kinds) else return :name(kinds[0])
+  feature = split.feature()
+  having = kinds.filter(kind => kind.look.has(split))
+  lacking = kinds.filter(kind => not kind.look.has(split))
+  :fork(Fork {
+    feature,
+    first: Lead { traits: [split], rest: build(having) },
+    second: Lead { traits: traits_among(lacking, feature), rest: build(lacking) },
+  })
+}
+
+// Picks the trait to ask about, or none if there's only one look left. It asks what can be seen
+// from above for as long as that helps, and halves the species as nearly as it can.
+fn best_split(kinds: [Species]) -> Trait? {
+  proved require kinds.size > 0
+  claim if result is some(split) {
+    divides(split, kinds)
+  } else {
+    every kind in kinds { kind.look == kinds[0].look }
+  }
+
+  other = try kinds.first_where(kind => kind.look != kinds[0].look)
+  var best = kinds[0].look.trait_of(kinds[0].look.difference(other.look))
+  for feature in Feature.all {
+    for kind in kinds {
+      split = kind.look.trait_of(feature)
+      if divides(split, kinds) and cost(split, kinds) < cost(best, kinds) { best = split }
+    }
+  }
+
+  best
+}
+
+fn divides(split: Trait, kinds: [Species]) -> Bool {
+  kinds.any(kind => kind.look.has(split)) and kinds.any(kind => not kind.look.has(split))
+}
+
+fn cost(split: Trait, kinds: [Species]) -> (Bool, Int) {
+  having = kinds.count(kind => kind.look.has(split))
+  (split.feature().is_underneath, max(having, kinds.size - having))
+}
+
+fn traits_among(kinds: [Species], feature: Feature) -> List<Trait> {
+  claim every kind in kinds { result.has(kind.look.trait_of(feature)) }
+  claim every found in result {
+    any kind in kinds { kind.look.trait_of(feature) == found }
+  }
+
+  var traits = List<Trait>()
+  for kind in kinds {
+    found = kind.look.trait_of(feature)
+    if not traits.has(found) { traits.push(found) }
+  }
+
+  traits
+}
