@@ -1,13 +1,20 @@
+import ./habit { Habit, Habitat }
 import ./look { Shape, Texture, Top, Underside }
+import ./terrain { Ground }
+
+fn named(name: Str, look: Look) -> Species {
+  habitat = Habitat { tree: :oak, ground: Ground { slope: :sunny, dampness: :dry } }
+  Species { name, family: name, look, habit: Habit { habitat, flush: :early } }
+}
 
 fn kind(name: Str, shape: Shape, texture: Texture) -> Species {
   top = Top { shape, color: :amber, marks: :plain, stem: :bare, foot: :slender }
-  Species { name, look: Look { top, underside: Underside { texture, tint: :cream } } }
+  named(name, Look { top, underside: Underside { texture, tint: :cream } })
 }
 
 fn outline(key: Key) -> Text {
   match key {
-    :name(named) => named.name
+    :name(found) => found.name
     :fork(fork) => "({outline_lead(fork.first)} | {outline_lead(fork.second)})"
   }
 }
@@ -29,7 +36,7 @@ test "the key asks about the top first, even where the underside would split mor
 
 test "exactly one answer fits at each fork, and the last gives the right name" (looks: List<Look>) {
   var kinds = List<Species>()
-  for look in Set.of(looks) { kinds.push(Species { name: "Kind {kinds.size}", look }) }
+  for look in Set.of(looks) { kinds.push(named("Kind {kinds.size}", look)) }
   if kinds.is_empty() { return }
 
   key = build(kinds)

@@ -1,0 +1,34 @@
+// What a species needs in order to fruit.
+import ./terrain { Dampness, Ground, Slope }
+import ./trees { TreeKind }
+import ./weather { Flush }
+
+pub data Habitat { tree: TreeKind, ground: Ground }
+
+pub data Habit { habitat: Habitat, flush: Flush }
+
+// What the walker can tell about one place on one day.
+pub data Conditions { roots: List<TreeKind>, ground: Ground, days_since_rain: Int }
+
+pub type Aspect = tree | slope | dampness | flush
+
+// One aspect of a habit, such as that it needs birch roots.
+pub type Need = tree(TreeKind) | slope(Slope) | dampness(Dampness) | flush(Flush)
+
+pub fn Habit.need(self, aspect: Aspect) -> Need {
+  match aspect {
+    :tree => :tree(@habitat.tree)
+    :slope => :slope(@habitat.ground.slope)
+    :dampness => :dampness(@habitat.ground.dampness)
+    :flush => :flush(@flush)
+  }
+}
+
+pub fn Need.is_met(self, conditions: Conditions) -> Bool {
+  match self {
+    :tree(kind) => conditions.roots.has(kind)
+    :slope(slope) => conditions.ground.slope == slope
+    :dampness(dampness) => conditions.ground.dampness == dampness
+    :flush(flush) => flush.is_up(conditions.days_since_rain)
+  }
+}
