@@ -1,0 +1,121 @@
+// A whole forest, grown from its number. The rules that it always keeps are the claims on Forest.
+import random { Rng }
+import ./guide { Guide }
+import ./habit { Aspect }
+import ./key { Key, names_reached }
+import ./land { Land, Site }
+import ./niches
+import ./place { Place }
+import ./species { Species }
+import ./weather { Day }
+
+pub const last_number = 9999
+
+pub type ForestNumber = Int where 1 <= it <= last_number, "Choose a number from 1 to 9999."
+
+const most_of_a_common_kind = 14
+const most_of_the_rarest = 3
+
+// A mushroom comes up in the same place after every rain. A shy one keeps under the leaves.
+pub data Mushroom { key id: Int, species: Species, place: Place, is_shy: Bool }
+
+// An old saying, that the rarest kind has one aspect of its habit in common with another.
+pub data Saying { key aspect: Aspect, companion: Species }
+
+pub type Forest {
+  pub readonly land: Land,
+  pub readonly guide: Guide,
+  pub readonly key: Key,
+  pub readonly rarest: Species,
+  pub readonly sayings: List<Saying>,
+  pub readonly mushrooms: List<Mushroom>,
+}
+  // Every mushroom grows on the ground that it favors, and its partner tree's roots reach it.
+  claim every mushroom in @mushrooms {
+    @land.offers(mushroom.species.habit.habitat, mushroom.place)
+  }
+  // True answers lead every mushroom to exactly one name, which is its own.
+  claim every mushroom in @mushrooms {
+    names_reached(@key, mushroom.species.look) == [mushroom.species]
+  }
+  claim every mushroom in @mushrooms { @guide.kinds.has(mushroom.species) }
+  claim every saying in @sayings {
+    saying.companion.habit.need(saying.aspect) == @rarest.habit.need(saying.aspect)
+  }
+
+pub fn Forest.new(number: ForestNumber) -> Forest {
+  var rng = random.new(number), guide = Guide()
+  land = Land(edit rng)
+  sites = land.sites(edit rng)
+  for habits in niches.choose_habits(sites, edit rng) { _ = guide.invent(habits, edit rng) }
+
+  rarest = guide.kinds[0]
+  Forest {
+    key: key.build(guide.kinds),
+    sayings: sayings_about(rarest, guide.kinds),
+    mushrooms: sow(sites, guide.kinds, rarest),
+    land,
+    guide,
+    rarest,
+  }
+}
+
+// The mushrooms that are up on a day, from north to south.
+pub fn Forest.up_on(self, day: Day) -> List<Mushroom> {
+  claim every mushroom in result { @mushrooms.has(mushroom) and @is_up(mushroom, day) }
+  claim every mushroom in @mushrooms {
+    if @is_up(mushroom, day) { result.has(mushroom) }
+  }
+
+  // This is the brief's own rule, for the list that the page draws.
+  claim every mushroom in result {
+    any tree in @land.trees {
+      tree.kind == mushroom.species.habit.habitat.tree and tree.reaches(mushroom.place)
+    }
+  }
+
+  @mushrooms.filter(mushroom => @is_up(mushroom, day)).sorted_by(mushroom => mushroom.place.y)
+}
+
+pub fn Forest.is_up(self, mushroom: Mushroom, day: Day) -> Bool {
+  mushroom.species.habit.flush.is_up(@land.weather.days_since_rain(day))
+}
+
+// Each site goes to a species that it suits, or to the scarcer one if it suits two.
+fn sow(sites: [Site], kinds: [Species], rarest: Species) -> List<Mushroom> {
+  claim every mushroom in result {
+    kinds.has(mushroom.species)
+      and sites.has(Site { place: mushroom.place, habitat: mushroom.species.habit.habitat })
+  }
+
+  var mushrooms = List<Mushroom>(), counts = Map<Text, Int>()
+  for site in sites {
+    suited = kinds.filter(kind => kind.habit.habitat == site.habitat)
+    species = suited.min_by(kind => counts.get(kind.name) else 0) else continue
+    count = counts.get(species.name) else 0
+    is_rarest = species == rarest
+    counts[species.name] = count + 1
+    if count >= (if is_rarest { most_of_the_rarest } else { most_of_a_common_kind }) { continue }
+    is_shy = is_rarest or count % 4 == 3
+    mushrooms.push(Mushroom { id: mushrooms.size, species, place: site.place, is_shy })
+  }
+
+  mushrooms
+}
+
+// Each saying names a kind from a different family.
+fn sayings_about(rarest: Species, kinds: [Species]) -> List<Saying> {
+  claim every saying in result {
+    saying.companion.habit.need(saying.aspect) == rarest.habit.need(saying.aspect)
+  }
+
+  var sayings = List<Saying>(), families = Set.of([rarest.family])
+  for aspect in Aspect.all {
+    sharing = kinds.filter(kind => kind.habit.need(aspect) == rarest.habit.need(aspect))
+    companion = sharing.first_where(kind => not families.has(kind.family)) else continue
+    families.add(companion.family)
+    sayings.push(Saying { aspect, companion })
+  }
+
+  sayings
+}
