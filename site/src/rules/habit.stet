@@ -32,3 +32,21 @@ pub fn Need.is_met(self, conditions: Conditions) -> Bool {
     :flush(flush) => flush.is_up(conditions.days_since_rain)
   }
 }
+
+pub fn Need.aspect(self) -> Aspect {
+  match self {
+    :tree(_) => :tree
+    :slope(_) => :slope
+    :dampness(_) => :dampness
+    :flush(_) => :flush
+  }
+}
+
+pub const all_needs: List<Need> = [
+  :tree(:birch), :tree(:beech), :tree(:maple), :tree(:oak), :tree(:pine),
+  :slope(:sunny), :slope(:shaded),
+  :dampness(:wet), :dampness(:moist), :dampness(:dry),
+  :flush(:early), :flush(:middle), :flush(:late),
+]
+
+claim every need: Need { all_needs.has(need) }

@@ -1,0 +1,47 @@
+import ./finds { Entry, read_entries }
+
+// Every mushroom of these kinds, found again on each day of two weeks' walking.
+fn all_finds_of(kinds: [Species], forest: Forest) -> List<Find> {
+  var finds = List<Find>()
+  for day in 1..=14 {
+    wanted = forest.up_on(day).filter(mushroom => kinds.has(mushroom.species))
+    finds += read_entries(forest, wanted.map(mushroom => Entry { mushroom: mushroom.id, day }))
+  }
+
+  finds
+}
+
+test "an empty notebook rules nothing out" {
+  forest = Forest(1)
+  hunch = hunch_about(forest.rarest, forest, [])
+  expect hunch.possible == all_needs and not hunch.says_where()
+}
+
+test "each companion settles its own aspect of the rarest, and no other" {
+  forest = Forest(1)
+  for saying in forest.sayings {
+    hunch = hunch_about(forest.rarest, forest, all_finds_of([saying.companion], forest))
+    expect hunch.about(saying.aspect) == [forest.rarest.habit.need(saying.aspect)]
+    expect Aspect.all.filter(aspect => not hunch.is_open(aspect)) == [saying.aspect]
+  }
+}
+
+test "the sayings tell nothing about a common kind" {
+  forest = Forest(1)
+  finds = all_finds_of(forest.sayings.map(saying => saying.companion), forest)
+  expect hunch_about(forest.guide.kinds[1], forest, finds).possible == all_needs
+}
+
+test "the shading shrinks with each companion, to under a tenth of the map" {
+  forest = Forest(each(1, 2, 3))
+  var finds = List<Find>()
+  var shaded = likely_squares(forest.rarest, forest, finds).size
+  for saying in forest.sayings[..3] {
+    finds += all_finds_of([saying.companion], forest)
+    fewer = likely_squares(forest.rarest, forest, finds).size
+    expect fewer < shaded
+    shaded = fewer
+  }
+
+  expect shaded < square_middles().size / 10
+}
