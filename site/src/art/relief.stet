@@ -3,7 +3,7 @@
 import ../rules/place { forest_width }
 import ../rules/terrain { Terrain, dry_above, wet_below }
 import ./contours { Field }
-import ./outline { Point, line, one_way }
+import ./outline { Point, one_way, polygon }
 
 pub data Relief {
   moist: Text,
@@ -12,7 +12,9 @@ pub data Relief {
   shaded: Text,
   deep_shade: List<Text>,
   full_sun: List<Text>,
-  brook: Text,
+  bank: Text,
+  water: Text,
+  current: Text,
 }
 
 pub fn Relief.new(terrain: Terrain) -> Relief {
@@ -28,9 +30,21 @@ pub fn Relief.new(terrain: Terrain) -> Relief {
     shaded: shade.above(0.0),
     deep_shade: [1.0, 2.4].map(level => shade.above(level)),
     full_sun: [1.0, 2.4].map(level => sun.above(level)),
-    brook: line(one_way(200, along => {
-      x = along * F64(forest_width + 120) - 60.0
-      Point { x, y: terrain.brook_y(x) }
-    })),
+    bank: ribbon(terrain, 29.0, 0.0),
+    water: ribbon(terrain, 21.0, 0.4),
+    current: ribbon(terrain, 7.0, 2.0),
   }
+}
+
+// A band along the brook, whose edges waver.
+fn ribbon(terrain: Terrain, half_width: F64, phase: F64) -> Text {
+  polygon(shore(terrain, -half_width, phase) + shore(terrain, half_width, phase + 2.0).reversed())
+}
+
+fn shore(terrain: Terrain, offset: F64, phase: F64) -> List<Point> {
+  one_way(250, along => {
+    x = along * F64(forest_width + 120) - 60.0
+    waver = 4.0 * (x / 47.0 + phase).sin() + 2.5 * (x / 19.0 + phase).sin()
+    Point { x, y: terrain.brook_y(x) + offset + waver }
+  })
 }

@@ -5,8 +5,8 @@
 .deep-shade { fill: var(--shade); fill-opacity: .07 }
 .full-sun { fill: #ffdf7e; fill-opacity: .09 }
 
-.contours, .bank, .water, .current { fill: none }
-.contours { stroke: #3a2c10; stroke-opacity: .1; stroke-width: 1.5 }
-.bank { stroke: #2f4428; stroke-opacity: .55; stroke-width: 54 }
-.water { stroke: #5f9ba3; stroke-width: 38 }
-.current { stroke: #8fc3c2; stroke-width: 16 }
+.contours { fill: none; stroke: #3a2c10; stroke-opacity: .11; stroke-width: 1.5 }
+
+.bank { fill: #2f4428; fill-opacity: .6 }
+.water { fill: #5896a0 }
+.current { fill: #83babc }

@@ -11,8 +11,11 @@ pub view Ground() {
     for i, shape in walk.relief.deep_shade key i { <path class="deep-shade" d={shape}/> }
     for i, shape in walk.relief.full_sun key i { <path class="full-sun" d={shape}/> }
     <path class="contours" d={walk.relief.contours}/>
-    <path class="bank" d={walk.relief.brook}/>
-    <path class="water" d={walk.relief.brook}/>
-    <path class="current" d={walk.relief.brook}/>
   </g>
+}
+
+pub view Brook() {
+  <path class="bank" d={walk.relief.bank}/>
+  <path class="water" d={walk.relief.water}/>
+  <path class="current" d={walk.relief.current}/>
 }

@@ -1,0 +1,116 @@
+// The shapes of the trees. Each stands at the origin, and is lit from the left.
+import random { Rng }
+import ../rules/trees { TreeKind }
+import ./leaves { leaf, litter }
+import ./outline { Point, full_turn, polar, polygon, round_trip }
+
+// A crown is painted in three tones, from the darkest up.
+pub data Crown { dark: Text, middle: Text, light: Text, glints: Text = "" }
+
+pub data TreeArt { kind: TreeKind, crown: Crown, litter: List<Text> }
+
+pub const variations = 3
+
+pub fn tree_art(kind: TreeKind, variation: Int) -> TreeArt {
+  var rng = random.stream(Int(kind), variation)
+  TreeArt {
+    kind,
+    crown: if kind == :pine { conifer(edit rng) } else { broadleaf(kind, edit rng) },
+    litter: [litter(kind, edit rng), litter(kind, edit rng), litter(kind, edit rng)],
+  }
+}
+
+pub table trunk(kind: TreeKind) -> Str {
+  :birch => "M-9 3Q-4-4-4-30L-5-70-26-104-22-106-1-78 17-108 21-105 4-66 4-26Q5-4 10 3Q0 6-9 3Z"
+  :pine  => "M-13 3Q-6-3-6-20L-4-120H4L6-20Q6-3 13 3Q0 7-13 3Z"
+  :oak   => "M-26 5Q-12-2-12-22L-13-46-50-84-42-90-8-64-4-110H5L8-62 46-92 52-84 14-44 13-20Q14-2 27 5L10 3 2 9-8 3Z"
+  else   => "M-19 4Q-8-2-8-24L-8-52-36-92-30-96-3-68-2-112H4L6-66 32-98 38-93 9-50 8-22Q9-2 20 4L6 3 0 8-6 3Z"
+}
+
+pub const birch_scars = "M-4-8h5M0-17h4M-4-25h4M-1-34h5M-4-44h4M0-54h4"
+
+// Half the width and half the height of a crown.
+table spread(kind: TreeKind) -> (F64, F64) {
+  :birch => (58.0, 80.0)
+  :oak   => (90.0, 64.0)
+  :maple => (74.0, 72.0)
+  else   => (80.0, 76.0)
+}
+
+// A ring of leafy clumps round a few in the middle.
+fn broadleaf(kind: TreeKind, edit rng: Rng) -> Crown {
+  (across, down) = spread(kind)
+  var crown = Crown { dark: "", middle: "", light: "" }
+  for i in 0..12 {
+    radius = (across + down) * (0.17 + 0.06 * rng.float())
+    way = if i < 9 {
+      polar(0.68, full_turn * (F64(i) + 0.5 * rng.float()) / 9.0)
+    } else {
+      polar(0.26, 2.1 * F64(i))
+    }
+
+    middle = Point { x: way.x * across, y: way.y * down - 118.0 }
+    crown.dark.add(clump(middle, radius, edit rng))
+    if way.x + way.y < 0.75 {
+      crown.middle.add(clump(middle + Point { x: -3.0, y: -6.0 }, radius * 0.82, edit rng))
+    }
+
+    if way.x + way.y < 0.2 {
+      crown.light.add(clump(middle + Point { x: -7.0, y: -12.0 }, radius * 0.5, edit rng))
+    }
+
+    for _ in 0..4 {
+      place = middle + polar(radius * 0.85 * rng.float().sqrt(), full_turn * rng.float())
+      crown.glints.add(leaf(kind, place, 4.5, 2.2 + 1.8 * rng.float()))
+    }
+  }
+
+  crown
+}
+
+// A round mass of leaves, with a scalloped edge.
+fn clump(middle: Point, radius: F64, edit rng: Rng) -> Text {
+  start = rng.float()
+  points = round_trip(
+    11,
+    along => middle + polar(radius * (0.86 + 0.2 * rng.float()), full_turn * (start + along)),
+  )
+  arc = "A{(radius * 0.3).round_to(1)} {(radius * 0.3).round_to(1)} 0 0 1 "
+  "M{points[points.size - 1].written()}{points.map(point => arc + point.written()).join("")}Z"
+}
+
+fn conifer(edit rng: Rng) -> Crown {
+  var crown = Crown { dark: "", middle: "", light: "" }
+  for tier in 0..5 {
+    top = Point { x: 4.0 * rng.float() - 2.0, y: -112.0 - 25.0 * F64(tier) }
+    width = 70.0 - 11.5 * F64(tier) + 6.0 * rng.float()
+    height = 76.0 - 6.0 * F64(tier)
+    crown.dark.add(bough(top, -width, width, height, edit rng))
+    crown.middle.add(
+      bough(top + Point { y: height * 0.6 }, -width * 0.93, width * 0.6, height * 0.32, edit rng)
+    )
+    crown.light.add(
+      bough(
+        top + Point { x: -width * 0.4, y: height * 0.62 },
+        -width * 0.45,
+        width * 0.3,
+        height * 0.2,
+        edit rng,
+      )
+    )
+  }
+
+  crown
+}
+
+// A triangle with a ragged hem.
+fn bough(top: Point, left: F64, right: F64, height: F64, edit rng: Rng) -> Text {
+  var points: List<Point> = [top]
+  for i in 0..=10 {
+    along = F64(i) / 10.0
+    droop = 22.0 * along * (1.0 - along) - F64(i % 2) * (5.0 + 4.0 * rng.float())
+    points.push(top + Point { x: right + (left - right) * along, y: height + droop })
+  }
+
+  polygon(points)
+}
