@@ -3,7 +3,23 @@
 @palette { color: #9c3d1b; gray: warm }
 
 :root {
-  color-scheme: light;
+  --font-sans: "Iowan Old Style", "Palatino Linotype", Palatino, Georgia, serif;
+  --font-heading: var(--font-sans);
+  --font-size: 1rem;
+
+  --paper: #f6eedb;
+  --ink: #33261a;
+  --faded-ink: #6a5740;
+  --rule: #d9c9a5;
+  --gold: #f3cf72;
+  --hunch: #6b2fb3;
+
+  --background: var(--paper);
+  --card: #fcf7ea;
+  --popover: var(--paper);
+  --foreground: var(--ink);
+  --muted-foreground: #6a5740;
+  --border: var(--rule);
 
   --wet: #5c8246;
   --moist: #99964b;
@@ -16,3 +32,17 @@
 .tree-maple { --dark: #86201f; --middle: #bb3328; --light: #e05a3a; --glint: #f68d5e; --bark: #4b352e }
 .tree-oak { --dark: #5c4518; --middle: #8b6a1f; --light: #b48f30; --glint: #d8b755; --bark: #3d2c20 }
 .tree-pine { --dark: #16392f; --middle: #275843; --light: #46805a; --glint: #6fa070; --bark: #7a4429 }
+
+/* Words and buttons that float over the forest. */
+.plaque {
+  padding: .45rem .85rem;
+  border: 0;
+  border-radius: .7rem;
+  background: #211a10e0;
+  color: #fbf3df;
+}
+
+button.plaque { height: auto; min-height: 2.5rem }
+button.plaque:hover { background: #45341c }
+
+@keyframes appear { from { opacity: 0 } }

@@ -1,13 +1,15 @@
-import ./views/ground { Ground }
-import ./views/scenery { Floor, Stencils, Trees }
+import ./views/scenery { Stencils }
+import ./views/stage { Stage }
 
 view Page() {
-  <main>
-    <h1>"Under the Right Tree"</h1>
-    <p>"Every species here is invented. Never use this page to judge a real mushroom."</p>
+  <main class="light">
     <Stencils/>
-    <svg viewBox="800 500 1400 900" role="img" aria-label="The forest">
-      <Ground/><Floor/><Trees/>
-    </svg>
+    <Stage/>
+    <aside class="notebook" aria-label="Notebook">
+      <header>
+        <h1>"Under the Right Tree"</h1>
+        <p>"Every species here is invented. Never use this page to judge a real mushroom."</p>
+      </header>
+    </aside>
   </main>
 }

@@ -1,7 +1,7 @@
 // The shapes of the trees. Each stands at the origin, and is lit from the left.
 import random { Rng }
 import ../rules/trees { TreeKind }
-import ./leaves { leaf, litter }
+import ./leaves { drawn_reach, leaf, litter }
 import ./outline { Point, full_turn, polar, polygon, round_trip }
 
 // A crown is painted in three tones, from the darkest up.
@@ -113,4 +113,20 @@ fn bough(top: Point, left: F64, right: F64, height: F64, edit rng: Rng) -> Text 
   }
 
   polygon(points)
+}
+
+// Roots that fork as they spread, and end at the edge of the fallen leaves.
+pub fn root_system() -> Text {
+  var rng = random.new(2), path = ""
+  for i in 0..9 {
+    angle = full_turn * (F64(i) + 0.5 * rng.float()) / 9.0
+    fork = polar(drawn_reach * (0.4 + 0.2 * rng.float()), angle)
+    path.add("M0 0Q{polar(36.0, angle + 0.6 * rng.float() - 0.3).written()} {fork.written()}")
+    for side in [-0.2, 0.17] {
+      bend = polar(drawn_reach * 0.78, angle + side * 1.6 * rng.float())
+      path.add("M{fork.written()}Q{bend.written()} {polar(drawn_reach, angle + side).written()}")
+    }
+  }
+
+  path
 }

@@ -39,7 +39,7 @@ view TreeStencils(kind: TreeKind, variation: Int) {
   </g>
 }
 
-fn placement(tree: Tree) -> Text {
+pub fn placement(tree: Tree) -> Text {
   "translate({tree.place.x} {tree.place.y}) scale({(F64(tree.reach) / drawn_reach).round_to(3)})"
 }
 

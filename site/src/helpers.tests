@@ -1,0 +1,24 @@
+// Steps and readings that the page tests share.
+import test_tabs { BrowserTab, css, open_blank_tab, wait }
+
+// With reduced motion the camera doesn't glide, so a test needn't wait for it.
+pub fn open_forest() -> BrowserTab {
+  tab = open_blank_tab()
+  tab.resize(1280, 800)
+  tab.set_reduced_motion(true)
+  tab.visit("/")
+  wait(100ms)
+  tab
+}
+
+// The point of the forest that's drawn in the middle of the window onto it, and the pixels to a
+// unit.
+pub fn view_of(tab: BrowserTab) -> (F64, F64, F64) {
+  (frame, world) = (tab.bounding_box(css("#woods")), tab.bounding_box(css(".world")))
+  scale = world.width / 3000.0
+  (
+    (frame.x + frame.width / 2.0 - world.x) / scale,
+    (frame.y + frame.height / 2.0 - world.y) / scale,
+    scale,
+  )
+}

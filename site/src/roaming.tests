@@ -1,0 +1,67 @@
+import test_tabs { css, open_tab, wait }
+import ./helpers { open_forest, view_of }
+
+with test_tabs
+
+test "dragging moves the forest with the pointer, and stops when it's let go" {
+  tab = open_forest()
+  (x, y, scale) = view_of(tab)
+  tab.point_at(css("#woods"), 400.0, 400.0)
+  tab.pointer_down()
+  tab.point_at(css("#woods"), 300.0, 460.0)
+  tab.pointer_up()
+  tab.point_at(css("#woods"), 200.0, 200.0)
+  expect view_of(tab).0.is_near(x + 100.0 / scale, 1.5)
+  expect view_of(tab).1.is_near(y - 60.0 / scale, 1.5)
+}
+
+test "the arrow keys glide, and stop at the forest's edge" {
+  tab = open_tab("/")
+  wait(100ms)
+  for _ in 0..40 { tab.press_in(css("#woods"), "left") }
+  wait(1500ms)
+  expect tab.bounding_box(css(".world")).x == 0.0
+}
+
+test "kneeling zooms in, and so do the wheel and the buttons" {
+  tab = open_forest()
+  standing = view_of(tab).2
+  tab.click("Kneel")
+  expect view_of(tab).2.is_near(standing * 2.2, 0.01)
+  tab.click("Stand up")
+  expect view_of(tab).2 == standing
+
+  tab.scroll_by(css("#woods"), 0.0, -100.0)
+  expect view_of(tab).2 > standing
+  tab.click("Show all")
+  expect tab.is_disabled("Zoom out")
+  expect tab.bounding_box(css(".world")).height.is_near(800.0, 1.0)
+}
+
+test "a pinch zooms, and one that's interrupted leaves nothing held" {
+  tab = open_forest()
+  before = view_of(tab).2
+  tab.finger_down(css("#woods"), 350.0, 400.0)
+  tab.finger_down(css("#woods"), 450.0, 400.0, finger: 2)
+  tab.finger_move(css("#woods"), 550.0, 400.0, finger: 2)
+  expect view_of(tab).2.is_near(before * 2.0, 0.05)
+  tab.cancel_touch()
+  expect tab.count(css("#woods.dragging")) == 0
+}
+
+// In the first forest, a beech at (1428, 1010) reaches 142 and a birch at (1564, 1225) reaches 151.
+test "the reading and the drawn roots follow the pointer" {
+  tab = open_forest()
+  tab.click("Show all")
+  tab.point_at(css(".world"), 1490.0, 1118.0)
+  expect tab.texts(css(".reading li")) == ["Birch and beech roots", "Sunny slope", "Wet ground"]
+  expect tab.count(css(".roots > g")) == 2
+
+  tab.point_at(css(".world"), 1600.0, 1300.0)
+  expect tab.texts(css(".reading li")) == ["Birch roots", "Shaded slope", "Wet ground"]
+  ring = tab.bounding_box(css(".roots .tree-birch circle"))
+  expect (ring.width / view_of(tab).2).is_near(302.0, 8.0)
+
+  tab.point_at(css(".world"), 1720.0, 800.0)
+  expect tab.texts(css(".reading li")) == ["Oak roots", "Sunny slope", "Dry ground"]
+}

@@ -1,0 +1,29 @@
+// Puts what the walker notices into words.
+import ./habit { Conditions }
+
+// Gives "a", "a or b", or "a, b or c".
+pub fn listed(words: [Text], conjunction: Str) -> Text {
+  last = words.last() else return ""
+  if words.size == 1 { last } else { "{words[..words.size - 1].join(", ")} {conjunction} {last}" }
+}
+
+pub fn capitalized(text: Str) -> Text {
+  text.first_bytes(1).upper_ascii() + text[text.first_bytes(1).size..]
+}
+
+pub fn roots(conditions: Conditions) -> Text {
+  if conditions.roots.is_empty() { return "No roots reach here" }
+  capitalized("{listed(conditions.roots.map(kind => "{kind.name}"), "and")} roots")
+}
+
+pub fn rain(days_since: Int) -> Text {
+  match days_since {
+    0 => "raining"
+    1 => "rained yesterday"
+    else => "{days_since} days since rain"
+  }
+}
+
+expect listed(["oak"], "or") == "oak"
+expect listed(["oak", "pine", "birch"], "or") == "oak, pine or birch"
+expect capitalized("wet ground") == "Wet ground"

@@ -1,0 +1,67 @@
+// Where the walker is looking.
+import extra/gestures { Motion }
+import ../rules/camera { Camera, Frame, kneeling_zoom }
+import ../rules/place { Place }
+
+pub var frame = Frame {}
+
+// The camera glides from where it is to where it's been sent.
+var position = Camera { x: 1500.0, y: 1000.0 }
+var destination = Camera { x: 1500.0, y: 1000.0 }
+
+// The ground that's under the mouse, or that was last tapped.
+var pointed: Place? = none
+
+pub live camera = @position.fitted(@frame)
+pub live goal = @destination.fitted(@frame)
+pub live extent = @camera.extent(@frame)
+pub live is_kneeling = @goal.is_kneeling()
+
+// The place whose ground she's reading.
+pub live spot = @pointed else @goal.middle()
+
+pub fn resize(width: F64, height: F64) {
+  @frame = Frame { width: max(width, 1.0), height: max(height, 1.0) }
+}
+
+pub fn point_at(x: F64, y: F64) {
+  (east, south) = @camera.under(@frame, x, y)
+  @pointed = Place.near(east, south)
+}
+
+fn moved(from: Camera, motion: Motion) -> Camera {
+  from.dragged(@frame, motion.dx, motion.dy).zoomed(@frame, motion.scale, motion.x, motion.y)
+}
+
+// A drag or a pinch moves the forest at once, and takes over from any glide.
+pub fn follow(motion: Motion) {
+  @position = moved(@camera, motion)
+  @destination = @position
+  if @pointed is some(place) and not @extent.holds(place) { @pointed = none }
+}
+
+// Keys and buttons add to a glide that's under way.
+pub fn nudge(motion: Motion) { glide_to(moved(@goal, motion)) }
+
+pub fn zoom_by(factor: F64) { glide_to(Camera { ..@goal, zoom: @goal.zoom * factor }) }
+
+pub fn kneel_or_stand() {
+  glide_to(Camera { ..@goal, zoom: if @is_kneeling { 1.0 } else { kneeling_zoom } })
+}
+
+fn glide_to(camera_goal: Camera) {
+  @destination = camera_goal.fitted(@frame)
+  @pointed = none
+  if Window.matches_media("(prefers-reduced-motion: reduce)") { @position = @destination }
+}
+
+task glide {
+  run while @position != @destination
+
+  var last_frame = await Window.next_frame()
+  loop {
+    now = await Window.next_frame()
+    @position = @position.toward(@destination, 1.0 - ((last_frame - now) / 110.0).exp())
+    last_frame = now
+  }
+}

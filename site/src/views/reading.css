@@ -1,0 +1,9 @@
+.roots { fill: none; stroke: #fff6dc; stroke-linecap: round; pointer-events: none }
+.roots > g { animation: appear .35s }
+.roots path { stroke-opacity: .3; stroke-width: 1.6 }
+.roots circle { stroke-opacity: .8; stroke-width: 2; stroke-dasharray: 1 7 }
+.roots .spot { stroke-dasharray: none; stroke-width: 1.5 }
+
+.reading { display: flex; flex-wrap: wrap; gap: .1rem 1.1rem; margin: 0; list-style: none }
+.reading li { display: flex; align-items: center; gap: .4rem; margin: 0; white-space: nowrap }
+.reading :global(svg) { color: var(--gold) }

@@ -1,0 +1,39 @@
+// Reading the woods: which roots run under a spot, which way it faces and how damp it is.
+import icons { Icon }
+import ../art/crowns { root_system }
+import ../art/leaves { drawn_reach }
+import ../rules/wording
+import ../state/gaze
+import ../state/walk
+import ./scenery { placement }
+
+const roots = root_system()
+
+pub view Roots() {
+  <g class="roots">
+    for tree in walk.forest.land.trees {
+      if tree.reaches(gaze.spot) {
+        <g class="tree-{tree.kind.name}" transform={placement(tree)}>
+          <path d={roots}/>
+          <circle r={drawn_reach}/>
+        </g>
+      }
+    }
+    <circle class="spot" cx={gaze.spot.x} cy={gaze.spot.y} r="5"/>
+  </g>
+}
+
+pub view Reading() {
+  live here = walk.forest.land.conditions(gaze.spot, 1)
+
+  <ul class="reading plaque" aria-label="The ground here">
+    <li><Icon name={icons.trees}/>{wording.roots(@here)}</li>
+    <li>
+      <Icon name={if @here.ground.slope == :sunny { icons.sun } else { icons.mountain }}/>
+      {wording.capitalized("{@here.ground.slope.name} slope")}
+    </li>
+    <li>
+      <Icon name={icons.droplets}/>{wording.capitalized("{@here.ground.dampness.name} ground")}
+    </li>
+  </ul>
+}

@@ -1,0 +1,28 @@
+// The forest, with the controls that float over it.
+import icons { Icon }
+import extra/zoomable/buttons { Buttons }
+import ../rules/camera { closest }
+import ../state/gaze
+import ./reading { Reading }
+import ./woods { Woods }
+
+pub view Stage() {
+  <section class="stage" aria-label="The walk">
+    <Woods/>
+    <div class="top">
+      <button class="plaque" on.click={gaze.kneel_or_stand()}>
+        if gaze.is_kneeling {
+          <Icon name={icons.person_standing}/>"Stand up"
+        } else {
+          <Icon name={icons.search}/>"Kneel"
+        }
+      </button>
+    </div>
+    <div class="bottom"><Reading/></div>
+    <Buttons
+      can_zoom_in={gaze.goal.zoom < closest}
+      can_zoom_out={gaze.goal.zoom > gaze.frame.farthest()}
+      on.zoom={gaze.zoom_by(value)}
+    />
+  </section>
+}

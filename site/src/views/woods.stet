@@ -1,0 +1,62 @@
+// The window onto the forest, which is dragged, pinched and walked by the keys.
+import page
+import extra/gestures
+import ../rules/place { forest_height, forest_width }
+import ../state/gaze
+import ./ground { Ground }
+import ./reading { Roots }
+import ./scenery { Floor, Trees }
+
+pub view Woods() {
+  var pointers = gestures.Pointers.new()
+  live scale = gaze.camera.scale(gaze.frame)
+
+  task measure {
+    await page.watch_rect("#woods", box => {
+      if box is some(rect) { gaze.resize(rect.width, rect.height) }
+    })
+  }
+
+  fn move(event: PointerEvent) {
+    if @pointers.move(event) is some(motion) {
+      gaze.follow(motion)
+    } else if not event.touch {
+      gaze.point_at(event.x, event.y)
+    }
+  }
+
+  fn press(event: KeyEvent) {
+    motion = gestures.key(event, gaze.frame.width, gaze.frame.height) else return
+    event.prevent_default()
+    gaze.nudge(motion)
+  }
+
+  <div
+    id="woods"
+    class.kneeling={gaze.is_kneeling}
+    class.dragging={@pointers.count() > 0}
+    role="group"
+    aria-label="The forest. The arrow keys walk, and plus and minus zoom."
+    tabindex="0"
+    on.pointerdown={if event.button == 0 { @pointers.press(event) }}
+    on.pointermove={move(event)}
+    on.pointerup={if @pointers.lift(event) { gaze.point_at(event.x, event.y) }}
+    on.pointercancel={@pointers.cancel(event)}
+    on.wheel.prevent={gaze.follow(gestures.wheel(event, always_zooms: true))}
+    on.keydown={press(event)}
+  >
+    // The whole forest is one picture that slides about, so that a pan needs no repainting.
+    <svg
+      class="world"
+      viewBox="0 0 {forest_width} {forest_height}"
+      style.width="{F64(forest_width) * @scale}px"
+      style.height="{F64(forest_height) * @scale}px"
+      style.translate="{(-gaze.extent.left * @scale).round()}px {(-gaze.extent.top * @scale).round()}px"
+    >
+      <Ground/>
+      <Floor/>
+      <Roots/>
+      <Trees/>
+    </svg>
+  </div>
+}
