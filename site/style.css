@@ -15,10 +15,8 @@
   --hunch: #6b2fb3;
 
   --background: var(--paper);
-  --card: #fcf7ea;
   --popover: var(--paper);
   --foreground: var(--ink);
-  --muted-foreground: #6a5740;
   --border: var(--rule);
 
   --wet: #5c8246;
@@ -32,6 +30,13 @@
 .tree-maple { --dark: #86201f; --middle: #bb3328; --light: #e05a3a; --glint: #f68d5e; --bark: #4b352e }
 .tree-oak { --dark: #5c4518; --middle: #8b6a1f; --light: #b48f30; --glint: #d8b755; --bark: #3d2c20 }
 .tree-pine { --dark: #16392f; --middle: #275843; --light: #46805a; --glint: #6fa070; --bark: #7a4429 }
+
+.color-scarlet { --skin: #d92c26; --mark: #fff4dc }
+.color-amber { --skin: #f2a01c; --mark: #7a3a10 }
+.color-violet { --skin: #9053c4; --mark: #f6e6ff }
+.color-blue { --skin: #2f93d1; --mark: #e8f8ff }
+.color-ivory { --skin: #f6efdc; --mark: #8c6a44 }
+.color-brown { --skin: #7b4a2b; --mark: #f0d9ac }
 
 /* Words and buttons that float over the forest. */
 .plaque {

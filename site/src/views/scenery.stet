@@ -4,11 +4,13 @@ import ../art/leaves { drawn_reach }
 import ../art/undergrowth { Plant, scatter, shapes }
 import ../rules/trees { Tree, TreeKind }
 import ../state/walk
+import ./figure { Lighting }
 import ./ground { Brook }
 
 pub view Stencils() {
   <svg class="stencils" aria-hidden="true">
     <defs>
+      <Lighting/>
       for kind in TreeKind.all {
         for variation in 0..variations { <TreeStencils kind={kind} variation={variation}/> }
       }

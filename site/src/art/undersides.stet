@@ -1,0 +1,38 @@
+// What's under a cap, drawn face on in a circle of radius 100.
+import ../rules/look { Texture }
+import ./outline { Point, blob, circle, full_turn, line, polar, polygon, round_trip }
+
+pub fn pattern(texture: Texture) -> Text {
+  pieces = match texture {
+    :gills => List.filled_by(64, gill)
+    :pores => List.filled_by(230, i => circle(seed_place(i, 230), 3.4))
+    :teeth => List.filled_by(120, tooth)
+    :ripples => List.filled_by(7, ripple)
+  }
+
+  pieces.join("")
+}
+
+// Spreads `count` points evenly over the circle, as a sunflower does.
+fn seed_place(number: Int, count: Int) -> Point {
+  polar(92.0 * ((F64(number) + 0.5) / F64(count)).sqrt(), 2.39996 * F64(number))
+}
+
+// Every other gill stops short of the stem.
+fn gill(number: Int) -> Text {
+  angle = full_turn * F64(number) / 64.0
+  line([polar(if number % 2 == 0 { 10.0 } else { 52.0 }, angle), polar(97.0, angle)])
+}
+
+fn tooth(number: Int) -> Text {
+  root = seed_place(number, 120) * 0.96 - Point { y: 6.0 }
+  polygon([root - Point { x: 4.2 }, root + Point { x: 4.2 }, root + Point { y: 15.0 }])
+}
+
+fn ripple(number: Int) -> Text {
+  waves = 6 + 2 * number
+  blob(round_trip(Size(waves * 4), along => {
+    swing = 4.5 * (along * full_turn * F64(waves)).sin()
+    polar(22.0 + 11.5 * F64(number) + swing, full_turn * along)
+  }))
+}
