@@ -17,9 +17,11 @@ test "dragging moves the forest with the pointer, and stops when it's let go" {
 
 test "the arrow keys glide, and stop at the forest's edge" {
   tab = open_tab("/")
-  wait(100ms)
-  for _ in 0..40 { tab.press_in(css("#woods"), "left") }
-  wait(1500ms)
+  tab.set_frame_rate(5)
+  wait(200ms)
+  tab.press_in(css("#woods"), "-")
+  for _ in 0..25 { tab.press_in(css("#woods"), "left") }
+  wait(2s)
   expect tab.bounding_box(css(".world")).x == 0.0
 }
 
@@ -49,9 +51,9 @@ test "a pinch zooms, and one that's interrupted leaves nothing held" {
   expect tab.count(css("#woods.dragging")) == 0
 }
 
-// In the first forest, a beech at (1428, 1010) reaches 142 and a birch at (1564, 1225) reaches 151.
+// In forest 1, a beech at (1428, 1010) reaches 142 and a birch at (1564, 1225) reaches 151.
 test "the reading and the drawn roots follow the pointer" {
-  tab = open_forest()
+  tab = open_forest(journal: `{"forest": 1}`)
   tab.click("Show all")
   tab.point_at(css(".world"), 1490.0, 1118.0)
   expect tab.texts(css(".reading li")) == ["Birch and beech roots", "Sunny slope", "Wet ground"]

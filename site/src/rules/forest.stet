@@ -119,3 +119,14 @@ fn sayings_about(rarest: Species, kinds: [Species]) -> List<Saying> {
 
   sayings
 }
+
+// A good place to begin a day, with as many kinds as can be in sight of it.
+pub fn Forest.trailhead(self, day: Day) -> Place {
+  in_sight = @up_on(day).filter(mushroom => not mushroom.is_shy)
+  best = in_sight.max_by(middle => {
+    near = in_sight.filter(other => other.place.is_within(300, middle.place))
+    (Set.of(near.map(other => other.species.family)).size, near.size)
+  })
+
+  best?.place else @land.trees[0].place
+}

@@ -20,7 +20,7 @@ pub fn rain(days_since: Int) -> Text {
   match days_since {
     0 => "raining"
     1 => "rained yesterday"
-    else => "{days_since} days since rain"
+    else => "rained {days_since} days ago"
   }
 }
 

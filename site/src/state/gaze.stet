@@ -2,6 +2,7 @@
 import extra/gestures { Motion }
 import ../rules/camera { Camera, Frame, kneeling_zoom }
 import ../rules/place { Place }
+import ./walk
 
 pub var frame = Frame {}
 
@@ -64,4 +65,13 @@ task glide {
     @position = @position.toward(@destination, 1.0 - ((last_frame - now) / 110.0).exp())
     last_frame = now
   }
+}
+
+task arrive {
+  restart on walk.number
+
+  place = walk.forest.trailhead(walk.day)
+  @destination = Camera { x: F64(place.x), y: F64(place.y) }
+  @position = @destination
+  @pointed = none
 }

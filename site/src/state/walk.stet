@@ -1,6 +1,25 @@
-// The forest that's being walked.
+// The walk so far, which is saved in the browser, and all that follows from it.
+import json { Json }
+import storage
 import ../art/relief { Relief }
-import ../rules/forest { Forest }
+import ../rules/finds { Entry }
+import ../rules/forest { Forest, ForestNumber }
+import ../rules/weather { Day, last_day }
 
-pub live forest = Forest(1)
+// Everyone begins here, since its first view has every kind of tree and every color of cap.
+const first_forest = 70
+
+data Journal { forest: ForestNumber = first_forest, day: Day = 1, entries: List<Entry> = [] }
+Journal is Json
+
+live journal = storage.slot("journal", Journal {})
+
+pub live number = @journal.value.forest
+pub live day = @journal.value.day
+
+pub live forest = Forest(@number)
 pub live relief = Relief(@forest.land.terrain)
+pub live days_since_rain = @forest.land.weather.days_since_rain(@day)
+pub live mushrooms = @forest.up_on(@day)
+
+pub fn come_back_tomorrow() { @journal.change(it => it.day = min(it.day + 1, last_day)) }

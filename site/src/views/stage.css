@@ -7,6 +7,6 @@
   pointer-events: none;
 }
 
-.top { inset: .75rem .75rem auto; justify-content: flex-end }
+.top { inset: .75rem .75rem auto; justify-content: space-between; align-items: start }
 .bottom { inset: auto 4rem .75rem .75rem }
-.top button { pointer-events: auto }
+.top > :global(*) { pointer-events: auto }

@@ -4,12 +4,15 @@ import extra/zoomable/buttons { Buttons }
 import ../rules/camera { closest }
 import ../state/gaze
 import ./reading { Reading }
+import ./weather { Almanac, Sky }
 import ./woods { Woods }
 
 pub view Stage() {
   <section class="stage" aria-label="The walk">
     <Woods/>
+    <Sky/>
     <div class="top">
+      <Almanac/>
       <button class="plaque" on.click={gaze.kneel_or_stand()}>
         if gaze.is_kneeling {
           <Icon name={icons.person_standing}/>"Stand up"

@@ -4,6 +4,7 @@ import extra/gestures
 import ../rules/place { forest_height, forest_width }
 import ../state/gaze
 import ./ground { Ground }
+import ./mushrooms { Mushrooms }
 import ./reading { Roots }
 import ./scenery { Floor, Trees }
 
@@ -57,6 +58,7 @@ pub view Woods() {
       <Floor/>
       <Roots/>
       <Trees/>
+      <Mushrooms/>
     </svg>
   </div>
 }

@@ -1,0 +1,13 @@
+.mushroom { --outline: 5px; cursor: pointer; outline: none }
+.halo { fill: url(#halo); stroke: transparent; stroke-width: 2 }
+.soil { fill: #2a1c0e; fill-opacity: .5 }
+.growth { transition: scale .2s }
+
+.mushroom:hover .growth, .mushroom:focus-visible .growth { scale: 1.18 }
+.mushroom:focus-visible .halo { stroke: #fff }
+
+@media (prefers-reduced-motion: no-preference) {
+  .growth { animation: sprout .6s cubic-bezier(.3, 1.5, .5, 1) }
+}
+
+@keyframes sprout { from { scale: 0 } }
