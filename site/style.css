@@ -31,6 +31,10 @@
 .tree-oak { --dark: #5c4518; --middle: #8b6a1f; --light: #b48f30; --glint: #d8b755; --bark: #3d2c20 }
 .tree-pine { --dark: #16392f; --middle: #275843; --light: #46805a; --glint: #6fa070; --bark: #7a4429 }
 
+.tone-0 { fill: var(--dark) }
+.tone-1 { fill: var(--middle) }
+.tone-2 { fill: var(--light) }
+
 .color-scarlet { --skin: #d92c26; --mark: #fff4dc }
 .color-amber { --skin: #f2a01c; --mark: #7a3a10 }
 .color-violet { --skin: #9053c4; --mark: #f6e6ff }
@@ -49,5 +53,8 @@
 
 button.plaque { height: auto; min-height: 2.5rem }
 button.plaque:hover { background: #45341c }
+
+button.gold { height: 2rem; min-height: 0; border: 0; background: var(--gold); color: var(--ink) }
+button.gold:hover { background: #ffe29a }
 
 @keyframes appear { from { opacity: 0 } }

@@ -1,8 +1,9 @@
+import ./state/specimen
 import ./views/scenery { Stencils }
 import ./views/stage { Stage }
 
 view Page() {
-  <main class="light">
+  <main class="light" on.keydown.escape={specimen.step_back()}>
     <Stencils/>
     <Stage/>
     <aside class="notebook" aria-label="Notebook">

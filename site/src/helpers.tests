@@ -36,3 +36,5 @@ pub fn places_of(tab: BrowserTab, selector: Str, picture: Str = ".world") -> Lis
     )
   })
 }
+
+pub fn mushroom(id: Int) -> Text { css(".mushroom[data-id='{id}']") }

@@ -1,12 +1,12 @@
 // What's under a cap, drawn face on in a circle of radius 100.
 import ../rules/look { Texture }
-import ./outline { Point, blob, circle, full_turn, line, polar, polygon, round_trip }
+import ./outline { Point, blob, circle, full_turn, line, polar, round_trip }
 
 pub fn pattern(texture: Texture) -> Text {
   pieces = match texture {
     :gills => List.filled_by(64, gill)
     :pores => List.filled_by(230, i => circle(seed_place(i, 230), 3.4))
-    :teeth => List.filled_by(120, tooth)
+    :teeth => List.filled_by(150, tooth)
     :ripples => List.filled_by(7, ripple)
   }
 
@@ -25,8 +25,8 @@ fn gill(number: Int) -> Text {
 }
 
 fn tooth(number: Int) -> Text {
-  root = seed_place(number, 120) * 0.96 - Point { y: 6.0 }
-  polygon([root - Point { x: 4.2 }, root + Point { x: 4.2 }, root + Point { y: 15.0 }])
+  root = seed_place(number, 150) * 0.96 - Point { x: 3.6, y: 6.0 }
+  "M{root.written()}q3.6-5 7.2 0q-2 7-3.6 16q-1.6-9-3.6-16Z"
 }
 
 fn ripple(number: Int) -> Text {

@@ -1,5 +1,6 @@
 // Puts what the walker notices into words.
 import ./habit { Conditions }
+import ./look { Top, Underside }
 
 // Gives "a", "a or b", or "a, b or c".
 pub fn listed(words: [Text], conjunction: Str) -> Text {
@@ -23,6 +24,12 @@ pub fn rain(days_since: Int) -> Text {
     else => "rained {days_since} days ago"
   }
 }
+
+pub fn top(seen: Top) -> Text {
+  "a {seen.shape.name}, {seen.marks.name} {seen.color.name} cap on a {seen.stem.name} stem with a {seen.foot.name} foot"
+}
+
+pub fn underside(seen: Underside) -> Text { "{seen.tint.name} {seen.texture.name}" }
 
 expect listed(["oak"], "or") == "oak"
 expect listed(["oak", "pine", "birch"], "or") == "oak, pine or birch"

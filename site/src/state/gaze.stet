@@ -1,6 +1,6 @@
 // Where the walker is looking.
 import extra/gestures { Motion }
-import ../rules/camera { Camera, Frame, kneeling_zoom }
+import ../rules/camera { Camera, Frame, closest, kneeling_zoom }
 import ../rules/place { Place }
 import ./walk
 
@@ -10,12 +10,16 @@ pub var frame = Frame {}
 var position = Camera { x: 1500.0, y: 1000.0 }
 var destination = Camera { x: 1500.0, y: 1000.0 }
 
+// Where she was looking before she knelt at a mushroom.
+var left_behind: Camera? = none
+
 // The ground that's under the mouse, or that was last tapped.
 var pointed: Place? = none
 
 pub live camera = @position.fitted(@frame)
 pub live goal = @destination.fitted(@frame)
 pub live extent = @camera.extent(@frame)
+pub live goal_extent = @goal.extent(@frame)
 pub live is_kneeling = @goal.is_kneeling()
 
 // The place whose ground she's reading.
@@ -50,10 +54,21 @@ pub fn kneel_or_stand() {
   glide_to(Camera { ..@goal, zoom: if @is_kneeling { 1.0 } else { kneeling_zoom } })
 }
 
+pub fn close_in_on(place: Place) {
+  @left_behind = @goal
+  glide_to(Camera { x: F64(place.x), y: F64(place.y), zoom: closest })
+}
+
+pub fn draw_back() {
+  if @left_behind.take() is some(before) { glide_to(before) }
+}
+
+pub fn keeps_still() -> Bool { Window.matches_media("(prefers-reduced-motion: reduce)") }
+
 fn glide_to(camera_goal: Camera) {
   @destination = camera_goal.fitted(@frame)
   @pointed = none
-  if Window.matches_media("(prefers-reduced-motion: reduce)") { @position = @destination }
+  if keeps_still() { @position = @destination }
 }
 
 task glide {
@@ -73,5 +88,6 @@ task arrive {
   place = walk.forest.trailhead(walk.day)
   @destination = Camera { x: F64(place.x), y: F64(place.y) }
   @position = @destination
+  @left_behind = none
   @pointed = none
 }

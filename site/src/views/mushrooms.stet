@@ -1,10 +1,13 @@
 // The mushrooms that are up today, as they stand in the forest.
 import ../rules/forest { Mushroom }
+import ../rules/wording
 import ../state/gaze
+import ../state/specimen
 import ../state/walk
 import ./figure { Figure }
 
-pub view Mushrooms() {
+// on.press only says that a pointer went down on one, since that may be the start of a drag.
+pub view Mushrooms(on.press: Mushroom) {
   // Doubles look alike from above, so one stencil serves a whole family.
   live families = Map.of(walk.forest.guide.kinds, kind => (kind.look.top.color, kind.look))
 
@@ -18,20 +21,28 @@ pub view Mushrooms() {
     }
   </defs>
   for mushroom in walk.mushrooms {
-    if gaze.is_kneeling or not mushroom.is_shy { <Tuft mushroom={mushroom}/> }
+    if (gaze.is_kneeling or not mushroom.is_shy) and specimen.mushroom?.id != mushroom.id {
+      <Tuft mushroom={mushroom} on.press={on.press(mushroom)}/>
+    }
   }
 }
 
 // A mushroom with a young one or two. They all spring from the same point.
-view Tuft(mushroom: Mushroom) {
+view Tuft(mushroom: Mushroom, on.press) {
   live color = mushroom.species.look.top.color.name
   live lean = if mushroom.id % 2 == 0 { 1 } else { -1 }
 
   <g
     class="mushroom"
-    class.shy={mushroom.is_shy}
     data-id={mushroom.id}
     transform="translate({mushroom.place.x} {mushroom.place.y})"
+    role="button"
+    aria-label="A mushroom with {wording.top(mushroom.species.look.top)}"
+    tabindex={if gaze.goal_extent.holds(mushroom.place) { 0 } else { -1 }}
+    on.pointerdown={on.press()}
+    on.keydown.enter.prevent={specimen.kneel_at(mushroom)}
+    on.keydown.space.prevent={specimen.kneel_at(mushroom)}
+    on.click={if event.click_count == 0 { specimen.kneel_at(mushroom) }}
   >
     <circle class="halo" cy="-18" r="31"/>
     <ellipse class="soil" rx="17" ry="5.5"/>

@@ -2,6 +2,7 @@
 import icons { Icon }
 import ../art/crowns { root_system }
 import ../art/leaves { drawn_reach }
+import ../rules/place { Place }
 import ../rules/wording
 import ../state/gaze
 import ../state/walk
@@ -23,8 +24,8 @@ pub view Roots() {
   </g>
 }
 
-pub view Reading() {
-  live here = walk.forest.land.conditions(gaze.spot, 1)
+pub view Reading(place: Place) {
+  live here = walk.forest.land.conditions(place, walk.day)
 
   <ul class="reading plaque" aria-label="The ground here">
     <li><Icon name={icons.trees}/>{wording.roots(@here)}</li>

@@ -5,9 +5,6 @@
 .plant-heather { --dark: #6b5a38; --light: #a6608f }
 .plant-stones { --dark: #6d6a62; --light: #b3ad9c }
 
-.tone-0 { fill: var(--dark) }
-.tone-1 { fill: var(--middle) }
-.tone-2 { fill: var(--light) }
 .glints { fill: var(--glint) }
 .carpet { fill: var(--middle); fill-opacity: .13 }
 .shadow { fill: var(--shade); fill-opacity: .25 }

@@ -3,6 +3,8 @@ import icons { Icon }
 import extra/zoomable/buttons { Buttons }
 import ../rules/camera { closest }
 import ../state/gaze
+import ../state/specimen
+import ./close_up { CloseUp }
 import ./reading { Reading }
 import ./weather { Almanac, Sky }
 import ./woods { Woods }
@@ -11,21 +13,25 @@ pub view Stage() {
   <section class="stage" aria-label="The walk">
     <Woods/>
     <Sky/>
-    <div class="top">
-      <Almanac/>
-      <button class="plaque" on.click={gaze.kneel_or_stand()}>
-        if gaze.is_kneeling {
-          <Icon name={icons.person_standing}/>"Stand up"
-        } else {
-          <Icon name={icons.search}/>"Kneel"
-        }
-      </button>
-    </div>
-    <div class="bottom"><Reading/></div>
-    <Buttons
-      can_zoom_in={gaze.goal.zoom < closest}
-      can_zoom_out={gaze.goal.zoom > gaze.frame.farthest()}
-      on.zoom={gaze.zoom_by(value)}
-    />
+    if specimen.mushroom is some(mushroom) { <CloseUp mushroom={mushroom}/> } else { <Controls/> }
   </section>
+}
+
+view Controls() {
+  <div class="top">
+    <Almanac/>
+    <button class="plaque" on.click={gaze.kneel_or_stand()}>
+      if gaze.is_kneeling {
+        <Icon name={icons.person_standing}/>"Stand up"
+      } else {
+        <Icon name={icons.search}/>"Kneel"
+      }
+    </button>
+  </div>
+  <div class="bottom"><Reading place={gaze.spot}/></div>
+  <Buttons
+    can_zoom_in={gaze.goal.zoom < closest}
+    can_zoom_out={gaze.goal.zoom > gaze.frame.farthest()}
+    on.zoom={gaze.zoom_by(value)}
+  />
 }

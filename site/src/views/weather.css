@@ -2,8 +2,6 @@
 .almanac > :global(svg) { flex: none; color: var(--gold) }
 .almanac p { margin: 0; line-height: 1.15 }
 .almanac span { margin-left: .25rem }
-.almanac button { height: 1.9rem; min-height: 0; border: 0; background: var(--gold); color: var(--ink) }
-.almanac button:hover { background: #ffe29a }
 
 .sky {
   position: absolute;

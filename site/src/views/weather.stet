@@ -16,7 +16,7 @@ pub view Almanac() {
   <div class="almanac plaque">
     <Icon name={@icon}/>
     <p role="status"><b>"Day {walk.day}"</b>" "<span>{wording.rain(walk.days_since_rain)}</span></p>
-    <button on.click={walk.come_back_tomorrow()}>"Next day"</button>
+    <button class="gold" on.click={walk.come_back_tomorrow()}>"Next day"</button>
   </div>
 }
 

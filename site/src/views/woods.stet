@@ -1,8 +1,10 @@
 // The window onto the forest, which is dragged, pinched and walked by the keys.
 import page
 import extra/gestures
+import ../rules/forest { Mushroom }
 import ../rules/place { forest_height, forest_width }
 import ../state/gaze
+import ../state/specimen
 import ./ground { Ground }
 import ./mushrooms { Mushrooms }
 import ./reading { Roots }
@@ -10,6 +12,7 @@ import ./scenery { Floor, Trees }
 
 pub view Woods() {
   var pointers = gestures.Pointers.new()
+  var pressed: Mushroom? = none
   live scale = gaze.camera.scale(gaze.frame)
 
   task measure {
@@ -22,6 +25,16 @@ pub view Woods() {
     if @pointers.move(event) is some(motion) {
       gaze.follow(motion)
     } else if not event.touch {
+      gaze.point_at(event.x, event.y)
+    }
+  }
+
+  fn lift(event: PointerEvent) {
+    touched = @pressed.take()
+    if not @pointers.lift(event) { return }
+    if touched is some(mushroom) {
+      specimen.kneel_at(mushroom)
+    } else {
       gaze.point_at(event.x, event.y)
     }
   }
@@ -39,10 +52,14 @@ pub view Woods() {
     role="group"
     aria-label="The forest. The arrow keys walk, and plus and minus zoom."
     tabindex="0"
+    inert={specimen.mushroom is not none}
     on.pointerdown={if event.button == 0 { @pointers.press(event) }}
     on.pointermove={move(event)}
-    on.pointerup={if @pointers.lift(event) { gaze.point_at(event.x, event.y) }}
-    on.pointercancel={@pointers.cancel(event)}
+    on.pointerup={lift(event)}
+    on.pointercancel={
+      @pointers.cancel(event)
+      @pressed = none
+    }
     on.wheel.prevent={gaze.follow(gestures.wheel(event, always_zooms: true))}
     on.keydown={press(event)}
   >
@@ -58,7 +75,7 @@ pub view Woods() {
       <Floor/>
       <Roots/>
       <Trees/>
-      <Mushrooms/>
+      <Mushrooms on.press={@pressed = value}/>
     </svg>
   </div>
 }

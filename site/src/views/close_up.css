@@ -1,0 +1,41 @@
+.close-up {
+  position: absolute;
+  inset: 0;
+  display: grid;
+  grid-template: auto minmax(0, 1fr) auto / minmax(0, 1fr);
+  padding: .75rem;
+  background: radial-gradient(60% 55% at 50% 42%, #fff0b866, #2a1a0888);
+  backdrop-filter: blur(14px);
+}
+
+header, footer { z-index: 1; display: flex; align-items: center; gap: .5rem 1rem }
+header { justify-content: space-between; align-items: start }
+header button { flex: none }
+footer { justify-self: center; width: min(100%, 26rem) }
+label { flex: 1; gap: 0; font-size: .875rem; font-weight: normal; color: inherit }
+input { --primary: var(--gold); width: 100%; accent-color: var(--gold) }
+
+.specimen {
+  --outline: .9px;
+  width: 100%;
+  height: 100%;
+  overflow: visible;
+  cursor: ns-resize;
+  touch-action: none;
+  user-select: none;
+}
+
+.bed-wet { --floor: var(--wet) }
+.bed-moist { --floor: var(--moist) }
+.bed-dry { --floor: var(--dry) }
+.earth { fill: color-mix(in srgb, var(--floor) 55%, #1d1608) }
+.moss { fill: color-mix(in srgb, var(--floor) 75%, #1d1608) }
+.bed path { stroke: #2a1a08; stroke-opacity: .3; stroke-width: .8; stroke-linejoin: round }
+.shadow { fill: #140e04; fill-opacity: .35 }
+
+@media (prefers-reduced-motion: no-preference) {
+  .close-up { animation: appear .6s }
+  .specimen { animation: approach .6s cubic-bezier(.2, .7, .3, 1) }
+}
+
+@keyframes approach { from { translate: 0 25% ; scale: .7 } }
