@@ -8,6 +8,7 @@
   --font-size: 1rem;
 
   --paper: #f6eedb;
+  --page: #fdf9ee;
   --ink: #33261a;
   --faded-ink: #6a5740;
   --rule: #d9c9a5;
@@ -41,6 +42,17 @@
 .color-blue { --skin: #2f93d1; --mark: #e8f8ff }
 .color-ivory { --skin: #f6efdc; --mark: #8c6a44 }
 .color-brown { --skin: #7b4a2b; --mark: #f0d9ac }
+
+h2 { margin: 0; font-size: 1.35rem; line-height: 1.2 }
+h2[tabindex] { outline: none }
+
+.eyebrow {
+  margin: 0 0 .15rem;
+  font-size: .75rem;
+  letter-spacing: .09em;
+  text-transform: uppercase;
+  color: var(--faded-ink);
+}
 
 /* Words and buttons that float over the forest. */
 .plaque {

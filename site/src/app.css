@@ -15,6 +15,7 @@ main {
   box-shadow: -2px 0 18px #1a120866, inset 14px 0 18px -14px #6b4a1e66;
 }
 
+header { padding-bottom: .75rem; border-bottom: 1px solid var(--rule) }
 h1 { font-size: 1.75rem; font-style: italic; line-height: 1.1 }
 header p { margin: .3rem 0 0; font-size: .875rem; line-height: 1.3; color: var(--faded-ink) }
 

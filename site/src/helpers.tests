@@ -38,3 +38,35 @@ pub fn places_of(tab: BrowserTab, selector: Str, picture: Str = ".world") -> Lis
 }
 
 pub fn mushroom(id: Int) -> Text { css(".mushroom[data-id='{id}']") }
+
+// Whether the close-up's drawing has the trait that this word names.
+fn is_drawn(tab: BrowserTab, word: Str) -> Bool {
+  if word == "ringed" or word == "bare" {
+    return (tab.count(css(".specimen .ring")) == 1) == (word == "ringed")
+  }
+
+  tab.count(css(".specimen .figure [class*='-{word}']")) > 0
+}
+
+// Answers the key as a careful person would, going only by the drawing.
+pub fn work_through_key(tab: BrowserTab) {
+  while tab.count(css(".lead")) > 0 {
+    if tab.count(css(".lead:disabled")) > 0 { tab.click("Turn it over") }
+    fitting = tab.texts(css(".lead")).filter(answer => {
+      answer.lower_ascii()
+        .replace(",", "")
+        .words()
+        .list()
+        .any(word => word != "or" and is_drawn(tab, word))
+    })
+
+    expect fitting.size == 1
+    tab.click(fitting[0])
+  }
+}
+
+pub fn name_it(tab: BrowserTab, id: Int) {
+  tab.press_in(mushroom(id), "enter")
+  work_through_key(tab)
+  tab.click("Write it in the notebook")
+}

@@ -54,13 +54,22 @@ fn Cap.facing(self, down: F64, round: F64) -> F64 {
   slant.x * @pitch.sin() - slant.y * round.cos() * @pitch.cos()
 }
 
-// The cap seen edge on, overlaid with a stack of its circles.
+// The surface's horizon, overlaid with a stack of its circles.
 pub fn Cap.silhouette(self) -> Text {
-  levels = one_way(28, down => @profile(down))
-  right = levels.map(level => @project(level, pi / 2.0))
+  right = one_way(40, down => @horizon(down))
   left = right.map(point => Point { x: -point.x, y: point.y })
-  circles = right.map(edge => oval(Point { y: edge.y }, edge.x, edge.x * @pitch.sin().abs()))
+  circles = one_way(20, down => @project(@profile(down), pi / 2.0)).map(edge => {
+    oval(Point { y: edge.y }, edge.x, edge.x * @pitch.sin().abs())
+  })
+
   polygon(left + right.reversed()) + circles.join("")
+}
+
+// Where the circle that's this far down turns away from the eye, on the right.
+fn Cap.horizon(self, down: F64) -> Point {
+  slant = @slant(down)
+  cosine = slant.x * @pitch.tan() / min(slant.y, -0.001)
+  @project(@profile(down), cosine.clamp(-1.0, 1.0).acos())
 }
 
 pub fn Cap.marks(self, marks: Marks) -> Text {
@@ -76,7 +85,7 @@ pub fn Cap.marks(self, marks: Marks) -> Text {
 fn Cap.spot(self, number: Int) -> Text {
   down = 0.08 + 0.82 * (F64(number) / 33.0).pow(0.62)
   round = 2.39996 * F64(number)
-  if @facing(down, round) < 0.14 { return "" }
+  if @facing(down, round) < 0.2 { return "" }
 
   size = 4.6 + F64(number * 7 % 4)
   along = @project(@slant(down), round) * size
@@ -103,7 +112,7 @@ fn Cap.streak(self, number: Int) -> Text {
 // Draws the visible part of a line on the surface, whose points are given as how far round and
 // down.
 fn Cap.trace(self, points: [Point]) -> Text {
-  seen = points.filter(point => @facing(point.y, point.x) > 0.06)
+  seen = points.filter(point => @facing(point.y, point.x) > 0.17)
   line(seen.map(point => @project(@profile(point.y), point.x)))
 }
 

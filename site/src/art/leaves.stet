@@ -16,16 +16,18 @@ fn half_leaf(kind: TreeKind) -> List<(F64, F64)> {
       (0.03, -1.1), (0.06, -0.7), (0.58, -0.55), (0.14, -0.3), (0.6, -0.2), (0.8, 0.1), (0.14, 0.1),
       (0.6, 0.36), (0.6, 0.62), (0.12, 0.5), (0.3, 0.95),
     ]
-    :pine => [(0.06, -1.0), (0.5, 1.0), (0.36, 1.0), (0.0, -0.6)]
+    :pine => [(0.06, -1.0), (0.44, 1.0), (0.34, 1.0), (0.0, -0.7)]
   }
 }
 
 pub fn leaf(kind: TreeKind, middle: Point, size: F64, angle: F64) -> Text {
   right = half_leaf(kind).map(((across, along)) => Point { x: across, y: -along })
   left = right.reversed().map(point => Point { x: -point.x, y: point.y })
-  tip: List<Point> = if kind == :pine { [] } else { [Point { y: -1.0 }] }
+
+  // The tip is given twice, so that it stays sharp when the other corners are rounded.
+  tip = List.filled(if kind == :pine { 0 } else { 2 }, Point { y: -1.0 })
   points = (right + tip + left).map(point => middle + point.turned(angle) * size)
-  if kind == :oak { blob(points) } else { polygon(points) }
+  if kind is :maple | :pine { polygon(points) } else { blob(points) }
 }
 
 // Trees are drawn for roots of this reach, and then scaled to their own.

@@ -11,6 +11,14 @@ pub data Lead { traits: List<Trait>, rest: Key }
 
 pub fn Lead.fits(self, look: Look) -> Bool { @traits.any(wanted => look.has(wanted)) }
 
+// The names at the ends of the branches, from first to second.
+pub fn Key.kinds(self) -> List<Species> {
+  match self {
+    :name(kind) => [kind]
+    :fork(fork) => fork.first.rest.kinds() + fork.second.rest.kinds()
+  }
+}
+
 // Every name that someone could reach by giving only answers that are true of `look`.
 pub spec fn names_reached(key: Key, look: Look) -> [Species] {
   match key {

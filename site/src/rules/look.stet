@@ -53,6 +53,24 @@ pub fn Look.trait_of(self, feature: Feature) -> Trait {
 
 pub fn Look.has(self, wanted: Trait) -> Bool { @trait_of(wanted.feature()) == wanted }
 
+// The same look, but for one trait.
+pub fn Look.given(self, changed: Trait) -> Look {
+  claim result.has(changed)
+
+  var look = self
+  match changed {
+    :shape(shape) => look.top.shape = shape
+    :marks(marks) => look.top.marks = marks
+    :stem(stem) => look.top.stem = stem
+    :foot(foot) => look.top.foot = foot
+    :color(color) => look.top.color = color
+    :texture(texture) => look.underside.texture = texture
+    :tint(tint) => look.underside.tint = tint
+  }
+
+  look
+}
+
 // A feature in which two different looks differ. It's underneath only if their tops are alike.
 pub fn Look.difference(self, other: Look) -> Feature {
   require self != other

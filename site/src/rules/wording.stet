@@ -1,5 +1,6 @@
 // Puts what the walker notices into words.
 import ./habit { Conditions }
+import ./key { Lead }
 import ./look { Top, Underside }
 
 // Gives "a", "a or b", or "a, b or c".
@@ -23,6 +24,10 @@ pub fn rain(days_since: Int) -> Text {
     1 => "rained yesterday"
     else => "rained {days_since} days ago"
   }
+}
+
+pub fn answer(lead: Lead) -> Text {
+  capitalized(listed(lead.traits.map(one => one.word()), "or"))
 }
 
 pub fn top(seen: Top) -> Text {

@@ -1,6 +1,7 @@
 // The mushroom that the walker is kneeling at, and how far she has tilted its cap.
 import ../rules/forest { Mushroom }
 import ./gaze
+import ./keying
 import ./walk
 
 // At this tilt, enough of the underside shows to answer a question about it.
@@ -21,6 +22,7 @@ pub fn kneel_at(chosen: Mushroom) {
   @mushroom = chosen
   @has_seen_underside = false
   set_tilt(0.0)
+  keying.go_back_to(0)
   gaze.close_in_on(chosen.place)
 }
 

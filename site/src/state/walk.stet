@@ -2,8 +2,8 @@
 import json { Json }
 import storage
 import ../art/relief { Relief }
-import ../rules/finds { Entry }
-import ../rules/forest { Forest, ForestNumber }
+import ../rules/finds { Entry, Find, read_entries }
+import ../rules/forest { Forest, ForestNumber, Mushroom }
 import ../rules/weather { Day, last_day }
 
 // Everyone begins here, since its first view has every kind of tree and every color of cap.
@@ -21,5 +21,17 @@ pub live forest = Forest(@number)
 pub live relief = Relief(@forest.land.terrain)
 pub live days_since_rain = @forest.land.weather.days_since_rain(@day)
 pub live mushrooms = @forest.up_on(@day)
+pub live finds = read_entries(@forest, @journal.value.entries)
+
+pub fn find_of(mushroom: Mushroom) -> Find? {
+  @finds.first_where(find => find.mushroom.id == mushroom.id)
+}
+
+pub fn write_down(mushroom: Mushroom) {
+  (found_in, entry) = (@number, Entry { mushroom: mushroom.id, day: @day })
+
+  // Another tab may have just left for a different forest.
+  @journal.change(it => if it.forest == found_in { it.entries.push(entry) })
+}
 
 pub fn come_back_tomorrow() { @journal.change(it => it.day = min(it.day + 1, last_day)) }

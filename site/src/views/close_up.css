@@ -13,7 +13,7 @@ header { justify-content: space-between; align-items: start }
 header button { flex: none }
 footer { justify-self: center; width: min(100%, 26rem) }
 label { flex: 1; gap: 0; font-size: .875rem; font-weight: normal; color: inherit }
-input { --primary: var(--gold); width: 100%; accent-color: var(--gold) }
+input { --primary: var(--gold); --primary-text: var(--gold); --ring: var(--gold); width: 100%; accent-color: var(--gold) }
 
 .specimen {
   --outline: .9px;

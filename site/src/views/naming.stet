@@ -1,0 +1,82 @@
+// Working through the key, from the first question to a name in the notebook.
+import icons { Icon }
+import ../rules/forest { Mushroom }
+import ../rules/key { Fork, Lead }
+import ../rules/species { Species }
+import ../rules/wording
+import ../state/keying
+import ../state/specimen
+import ../state/walk
+import ./sketches { Plate, TraitSketch }
+
+pub view Naming(mushroom: Mushroom) {
+  <section class="naming" aria-label="The key">
+    if walk.find_of(mushroom) is some(find) {
+      <h2 tabindex="-1" autofocus>{find.mushroom.species.name}</h2>
+    } else {
+      match keying.here {
+        :fork(fork) => <Question fork={fork} key={keying.answers.size}/>
+        :name(kind) => <Verdict kind={kind} mushroom={mushroom}/>
+      }
+      <Trail/>
+    }
+  </section>
+}
+
+view Question(fork: Fork) {
+  live is_hidden = fork.feature.is_underneath and not specimen.has_seen_underside
+
+  if keying.mistaken_for is some(kind) {
+    <p class="slip" role="alert">
+      "It isn’t the {kind.name}, which has {kind.look.trait_of(fork.feature).phrase()}. Look again."
+    </p>
+  }
+  <hgroup>
+    <p class="eyebrow">"The key · question {keying.answers.size + 1}"</p>
+    <h2 tabindex="-1" autofocus>{fork.feature.question}</h2>
+  </hgroup>
+  <div class="leads">
+    <Answer lead={fork.first} disabled={@is_hidden}/>
+    <Answer lead={fork.second} disabled={@is_hidden}/>
+  </div>
+  if @is_hidden {
+    <p class="nudge">
+      "Two kinds look just alike from above. Tilt the cap to tell this one from its double."
+    </p>
+  }
+}
+
+view Answer(lead: Lead, ...button) {
+  <button class="plain lead" on.click={keying.answer(lead)} ...>
+    <span class="sketches">
+      for shown in lead.traits key shown.word() { <TraitSketch shown={shown}/> }
+    </span>
+    <span>{wording.answer(lead)}</span>
+  </button>
+}
+
+view Verdict(kind: Species, mushroom: Mushroom) {
+  <hgroup>
+    <p class="eyebrow">"The key says"</p>
+    <h2 tabindex="-1" autofocus>{kind.name}</h2>
+  </hgroup>
+  <Plate look={kind.look}/>
+  <button class="primary" on.click={keying.write_down(mushroom)}>
+    <Icon name={icons.pencil}/>"Write it in the notebook"
+  </button>
+}
+
+view Trail() {
+  if not keying.answers.is_empty() {
+    <ol class="trail" aria-label="Your answers">
+      for i, lead in keying.answers key i {
+        <li>
+          <span>"{lead.traits[0].feature().question} "<b>{wording.answer(lead)}</b></span>
+          <button class="link" aria-label="Change answer {i + 1}" on.click={keying.go_back_to(i)}>
+            "Change"
+          </button>
+        </li>
+      }
+    </ol>
+  }
+}
