@@ -72,3 +72,19 @@ test "a mushroom that's been named stays named, after a reload too" {
   expect tab.texts(css(".naming h2")) == ["Poacher’s Mizzle"]
   expect tab.count(css(".lead")) == 0
 }
+
+test "the small key counts the kinds that are left, and traces the way taken" {
+  tab = open_forest()
+  tab.click(mushroom(129))
+  tab.click("Turn it over")
+  var counts = tab.texts(css(".progress figcaption"))
+  for answer in ["Rounded", "Plain", "Ripples"] {
+    tab.click(answer)
+    counts += tab.texts(css(".progress figcaption"))
+  }
+
+  expect counts == ["12", "6", "2", "1"].map(count => "{count} of 12 kinds left")
+  expect tab.count(css(".twig.taken")) == 4 and tab.count(css(".twig.ahead")) == 0
+  expect tab.count(css(".ending:not(.ruled-out)")) == 1
+  expect tab.count(css(".ending:not(.ruled-out):has(.color-ivory) .texture-ripples")) == 1
+}

@@ -7,6 +7,7 @@ import ../rules/wording
 import ../state/keying
 import ../state/specimen
 import ../state/walk
+import ./progress { Progress }
 import ./sketches { Plate, TraitSketch }
 
 pub view Naming(mushroom: Mushroom) {
@@ -19,6 +20,7 @@ pub view Naming(mushroom: Mushroom) {
         :name(kind) => <Verdict kind={kind} mushroom={mushroom}/>
       }
       <Trail/>
+      <Progress/>
     }
   </section>
 }
