@@ -30,5 +30,8 @@ fn twigs_from(parent: Point, key: Key, first_column: Int) -> List<Twig> {
 // A fork sits over the middle of its names, and higher the more of them it has.
 fn position(key: Key, first_column: Int) -> Point {
   count = F64(key.kinds().size)
-  Point { x: (F64(first_column) + count / 2.0) * column_width, y: tree_height - 32.0 * count.log2() }
+  Point {
+    x: (F64(first_column) + count / 2.0) * column_width,
+    y: tree_height - 32.0 * count.log2(),
+  }
 }

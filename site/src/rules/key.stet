@@ -28,26 +28,29 @@ pub spec fn names_reached(key: Key, look: Look) -> [Species] {
   }
 }
 
-pub fn build(kinds: [Species]) -> Key {
+// `asked` has the features that earlier forks were about.
+pub fn build(kinds: [Species], asked: [Feature] = []) -> Key {
   proved require kinds.size > 0 and look_different(kinds)
   claim every kind in kinds { names_reached(result, kind.look) == [kind] }
   claim terminates
   decreases kinds.size
 
-  split = best_split(kinds) else return :name(kinds[0])
+  split = best_split(kinds, asked) else return :name(kinds[0])
   feature = split.feature()
+  now_asked = asked + [feature]
   having = kinds.filter(kind => kind.look.has(split))
   lacking = kinds.filter(kind => not kind.look.has(split))
   :fork(Fork {
     feature,
-    first: Lead { traits: [split], rest: build(having) },
-    second: Lead { traits: traits_among(lacking, feature), rest: build(lacking) },
+    first: Lead { traits: [split], rest: build(having, asked: now_asked) },
+    second: Lead { traits: traits_among(lacking, feature), rest: build(lacking, asked: now_asked) },
   })
 }
 
 // Picks the trait to ask about, or none if there's only one look left. It asks what can be seen
-// from above for as long as that helps, and halves the species as nearly as it can.
-fn best_split(kinds: [Species]) -> Trait? {
+// from above for as long as that helps, tries not to repeat a question, and then halves the species
+// as nearly as it can.
+fn best_split(kinds: [Species], asked: [Feature]) -> Trait? {
   proved require kinds.size > 0
   claim if result is some(split) {
     divides(split, kinds)
@@ -60,7 +63,9 @@ fn best_split(kinds: [Species]) -> Trait? {
   for feature in Feature.all {
     for kind in kinds {
       split = kind.look.trait_of(feature)
-      if divides(split, kinds) and cost(split, kinds) < cost(best, kinds) { best = split }
+      if divides(split, kinds) and cost(split, kinds, asked) < cost(best, kinds, asked) {
+        best = split
+      }
     }
   }
 
@@ -71,9 +76,9 @@ fn divides(split: Trait, kinds: [Species]) -> Bool {
   kinds.any(kind => kind.look.has(split)) and kinds.any(kind => not kind.look.has(split))
 }
 
-fn cost(split: Trait, kinds: [Species]) -> (Bool, Int) {
+fn cost(split: Trait, kinds: [Species], asked: [Feature]) -> (Bool, Bool, Int) {
   having = kinds.count(kind => kind.look.has(split))
-  (split.feature().is_underneath, max(having, kinds.size - having))
+  (split.feature().is_underneath, asked.has(split.feature()), max(having, kinds.size - having))
 }
 
 fn traits_among(kinds: [Species], feature: Feature) -> List<Trait> {

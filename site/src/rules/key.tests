@@ -52,3 +52,9 @@ test "exactly one answer fits at each fork, and the last gives the right name" (
     expect here == :name(specimen)
   }
 }
+
+test "the key asks about something new if it can" {
+  ringed = named("C", kind("C", :pointed, :gills).look.given(:stem(:ringed)))
+  kinds = [kind("A", :flat, :gills), kind("B", :tall, :gills), ringed]
+  expect outline(build(kinds)) == "(flat: A | tall/pointed: (bare: B | ringed: C))"
+}

@@ -18,7 +18,11 @@ pub view Progress() {
     <svg viewBox="0 0 {F64(@kinds.size) * column_width} {tree_height + 64.0}" aria-hidden="true">
       for i, twig in @branches key i { <path class="twig {standing(twig)}" d={twig.path}/> }
       for i, kind in @kinds {
-        <g class="ending" class.ruled-out={not @remaining.has(kind)} transform="translate({(F64(i) + 0.5) * column_width} {tree_height})">
+        <g
+          class="ending"
+          class.ruled-out={not @remaining.has(kind)}
+          transform="translate({(F64(i) + 0.5) * column_width} {tree_height})"
+        >
           <g transform="translate(0 37) scale(.155)"><Figure look={kind.look}/></g>
           <g transform="translate(0 52) scale(.11)"><Disc underside={kind.look.underside}/></g>
         </g>
