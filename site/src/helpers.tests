@@ -13,6 +13,12 @@ pub fn open_forest(journal: Str? = none) -> BrowserTab {
   tab
 }
 
+// A saved journal for the first forest, whose finds are each a mushroom's number and a day.
+pub fn journal_of(day: Int, finds: [(Int, Int)]) -> Text {
+  entries = finds.map(((id, found_on)) => "\{\"mushroom\": {id}, \"day\": {found_on}}")
+  "\{\"day\": {day}, \"entries\": [{entries.join(", ")}]}"
+}
+
 // The point of the forest that's drawn in the middle of the window onto it, and the pixels to a
 // unit.
 pub fn view_of(tab: BrowserTab) -> (F64, F64, F64) {

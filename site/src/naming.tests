@@ -1,5 +1,5 @@
 import test_tabs { css, role }
-import ./helpers { mushroom, name_it, open_forest, work_through_key }
+import ./helpers { journal_of, mushroom, name_it, open_forest, work_through_key }
 import ./rules/forest { Forest }
 
 with test_tabs
@@ -8,7 +8,7 @@ test "answering from the drawing leads each of the twelve kinds to its own name"
   set_time_limit(120s)
   forest = Forest(70)
   day = each(1, 4)
-  tab = open_forest(journal: "\{\"day\": {day}}")
+  tab = open_forest(journal: journal_of(day, []))
   tab.click("Kneel")
   for kind in forest.guide.kinds {
     found = forest.up_on(day).first_where(one => one.species == kind) else continue

@@ -69,6 +69,7 @@ pub fn Hunch.says_where(self) -> Bool {
 
 // The map is shaded in squares of this size.
 pub const square_size = 50
+pub const square_count = (forest_width / square_size) * (forest_height / square_size)
 
 pub fn square_of(place: Place) -> (Int, Int) { (place.x / square_size, place.y / square_size) }
 

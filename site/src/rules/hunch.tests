@@ -43,5 +43,5 @@ test "the shading shrinks with each companion, to under a tenth of the map" {
     shaded = fewer
   }
 
-  expect shaded < square_middles().size / 10
+  expect shaded < square_count / 10
 }

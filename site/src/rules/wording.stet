@@ -1,5 +1,6 @@
 // Puts what the walker notices into words.
-import ./habit { Conditions }
+import ./habit { Aspect, Conditions, Need }
+import ./hunch { Hunch }
 import ./key { Lead }
 import ./look { Top, Underside }
 
@@ -28,6 +29,41 @@ pub fn rain(days_since: Int) -> Text {
 
 pub fn answer(lead: Lead) -> Text {
   capitalized(listed(lead.traits.map(one => one.word()), "or"))
+}
+
+// What a hunch has left possible, such as "Under birch or pine". It's none if that's everything.
+pub fn belief(hunch: Hunch, aspect: Aspect) -> Text? {
+  if hunch.is_open(aspect) { return none }
+  choices = listed(hunch.about(aspect).map(need => need_word(need)), "or")
+  match aspect {
+    :tree => "Under {choices}"
+    :slope => "On {choices} slopes"
+    :dampness => "In {choices} ground"
+    :flush => "{choices} days after rain"
+  }
+}
+
+fn need_word(need: Need) -> Text {
+  match need {
+    :tree(kind) => kind.name
+    :slope(slope) => slope.name
+    :dampness(dampness) => dampness.name
+    :flush(flush) => "{flush.first}–{flush.last}"
+  }
+}
+
+pub table puzzle(aspect: Aspect) -> Str {
+  :tree     => "Under which tree?"
+  :slope    => "On which slopes?"
+  :dampness => "In how damp a place?"
+  :flush    => "How long after rain?"
+}
+
+pub table likeness(aspect: Aspect) -> Str {
+  :tree     => "Same tree as the"
+  :slope    => "Same slopes as the"
+  :dampness => "Same dampness as the"
+  :flush    => "Same days as the"
 }
 
 pub fn top(seen: Top) -> Text {

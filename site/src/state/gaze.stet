@@ -54,6 +54,10 @@ pub fn kneel_or_stand() {
   glide_to(Camera { ..@goal, zoom: if @is_kneeling { 1.0 } else { kneeling_zoom } })
 }
 
+pub fn walk_to(place: Place) {
+  glide_to(Camera { ..@goal, x: F64(place.x), y: F64(place.y) })
+}
+
 pub fn close_in_on(place: Place) {
   @left_behind = @goal
   glide_to(Camera { x: F64(place.x), y: F64(place.y), zoom: closest })

@@ -4,6 +4,7 @@ import storage
 import ../art/relief { Relief }
 import ../rules/finds { Entry, Find, read_entries }
 import ../rules/forest { Forest, ForestNumber, Mushroom }
+import ../rules/hunch { hunch_about }
 import ../rules/weather { Day, last_day }
 
 // Everyone begins here, since its first view has every kind of tree and every color of cap.
@@ -22,6 +23,7 @@ pub live relief = Relief(@forest.land.terrain)
 pub live days_since_rain = @forest.land.weather.days_since_rain(@day)
 pub live mushrooms = @forest.up_on(@day)
 pub live finds = read_entries(@forest, @journal.value.entries)
+pub live hunch = hunch_about(@forest.rarest, @forest, @finds)
 
 pub fn find_of(mushroom: Mushroom) -> Find? {
   @finds.first_where(find => find.mushroom.id == mushroom.id)

@@ -7,3 +7,4 @@
 .reading { display: flex; flex-wrap: wrap; gap: .1rem 1.1rem; margin: 0; list-style: none }
 .reading li { display: flex; align-items: center; gap: .4rem; margin: 0; white-space: nowrap }
 .reading :global(svg) { color: var(--gold) }
+.promising, .reading .promising :global(svg) { color: #e2c4ff }

@@ -36,5 +36,10 @@ pub view Reading(place: Place) {
     <li>
       <Icon name={icons.droplets}/>{wording.capitalized("{@here.ground.dampness.name} ground")}
     </li>
+    if walk.hunch.says_where() and walk.hunch.fits_place(@here) {
+      <li class="promising">
+        <Icon name={icons.sparkles}/>"Might suit the {walk.forest.rarest.name}"
+      </li>
+    }
   </ul>
 }

@@ -1,0 +1,44 @@
+// What the notebook believes about where and when a kind grows.
+import icons { Icon }
+import ../rules/habit { Aspect }
+import ../rules/hunch { hunch_about }
+import ../rules/species { Species }
+import ../rules/wording
+import ../state/walk
+import ./sketches { Portrait, UnderView }
+
+pub view Habits(kind: Species) {
+  live hunch = hunch_about(kind, walk.forest, walk.finds)
+  live sayings = walk.forest.sayings.filter(_ => kind == walk.forest.rarest)
+
+  <ul class="habits" aria-label="Habits of the {kind.name}">
+    for aspect in Aspect.all {
+      belief = wording.belief(@hunch, aspect)
+      saying = @sayings.first_where(one => one.aspect == aspect)
+      <li class.known={belief is not none}>
+        <AspectIcon aspect={aspect}/>
+        <div>
+          <b>{belief else wording.puzzle(aspect)}</b>
+          if saying is some(said) {
+            <small>"{wording.likeness(aspect)} {said.companion.name}"</small>
+          }
+        </div>
+        if saying is some(said) {
+          <Portrait look={said.companion.look}/>
+          <UnderView underside={said.companion.look.underside}/>
+        }
+      </li>
+    }
+  </ul>
+}
+
+view AspectIcon(aspect: Aspect) {
+  live icon = match aspect {
+    :tree => icons.trees
+    :slope => icons.mountain
+    :dampness => icons.droplets
+    :flush => icons.cloud_rain
+  }
+
+  <span class="mark"><Icon name={@icon}/></span>
+}

@@ -1,0 +1,30 @@
+// The notebook's first page: the map, and the search for the rarest kind.
+import ../state/gaze
+import ../state/walk
+import ./habits { Habits }
+import ./map { ForestMap }
+import ./sketches { Portrait }
+
+pub view Hunt() {
+  live rarest = walk.forest.rarest
+  live first_find = walk.finds.first_where(find => find.mushroom.species == @rarest)
+
+  <ForestMap sought={@rarest} pins={walk.finds} on.choose={gaze.walk_to(value)}/>
+  <section class="quarry">
+    <header>
+      <Portrait look={@rarest.look}/>
+      <div>
+        <p class="eyebrow">"The rarest kind"</p>
+        <h2>{@rarest.name}</h2>
+        <p class="advice">
+          if @first_find is some(find) {
+            "You found it on day {find.day}."
+          } else {
+            "It hides under the leaves, so kneel to look for it. Find these four kinds to learn where and when."
+          }
+        </p>
+      </div>
+    </header>
+    <Habits kind={@rarest}/>
+  </section>
+}

@@ -1,0 +1,28 @@
+.map { margin: 0 }
+.sheet { position: relative; overflow: clip; border-radius: .4rem; box-shadow: 0 0 0 1px #5b3f1455, 0 2px 5px #5b3f1433 }
+.chart { display: block; width: 100%; cursor: crosshair; will-change: transform }
+
+.veil { fill: var(--page); fill-opacity: .55 }
+.tree { fill: var(--middle); fill-opacity: .85 }
+
+.shading { opacity: .62; animation: appear .8s }
+.rim { stroke: var(--hunch); stroke-width: 22 }
+.wash { fill: #c9a0ff }
+
+.pin { stroke: var(--ink); stroke-width: 9; stroke-linejoin: round }
+.stalk { fill: #fffaea }
+.head { fill: var(--skin) }
+
+.viewfinder { position: absolute; border: 1.5px solid var(--ink); border-radius: 3px; pointer-events: none; will-change: left }
+
+figcaption { margin-top: .4rem; font-size: .875rem; line-height: 1.25; color: var(--faded-ink) }
+
+.swatch {
+  display: inline-block;
+  width: .75em;
+  height: .75em;
+  margin-right: .4em;
+  border: 1.5px solid var(--hunch);
+  border-radius: 50%;
+  background: #c9a0ff;
+}
