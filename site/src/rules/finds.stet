@@ -9,6 +9,7 @@ pub data Entry { mushroom: Int, day: Day }
 pub Entry is Json
 
 pub type Find {
+  pub readonly number: Int,
   pub readonly mushroom: Mushroom,
   pub readonly day: Day,
   pub readonly conditions: Conditions,
@@ -24,6 +25,7 @@ pub fn read_entries(forest: Forest, entries: [Entry]) -> List<Find> {
     if not forest.is_up(mushroom, entry.day) { continue }
     if finds.any(find => find.mushroom.id == mushroom.id) { continue }
     finds.push(Find {
+      number: finds.size + 1,
       mushroom,
       day: entry.day,
       conditions: forest.land.conditions(mushroom.place, entry.day),

@@ -49,7 +49,7 @@ fn clash(a: Species, b: Species) -> Bool {
   a.name == b.name
     or a.family == b.family
     or a.look.top.color == b.look.top.color
-    or a.name.cut(' ').0 == b.name.cut(' ').0
+    or a.epithet() == b.epithet()
 }
 
 fn draw_pair(habits: (Habit, Habit), first_epithets: [Text], edit rng: Rng) -> (Species, Species) {

@@ -1,5 +1,6 @@
 // The mushroom that the walker is kneeling at, and how far she has tilted its cap.
 import ../rules/forest { Mushroom }
+import ../rules/place { Place }
 import ./gaze
 import ./keying
 import ./walk
@@ -31,6 +32,12 @@ pub fn step_back() {
   @mushroom = none
   gaze.draw_back()
   Window.focus("woods")
+}
+
+// Leaves any mushroom that she's at, and goes somewhere else.
+pub fn walk_to(place: Place) {
+  step_back()
+  gaze.walk_to(place)
 }
 
 pub fn set_tilt(to: F64) {

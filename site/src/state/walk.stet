@@ -5,6 +5,7 @@ import ../art/relief { Relief }
 import ../rules/finds { Entry, Find, read_entries }
 import ../rules/forest { Forest, ForestNumber, Mushroom }
 import ../rules/hunch { hunch_about }
+import ../rules/species { Species }
 import ../rules/weather { Day, last_day }
 
 // Everyone begins here, since its first view has every kind of tree and every color of cap.
@@ -23,10 +24,15 @@ pub live relief = Relief(@forest.land.terrain)
 pub live days_since_rain = @forest.land.weather.days_since_rain(@day)
 pub live mushrooms = @forest.up_on(@day)
 pub live finds = read_entries(@forest, @journal.value.entries)
+pub live kinds_found = Set.of(@finds.map(find => find.mushroom.species.name)).size
 pub live hunch = hunch_about(@forest.rarest, @forest, @finds)
 
 pub fn find_of(mushroom: Mushroom) -> Find? {
   @finds.first_where(find => find.mushroom.id == mushroom.id)
+}
+
+pub fn finds_of(kind: Species) -> List<Find> {
+  @finds.filter(find => find.mushroom.species == kind)
 }
 
 pub fn write_down(mushroom: Mushroom) {

@@ -33,9 +33,16 @@ input { --primary: var(--gold); --primary-text: var(--gold); --ring: var(--gold)
 .bed path { stroke: #2a1a08; stroke-opacity: .3; stroke-width: .8; stroke-linejoin: round }
 .shadow { fill: #140e04; fill-opacity: .35 }
 
+/* Night falls round the rarest kind, once it has been named. */
+.enchanted { background: radial-gradient(45% 45% at 50% 42%, #b79cff99, #120c33f0) }
+.enchanted .bed { filter: brightness(.5) saturate(.7) }
+.firefly { fill: url(#firefly) }
+
 @media (prefers-reduced-motion: no-preference) {
   .close-up { animation: appear .6s }
+  .firefly { animation: wander 3.5s ease-in-out infinite alternate }
   .specimen { animation: approach .6s cubic-bezier(.2, .7, .3, 1) }
 }
 
-@keyframes approach { from { translate: 0 25% ; scale: .7 } }
+@keyframes approach { from { translate: 0 25%; scale: .7 } }
+@keyframes wander { to { translate: 6px -16px; opacity: .15 } }

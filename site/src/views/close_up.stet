@@ -25,12 +25,14 @@ pub view CloseUp(mushroom: Mushroom) {
     ""
   }
 
+  live is_triumph = mushroom.species == walk.forest.rarest and walk.find_of(mushroom) is not none
+
   fn drag(event: PointerEvent) {
     motion = @pointers.move(event) else return
     specimen.set_tilt(specimen.tilt - 100.0 * motion.dy / (full_drag * max(event.height, 1.0)))
   }
 
-  <div class="close-up">
+  <div class="close-up" class.enchanted={@is_triumph}>
     <header>
       <button class="plaque" on.click={specimen.step_back()}>
         <Icon name={icons.arrow_left}/>"Step back"
@@ -51,6 +53,7 @@ pub view CloseUp(mushroom: Mushroom) {
       <Figure look={@look} tilt={specimen.tilt}/>
       <use href="#plant-grass" transform="translate(-24 9) scale(1.1)"/>
       <use href="#plant-grass" transform="translate(22 11) scale(-.8 .8)"/>
+      if @is_triumph { <Fireflies/> }
     </svg>
     <footer class="plaque">
       <label>
@@ -69,6 +72,24 @@ pub view CloseUp(mushroom: Mushroom) {
       </button>
     </footer>
   </div>
+}
+
+view Fireflies() {
+  <radialGradient id="firefly">
+    <stop offset=".2" stop-color="#fffbd8"/>
+    <stop offset=".35" stop-color="#ffe27a" stop-opacity=".5"/>
+    <stop offset="1" stop-color="#ffe27a" stop-opacity="0"/>
+  </radialGradient>
+  for i in 0..36 {
+    place = polar(60.0 + 3.4 * F64(i), 2.39996 * F64(i))
+    <circle
+      class="firefly"
+      cx={place.x}
+      cy={place.y * 0.7 - 110.0}
+      r={3 + i % 3 * 2}
+      style.animation-delay="{-i * 370}ms"
+    />
+  }
 }
 
 // The patch of floor that it grows from, with the plants and the leaves that belong there.

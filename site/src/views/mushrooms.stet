@@ -30,6 +30,13 @@ pub view Mushrooms(on.press: Mushroom) {
 // A mushroom with a young one or two. They all spring from the same point.
 view Tuft(mushroom: Mushroom, on.press) {
   live color = mushroom.species.look.top.color.name
+  live find = walk.find_of(mushroom)
+  live label = if @find is some(known) {
+    "{mushroom.species.name}, find {known.number}"
+  } else {
+    "A mushroom with {wording.top(mushroom.species.look.top)}"
+  }
+
   live lean = if mushroom.id % 2 == 0 { 1 } else { -1 }
 
   <g
@@ -37,7 +44,7 @@ view Tuft(mushroom: Mushroom, on.press) {
     data-id={mushroom.id}
     transform="translate({mushroom.place.x} {mushroom.place.y})"
     role="button"
-    aria-label="A mushroom with {wording.top(mushroom.species.look.top)}"
+    aria-label={@label}
     tabindex={if gaze.goal_extent.holds(mushroom.place) { 0 } else { -1 }}
     on.pointerdown={on.press()}
     on.keydown.enter.prevent={specimen.kneel_at(mushroom)}
@@ -53,5 +60,12 @@ view Tuft(mushroom: Mushroom, on.press) {
       }
       <use href="#tuft-{@color}" transform="rotate({-5 * @lean}) scale(.2)"/>
     </g>
+    if @find is not none {
+      <g class="tag">
+        <title>{mushroom.species.name}</title>
+        <rect x="-27" y="5" width="54" height="14" rx="3"/>
+        <text y="15.2">{mushroom.species.epithet()}</text>
+      </g>
+    }
   </g>
 }

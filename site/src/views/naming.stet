@@ -7,13 +7,14 @@ import ../rules/wording
 import ../state/keying
 import ../state/specimen
 import ../state/walk
+import ./entry { Entry }
 import ./progress { Progress }
 import ./sketches { Plate, TraitSketch }
 
 pub view Naming(mushroom: Mushroom) {
   <section class="naming" aria-label="The key">
     if walk.find_of(mushroom) is some(find) {
-      <h2 tabindex="-1" autofocus>{find.mushroom.species.name}</h2>
+      <Entry find={find}/>
     } else {
       match keying.here {
         :fork(fork) => <Question fork={fork} key={keying.answers.size}/>
