@@ -1,5 +1,5 @@
 import ./state/specimen
-import ./views/hunt { Hunt }
+import ./views/notebook { Notebook }
 import ./views/naming { Naming }
 import ./views/scenery { Stencils }
 import ./views/stage { Stage }
@@ -13,7 +13,7 @@ view Page() {
         <h1>"Under the Right Tree"</h1>
         <p>"Every species here is invented. Never use this page to judge a real mushroom."</p>
       </header>
-      if specimen.mushroom is some(mushroom) { <Naming mushroom={mushroom}/> } else { <Hunt/> }
+      if specimen.mushroom is some(mushroom) { <Naming mushroom={mushroom}/> } else { <Notebook/> }
     </aside>
   </main>
 }

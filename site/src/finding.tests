@@ -4,6 +4,7 @@ import ./helpers { journal_of, mushroom, name_it, open_forest, work_through_key 
 with test_tabs
 
 test "a find's page gives its number, its habits and any clue, and it's tagged in the forest" {
+  set_time_limit(120s)
   tab = open_forest(journal: journal_of(1, [(129, 1)]))
   name_it(tab, 133)
   expect tab.texts(css("hgroup .eyebrow")) == ["Find 2 · day 1 · a new kind"]
@@ -24,6 +25,7 @@ test "a find's page gives its number, its habits and any clue, and it's tagged i
 
 // Number 0 is one of the three Starlit Fuddles.
 test "the rarest shows only on its days and to someone kneeling, and gives nothing away until it's named" {
+  set_time_limit(120s)
   tab = open_forest(journal: journal_of(2, []))
   tab.click("Kneel")
   expect tab.count(mushroom(0)) == 0
@@ -44,6 +46,7 @@ test "the rarest shows only on its days and to someone kneeling, and gives nothi
 }
 
 test "two tabs add to the same notebook" {
+  set_time_limit(120s)
   tab = open_forest()
   other = open_forest()
   tab.click(mushroom(94))

@@ -17,14 +17,14 @@ pub data Underside { texture: Texture, tint: Tint }
 
 pub data Look { top: Top, underside: Underside }
 
-pub table Feature | question: Str                        | is_underneath: Bool {
-  shape           | "What shape is the cap?"             | false
-  marks           | "How is the cap marked?"             | false
-  stem            | "Is there a ring on the stem?"       | false
-  foot            | "What is the foot of the stem like?" | false
-  color           | "What color is the cap?"             | false
-  texture         | "What is under the cap?"             | true
-  tint            | "What color is the underside?"       | true
+pub table Feature | part: Str | question: Str                        | is_underneath: Bool {
+  shape           | "Cap"     | "What shape is the cap?"             | false
+  marks           | "Cap"     | "How is the cap marked?"             | false
+  stem            | "Stem"    | "Is there a ring on the stem?"       | false
+  foot            | "Foot"    | "What is the foot of the stem like?" | false
+  color           | "Cap"     | "What color is the cap?"             | false
+  texture         | "Beneath" | "What is under the cap?"             | true
+  tint            | "Beneath" | "What color is the underside?"       | true
 }
 
 // One way that a feature can be, such as a pointed cap.

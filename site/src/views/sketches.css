@@ -7,12 +7,11 @@
 
 .plate {
   display: grid;
-  grid-template-columns: 8rem 6.5rem;
-  justify-content: center;
+  grid-template-columns: 1fr minmax(0, 10rem) minmax(0, 7.5rem) 1fr;
   align-items: center;
-  gap: .5rem 1.5rem;
+  gap: .5rem 1rem;
   margin: 0;
 }
 
-.plate .portrait { --outline: 1.6px }
-figcaption { grid-column: 1 / -1; margin: 0 -3rem; text-align: center; font-size: .9375rem; color: var(--faded-ink) }
+.plate .portrait { --outline: 1.6px; grid-column: 2 }
+figcaption { grid-column: 1 / -1; text-align: center; font-size: .9375rem; line-height: 1.3; color: var(--faded-ink) }

@@ -1,0 +1,45 @@
+import test_tabs { css, role }
+import ./helpers { journal_of, open_forest, view_of }
+
+with test_tabs
+
+test "the field guide counts each kind's finds, with doubles side by side" {
+  tab = open_forest(journal: journal_of(1, [(94, 1), (129, 1), (107, 1), (45, 1)]))
+  tab.click("Kinds 3/12")
+  expect tab.texts(css(".tally"))
+    == ["You’ve named 3 of the 12 kinds, in 4 finds. Each stands beside its double."]
+  expect tab.texts(css(".kinds b"))[..2] == ["Tinker’s Mizzle", "Poacher’s Mizzle"]
+  expect tab.texts(css(".kinds small"))[..3] == ["2 finds", "1 find", "Not found"]
+  expect tab.count(css(".unfound")) == 9
+}
+
+test "a kind's page has its own finds and its double, and its map walks there" {
+  tab = open_forest(journal: journal_of(1, [(94, 1), (129, 1), (107, 1)]))
+  tab.click("Kinds 2/12")
+  tab.click("Poacher’s Mizzle")
+  expect tab.count(css("dialog .pin")) == 1
+  expect tab.texts(css("dialog .habits b"))[0] == "Under maple"
+  expect tab.texts(css(".double"))
+    == ["Its double, the Tinker’s Mizzle, has pores under the cap and keeps to another tree."]
+
+  tab.point_at(css(".chart"), 2000.0, 1400.0)
+  tab.pointer_down()
+  tab.pointer_up()
+  expect tab.count(role(:dialog)) == 0 and view_of(tab).0.is_near(2000.0, 10.0)
+}
+
+test "the whole key has two lines for each fork, and a name opens its page" {
+  tab = open_forest()
+  tab.click("Key")
+  lines = tab.texts(role(:treeitem))
+  expect lines.size == 22
+  expect lines[..4] == [
+    "Cap: rounded",
+    "Cap: plain",
+    "Beneath: pores Tinker’s Mizzle",
+    "Beneath: ripples Poacher’s Mizzle",
+  ]
+  tab.click(css("[role=treeitem]", showing: "Tinker’s Mizzle"))
+  expect tab.texts(css("dialog h2")) == ["Tinker’s Mizzle"]
+  expect tab.texts(css("dialog .habits b"))[0] == "Under which tree?"
+}

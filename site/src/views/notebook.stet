@@ -1,0 +1,42 @@
+// The notebook's three sections, which show while she's on her feet.
+import widgets/tabs
+import ../rules/species { Species }
+import ../state/walk
+import ./hunt { Hunt }
+import ./kinds { KindPage, Kinds }
+import ./whole_key { WholeKey }
+
+type Section = map | kinds | key
+
+// It's kept here, so that the notebook is still open at the same place after each mushroom.
+var section = Section.map
+
+pub view Notebook() {
+  var opened: Species? = none
+
+  <tabs.Tabs
+    id="sections"
+    aria-label="Notebook"
+    items={Section.all}
+    selected={@section}
+    on.select={@section = value}
+  >
+    view label(tab) {
+      match tab {
+        :map => "Map"
+        :kinds => "Kinds {walk.kinds_found}/{walk.forest.guide.kinds.size}"
+        :key => "Key"
+      }
+    }
+  </tabs.Tabs>
+  <tabs.Panel id="sections" class="section">
+    match @section {
+      :map => <Hunt/>
+      :kinds => <Kinds on.open={@opened = value}/>
+      :key => <WholeKey on.open={@opened = value}/>
+    }
+  </tabs.Panel>
+  if @opened is some(kind) and walk.forest.guide.kinds.has(kind) {
+    <KindPage kind={kind} on.close={@opened = none}/>
+  }
+}
