@@ -1,8 +1,51 @@
-import test_tabs { css, open_tab }
+import test_tabs { css, role }
+import ./helpers { journal_of, mushroom, name_it, open_forest }
+import ./rules/forest { Forest }
 
 with test_tabs
 
-test "the page says that every species is invented" {
-  tab = open_tab("/")
-  expect tab.has_text(css("main"), "Every species here is invented.")
+const notice = "Every species here is invented. Never use this page to judge a real mushroom."
+
+test "the page says that every species is invented, while roaming and while naming" {
+  tab = open_forest()
+  expect tab.is_visible(notice)
+  tab.click(mushroom(129))
+  expect tab.is_visible(notice)
+}
+
+test "a newcomer gets a tip until her first find, and can ask for help" {
+  tab = open_forest()
+  expect tab.count(css(".tip")) == 1
+  tab.click("How to play")
+  expect tab.texts(css("dialog li"))[5..]
+    == ["wet, with ferns", "moist, with grass", "dry, with heather"]
+  tab.press("escape")
+  name_it(tab, 129)
+  tab.click("Walk on")
+  expect tab.count(css(".tip")) == 0
+}
+
+test "another forest starts an empty notebook, but only once she has set out" {
+  tab = open_forest(journal: journal_of(4, [(94, 1), (129, 1)]))
+  tab.click("Another forest")
+  expect tab.is_visible("You’ll start an empty notebook, and lose this one’s 2 finds.")
+  for wrong in ["", "0", "10000", "oak"] {
+    tab.type("Forest number", wrong)
+    expect tab.is_disabled("Set out")
+  }
+
+  tab.click("Stay here")
+  expect tab.is_visible("Forest 70") and tab.count(css(".pin")) == 2
+
+  tab.click("Another forest")
+  tab.type("Forest number", "1")
+  tab.click("Set out")
+  expect tab.is_visible("Forest 1") and tab.is_visible("Moonlit Tussle")
+  expect tab.texts(role(:status)) == ["Day 1 rained yesterday"] and tab.count(css(".pin")) == 0
+  expect tab.count(css(".mushroom")) == Forest(1).up_on(1).count(one => not one.is_shy)
+}
+
+test "a damaged journal gives the first forest" {
+  tab = open_forest(journal: each("not a journal", `{"forest": 0}`, `{"day": -4}`))
+  expect tab.is_visible("Forest 70") and tab.is_visible("Kinds 0/12")
 }

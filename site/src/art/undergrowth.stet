@@ -1,10 +1,16 @@
 // The small things on the forest floor, which tell the walker how damp it is.
 import random { Rng }
 import ../rules/place { Place, forest_height, forest_width }
-import ../rules/terrain { Terrain }
+import ../rules/terrain { Dampness, Terrain }
 import ./outline { Point, blob, full_turn, oval, polar, polygon, round_trip }
 
-pub type Plant = fern | grass | heather | stones
+pub type Plant = ferns | grass | heather | stones
+
+pub table sign_of(dampness: Dampness) -> Plant {
+  :wet   => :ferns
+  :moist => :grass
+  :dry   => :heather
+}
 
 pub data Tuft { plant: Plant, place: Place, size: F64 }
 
@@ -12,13 +18,9 @@ pub fn scatter(terrain: Terrain) -> List<Tuft> {
   var rng = random.new(1), tufts = List<Tuft>()
   for _ in 0..760 {
     place = Place { x: rng.below(forest_width), y: rng.below(forest_height) }
-    plant: Plant = match terrain.ground_at(place).dampness {
-      _ if terrain.from_brook(place) < 42.0 => :stones
-      :wet => :fern
-      :moist => :grass
-      :dry => if rng.chance(0.6) { :heather } else { :stones }
-    }
-
+    dampness = terrain.ground_at(place).dampness
+    is_stony = terrain.from_brook(place) < 42.0 or (dampness == :dry and rng.chance(0.4))
+    plant: Plant = if is_stony { :stones } else { sign_of(dampness) }
     tufts.push(Tuft { plant, place, size: 0.7 + 0.5 * rng.float() })
   }
 
@@ -29,7 +31,7 @@ pub fn scatter(terrain: Terrain) -> List<Tuft> {
 pub fn shapes(plant: Plant) -> (Text, Text) {
   var rng = random.new(4)
   match plant {
-    :fern => (fan([-1.25, -0.4, 0.45, 1.3], frond), fan([-0.85, 0.0, 0.9], frond))
+    :ferns => (fan([-1.25, -0.4, 0.45, 1.3], frond), fan([-0.85, 0.0, 0.9], frond))
     :grass => (fan([-0.8, -0.25, 0.3, 0.85], blade), fan([-0.5, 0.05, 0.55], blade))
     :heather => (fan([-0.9, -0.55, -0.2, 0.2, 0.55, 0.9], blade), blossom(edit rng))
     :stones => (

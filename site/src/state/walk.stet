@@ -43,3 +43,5 @@ pub fn write_down(mushroom: Mushroom) {
 }
 
 pub fn come_back_tomorrow() { @journal.change(it => it.day = min(it.day + 1, last_day)) }
+
+pub fn set_out_for(chosen: ForestNumber) { @journal.set(Journal { forest: chosen }) }

@@ -4,7 +4,7 @@ import random
 import extra/gestures
 import ../art/leaves { leaf }
 import ../art/outline { Point, full_turn, polar }
-import ../art/undergrowth { Plant }
+import ../art/undergrowth { sign_of }
 import ../rules/forest { Mushroom }
 import ../rules/habit { Conditions }
 import ../rules/wording
@@ -94,11 +94,7 @@ view Fireflies() {
 
 // The patch of floor that it grows from, with the plants and the leaves that belong there.
 view Bed(conditions: Conditions, seed: Int) {
-  live plant: Plant = match conditions.ground.dampness {
-    :wet => :fern
-    :moist => :grass
-    :dry => :heather
-  }
+  live plant = sign_of(conditions.ground.dampness)
 
   <g class="bed bed-{conditions.ground.dampness.name}">
     for i in -24..=24 {

@@ -2,8 +2,10 @@
 import widgets/tabs
 import ../rules/species { Species }
 import ../state/walk
+import ./help { Help }
 import ./hunt { Hunt }
 import ./kinds { KindPage, Kinds }
+import ./moving_on { MovingOn }
 import ./whole_key { WholeKey }
 
 type Section = map | kinds | key
@@ -13,6 +15,8 @@ var section = Section.map
 
 pub view Notebook() {
   var opened: Species? = none
+  var shows_help = false
+  var is_moving_on = false
 
   <tabs.Tabs
     id="sections"
@@ -36,6 +40,13 @@ pub view Notebook() {
       :key => <WholeKey on.open={@opened = value}/>
     }
   </tabs.Panel>
+  <footer>
+    <span>"Forest {walk.number}"</span>
+    <button class="link" on.click={@shows_help = true}>"How to play"</button>
+    <button class="link" on.click={@is_moving_on = true}>"Another forest"</button>
+  </footer>
+  if @shows_help { <Help on.close={@shows_help = false}/> }
+  if @is_moving_on { <MovingOn on.close={@is_moving_on = false}/> }
   if @opened is some(kind) and walk.forest.guide.kinds.has(kind) {
     <KindPage kind={kind} on.close={@opened = none}/>
   }

@@ -1,6 +1,6 @@
 .stencils { position: absolute; width: 0; height: 0 }
 
-.plant-fern { --dark: #2b5a35; --light: #8ab861 }
+.plant-ferns { --dark: #2b5a35; --light: #8ab861 }
 .plant-grass { --dark: #5d6a2c; --light: #c3c168 }
 .plant-heather { --dark: #6b5a38; --light: #a6608f }
 .plant-stones { --dark: #6d6a62; --light: #b3ad9c }

@@ -12,6 +12,10 @@ pub view Stencils() {
     <defs>
       <Lighting/>
       for kind in TreeKind.all {
+        <g id="trunk-{kind.name}" class="tree-{kind.name}">
+          <path class="trunk" d={trunk(kind)}/>
+          if kind == :birch { <path class="scars" d={birch_scars}/> }
+        </g>
         for variation in 0..variations { <TreeStencils kind={kind} variation={variation}/> }
       }
       for plant in Plant.all {
@@ -67,10 +71,7 @@ pub view Floor() {
 pub view Trees() {
   <g class="trunks">
     for tree in walk.forest.land.trees {
-      <g class="tree-{tree.kind.name}" transform={placement(tree)}>
-        <path class="trunk" d={trunk(tree.kind)}/>
-        if tree.kind == :birch { <path class="scars" d={birch_scars}/> }
-      </g>
+      <use href="#trunk-{tree.kind.name}" transform={placement(tree)}/>
     }
   </g>
   <g class="crowns">

@@ -4,6 +4,7 @@ import extra/zoomable/buttons { Buttons }
 import ../rules/camera { closest }
 import ../state/gaze
 import ../state/specimen
+import ../state/walk
 import ./close_up { CloseUp }
 import ./reading { Reading }
 import ./weather { Almanac, Sky }
@@ -28,7 +29,12 @@ view Controls() {
       }
     </button>
   </div>
-  <div class="bottom"><Reading place={gaze.spot}/></div>
+  <div class="bottom">
+    if walk.finds.is_empty() {
+      <p class="tip">"Drag to roam. Choose a mushroom to kneel down and name it."</p>
+    }
+    <Reading place={gaze.spot}/>
+  </div>
   <Buttons
     can_zoom_in={gaze.goal.zoom < closest}
     can_zoom_out={gaze.goal.zoom > gaze.frame.farthest()}

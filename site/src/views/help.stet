@@ -1,0 +1,52 @@
+// How to read the woods.
+import widgets/dialog
+import ../art/undergrowth { sign_of }
+import ../rules/terrain { Dampness }
+import ../rules/trees { TreeKind }
+
+pub view Help(on.close) {
+  <dialog.Dialog class="help" aria-label="How to read the woods" on.close={on.close()}>
+    <header>
+      <h2>"How to read the woods"</h2>
+      <button class="ghost" on.click={on.close()}>"Close"</button>
+    </header>
+    <p>
+      <b>"Trees. "</b>
+      "Each kind of mushroom has one partner tree, and grows only as far out as its roots go. Fallen leaves mark that reach."
+    </p>
+    <ul>
+      for kind in TreeKind.all {
+        <li>
+          <svg class="tree-{kind.name}" viewBox="-100 -220 200 230" aria-hidden="true">
+            <use href="#trunk-{kind.name}"/>
+            <use href="#crown-{kind.name}-0"/>
+          </svg>
+          {kind.name}
+        </li>
+      }
+    </ul>
+    <p>
+      <b>"Ground. "</b>
+      "Each keeps to sunny slopes or to the darker, shaded ones, and to one degree of dampness."
+    </p>
+    <ul>
+      for dampness in Dampness.all {
+        <li>
+          <svg class="swatch {dampness.name}" viewBox="-45 -38 90 48" aria-hidden="true">
+            <rect class="shade" x="0" y="-60" width="90" height="90"/>
+            <use href="#plant-{sign_of(dampness).name}"/>
+          </svg>
+          "{dampness.name}, with {sign_of(dampness).name}"
+        </li>
+      }
+    </ul>
+    <p>
+      <b>"Rain. "</b>
+      "Some come up with the rain and some take days, so come back tomorrow. A few hide under the leaves until you kneel."
+    </p>
+    <p>
+      <b>"Getting about. "</b>
+      "Drag to roam, and scroll or pinch to zoom. Or use the arrow keys, + and −, then Tab to a mushroom and press Enter. Escape steps back."
+    </p>
+  </dialog.Dialog>
+}
