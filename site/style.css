@@ -70,3 +70,9 @@ button.gold { height: 2rem; min-height: 0; border: 0; background: var(--gold); c
 button.gold:hover { background: #ffe29a }
 
 @keyframes appear { from { opacity: 0 } }
+
+@media (max-width: 50rem), (max-height: 30rem) {
+  .plaque { padding: .35rem .6rem; font-size: .8125rem }
+  button.plaque, button.gold { font-size: .875rem }
+  h2 { font-size: 1.2rem }
+}

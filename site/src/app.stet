@@ -8,7 +8,13 @@ view Page() {
   <main class="light" on.keydown.escape={specimen.step_back()}>
     <Stencils/>
     <Stage/>
-    <aside class="notebook" aria-label="Notebook">
+    // The key turns the notebook back to its top whenever she kneels or gets up.
+    <aside
+      class="notebook"
+      class.kneeling={specimen.mushroom is not none}
+      aria-label="Notebook"
+      key={specimen.mushroom is none}
+    >
       <header>
         <h1>"Under the Right Tree"</h1>
         <p>"Every species here is invented. Never use this page to judge a real mushroom."</p>

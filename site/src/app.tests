@@ -1,5 +1,5 @@
 import test_tabs { css, role }
-import ./helpers { journal_of, mushroom, name_it, open_forest }
+import ./helpers { journal_of, mushroom, name_it, open_forest, work_through_key }
 import ./rules/forest { Forest }
 
 with test_tabs
@@ -48,4 +48,20 @@ test "another forest starts an empty notebook, but only once she has set out" {
 test "a damaged journal gives the first forest" {
   tab = open_forest(journal: each("not a journal", `{"forest": 0}`, `{"day": -4}`))
   expect tab.is_visible("Forest 70") and tab.is_visible("Kinds 0/12")
+}
+
+test "it fits a phone and a short window, and a finger can name a mushroom" {
+  set_time_limit(120s)
+  (width, height) = each((360, 700), (844, 390))
+  tab = open_forest()
+  tab.resize(width, height)
+  expect not tab.overflows_horizontally(css("html"))
+    and not tab.overflows_horizontally(css("aside"))
+  expect tab.bounding_box(css("[role=tablist]")).height > 24.0
+  expect not tab.bounding_box("Next day").overlaps(tab.bounding_box("Kneel"))
+
+  tab.tap(mushroom(129))
+  work_through_key(tab)
+  tab.tap("Write it in the notebook")
+  expect tab.is_visible("Walk on") and not tab.overflows_horizontally(css("aside"))
 }

@@ -46,3 +46,9 @@ input { --primary: var(--gold); --primary-text: var(--gold); --ring: var(--gold)
 
 @keyframes approach { from { translate: 0 25%; scale: .7 } }
 @keyframes wander { to { translate: 6px -16px; opacity: .15 } }
+
+@media (max-width: 50rem), (max-height: 30rem) {
+  .close-up { padding: .5rem }
+  .specimen { height: calc(100% + 2.5rem); margin-top: -.5rem }
+  label { font-size: .75rem }
+}

@@ -1,4 +1,4 @@
-.naming { display: flex; flex: 1; flex-direction: column; gap: .9rem }
+.naming { display: flex; flex: 1 0 auto; flex-direction: column; gap: .8rem; padding-top: .7rem; border-top: 1px solid var(--rule) }
 
 .leads { display: grid; grid-template-columns: repeat(2, minmax(0, 1fr)); gap: .6rem }
 

@@ -15,3 +15,8 @@
 
 .plate .portrait { --outline: 1.6px; grid-column: 2 }
 figcaption { grid-column: 1 / -1; text-align: center; font-size: .9375rem; line-height: 1.3; color: var(--faded-ink) }
+
+/* On a phone, the button below the plate has to stay in sight. */
+@media (max-width: 50rem), (max-height: 30rem) {
+  .plate { grid-template-columns: 1fr 5.5rem 4.5rem 1fr; row-gap: .2rem }
+}

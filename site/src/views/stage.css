@@ -12,3 +12,12 @@
 .top > :global(*) { pointer-events: auto }
 
 .tip { margin: 0; padding: .45rem .85rem; border-radius: .7rem; background: var(--gold); color: var(--ink); line-height: 1.25; box-shadow: 0 2px 8px #0006 }
+
+@media (max-width: 50rem), (max-height: 30rem) {
+  .top { inset: .5rem .5rem auto }
+  .bottom { inset: auto .5rem .5rem }
+  .tip { padding: .35rem .6rem; font-size: .8125rem }
+
+  /* A small screen is pinched, and still has the Kneel button. */
+  .zoom { display: none }
+}

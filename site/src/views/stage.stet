@@ -35,9 +35,11 @@ view Controls() {
     }
     <Reading place={gaze.spot}/>
   </div>
-  <Buttons
-    can_zoom_in={gaze.goal.zoom < closest}
-    can_zoom_out={gaze.goal.zoom > gaze.frame.farthest()}
-    on.zoom={gaze.zoom_by(value)}
-  />
+  <div class="zoom">
+    <Buttons
+      can_zoom_in={gaze.goal.zoom < closest}
+      can_zoom_out={gaze.goal.zoom > gaze.frame.farthest()}
+      on.zoom={gaze.zoom_by(value)}
+    />
+  </div>
 }

@@ -11,7 +11,7 @@
   background: radial-gradient(120% 120% at 40% 45%, transparent 50%, #1c0f0655);
 }
 
-.sky.raining { background: #1d335a55 }
+.sky.raining { background: #27457038 }
 .drop, .leaf { display: none; position: absolute; top: -3rem }
 .drop { width: 1.5px; height: 2.4rem; background: linear-gradient(transparent, #e4f1ffcc) }
 .leaf svg { width: 1.5rem; fill: var(--light) }
