@@ -1,11 +1,21 @@
+import ./state/gaze
 import ./state/specimen
 import ./views/notebook { Notebook }
 import ./views/naming { Naming }
 import ./views/scenery { Stencils }
 import ./views/stage { Stage }
 
+// This also hears the keys that are pressed while nothing has the focus.
+fn press(event: KeyEvent) {
+  if event.key == "Escape" {
+    specimen.step_back()
+  } else if event.target_is_self {
+    gaze.steer(event)
+  }
+}
+
 view Page() {
-  <main class="light" on.keydown.escape={specimen.step_back()}>
+  <main class="light" on.keydown={press(event)}>
     <Stencils/>
     <Stage/>
     // The key turns the notebook back to its top whenever she kneels or gets up.

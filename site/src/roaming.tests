@@ -1,5 +1,5 @@
 import test_tabs { css, open_tab, wait }
-import ./helpers { open_forest, view_of }
+import ./helpers { journal_of, mushroom, open_forest, view_of }
 
 with test_tabs
 
@@ -37,7 +37,8 @@ test "kneeling zooms in, and so do the wheel and the buttons" {
   expect view_of(tab).2 > standing
   tab.click("Show all")
   expect tab.is_disabled("Zoom out")
-  expect tab.bounding_box(css(".world")).height.is_near(800.0, 1.0)
+  (frame, world) = (tab.bounding_box(css("#woods")), tab.bounding_box(css(".world")))
+  expect world.width.is_near(frame.width, 1.0) and world.height < frame.height
 }
 
 test "a pinch zooms, and one that's interrupted leaves nothing held" {
@@ -66,4 +67,25 @@ test "the reading and the drawn roots follow the pointer" {
 
   tab.point_at(css(".world"), 1720.0, 800.0)
   expect tab.texts(css(".reading li")) == ["Oak roots", "Sunny slope", "Dry ground"]
+}
+
+test "the arrow keys walk from the start, and from any control over the forest, but not from the notebook" {
+  tab = open_forest()
+  var x = view_of(tab).0
+  tab.press("right")
+  expect view_of(tab).0 > x
+  for control in ["Next day", mushroom(129)] {
+    x = view_of(tab).0
+    tab.press_in(control, "right")
+    expect view_of(tab).0 > x
+  }
+
+  x = view_of(tab).0
+  tab.press_in("Map", "right")
+  expect view_of(tab).0 == x
+}
+
+test "she comes back to where she made her last find" {
+  tab = open_forest(journal: journal_of(3, [(94, 1), (0, 3)]))
+  expect view_of(tab).0.is_near(1200.0, 1.0) and view_of(tab).1.is_near(722.0, 1.0)
 }

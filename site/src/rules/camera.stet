@@ -16,9 +16,9 @@ const shallowest_kneel = 1.8
 // Pixels to a unit of the forest when she's standing. A small screen draws things smaller.
 fn Frame.scale(self) -> F64 { ((@width * @height).sqrt() / 860.0).clamp(0.72, 1.4) }
 
-// The zoom at which the forest only just covers the frame.
+// The zoom at which the whole forest only just fits in the frame.
 pub fn Frame.farthest(self) -> F64 {
-  max(@width / F64(forest_width), @height / F64(forest_height)) / @scale()
+  min(@width / F64(forest_width), @height / F64(forest_height)) / @scale()
 }
 
 pub fn Camera.scale(self, frame: Frame) -> F64 { @zoom * frame.scale() }
@@ -46,15 +46,20 @@ pub fn Camera.under(self, frame: Frame, x: F64, y: F64) -> (F64, F64) {
   (seen.left + x / @scale(frame), seen.top + y / @scale(frame))
 }
 
-// The nearest camera that sees nothing beyond the forest's edge.
+// The nearest camera that hasn't strayed past the forest's edge.
 pub fn Camera.fitted(self, frame: Frame) -> Camera {
   zoom = max(min(@zoom, closest), frame.farthest())
   seen = Camera { ..self, zoom }.extent(frame)
   Camera {
-    x: max(min(@x, F64(forest_width) - seen.width / 2.0), seen.width / 2.0),
-    y: max(min(@y, F64(forest_height) - seen.height / 2.0), seen.height / 2.0),
+    x: confined(@x, seen.width, F64(forest_width)),
+    y: confined(@y, seen.height, F64(forest_height)),
     zoom,
   }
+}
+
+// Each way, the forest either covers the frame or is in the middle of it.
+fn confined(middle: F64, seen: F64, whole: F64) -> F64 {
+  if seen >= whole { whole / 2.0 } else { max(min(middle, whole - seen / 2.0), seen / 2.0) }
 }
 
 // Drags the forest by this many pixels.

@@ -1,6 +1,6 @@
 type Move = drag(i16, i16) | zoom(u8, u8, u8)
 
-test "the forest covers the frame, however it's moved" (
+test "the forest covers the frame or is centered in it, however it's moved" (
   width: u16,
   height: u16,
   moves: List<Move>,
@@ -14,8 +14,10 @@ test "the forest covers the frame, however it's moved" (
     }
 
     seen = camera.extent(frame)
-    expect seen.left > -0.001 and seen.left + seen.width < 3000.001
-    expect seen.top > -0.001 and seen.top + seen.height < 2000.001
+    covers_across = seen.left > -0.001 and seen.left + seen.width < 3000.001
+    covers_down = seen.top > -0.001 and seen.top + seen.height < 2000.001
+    expect covers_across or (covers_down and camera.x == 1500.0)
+    expect covers_down or (covers_across and camera.y == 1000.0)
   }
 }
 

@@ -45,8 +45,16 @@ pub fn follow(motion: Motion) {
   if @pointed is some(place) and not @extent.holds(place) { @pointed = none }
 }
 
-// Keys and buttons add to a glide that's under way.
-pub fn nudge(motion: Motion) { glide_to(moved(@goal, motion)) }
+// The arrow keys, plus and minus add to a glide that's under way, unless she's at a mushroom.
+pub fn steer(event: KeyEvent) {
+  if @left_behind is not none { return }
+
+  // None of the buttons over the forest has a use for these keys, so they count as its own.
+  motion = gestures.key(KeyEvent { ..event, target_is_self: true }, @frame.width, @frame.height)
+    else return
+  event.prevent_default()
+  glide_to(moved(@goal, motion))
+}
 
 pub fn zoom_by(factor: F64) { glide_to(Camera { ..@goal, zoom: @goal.zoom * factor }) }
 
@@ -89,7 +97,7 @@ task glide {
 task arrive {
   restart on walk.number
 
-  place = walk.forest.trailhead(walk.day)
+  place = walk.finds.last()?.mushroom.place else walk.forest.trailhead(walk.day)
   @destination = Camera { x: F64(place.x), y: F64(place.y) }
   @position = @destination
   @left_behind = none

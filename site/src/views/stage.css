@@ -1,4 +1,4 @@
-.stage { position: relative; overflow: clip; background: var(--wet) }
+.stage { position: relative; overflow: clip; background: #232b1c }
 
 .top, .bottom {
   position: absolute;

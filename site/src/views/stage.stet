@@ -11,7 +11,7 @@ import ./weather { Almanac, Sky }
 import ./woods { Woods }
 
 pub view Stage() {
-  <section class="stage" aria-label="The walk">
+  <section class="stage" aria-label="The walk" on.keydown={gaze.steer(event)}>
     <Woods/>
     <Sky/>
     if specimen.mushroom is some(mushroom) { <CloseUp mushroom={mushroom}/> } else { <Controls/> }

@@ -1,4 +1,4 @@
-// The window onto the forest, which is dragged, pinched and walked by the keys.
+// The window onto the forest, which is dragged, pinched and tapped.
 import page
 import extra/gestures
 import ../rules/forest { Mushroom }
@@ -39,12 +39,6 @@ pub view Woods() {
     }
   }
 
-  fn press(event: KeyEvent) {
-    motion = gestures.key(event, gaze.frame.width, gaze.frame.height) else return
-    event.prevent_default()
-    gaze.nudge(motion)
-  }
-
   <div
     id="woods"
     class.kneeling={gaze.is_kneeling}
@@ -61,7 +55,6 @@ pub view Woods() {
       @pressed = none
     }
     on.wheel.prevent={gaze.follow(gestures.wheel(event, always_zooms: true))}
-    on.keydown={press(event)}
   >
     // The whole forest is one picture that slides about, so that a pan needs no repainting.
     <svg
