@@ -7,27 +7,17 @@ import ./outline { Point, full_turn, polar, polygon, round_trip }
 // A crown is painted in three tones, from the darkest up.
 pub data Crown { dark: Text, middle: Text, light: Text, glints: Text = "" }
 
-pub data TreeArt { kind: TreeKind, crown: Crown, litter: List<Text> }
+pub data TreeArt { crown: Crown, litter: List<Text> }
 
 pub const variations = 3
 
 pub fn tree_art(kind: TreeKind, variation: Int) -> TreeArt {
   var rng = random.stream(Int(kind), variation)
   TreeArt {
-    kind,
     crown: if kind == :pine { conifer(edit rng) } else { broadleaf(kind, edit rng) },
     litter: [litter(kind, edit rng), litter(kind, edit rng), litter(kind, edit rng)],
   }
 }
-
-pub table trunk(kind: TreeKind) -> Str {
-  :birch => "M-9 3Q-4-4-4-30L-5-70-26-104-22-106-1-78 17-108 21-105 4-66 4-26Q5-4 10 3Q0 6-9 3Z"
-  :pine  => "M-13 3Q-6-3-6-20L-4-120H4L6-20Q6-3 13 3Q0 7-13 3Z"
-  :oak   => "M-26 5Q-12-2-12-22L-13-46-50-84-42-90-8-64-4-110H5L8-62 46-92 52-84 14-44 13-20Q14-2 27 5L10 3 2 9-8 3Z"
-  else   => "M-19 4Q-8-2-8-24L-8-52-36-92-30-96-3-68-2-112H4L6-66 32-98 38-93 9-50 8-22Q9-2 20 4L6 3 0 8-6 3Z"
-}
-
-pub const birch_scars = "M-4-8h5M0-17h4M-4-25h4M-1-34h5M-4-44h4M0-54h4"
 
 // Half the width and half the height of a crown.
 table spread(kind: TreeKind) -> (F64, F64) {

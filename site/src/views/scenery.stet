@@ -1,6 +1,7 @@
 // The trees and the undergrowth. Each shape is defined once, in Stencils, and then used many times.
-import ../art/crowns { birch_scars, tree_art, trunk, variations }
+import ../art/crowns { tree_art, variations }
 import ../art/leaves { drawn_reach }
+import ../art/trunks { birch_scars, branches, trunk }
 import ../art/undergrowth { Plant, scatter, shapes }
 import ../rules/trees { Tree, TreeKind }
 import ../state/walk
@@ -14,6 +15,7 @@ pub view Stencils() {
       for kind in TreeKind.all {
         <g id="trunk-{kind.name}" class="tree-{kind.name}">
           <path class="trunk" d={trunk(kind)}/>
+          <path class="trunk" d={branches(kind)}/>
           if kind == :birch { <path class="scars" d={birch_scars}/> }
         </g>
         for variation in 0..variations { <TreeStencils kind={kind} variation={variation}/> }
