@@ -89,3 +89,12 @@ test "she comes back to where she made her last find" {
   tab = open_forest(journal: journal_of(3, [(94, 1), (0, 3)]))
   expect view_of(tab).0.is_near(1200.0, 1.0) and view_of(tab).1.is_near(722.0, 1.0)
 }
+
+test "a tap marks the ground, and she kneels there" {
+  tab = open_forest()
+  tab.finger_down(css(".world"), 1000.0, 1120.0)
+  tab.finger_up()
+  expect tab.count(css(".spot")) == 1
+  tab.click("Kneel")
+  expect view_of(tab).0.is_near(1000.0, 2.0) and view_of(tab).1.is_near(1120.0, 2.0)
+}

@@ -15,6 +15,7 @@ var left_behind: Camera? = none
 
 // The ground that's under the mouse, or that was last tapped.
 var pointed: Place? = none
+var is_hovering = false
 
 pub live camera = @position.fitted(@frame)
 pub live goal = @destination.fitted(@frame)
@@ -25,12 +26,16 @@ pub live is_kneeling = @goal.is_kneeling()
 // The place whose ground she's reading.
 pub live spot = @pointed else @goal.middle()
 
+// The mouse needs no marker to show where it is, but a tap or the middle of the view does.
+pub live marker = if @is_hovering and @pointed is not none { none } else { some(@spot) }
+
 pub fn resize(width: F64, height: F64) {
   @frame = Frame { width: max(width, 1.0), height: max(height, 1.0) }
 }
 
-pub fn point_at(x: F64, y: F64) {
-  (east, south) = @camera.under(@frame, x, y)
+pub fn point_at(event: PointerEvent) {
+  (east, south) = @camera.under(@frame, event.x, event.y)
+  @is_hovering = not event.touch
   @pointed = Place.near(east, south)
 }
 
@@ -59,7 +64,9 @@ pub fn steer(event: KeyEvent) {
 pub fn zoom_by(factor: F64) { glide_to(Camera { ..@goal, zoom: @goal.zoom * factor }) }
 
 pub fn kneel_or_stand() {
-  glide_to(Camera { ..@goal, zoom: if @is_kneeling { 1.0 } else { kneeling_zoom } })
+  place = @marker else @goal.middle()
+  zoom = if @is_kneeling { 1.0 } else { kneeling_zoom }
+  glide_to(Camera { x: F64(place.x), y: F64(place.y), zoom })
 }
 
 pub fn walk_to(place: Place) {

@@ -20,7 +20,7 @@ pub view Roots() {
         </g>
       }
     }
-    <circle class="spot" cx={gaze.spot.x} cy={gaze.spot.y} r="5"/>
+    if gaze.marker is some(place) { <circle class="spot" cx={place.x} cy={place.y} r="5"/> }
   </g>
 }
 

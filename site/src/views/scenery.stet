@@ -70,15 +70,14 @@ pub view Floor() {
   </g>
 }
 
-pub view Trees() {
-  <g class="trunks">
-    for tree in walk.forest.land.trees {
-      <use href="#trunk-{tree.kind.name}" transform={placement(tree)}/>
-    }
-  </g>
-  <g class="crowns">
-    for tree in walk.forest.land.trees {
-      <use href="#crown-{tree.kind.name}-{tree.id % variations}" transform={placement(tree)}/>
-    }
-  </g>
+pub view Trunks() {
+  for tree in walk.forest.land.trees {
+    <use href="#trunk-{tree.kind.name}" transform={placement(tree)}/>
+  }
+}
+
+pub view Crowns() {
+  for tree in walk.forest.land.trees {
+    <use href="#crown-{tree.kind.name}-{tree.id % variations}" transform={placement(tree)}/>
+  }
 }

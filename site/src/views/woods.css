@@ -18,8 +18,9 @@
   pointer-events: none;
 }
 
-.world { position: absolute; max-width: none; will-change: translate }
+.picture { position: absolute; transform-origin: 0 0; will-change: transform }
+.picture > svg { position: absolute; width: 100%; height: 100%; isolation: isolate }
 
 /* Kneeling takes her under the branches. */
-#woods :global(.crowns) { pointer-events: none; transition: opacity .5s }
-#woods.kneeling :global(.crowns) { opacity: .14 }
+.crowns { transition: opacity .5s }
+.kneeling .crowns { opacity: .14 }

@@ -8,12 +8,11 @@ import ../state/specimen
 import ./ground { Ground }
 import ./mushrooms { Mushrooms }
 import ./reading { Roots }
-import ./scenery { Floor, Trees }
+import ./scenery { Crowns, Floor, Trunks }
 
 pub view Woods() {
   var pointers = gestures.Pointers.new()
   var pressed: Mushroom? = none
-  live scale = gaze.camera.scale(gaze.frame)
 
   task measure {
     await page.watch_rect("#woods", box => {
@@ -25,18 +24,14 @@ pub view Woods() {
     if @pointers.move(event) is some(motion) {
       gaze.follow(motion)
     } else if not event.touch {
-      gaze.point_at(event.x, event.y)
+      gaze.point_at(event)
     }
   }
 
   fn lift(event: PointerEvent) {
     touched = @pressed.take()
     if not @pointers.lift(event) { return }
-    if touched is some(mushroom) {
-      specimen.kneel_at(mushroom)
-    } else {
-      gaze.point_at(event.x, event.y)
-    }
+    if touched is some(mushroom) { specimen.kneel_at(mushroom) } else { gaze.point_at(event) }
   }
 
   <div
@@ -56,19 +51,43 @@ pub view Woods() {
     }
     on.wheel.prevent={gaze.follow(gestures.wheel(event, always_zooms: true))}
   >
-    // The whole forest is one picture that slides about, so that a pan needs no repainting.
-    <svg
-      class="world"
-      viewBox="0 0 {forest_width} {forest_height}"
-      style.width="{F64(forest_width) * @scale}px"
-      style.height="{F64(forest_height) * @scale}px"
-      style.translate="{(-gaze.extent.left * @scale).round()}px {(-gaze.extent.top * @scale).round()}px"
-    >
-      <Ground/>
-      <Floor/>
-      <Roots/>
-      <Trees/>
-      <Mushrooms on.press={@pressed = value}/>
-    </svg>
+    <Picture>
+      <Layer><Ground/><Floor/></Layer>
+      <Layer><Roots/></Layer>
+      <Layer><Trunks/></Layer>
+      <Layer class="crowns"><Crowns/></Layer>
+      <Layer class="world"><Mushrooms on.press={@pressed = value}/></Layer>
+    </Picture>
   </div>
+}
+
+// The whole forest is one picture. The browser slides and stretches it while the camera moves, and
+// it's only painted afresh once a zoom has settled.
+view Picture(children: view()) {
+  var painted_scale = gaze.goal.scale(gaze.frame)
+  live wanted_scale = gaze.goal.scale(gaze.frame)
+  live scale = gaze.camera.scale(gaze.frame)
+
+  task sharpen {
+    restart on @wanted_scale
+
+    // Shrinking a large picture a long way would take far more memory than painting a small one.
+    if @wanted_scale > @painted_scale / 1.5 { await sleep(300ms) }
+    @painted_scale = @wanted_scale
+  }
+
+  <div
+    class="picture"
+    style.width="{F64(forest_width) * @painted_scale}px"
+    style.height="{F64(forest_height) * @painted_scale}px"
+    style.translate="{(-gaze.extent.left * @scale).round()}px {(-gaze.extent.top * @scale).round()}px"
+    style.scale="{@scale / @painted_scale}"
+  >
+    children()
+  </div>
+}
+
+// A change to one layer, such as the roots under the pointer, doesn't repaint the others.
+view Layer(children: view(), ...svg) {
+  <svg viewBox="0 0 {forest_width} {forest_height}" role="presentation" ...>children()</svg>
 }
