@@ -27,7 +27,8 @@ pub view Mushrooms(on.press: Mushroom) {
   }
 }
 
-// A mushroom with a young one or two. They all spring from the same point.
+// A mushroom with a young one or two, which all spring from the same point. Its on.click is for a
+// screen reader, whose clicks come with no pointer and a count of 0.
 view Tuft(mushroom: Mushroom, on.press) {
   live color = mushroom.species.look.top.color.name
   live find = walk.find_of(mushroom)
@@ -46,7 +47,7 @@ view Tuft(mushroom: Mushroom, on.press) {
     role="button"
     aria-label={@label}
     tabindex={if gaze.goal_extent.holds(mushroom.place) { 0 } else { -1 }}
-    on.pointerdown={on.press()}
+    on.pointerdown={if event.button == 0 { on.press() }}
     on.keydown.enter.prevent={specimen.kneel_at(mushroom)}
     on.keydown.space.prevent={specimen.kneel_at(mushroom)}
     on.click={if event.click_count == 0 { specimen.kneel_at(mushroom) }}

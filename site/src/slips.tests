@@ -1,0 +1,51 @@
+// The things that people do by accident, and that browsers do to them.
+import test_tabs { css }
+import ./helpers { mushroom, name_it, open_forest, work_through_key }
+
+with test_tabs
+
+test "a double click answers one question, and writes down one find" {
+  tab = open_forest()
+  tab.click(mushroom(129))
+  tab.double_click("Rounded")
+  expect tab.texts(css(".trail b")) == ["Rounded"]
+  work_through_key(tab)
+  tab.double_click("Write it in the notebook")
+  expect tab.texts(css("hgroup .eyebrow")) == ["Find 1 · day 1 · a new kind"]
+}
+
+test "a right click on a mushroom isn't taken up by the next click elsewhere" {
+  tab = open_forest()
+  tab.right_click(mushroom(129))
+  tab.point_at(css(".world"), 1000.0, 1120.0)
+  tab.pointer_down()
+  tab.pointer_up()
+  expect tab.count(css(".specimen")) == 0
+}
+
+test "a tilt that's interrupted stays where it got to" {
+  tab = open_forest()
+  tab.tap(mushroom(129))
+  tab.finger_down(css(".specimen"), 0.0, -100.0)
+  tab.finger_move(css(".specimen"), 0.0, -150.0)
+  tab.cancel_touch()
+  reached = tab.value("Tilt")
+  tab.point_at(css(".specimen"), 0.0, -220.0)
+  expect reached != "0" and tab.value("Tilt") == reached
+}
+
+test "she can go on naming when the browser has no room to save" {
+  tab = open_forest()
+  tab.set_storage_full(true)
+  name_it(tab, 129)
+  expect tab.is_visible("Walk on")
+  expect tab.has_text(css("body"), "Your changes couldn't be saved on this device.")
+}
+
+test "random clicks and keys never break the page" {
+  set_time_limit(120s)
+  tab = open_forest()
+  if each(false, true) { tab.click(mushroom(129)) }
+  tab.run_random_steps(40)
+  expect tab.count(css("#woods")) == 1
+}
