@@ -21,7 +21,7 @@ pub type Find {
 pub fn read_entries(forest: Forest, entries: [Entry]) -> List<Find> {
   var finds = List<Find>()
   for entry in entries {
-    mushroom = forest.mushrooms.first_where(one => one.id == entry.mushroom) else continue
+    mushroom = forest.mushrooms.get(entry.mushroom) else continue
     if not forest.is_up(mushroom, entry.day) { continue }
     if finds.any(find => find.mushroom.id == mushroom.id) { continue }
     finds.push(Find {

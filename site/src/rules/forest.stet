@@ -39,6 +39,9 @@ pub type Forest {
     names_reached(@key, mushroom.species.look) == [mushroom.species]
   }
   claim every mushroom in @mushrooms { @guide.kinds.has(mushroom.species) }
+  // A saved find can only mean one mushroom.
+  claim every i, mushroom in @mushrooms { mushroom.id == i }
+  // The old sayings are true.
   claim every saying in @sayings {
     saying.companion.habit.need(saying.aspect) == @rarest.habit.need(saying.aspect)
   }
@@ -83,6 +86,7 @@ pub fn Forest.is_up(self, mushroom: Mushroom, day: Day) -> Bool {
 
 // Each site goes to a species that it suits, or to the scarcer one if it suits two.
 fn sow(sites: [Site], kinds: [Species], rarest: Species) -> List<Mushroom> {
+  claim every i, mushroom in result { mushroom.id == i }
   claim every mushroom in result {
     kinds.has(mushroom.species)
       and sites.has(Site { place: mushroom.place, habitat: mushroom.species.habit.habitat })

@@ -43,3 +43,12 @@ test "the day after rain brings up all but the late kinds" {
     expect up.has(mushroom) == (mushroom.species.habit.flush != :late)
   }
 }
+
+// A saved find is only a number and a day, so a change to how forests grow would spoil notebooks.
+test "the first forest is the one that people's notebooks were written in" {
+  forest = Forest(70)
+  rarest = forest.mushrooms.filter(mushroom => mushroom.species == forest.rarest)
+  expect forest.rarest.name == "Starlit Fuddle"
+  expect rarest.map(one => (one.id, one.place.x, one.place.y))
+    == [(0, 1200, 722), (35, 1896, 1676), (55, 2216, 1716)]
+}
