@@ -1,7 +1,7 @@
 import ./state/gaze
 import ./state/specimen
-import ./views/notebook { Notebook }
 import ./views/naming { Naming }
+import ./views/notebook { Notebook }
 import ./views/scenery { Stencils }
 import ./views/stage { Stage }
 
@@ -18,7 +18,7 @@ view Page() {
   <main class="light" on.keydown={press(event)}>
     <Stencils/>
     <Stage/>
-    // The key turns the notebook back to its top whenever she kneels or gets up.
+    // A new `key` scrolls the notebook back to its top whenever she kneels or gets up.
     <aside
       class="notebook"
       class.kneeling={specimen.mushroom is not none}

@@ -2,7 +2,7 @@
 // its rim is at the origin.
 import math { pi }
 import ../rules/look { Marks, Shape }
-import ./outline { Point, blob, full_turn, line, one_way, oval, polygon, round_trip }
+import ./outline { Point, blob, full_turn, golden_angle, line, one_way, oval, polygon, round_trip }
 
 // A tilt runs from 0, for a cap that's upright, to 100.
 const upright_degrees = 19.0
@@ -81,10 +81,9 @@ pub fn Cap.marks(self, marks: Marks) -> Text {
   }
 }
 
-// Spots are set out as a sunflower's seeds are.
 fn Cap.spot(self, number: Int) -> Text {
   down = 0.08 + 0.82 * (F64(number) / 33.0).pow(0.62)
-  round = 2.39996 * F64(number)
+  round = golden_angle * F64(number)
   if @facing(down, round) < 0.2 { return "" }
 
   size = 4.6 + F64(number * 7 % 4)

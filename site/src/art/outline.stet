@@ -3,6 +3,9 @@ import math { pi }
 
 pub const full_turn: F64 = 2.0 * pi
 
+// Turning by this each time spreads points evenly, as a sunflower does its seeds.
+pub const golden_angle = 2.39996
+
 pub data Point { x: F64 = 0.0, y: F64 = 0.0 }
 pub Point is vector
 

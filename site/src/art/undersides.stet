@@ -1,6 +1,6 @@
 // What's under a cap, drawn face on in a circle of radius 100.
 import ../rules/look { Texture }
-import ./outline { Point, blob, circle, full_turn, line, polar, round_trip }
+import ./outline { Point, blob, circle, full_turn, golden_angle, line, polar, round_trip }
 
 pub fn pattern(texture: Texture) -> Text {
   pieces = match texture {
@@ -13,9 +13,9 @@ pub fn pattern(texture: Texture) -> Text {
   pieces.join("")
 }
 
-// Spreads `count` points evenly over the circle, as a sunflower does.
+// Spreads `count` points evenly over the circle.
 fn seed_place(number: Int, count: Int) -> Point {
-  polar(92.0 * ((F64(number) + 0.5) / F64(count)).sqrt(), 2.39996 * F64(number))
+  polar(92.0 * ((F64(number) + 0.5) / F64(count)).sqrt(), golden_angle * F64(number))
 }
 
 // Every other gill stops short of the stem.

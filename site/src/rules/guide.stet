@@ -10,9 +10,9 @@ const families: List<Text> = [
 ]
 
 const epithets: List<Text> = [
-  "Parson’s", "Poacher’s", "Tinker’s", "Widow’s", "Miller’s", "Badger’s", "Ferryman’s", "Wren’s",
-  "Sleepy", "Bashful", "Humble", "Sulky", "Merry", "Solemn", "Wayward", "Nimble", "Gossip’s",
-  "Fiddler’s", "Hermit’s", "Dawdling",
+  "Parson’s", "Poacher’s", "Tinker’s", "Widow’s", "Miller’s", "Badger’s", "Ferryman’s",
+  "Wren’s", "Sleepy", "Bashful", "Humble", "Sulky", "Merry", "Solemn",
+  "Wayward", "Nimble", "Gossip’s", "Fiddler’s", "Hermit’s", "Dawdling",
 ]
 
 // The first pair that's invented begins with the rarest species, which gets one of these.

@@ -67,7 +67,8 @@ pub table likeness(aspect: Aspect) -> Str {
 }
 
 pub fn top(seen: Top) -> Text {
-  "a {seen.shape.name}, {seen.marks.name} {seen.color.name} cap on a {seen.stem.name} stem with a {seen.foot.name} foot"
+  "a {seen.shape.name}, {seen.marks.name} {seen.color.name} cap"
+    + " on a {seen.stem.name} stem with a {seen.foot.name} foot"
 }
 
 pub fn underside(seen: Underside) -> Text { "{seen.tint.name} {seen.texture.name}" }

@@ -13,7 +13,14 @@ header { justify-content: space-between; align-items: start }
 header button { flex: none }
 footer { justify-self: center; width: min(100%, 26rem) }
 label { flex: 1; gap: 0; font-size: .875rem; font-weight: normal; color: inherit }
-input { --primary: var(--gold); --primary-text: var(--gold); --ring: var(--gold); width: 100%; accent-color: var(--gold) }
+
+input {
+  --primary: var(--gold);
+  --primary-text: var(--gold);
+  --ring: var(--gold);
+  width: 100%;
+  accent-color: var(--gold);
+}
 
 .specimen {
   --outline: .9px;
@@ -25,27 +32,16 @@ input { --primary: var(--gold); --primary-text: var(--gold); --ring: var(--gold)
   user-select: none;
 }
 
-.bed-wet { --floor: var(--wet) }
-.bed-moist { --floor: var(--moist) }
-.bed-dry { --floor: var(--dry) }
-.earth { fill: color-mix(in srgb, var(--floor) 55%, #1d1608) }
-.moss { fill: color-mix(in srgb, var(--floor) 75%, #1d1608) }
-.bed path { stroke: #2a1a08; stroke-opacity: .3; stroke-width: .8; stroke-linejoin: round }
-.shadow { fill: #140e04; fill-opacity: .35 }
-
 /* Night falls round the rarest kind, once it has been named. */
 .enchanted { background: radial-gradient(45% 45% at 50% 42%, #b79cff99, #120c33f0) }
-.enchanted .bed { filter: brightness(.5) saturate(.7) }
-.firefly { fill: url(#firefly) }
+.enchanted :global(.bed) { filter: brightness(.5) saturate(.7) }
 
 @media (prefers-reduced-motion: no-preference) {
   .close-up { animation: appear .6s }
-  .firefly { animation: wander 3.5s ease-in-out infinite alternate }
   .specimen { animation: approach .6s cubic-bezier(.2, .7, .3, 1) }
 }
 
 @keyframes approach { from { translate: 0 25%; scale: .7 } }
-@keyframes wander { to { translate: 6px -16px; opacity: .15 } }
 
 @media (max-width: 50rem), (max-height: 30rem) {
   .close-up { padding: .5rem }

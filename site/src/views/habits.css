@@ -1,10 +1,29 @@
 .habits { margin: 0; padding: 0; list-style: none }
-li { display: flex; align-items: center; gap: .6rem; margin: 0; padding: .3rem 0; border-top: 1px dotted var(--rule) }
+
+li {
+  display: flex;
+  align-items: center;
+  gap: .6rem;
+  margin: 0;
+  padding: .3rem 0;
+  border-top: 1px dotted var(--rule);
+}
+
 li > div { flex: 1; line-height: 1.2 }
 b { font-weight: normal; font-style: italic; color: var(--faded-ink) }
 small { display: block; font-size: .85rem; color: var(--faded-ink) }
 
-.mark { display: grid; flex: none; place-items: center; width: 1.9rem; height: 1.9rem; border: 1px dashed var(--faded-ink); border-radius: 50%; color: var(--faded-ink) }
+.mark {
+  display: grid;
+  flex: none;
+  place-items: center;
+  width: 1.9rem;
+  height: 1.9rem;
+  border: 1px dashed var(--faded-ink);
+  border-radius: 50%;
+  color: var(--faded-ink);
+}
+
 .known .mark { border: 0; background: var(--hunch); color: white }
 .known b { font-weight: bold; font-style: normal; color: var(--ink) }
 

@@ -12,7 +12,8 @@ pub view Help(on.close) {
     </header>
     <p>
       <b>"Trees. "</b>
-      "Each kind of mushroom has one partner tree, and grows only as far out as its roots go. Fallen leaves mark that reach."
+      "Each kind of mushroom has one partner tree, and grows only as far out as its roots go."
+      " Fallen leaves mark that reach."
     </p>
     <ul>
       for kind in TreeKind.all {
@@ -42,11 +43,13 @@ pub view Help(on.close) {
     </ul>
     <p>
       <b>"Rain. "</b>
-      "Some come up with the rain and some take days, so come back tomorrow. A few hide under the leaves until you kneel."
+      "Some come up with the rain and some take days, so come back tomorrow. A few hide under the"
+      " leaves until you kneel."
     </p>
     <p>
       <b>"Getting about. "</b>
-      "Drag to roam, and scroll or pinch to zoom. Or use the arrow keys, + and −, then Tab to a mushroom and press Enter. Escape steps back."
+      "Drag to roam, and scroll or pinch to zoom. Or use the arrow keys, + and −, then Tab to a"
+      " mushroom and press Enter. Escape steps back."
     </p>
   </dialog.Dialog>
 }

@@ -20,7 +20,8 @@ pub view Hunt() {
           if @first_find is some(find) {
             "You found it on day {find.day}."
           } else {
-            "It hides under the leaves, so kneel to look for it. Find these four kinds to learn where and when."
+            "It hides under the leaves, so kneel to look for it. Find these four kinds to learn"
+            " where and when."
           }
         </p>
       </div>

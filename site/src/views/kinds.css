@@ -1,5 +1,14 @@
 .tally { margin: 0; line-height: 1.3 }
-.kinds { display: grid; grid-template-columns: repeat(2, minmax(0, 1fr)); gap: .5rem; margin: 0; padding: 0; list-style: none }
+
+.kinds {
+  display: grid;
+  grid-template-columns: repeat(2, minmax(0, 1fr));
+  gap: .5rem;
+  margin: 0;
+  padding: 0;
+  list-style: none;
+}
+
 .kinds li { margin: 0 }
 
 .kinds button {
@@ -28,8 +37,24 @@ small { display: block; margin-top: .15rem; font-size: .85rem; color: var(--fade
 
 .kind-page { width: min(48rem, 100vw - 1.5rem); max-width: none }
 header { display: flex; justify-content: space-between; align-items: start }
-.spread { display: grid; grid-template-columns: repeat(auto-fit, minmax(min(17rem, 100%), 1fr)); gap: 1rem 2rem }
+
+.spread {
+  display: grid;
+  grid-template-columns: repeat(auto-fit, minmax(min(17rem, 100%), 1fr));
+  gap: 1rem 2rem;
+}
+
 .spread > div { display: grid; align-content: space-between; gap: .75rem }
 
-.double { display: flex; align-items: center; gap: .75rem; margin: 0; padding: .6rem .75rem; border-radius: .5rem; background: #ecdfc0; line-height: 1.3 }
+.double {
+  display: flex;
+  align-items: center;
+  gap: .75rem;
+  margin: 0;
+  padding: .6rem .75rem;
+  border-radius: .5rem;
+  background: #ecdfc0;
+  line-height: 1.3;
+}
+
 .double :global(.under-view) { flex: none; width: 3.5rem }

@@ -1,5 +1,12 @@
 .map { margin: 0 }
-.sheet { position: relative; overflow: clip; border-radius: .4rem; box-shadow: 0 0 0 1px #5b3f1455, 0 2px 5px #5b3f1433 }
+
+.sheet {
+  position: relative;
+  overflow: clip;
+  border-radius: .4rem;
+  box-shadow: 0 0 0 1px #5b3f1455, 0 2px 5px #5b3f1433;
+}
+
 .chart { display: block; width: 100%; cursor: crosshair; will-change: transform }
 
 .veil { fill: var(--page); fill-opacity: .55 }
@@ -13,7 +20,13 @@
 .stalk { fill: #fffaea }
 .head { fill: var(--skin) }
 
-.viewfinder { position: absolute; border: 1.5px solid var(--ink); border-radius: 3px; pointer-events: none; will-change: left }
+.viewfinder {
+  position: absolute;
+  border: 1.5px solid var(--ink);
+  border-radius: 3px;
+  pointer-events: none;
+  will-change: left;
+}
 
 figcaption { margin-top: .4rem; font-size: .875rem; line-height: 1.25; color: var(--faded-ink) }
 

@@ -16,7 +16,8 @@ pub view MovingOn(on.close) {
     <form on.submit={set_out()}>
       <h2>"Another forest"</h2>
       <p>
-        "Each number grows a forest with its own hills, species and key. A friend who picks the same number walks the same woods."
+        "Each number grows a forest with its own hills, species and key. A friend who picks the"
+        " same number walks the same woods."
       </p>
       <label>
         "Forest number"

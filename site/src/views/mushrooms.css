@@ -4,7 +4,14 @@
 .growth { transition: scale .2s }
 
 .tag rect { fill: var(--page); stroke: var(--ink); stroke-width: .8 }
-.tag text { fill: var(--ink); font-size: 10.5px; font-style: italic; text-anchor: middle; text-rendering: geometricPrecision }
+
+.tag text {
+  fill: var(--ink);
+  font-size: 10.5px;
+  font-style: italic;
+  text-anchor: middle;
+  text-rendering: geometricPrecision;
+}
 
 .mushroom:hover .growth, .mushroom:focus-visible .growth { scale: 1.18 }
 .mushroom:focus-visible .halo { stroke: #fff }

@@ -1,4 +1,11 @@
-.naming { display: flex; flex: 1 0 auto; flex-direction: column; gap: .8rem; padding-top: .7rem; border-top: 1px solid var(--rule) }
+.naming {
+  display: flex;
+  flex: 1 0 auto;
+  flex-direction: column;
+  gap: .8rem;
+  padding-top: .7rem;
+  border-top: 1px solid var(--rule);
+}
 
 .leads { display: grid; grid-template-columns: repeat(2, minmax(0, 1fr)); gap: .6rem }
 
@@ -28,6 +35,15 @@
 .nudge { background: #f6e3a9 }
 
 .trail { margin: 0; padding: 0; list-style: none; font-size: .9375rem; line-height: 1.25 }
-.trail li { display: flex; justify-content: space-between; align-items: baseline; gap: .75rem; margin: 0; padding: .35rem 0 }
+
+.trail li {
+  display: flex;
+  justify-content: space-between;
+  align-items: baseline;
+  gap: .75rem;
+  margin: 0;
+  padding: .35rem 0;
+}
+
 .trail li { border-top: 1px dotted var(--rule); color: var(--faded-ink) }
 .trail b { color: var(--ink) }

@@ -14,7 +14,14 @@
 }
 
 .plate .portrait { --outline: 1.6px; grid-column: 2 }
-figcaption { grid-column: 1 / -1; text-align: center; font-size: .9375rem; line-height: 1.3; color: var(--faded-ink) }
+
+figcaption {
+  grid-column: 1 / -1;
+  text-align: center;
+  font-size: .9375rem;
+  line-height: 1.3;
+  color: var(--faded-ink);
+}
 
 /* On a phone, the button below the plate has to stay in sight. */
 @media (max-width: 50rem), (max-height: 30rem) {

@@ -11,7 +11,15 @@
 .bottom { inset: auto 4rem .75rem .75rem; flex-direction: column; align-items: start }
 .top > :global(*) { pointer-events: auto }
 
-.tip { margin: 0; padding: .45rem .85rem; border-radius: .7rem; background: var(--gold); color: var(--ink); line-height: 1.25; box-shadow: 0 2px 8px #0006 }
+.tip {
+  margin: 0;
+  padding: .45rem .85rem;
+  border-radius: .7rem;
+  background: var(--gold);
+  color: var(--ink);
+  line-height: 1.25;
+  box-shadow: 0 2px 8px #0006;
+}
 
 @media (max-width: 50rem), (max-height: 30rem) {
   .top { inset: .5rem .5rem auto }

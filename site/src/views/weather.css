@@ -26,4 +26,8 @@
 @keyframes dawn { from { background-color: #141a36cc } }
 @keyframes rain { from { rotate: 6deg } to { rotate: 6deg; translate: -10cqh calc(100cqh + 4rem) } }
 @keyframes drift { to { translate: 14cqw calc(100cqh + 5rem) } }
-@keyframes flutter { from { transform: translateX(-1.5rem) rotate(-50deg) } to { transform: translateX(1.5rem) rotate(70deg) scaleX(.5) } }
+
+@keyframes flutter {
+  from { transform: translateX(-1.5rem) rotate(-50deg) }
+  to { transform: translateX(1.5rem) rotate(70deg) scaleX(.5) }
+}
