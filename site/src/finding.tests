@@ -1,5 +1,6 @@
 import test_tabs { css }
 import ./helpers { journal_of, mushroom, name_it, open_forest, work_through_key }
+import ./rules/forest { Forest }
 
 with test_tabs
 
@@ -56,4 +57,20 @@ test "two tabs add to the same notebook" {
   tab.click("Walk on")
   other.click("Walk on")
   expect tab.count(css(".pin")) == 2 and other.count(css(".pin")) == 2
+}
+
+test "the twelfth kind completes the notebook" {
+  set_time_limit(120s)
+  forest = Forest(70)
+  var finds = List<(Int, Int)>()
+  for kind in forest.guide.kinds {
+    if kind.name == "Poacher’s Mizzle" { continue }
+    first = forest.mushrooms.first_where(one => one.species == kind) else panic("a kind is missing")
+    finds.push((first.id, if forest.is_up(first, 1) { 1 } else { 4 }))
+  }
+
+  tab = open_forest(journal: journal_of(6, finds))
+  expect tab.is_visible("Kinds 11/12")
+  name_it(tab, 129)
+  expect tab.texts(css(".news")) == ["Every kind in this forest is now in your notebook."]
 }

@@ -51,11 +51,13 @@ test "a find that could be read two ways leaves both open, until another settles
   tab = open_forest(journal: journal_of(4, [(118, 1), (49, 3)]))
   expect beliefs(tab)[0] == "Under maple or pine"
   expect beliefs(tab)[3] == "1–3 or 3–5 days after rain"
+  expect not tab.has_text(css(".advice"), "You have all four clues.")
 
   tab.store(:local, "journal", journal_of(4, [
     (118, 1), (49, 3), (94, 1), (69, 4), (45, 1), (7, 4),
   ]))
   expect beliefs(tab) == ["Under pine", "On sunny slopes", "In dry ground", "3–5 days after rain"]
+  expect tab.has_text(css(".advice"), "You have all four clues.")
 }
 
 // Each dab begins at its left edge, as in "M1189 725a36 36 …".

@@ -1,4 +1,5 @@
 // The notebook's first page: the map, and the search for the rarest kind.
+import ../rules/habit { Aspect }
 import ../state/gaze
 import ../state/walk
 import ./habits { Habits }
@@ -19,6 +20,8 @@ pub view Hunt() {
         <p class="advice">
           if @first_find is some(find) {
             "You found it on day {find.day}."
+          } else if Aspect.all.all(aspect => not walk.hunch.is_open(aspect)) {
+            "You have all four clues. On the right days, go where the map is purple, and kneel."
           } else {
             "It hides under the leaves, so kneel to look for it. Find these four kinds to learn"
             " where and when."
