@@ -19,7 +19,7 @@ The walk is saved in the browser. "Another forest" grows any of 9,999 from its n
 
 These are proved, for every forest and every day:
 
-- A mushroom comes up only within reach of the roots of a tree of its partner kind, and only on the slope and in the dampness that it favors.
+- A mushroom comes up only within reach of the roots of a tree of its partner kind, and only on the slope and in the dampness that it favors. Working out the slope and the dampness from the hills is only tested.
 - True answers to the key lead every mushroom to exactly one name, which is its own. No two species share a name or look the same all over.
 - Every species has a double, which looks the same from above and differs underneath.
 - The old sayings are true. Whatever has been found, the notebook never rules out a kind's real habit, and another find never brings back something that it had ruled out.
