@@ -1,5 +1,6 @@
 import test_tabs { BrowserTab, css }
 import ./helpers { journal_of, name_it, open_forest, places_of, view_of }
+import ./rules/forest { Forest }
 import ./rules/place { Place }
 
 with test_tabs
@@ -34,6 +35,21 @@ test "each find is pinned where it grew, and only a companion adds to the hunch"
   // A pin's stalk is 60 high.
   expect places_of(tab, ".pin .stalk", picture: ".chart")
     == [Place { x: 823, y: 768 }, Place { x: 1084, y: 788 }]
+}
+
+test "the last mushroom in the forest is written down and pinned, along with all the others" {
+  set_time_limit(120s)
+  forest = Forest(70)
+  others = forest.mushrooms.filter(one => one.id != 129)
+  finds = others.map(one => (one.id, if forest.is_up(one, 1) { 1 } else { 4 }))
+  tab = open_forest(journal: journal_of(6, finds))
+  name_it(tab, 129)
+  expect tab.texts(css("hgroup .eyebrow")) == ["Find {forest.mushrooms.size} · day 6"]
+
+  tab.reload()
+  everyone = others + [forest.mushrooms[129]]
+  expect places_of(tab, ".pin .stalk", picture: ".chart")
+    == everyone.map(one => Place { x: one.place.x, y: one.place.y - 30 })
 }
 
 test "a click on the map walks there, and the map's frame follows" {

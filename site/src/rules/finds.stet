@@ -17,10 +17,52 @@ pub type Find {
   // What was noted at a find always suits its species, so it can't mislead.
   claim every aspect: Aspect { @mushroom.species.habit.need(aspect).is_met(@conditions) }
 
+spec fn Find.entry(self) -> Entry { Entry { mushroom: @mushroom.id, day: @day } }
+
+// The forest has a mushroom of that number, and the day is one of those after rain when it's up.
+spec fn could_be_true(entry: Entry, forest: Forest) -> Bool {
+  mushroom = forest.mushrooms.get(entry.mushroom) else return false
+  flush = mushroom.species.habit.flush
+  flush.first <= forest.land.weather.days_since_rain(entry.day) <= flush.last
+}
+
+// The first true entry for each mushroom, in the order in which they were written.
+spec fn first_sightings(entries: [Entry], forest: Forest) -> [Entry] {
+  last = entries.last() else return []
+  earlier = first_sightings(entries[..entries.size - 1], forest)
+  is_new = not earlier.any(entry => entry.mushroom == last.mushroom)
+  if could_be_true(last, forest) and is_new { earlier + [last] } else { earlier }
+}
+
 // Saved entries may have been edited, so this leaves out repeats and any that couldn't be true.
 pub fn read_entries(forest: Forest, entries: [Entry]) -> List<Find> {
+  claim result.map(find => find.entry()) == first_sightings(entries, forest)
+
+  // No true entry is lost, however long the notebook gets.
+  claim every entry in entries {
+    if could_be_true(entry, forest) {
+      any find in result { find.mushroom.id == entry.mushroom }
+    }
+  }
+
+  // Nothing is made up: each find is a true entry, with the ground and the weather as they were.
+  claim every find in result {
+    entries.has(find.entry())
+      and could_be_true(find.entry(), forest)
+      and find.mushroom == forest.mushrooms[find.mushroom.id]
+      and find.conditions == forest.land.conditions(find.mushroom.place, find.day)
+  }
+
+  // The finds are numbered from 1, and no mushroom counts twice.
+  claim every i, find in result { find.number == i + 1 }
+  claim every later in 0..result.size {
+    every earlier in 0..later { result[earlier].mushroom.id != result[later].mushroom.id }
+  }
+
   var finds = List<Find>()
-  for entry in entries {
+  for at, entry in entries {
+    invariant finds.map(find => find.entry()) == first_sightings(entries[..at], forest)
+
     mushroom = forest.mushrooms.get(entry.mushroom) else continue
     if not forest.is_up(mushroom, entry.day) { continue }
     if finds.any(find => find.mushroom.id == mushroom.id) { continue }
