@@ -1,5 +1,5 @@
 import test_tabs { css, role }
-import ./helpers { open_forest, places_of }
+import ./helpers { journal_of, open_forest, places_of }
 import ./rules/forest { Forest }
 
 with test_tabs
@@ -42,4 +42,20 @@ test "the days pass, the rain comes, and the mushrooms change with it" {
   ]
   tab.reload()
   expect tab.texts(role(:status)) == ["Day 6 rained yesterday"]
+}
+
+// The other tests of the weather run natively, and this one sees it as the browser works it out.
+test "finds from late in a long walk are still in the notebook" {
+  forest = Forest(70)
+  finds = forest.mushrooms.map(one => (one.id, 99_999 - 499 * one.id))
+  kept = finds.filter(((id, day)) => forest.is_up(forest.mushrooms[id], day))
+  expect 40 < kept.size < finds.size - 40
+
+  tab = open_forest(journal: journal_of(99_999, finds))
+  expect tab.texts(role(:status)) == ["Day 99999 rained 3 days ago"]
+  expect places_of(tab, ".pin .stalk", picture: ".chart").map(place => place.x)
+    == kept.map(((id, _)) => forest.mushrooms[id].place.x)
+
+  tab.click("Next day")
+  expect tab.texts(role(:status)) == ["Day 99999 rained 3 days ago"]
 }

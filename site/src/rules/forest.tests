@@ -1,3 +1,7 @@
+import fnv
+import ./look { Feature }
+import ./weather { Flush, last_day }
+
 fn count_of(forest: Forest, kind: Species) -> Int {
   forest.mushrooms.count(mushroom => mushroom.species == kind)
 }
@@ -51,4 +55,49 @@ test "the first forest is the one that people's notebooks were written in" {
   expect forest.rarest.name == "Starlit Fuddle"
   expect rarest.map(one => (one.id, one.place.x, one.place.y))
     == [(0, 1200, 722), (35, 1896, 1676), (55, 2216, 1716)]
+}
+
+// A digest of all that a notebook depends on: which mushroom each number means, what's noted where
+// it grows, the sayings, and which kinds are up on each of the first `days`.
+fn fingerprint(forest: Forest, days: Day) -> u32 {
+  var facts = ""
+  for one in forest.mushrooms {
+    (kind, here) = (one.species, forest.land.conditions(one.place, 1))
+    facts.add("{one.id} {kind.name} {one.place.x} {one.place.y} {kind.habit.flush.name} ")
+    facts.add(
+      "{kind.habit.habitat.tree.name} {here.ground.slope.name} {here.ground.dampness.name} "
+    )
+    for tree in here.roots { facts.add(tree.name) }
+    for feature in Feature.all { facts.add(kind.look.trait_of(feature).word()) }
+  }
+
+  for saying in forest.sayings { facts.add("{saying.aspect.name} {saying.companion.name}") }
+  for day in 1..=days {
+    dry_days = forest.land.weather.days_since_rain(day)
+    facts.add(" {dry_days}")
+    for flush in Flush.all {
+      facts.add(if flush.is_up(dry_days) { "+" } else { "-" })
+    }
+  }
+
+  fnv.hash_32(facts.bytes)
+}
+
+// slow/every_forest.sh runs this on every number too.
+fn fingerprint_of_forests(first: ForestNumber, last: ForestNumber) -> u32 {
+  var prints = ""
+  for number in first..=last { prints.add("{fingerprint(Forest(number), 100)} ") }
+
+  fnv.hash_32(prints.bytes)
+}
+
+// If either of these fails, people would lose finds or see them change. Don't just renew the
+// numbers.
+test "the first forest's mushrooms and weather are as they were, to the very last day" {
+  expect fingerprint(Forest(70), last_day) == 3889357158
+}
+
+test "other forests are as they were too" {
+  expect fingerprint_of_forests(1, 20) == 179666414
+  expect fingerprint_of_forests(9990, last_number) == 725081300
 }

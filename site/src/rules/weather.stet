@@ -44,6 +44,25 @@ claim every days in 0..=spell {
   any flush: Flush { flush.is_up(days) }
 }
 
+pub proof fn dry_days_count_up_until_it_rains(weather: Weather, day: Day) {
+  require day < last_day
+
+  spec tomorrow = weather.days_since_rain(day + 1)
+  claim tomorrow == 0 or tomorrow == weather.days_since_rain(day) + 1
+}
+
+// Nobody has to wait more than four days for a kind.
+pub proof fn comes_up_in_any_five_days(flush: Flush, weather: Weather, first: Day) {
+  require first + 4 <= last_day
+  claim any day in first..=first + 4 { flush.is_up(weather.days_since_rain(day)) }
+
+  prove flush.is_up(weather.days_since_rain(first))
+    or flush.is_up(weather.days_since_rain(first + 1))
+    or flush.is_up(weather.days_since_rain(first + 2))
+    or flush.is_up(weather.days_since_rain(first + 3))
+    or flush.is_up(weather.days_since_rain(first + 4))
+}
+
 test "the count of dry days goes up by one until it rains" (seed: u32, day: Day) {
   if day == last_day { return }
   weather = Weather(seed)
