@@ -1,6 +1,8 @@
 import test_tabs { BrowserTab, css }
 import ./helpers { journal_of, name_it, open_forest, places_of, view_of }
+import ./rules/finds { Entry, read_entries }
 import ./rules/forest { Forest }
+import ./rules/hunch { likely_squares }
 import ./rules/place { Place }
 
 with test_tabs
@@ -77,8 +79,8 @@ test "a find that could be read two ways leaves both open, until another settles
 }
 
 // Each dab begins at its left edge, as in "M1189 725a36 36 …".
-fn dabs(tab: BrowserTab) -> List<Place> {
-  path = tab.attribute(css(".wash"), "d") else panic("there's no shading")
+fn dabs(tab: BrowserTab, within: Str = ".map") -> List<Place> {
+  path = tab.attribute(css("{within} .wash"), "d") else panic("there's no shading")
   path.split('M').list()[1..].map(dab => {
     numbers = dab.cut('a').0.words().list().filter_map(word => word.to_float())
     Place.near(numbers[0] + 36.0, numbers[1])
@@ -102,4 +104,24 @@ test "the shading covers all three of the rarest, and its caption says how much 
   expect tab.is_visible("Might suit the Starlit Fuddle")
   tab.point_at(css(".world"), 1096.0, 930.0)
   expect not tab.is_visible("Might suit the Starlit Fuddle")
+}
+
+test "each map has a dab on the squares that the rules pick for its own kind, and on no others" {
+  forest = Forest(70)
+  written = [(94, 1), (45, 1), (129, 1)]
+  finds = read_entries(forest, written.map(((mushroom, day)) => Entry { mushroom, day }))
+  tab = open_forest(journal: journal_of(1, written))
+  var drawn: List<List<Place>> = [dabs(tab)]
+  tab.click("Kinds 3/12")
+  tab.click("Poacher’s Mizzle")
+  drawn.push(dabs(tab, within: "dialog"))
+
+  for i, kind in [forest.rarest, forest.mushrooms[129].species] {
+    var middles = List<Place>()
+    for (column, row) in likely_squares(kind, forest, finds) {
+      middles.push(Place { x: 50 * column + 25, y: 50 * row + 25 })
+    }
+
+    expect drawn[i] == middles
+  }
 }

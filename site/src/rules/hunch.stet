@@ -1,7 +1,8 @@
 // What the notebook can work out about a species' habit from the finds so far.
 import ./finds { Find }
-import ./forest { Forest }
+import ./forest { Forest, Mushroom, Saying }
 import ./habit { Aspect, Conditions, Need, all_needs }
+import ./land { Land }
 import ./place { Place, forest_height, forest_width }
 import ./species { Species }
 
@@ -17,6 +18,36 @@ pub fn hunch_about(kind: Species, forest: Forest, finds: [Find]) -> Hunch {
 
   // Whatever has been found, the truth is never ruled out.
   claim every aspect: Aspect { result.possible.has(kind.habit.need(aspect)) }
+
+  // These three don't rest on bears_on. She learns from each find of the kind itself, and about the
+  // rarest from each find of a saying's companion. Nothing else rules anything out.
+  claim every find in finds {
+    if find.mushroom.species == kind {
+      every need in result.possible { need.is_met(find.conditions) }
+    }
+  }
+
+  claim every find in finds {
+    every saying in forest.sayings {
+      if kind == forest.rarest and find.mushroom.species == saying.companion {
+        every need in result.possible {
+          if need.aspect() == saying.aspect { need.is_met(find.conditions) }
+        }
+      }
+    }
+  }
+
+  claim every need: Need {
+    result.possible.has(need)
+      or (any find in finds {
+        not need.is_met(find.conditions)
+          and (find.mushroom.species == kind
+            or (kind == forest.rarest and forest.sayings.has(Saying {
+              aspect: need.aspect(),
+              companion: find.mushroom.species,
+            })))
+      })
+  }
 
   Hunch {
     possible: all_needs.filter(need => finds.all(find => {
@@ -60,6 +91,11 @@ pub fn Hunch.allows(self, aspect: Aspect, conditions: Conditions) -> Bool {
 
 // Whether the kind might grow in such a place, once the weather is right.
 pub fn Hunch.fits_place(self, conditions: Conditions) -> Bool {
+  claim result
+    == (conditions.roots.any(kind => @possible.has(:tree(kind)))
+      and @possible.has(:slope(conditions.ground.slope))
+      and @possible.has(:dampness(conditions.ground.dampness)))
+
   @allows(:tree, conditions) and @allows(:slope, conditions) and @allows(:dampness, conditions)
 }
 
@@ -69,9 +105,18 @@ pub fn Hunch.says_where(self) -> Bool {
 
 // The map is shaded in squares of this size.
 pub const square_size = 50
-pub const square_count = (forest_width / square_size) * (forest_height / square_size)
+const columns = forest_width / square_size
+const rows = forest_height / square_size
+pub const square_count = columns * rows
 
-pub fn square_of(place: Place) -> (Int, Int) { (place.x / square_size, place.y / square_size) }
+pub fn square_of(place: Place) -> (Int, Int) {
+  claim if place.x >= 0 and place.y >= 0 {
+    0 <= place.x - result.0 * square_size < square_size
+      and 0 <= place.y - result.1 * square_size < square_size
+  }
+
+  (place.x / square_size, place.y / square_size)
+}
 
 // The column and row of each square in which a kind might grow, going by the finds.
 pub fn likely_squares(kind: Species, forest: Forest, finds: [Find]) -> Set<(Int, Int)> {
@@ -80,14 +125,28 @@ pub fn likely_squares(kind: Species, forest: Forest, finds: [Find]) -> Set<(Int,
     if mushroom.species == kind { result.has(square_of(mushroom.place)) }
   }
 
+  // It shades just the squares that fit the notebook, at their middle or at a mushroom of any kind.
+  // So it never sends her where nothing fits, and never singles out the squares that hold her kind.
+  spec known = hunch_about(kind, forest, finds)
+  claim every square: (Int, Int) {
+    result.has(square)
+      == (fits_at_middle(square, known, forest.land)
+        or fits_at_one_of(forest.mushrooms, square, known, forest.land))
+  }
+
   hunch = hunch_about(kind, forest, finds)
-  fitting = square_middles().filter(place => hunch.fits_place(forest.land.conditions(place, 1)))
-  var squares = Set.of(fitting.map(square_of))
+  var squares = squares_that_fit(hunch, forest.land)
 
   // Only a corner of a square may fit, so the places where anything at all grows are tried too.
   for i, mushroom in forest.mushrooms {
     invariant every done in forest.mushrooms[..i] {
       if done.species == kind { squares.has(square_of(done.place)) }
+    }
+
+    invariant every square: (Int, Int) {
+      squares.has(square)
+        == (fits_at_middle(square, hunch, forest.land)
+          or fits_at_one_of(forest.mushrooms[..i], square, hunch, forest.land))
     }
 
     conditions = forest.land.conditions(mushroom.place, 1)
@@ -97,11 +156,64 @@ pub fn likely_squares(kind: Species, forest: Forest, finds: [Find]) -> Set<(Int,
   squares
 }
 
-fn square_middles() -> List<Place> {
-  var middles = List<Place>()
-  for y in square_size / 2..forest_height by square_size {
-    for x in square_size / 2..forest_width by square_size { middles.push(Place { x, y }) }
+spec fn fits_at_middle(square: (Int, Int), hunch: Hunch, land: Land) -> Bool {
+  (x, y) = (square.0 * square_size + square_size / 2, square.1 * square_size + square_size / 2)
+  0 < x < forest_width
+    and 0 < y < forest_height
+    and hunch.fits_place(land.conditions(Place { x, y }, 1))
+}
+
+spec fn fits_at_one_of(
+  mushrooms: [Mushroom],
+  square: (Int, Int),
+  hunch: Hunch,
+  land: Land,
+) -> Bool {
+  any mushroom in mushrooms {
+    square_of(mushroom.place) == square and hunch.fits_place(land.conditions(mushroom.place, 1))
+  }
+}
+
+fn squares_that_fit(hunch: Hunch, land: Land) -> Set<(Int, Int)> {
+  claim every square: (Int, Int) { result.has(square) == fits_at_middle(square, hunch, land) }
+
+  var squares = Set<(Int, Int)>()
+  for row in 0..rows {
+    invariant every square: (Int, Int) {
+      squares.has(square) == (square.1 < row and fits_at_middle(square, hunch, land))
+    }
+
+    for column in 0..columns {
+      invariant every square: (Int, Int) {
+        squares.has(square)
+          == ((square.1 < row or (square.1 == row and square.0 < column))
+            and fits_at_middle(square, hunch, land))
+      }
+
+      middle = Place {
+        x: column * square_size + square_size / 2,
+        y: row * square_size + square_size / 2,
+      }
+
+      if hunch.fits_place(land.conditions(middle, 1)) { squares.add((column, row)) }
+    }
   }
 
-  middles
+  squares
+}
+
+pub proof fn a_find_never_adds_to_the_shading(
+  kind: Species,
+  forest: Forest,
+  before: List<Find>,
+  after: List<Find>,
+) {
+  require every find in before { after.has(find) }
+  claim every square: (Int, Int) {
+    if likely_squares(kind, forest, after).has(square) {
+      likely_squares(kind, forest, before).has(square)
+    }
+  }
+
+  a_find_never_widens_a_hunch(kind, forest, before, after)
 }

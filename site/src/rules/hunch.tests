@@ -45,3 +45,14 @@ test "the shading shrinks with each companion, to under a tenth of the map" {
 
   expect shaded < square_count / 10
 }
+
+// This is all that the map gives away: something grows in such a square, though not what.
+test "a square is shaded for a mushroom in its corner, even if its middle doesn't fit" {
+  forest = Forest(6)
+  finds = all_finds_of(forest.sayings.map(saying => saying.companion), forest)
+  by_middle = squares_that_fit(hunch_about(forest.rarest, forest, finds), forest.land)
+  rarest = forest.mushrooms.filter(mushroom => mushroom.species == forest.rarest)
+  cornered = rarest.map(one => square_of(one.place)).filter(square => not by_middle.has(square))
+  expect cornered.size == 1
+  expect likely_squares(forest.rarest, forest, finds).has(cornered[0])
+}
