@@ -2,7 +2,7 @@
 import random { Rng }
 import ./guide { Guide }
 import ./habit { Aspect }
-import ./key { Key, names_reached }
+import ./key { Key, asks_fairly, endings, names_reached }
 import ./land { Land, Site }
 import ./niches
 import ./place { Place }
@@ -38,12 +38,25 @@ pub type Forest {
   claim every mushroom in @mushrooms {
     names_reached(@key, mushroom.species.look) == [mushroom.species]
   }
+  // The key lists each kind once, so a wrong answer never leads to the right name.
+  claim every kind: Species {
+    endings(@key).count(one => one == kind) == (if @guide.kinds.has(kind) { 1 } else { 0 })
+  }
+  claim asks_fairly(@key)
   claim every mushroom in @mushrooms { @guide.kinds.has(mushroom.species) }
+  // The rarest kind always keeps under the leaves.
+  claim every mushroom in @mushrooms {
+    if mushroom.species == @rarest { mushroom.is_shy }
+  }
   // A saved find can only mean one mushroom.
   claim every i, mushroom in @mushrooms { mushroom.id == i }
   // The old sayings are true.
   claim every saying in @sayings {
     saying.companion.habit.need(saying.aspect) == @rarest.habit.need(saying.aspect)
+  }
+  // Each sends her after another kind that's in the guide, and never after the rarest itself.
+  claim every saying in @sayings {
+    @guide.kinds.has(saying.companion) and saying.companion != @rarest
   }
 
 pub fn Forest.new(number: ForestNumber) -> Forest {
@@ -88,6 +101,10 @@ pub fn Forest.is_up(self, mushroom: Mushroom, day: Day) -> Bool {
 fn sow(sites: [Site], kinds: [Species], rarest: Species) -> List<Mushroom> {
   claim every i, mushroom in result { mushroom.id == i }
   claim every mushroom in result {
+    if mushroom.species == rarest { mushroom.is_shy }
+  }
+
+  claim every mushroom in result {
     kinds.has(mushroom.species)
       and sites.has(Site { place: mushroom.place, habitat: mushroom.species.habit.habitat })
   }
@@ -111,6 +128,8 @@ fn sow(sites: [Site], kinds: [Species], rarest: Species) -> List<Mushroom> {
 fn sayings_about(rarest: Species, kinds: [Species]) -> List<Saying> {
   claim every saying in result {
     saying.companion.habit.need(saying.aspect) == rarest.habit.need(saying.aspect)
+      and kinds.has(saying.companion)
+      and saying.companion != rarest
   }
 
   var sayings = List<Saying>(), families = Set.of([rarest.family])

@@ -26,6 +26,12 @@ pub type Guide { pub readonly kinds: List<Species> = [] }
   claim every kind in @kinds {
     any other in @kinds { other.is_double_of(kind) }
   }
+  // The forest draws all the caps of one color from one stencil, so they have to look alike.
+  claim every a in @kinds {
+    every b in @kinds {
+      a.look.top.color != b.look.top.color or a.look.top == b.look.top
+    }
+  }
 
 pub fn Guide.new() -> Guide { Guide {} }
 

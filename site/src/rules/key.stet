@@ -13,6 +13,8 @@ pub fn Lead.fits(self, look: Look) -> Bool { @traits.any(wanted => look.has(want
 
 // The names at the ends of the branches, from first to second.
 pub fn Key.kinds(self) -> List<Species> {
+  claim result == endings(self)
+
   match self {
     :name(kind) => [kind]
     :fork(fork) => fork.first.rest.kinds() + fork.second.rest.kinds()
@@ -28,10 +30,44 @@ pub spec fn names_reached(key: Key, look: Look) -> [Species] {
   }
 }
 
+// At every fork, both answers are answers to the question that's asked, and none is in both. The
+// underside is asked about only once the kinds that are left all look the same from above.
+pub spec fn asks_fairly(key: Key) -> Bool {
+  :fork(fork) = key else return true
+  (first, second) = (fork.first, fork.second)
+  first.traits.size > 0
+    and second.traits.size > 0
+    and (every one in first.traits { one.feature() == fork.feature and not second.traits.has(one) })
+    and (every one in second.traits { one.feature() == fork.feature })
+    and (if fork.feature.is_underneath { look_alike_from_above(endings(key)) })
+    and asks_fairly(first.rest)
+    and asks_fairly(second.rest)
+}
+
+pub spec fn endings(key: Key) -> [Species] {
+  match key {
+    :name(kind) => [kind]
+    :fork(fork) => endings(fork.first.rest) + endings(fork.second.rest)
+  }
+}
+
+spec fn look_alike_from_above(kinds: [Species]) -> Bool {
+  every a in kinds {
+    every b in kinds { a.look.top == b.look.top }
+  }
+}
+
 // `asked` has the features that earlier forks were about.
 pub fn build(kinds: [Species], asked: [Feature] = []) -> Key {
   proved require kinds.size > 0 and look_different(kinds)
   claim every kind in kinds { names_reached(result, kind.look) == [kind] }
+  claim asks_fairly(result)
+
+  // Each kind is at the end of just one branch, so a wrong answer never leads to the right name.
+  claim every kind: Species {
+    endings(result).count(one => one == kind) == (if kinds.has(kind) { 1 } else { 0 })
+  }
+
   claim terminates
   decreases kinds.size
 
@@ -53,15 +89,26 @@ pub fn build(kinds: [Species], asked: [Feature] = []) -> Key {
 fn best_split(kinds: [Species], asked: [Feature]) -> Trait? {
   proved require kinds.size > 0
   claim if result is some(split) {
-    divides(split, kinds)
+    divides(split, kinds) and (if split.feature().is_underneath { look_alike_from_above(kinds) })
   } else {
     every kind in kinds { kind.look == kinds[0].look }
   }
 
   other = try kinds.first_where(kind => kind.look != kinds[0].look)
   var best = kinds[0].look.trait_of(kinds[0].look.difference(other.look))
-  for feature in Feature.all {
-    for kind in kinds {
+  for i, feature in Feature.all {
+    invariant divides(best, kinds)
+    invariant if best.feature().is_underneath {
+      every done in Feature.all[..i] { is_no_help_from_above(done, kinds) }
+    }
+
+    for j, kind in kinds {
+      invariant divides(best, kinds)
+      invariant if best.feature().is_underneath {
+        (every done in Feature.all[..i] { is_no_help_from_above(done, kinds) })
+          and (j == 0 or is_no_help_from_above(feature, kinds))
+      }
+
       split = kind.look.trait_of(feature)
       if divides(split, kinds) and cost(split, kinds, asked) < cost(best, kinds, asked) {
         best = split
@@ -70,6 +117,13 @@ fn best_split(kinds: [Species], asked: [Feature]) -> Trait? {
   }
 
   best
+}
+
+spec fn is_no_help_from_above(feature: Feature, kinds: [Species]) -> Bool {
+  feature.is_underneath
+    or (every kind in kinds {
+      kind.look.trait_of(feature) == kinds[0].look.trait_of(feature)
+    })
 }
 
 fn divides(split: Trait, kinds: [Species]) -> Bool {

@@ -110,6 +110,11 @@ pub fn Trait.word(self) -> Text {
   }
 }
 
+// No two traits go by the same word.
+claim every a: Trait {
+  every b: Trait { a == b or a.word() != b.word() }
+}
+
 // The trait as it would follow "It has".
 pub fn Trait.phrase(self) -> Text {
   word = @word()
