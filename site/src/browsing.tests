@@ -1,5 +1,5 @@
 import test_tabs { css, role }
-import ./helpers { journal_of, open_forest, view_of }
+import ./helpers { journal_of, open_forest, view_of, words_of }
 
 with test_tabs
 
@@ -42,4 +42,20 @@ test "the whole key has two lines for each fork, and a name opens its page" {
   tab.click(css("[role=treeitem]", showing: "Tinker’s Mizzle"))
   expect tab.texts(css("dialog h2")) == ["Tinker’s Mizzle"]
   expect tab.texts(css("dialog .habits b"))[0] == "Under which tree?"
+}
+
+test "each line of the whole key names the part that its words describe" {
+  tab = open_forest(journal: journal_of(1, [], forest: each(5, 70)))
+  tab.click("Key")
+  lines = tab.texts(role(:treeitem))
+  expect lines.size == 22
+  for line in lines {
+    (part, rest) = line.cut(':')
+    expect part == match words_of(rest else "")[0] {
+      "bare" | "ringed" => "Stem"
+      "slender" | "swollen" => "Foot"
+      "gills" | "pores" | "teeth" | "ripples" | "cream" | "pink" | "sooty" => "Beneath"
+      else => "Cap"
+    }
+  }
 }

@@ -13,10 +13,12 @@ pub fn open_forest(journal: Str? = none) -> BrowserTab {
   tab
 }
 
-// A saved journal for the first forest, whose finds are each a mushroom's number and a day.
-pub fn journal_of(day: Int, finds: [(Int, Int)]) -> Text {
+// A saved journal, whose finds are each a mushroom's number and a day. Without `forest` it names
+// none, and so is for the first.
+pub fn journal_of(day: Int, finds: [(Int, Int)], forest: Int? = none) -> Text {
+  named = forest.map(number => "\"forest\": {number}, ") else ""
   entries = finds.map(((id, found_on)) => "\{\"mushroom\": {id}, \"day\": {found_on}}")
-  "\{\"day\": {day}, \"entries\": [{entries.join(", ")}]}"
+  "\{{named}\"day\": {day}, \"entries\": [{entries.join(", ")}]}"
 }
 
 // The point of the forest that's drawn in the middle of the window onto it, and the pixels to a
@@ -45,8 +47,8 @@ pub fn places_of(tab: BrowserTab, selector: Str, picture: Str = ".world") -> Lis
 
 pub fn mushroom(id: Int) -> Text { css(".mushroom[data-id='{id}']") }
 
-// Whether the close-up's drawing has the trait that this word names.
-fn is_drawn(tab: BrowserTab, word: Str) -> Bool {
+// Whether the close-up's drawing is labeled with the trait that this word names.
+pub fn is_drawn(tab: BrowserTab, word: Str) -> Bool {
   if word == "ringed" or word == "bare" {
     return (tab.count(css(".specimen .ring")) == 1) == (word == "ringed")
   }
@@ -54,20 +56,43 @@ fn is_drawn(tab: BrowserTab, word: Str) -> Bool {
   tab.count(css(".specimen .figure [class*='-{word}']")) > 0
 }
 
-// Answers the key as a careful person would, going only by the drawing.
+// The words with which a person could answer each question. It's written out here, and not taken
+// from the rules, so that a question can't drift away from its answers.
+fn words_that_answer(question: Str) -> Text {
+  match question {
+    "What shape is the cap?" => "rounded pointed flat tall"
+    "How is the cap marked?" => "plain spotted banded streaked"
+    "Is there a ring on the stem?" => "bare ringed"
+    "What is the foot of the stem like?" => "slender swollen"
+    "What color is the cap?" => "scarlet amber violet blue ivory brown"
+    "What is under the cap?" => "gills pores teeth ripples"
+    "What color is the underside?" => "cream pink sooty"
+    else => panic("nobody knows how to answer “{question}”")
+  }
+}
+
+// Gives "tall", "flat" and "pointed" for "Tall, flat or pointed".
+pub fn words_of(answer: Str) -> List<Text> {
+  plain = answer.lower_ascii().replace(",", "").replace(" or ", " ")
+  plain.words().list().map(word => "{word}")
+}
+
+// Reads the question, and gives the one answer that has a word which `is_seen`.
+pub fn answer_question(tab: BrowserTab, is_seen: fn(Str) -> Bool) {
+  sensible = words_of(words_that_answer(tab.texts(css(".naming h2"))[0]))
+  answers = tab.texts(css(".lead"))
+  expect answers.all(answer => words_of(answer).all(word => sensible.has(word)))
+
+  fitting = answers.filter(answer => words_of(answer).any(word => is_seen(word)))
+  expect fitting.size == 1
+  tab.click(fitting[0])
+}
+
+// Answers the key as a careful person would, going by the drawing's class names.
 pub fn work_through_key(tab: BrowserTab) {
   while tab.count(css(".lead")) > 0 {
     if tab.count(css(".lead:disabled")) > 0 { tab.click("Turn it over") }
-    fitting = tab.texts(css(".lead")).filter(answer => {
-      answer.lower_ascii()
-        .replace(",", "")
-        .words()
-        .list()
-        .any(word => word != "or" and is_drawn(tab, word))
-    })
-
-    expect fitting.size == 1
-    tab.click(fitting[0])
+    answer_question(tab, word => is_drawn(tab, word))
   }
 }
 

@@ -1,10 +1,12 @@
 import test_tabs { css, role }
-import ./helpers { journal_of, mushroom, name_it, open_forest, work_through_key }
+import ./helpers {
+  answer_question, is_drawn, journal_of, mushroom, name_it, open_forest, work_through_key,
+}
 import ./rules/forest { Forest }
 
 with test_tabs
 
-test "answering from the drawing leads each of the twelve kinds to its own name" {
+test "answering from the drawing's labels leads each of the twelve kinds to its own name" {
   set_time_limit(120s)
   forest = Forest(70)
   day = each(1, 4)
@@ -18,6 +20,32 @@ test "answering from the drawing leads each of the twelve kinds to its own name"
     expect tab.is_visible("Turn it back")
     tab.click("Step back")
   }
+}
+
+// The first forest's key never asks about a color. This one asks about both.
+test "a question about color can be answered, but the underside's only once it's been seen" {
+  set_time_limit(120s)
+  forest = Forest(5)
+  tab = open_forest(journal: journal_of(3, [], forest: 5))
+  tab.click("Kneel")
+  var asked = Set<Text>()
+  for kind in forest.guide.kinds {
+    found = forest.up_on(3).first_where(one => one.species == kind) else continue
+    tab.press_in(mushroom(found.id), "enter")
+    while tab.count(css(".lead")) > 0 {
+      question = tab.texts(css(".naming h2"))[0]
+      asked.add(question)
+      is_hidden = question.contains("under") and tab.value("Tilt") == "0"
+      expect tab.count(css(".lead:disabled")) == (if is_hidden { 2 } else { 0 })
+      if is_hidden { tab.click("Turn it over") }
+      answer_question(tab, word => is_drawn(tab, word))
+    }
+
+    expect tab.texts(css(".naming h2")) == [kind.name]
+    tab.click("Step back")
+  }
+
+  expect asked.has("What color is the cap?") and asked.has("What color is the underside?")
 }
 
 test "the last question can't be answered until the cap has been tilted" {

@@ -130,3 +130,7 @@ pub fn Trait.phrase(self) -> Text {
 
 expect Trait.color(:amber).phrase() == "an amber cap"
 expect Trait.texture(:pores).phrase() == "pores under the cap"
+expect Trait.shape(:tall).phrase() == "a tall cap"
+expect Trait.stem(:ringed).phrase() == "a ringed stem"
+expect Trait.foot(:swollen).phrase() == "a swollen foot"
+expect Trait.tint(:pink).phrase() == "a pink underside"
