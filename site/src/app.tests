@@ -13,6 +13,22 @@ test "the page says that every species is invented, while roaming and while nami
   expect tab.is_visible(notice)
 }
 
+test "it says so on a phone too, without scrolling, and on each kind's page" {
+  set_time_limit(120s)
+  tab = open_forest()
+  tab.resize(360, 700)
+  for is_naming in [false, true] {
+    if is_naming { tab.tap(mushroom(129)) }
+    box = tab.bounding_box(css("p", text: notice))
+    expect box.y >= 0.0 and box.height > 10.0 and box.y + box.height <= 700.0
+  }
+
+  tab.click("Step back")
+  tab.click("Kinds 0/12")
+  tab.click("Poacher’s Mizzle")
+  expect tab.texts(css("dialog .eyebrow")) == ["An invented species · 0 finds"]
+}
+
 test "a newcomer gets a tip until her first find, and can ask for help" {
   tab = open_forest()
   expect tab.count(css(".tip")) == 1

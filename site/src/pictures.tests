@@ -1,6 +1,6 @@
 // The smaller drawings have to show what the words beside them say.
 import test_tabs { css }
-import ./helpers { mushroom, open_forest, places_of }
+import ./helpers { mushroom, open_forest, places_of, view_of }
 import ./rules/forest { Forest }
 import ./rules/look { Color }
 import ./rules/trees { TreeKind }
@@ -18,6 +18,20 @@ test "each tree is drawn as its own kind, in the forest and on the map" {
       at_their_places =
         trees.map(tree => "{stencil}[transform^='translate({tree.place.x} {tree.place.y})']")
       expect tab.count(css(at_their_places.join(", "))) == trees.size
+    }
+  }
+}
+
+test "each tree's fallen leaves spread as far as its roots reach" {
+  tab = open_forest()
+  scale = view_of(tab).2
+  trees = Forest(70).land.trees
+  carpets = tab.bounding_boxes(css(".litter use"))
+  expect carpets.size == trees.size
+  for i, tree in trees {
+    // A leaf at the edge may stick out a little.
+    for spread in [carpets[i].width, carpets[i].height] {
+      expect 0.99 < spread / scale / (2.0 * F64(tree.reach)) < 1.06
     }
   }
 }

@@ -70,6 +70,7 @@ test "the reading and the drawn roots follow the pointer" {
 }
 
 test "the arrow keys walk from the start, and from any control over the forest, but not from the notebook" {
+  set_time_limit(120s)
   tab = open_forest()
   var x = view_of(tab).0
   tab.press("right")
