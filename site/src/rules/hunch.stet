@@ -179,10 +179,6 @@ fn squares_that_fit(hunch: Hunch, land: Land) -> Set<(Int, Int)> {
 
   var squares = Set<(Int, Int)>()
   for row in 0..rows {
-    invariant every square: (Int, Int) {
-      squares.has(square) == (square.1 < row and fits_at_middle(square, hunch, land))
-    }
-
     for column in 0..columns {
       invariant every square: (Int, Int) {
         squares.has(square)

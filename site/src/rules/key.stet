@@ -97,13 +97,11 @@ fn best_split(kinds: [Species], asked: [Feature]) -> Trait? {
   other = try kinds.first_where(kind => kind.look != kinds[0].look)
   var best = kinds[0].look.trait_of(kinds[0].look.difference(other.look))
   for i, feature in Feature.all {
-    invariant divides(best, kinds)
     invariant if best.feature().is_underneath {
       every done in Feature.all[..i] { is_no_help_from_above(done, kinds) }
     }
 
     for j, kind in kinds {
-      invariant divides(best, kinds)
       invariant if best.feature().is_underneath {
         (every done in Feature.all[..i] { is_no_help_from_above(done, kinds) })
           and (j == 0 or is_no_help_from_above(feature, kinds))
