@@ -6,6 +6,10 @@ An autumn forest of invented mushrooms, drawn in HTML and SVG. Learn which trees
 
 It's written in Stet, whose pages are experimental. It has only been tried in Chromium.
 
+## An open question
+
+May the map's shading hint at a mushroom that she hasn't found? Today it can. A square is shaded if its middle fits the notebook, or if any mushroom in it stands on ground that does. So where only a corner fits, the shading shows that something grows there, though not what. In about one forest in five, that's how one of the rarest comes to be shaded. It's kept because it guarantees that none is left out. Trying nine points in each square instead would shade about 60% more ground, and would guarantee nothing.
+
 ## How to play
 
 - **Roam** by dragging, with the arrow keys, or by choosing a spot on the map. The strip at the bottom reads the ground: whose roots reach it, which way it faces and how damp it is.
@@ -20,19 +24,27 @@ The walk is saved in the browser. "Another forest" grows any of 9,999 from its n
 These are proved, for every forest and every day:
 
 - A mushroom comes up only within reach of the roots of a tree of its partner kind, and only on the slope and in the dampness that it favors. Working out the slope and the dampness from the hills is only tested.
-- True answers to the key lead every mushroom to exactly one name, which is its own. No two species share a name or look the same all over.
-- Every species has a double, which looks the same from above and differs underneath.
-- The old sayings are true. Whatever has been found, the notebook never rules out a kind's real habit, and another find never brings back something that it had ruled out.
-- The squares that the map picks out for a kind include every place where that kind grows.
+- True answers to the key lead every mushroom to exactly one name, which is its own. Each kind is in the key just once, so a wrong answer can't lead to the right name.
+- At each fork, both answers are about the feature that's asked about, and they don't overlap. The underside is asked about only once the kinds that are left look the same from above. The questions' wording is only tested.
+- No two species share a name or look the same all over. Every species has a double, which looks the same from above and differs underneath. These hold because each pair is checked as it's invented, and drawn again if it fails.
+- The notebook has every mushroom that was written down on a day when it was up, and no others. Each is there once, in the order found, with its first such day. Writing it down and saving it are only tested.
+- The old sayings are true, and none names the rarest kind itself. The rarest is always one of those that hide.
+- The notebook rules out just what the finds contradict: a kind's own finds and, for the rarest, those that a saying points to. It never rules out a kind's real habit, and another find never brings back something that it had ruled out.
+- The squares that the map picks out for a kind include every one that holds a mushroom of that kind. They're exactly those that fit the notebook at their middle or at a mushroom of any kind, and another find never adds one.
+- Every kind has a day to come up in any five days running.
 
-These are only tested:
+The proofs stop at the rules. They say nothing of what the page draws, and would hold of a forest with no mushrooms, or one that never finished growing. So these are only tested:
 
-- The page says that its species are invented, both while roaming and while naming.
-- The page draws what the rules work out. Tests read back where the mushrooms, pins and shading are, compare the painted slopes with the real ones, and name all twelve kinds of the first forest from their drawings alone.
-- The key asks only about what's drawn, leaves the underside for last, and won't take an answer about it until the cap has been tilted.
-- Each forest has a hunt in it: twelve kinds, four sayings, three of the rarest, more of every other kind, and doubles under different trees. `slow/every_forest.sh` checks all 9,999.
-- Every kind comes up in any five days running, and the shading shrinks as the clues come in.
+- The page says that its species are invented, while roaming, while naming and on each kind's page.
+- Every trait that the key asks about can be seen. `test/by_eye.py` reads all seven features from the pixels of sixteen close-ups, which have every mark on every shape, every texture in every tint, and all six colors. It does so at one window size. The smaller pictures share that drawing, and are checked only by their class names, as the trees are.
+- Each question's words suit its answers, in two forests that between them ask all seven. The key won't take an answer about the underside until the cap has been tilted, and a wrong name isn't written down.
+- The page draws what the rules work out. Tests read back where the mushrooms, fallen leaves, pins and shading are, with a notebook that's full too, and compare the painted slopes with the real ones.
+- Each forest has a hunt in it: twelve kinds, four sayings, three of the rarest, more of every other kind, and doubles under different trees. The gate checks 21 forests, and `slow/every_forest.sh` checks all 9,999.
+- A saved find goes on meaning the same mushroom, which was up on the same days. The gate pins the first forest for all 99,999 days, and 30 others for 100 days. `slow/every_forest.sh` pins all 9,999 for 100 days.
+- The shading really does shrink as the clues come in, to under a tenth of the map in the three forests that are tried.
 - Panning, zooming, tilting, saving, two tabs at once and small screens.
+
+These are checked as the page runs: a saved journal that can't be read is set aside for a new one, and a saved find that couldn't be true is left out.
 
 Nothing checks that an invented name or look isn't also a real mushroom's, and some will resemble one.
 
@@ -40,10 +52,10 @@ Nothing checks that an invented name or look isn't also a real mushroom's, and s
 
     stet run --watch                  # serves it, and shows each change that you save
     stet prove --thorough
-    stet test --thorough --scripts    # the page tests need Chromium
-    slow/every_forest.sh              # takes about a minute
+    stet test --thorough --scripts    # needs Chromium, and Python 3 for test/by_eye.py
+    slow/every_forest.sh              # takes two or three minutes
 
-In site/src, rules/ has the forest, the key and the notebook's reasoning, with their claims. art/ turns those into shapes, state/ has the vars, and views/ has the markup. A saved find is only a mushroom's number and a day, so a change to how forests grow would spoil people's notebooks. A test pins the first forest to warn of that.
+In site/src, rules/ has the forest, the key and the notebook's reasoning, with their claims. art/ turns those into shapes, state/ has the vars, and views/ has the markup. A saved find is only a mushroom's number and a day, so a change to how forests grow, or to when it rains, would spoil people's notebooks. The fingerprints in rules/forest.tests warn of that.
 
 It uses Stet's look, icons, dialog, tabs, extra/tree_view, extra/gestures and the buttons of extra/zoomable. It leaves out these parts:
 

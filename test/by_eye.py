@@ -48,7 +48,7 @@ if __name__ == "__main__":
         sittings = pool.map(look_at, sum(pool.starmap(pose, SITTERS.items()), []))
     check_coverage([known for _, known, _ in sittings])
     mistakes = [
-        f"tmp/screenshots/{name}-*.png: its {feature} is {word}, but looks {seen.get(feature)}"
+        f"tmp/screenshots/{name}-*.png: {feature}: {word} is seen as {seen.get(feature)}"
         for name, known, seen in sittings
         for feature, word in known.items()
         if seen.get(feature) != word

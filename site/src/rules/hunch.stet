@@ -126,7 +126,7 @@ pub fn likely_squares(kind: Species, forest: Forest, finds: [Find]) -> Set<(Int,
   }
 
   // It shades just the squares that fit the notebook, at their middle or at a mushroom of any kind.
-  // So it never sends her where nothing fits, and never singles out the squares that hold her kind.
+  // So it never sends her where nothing fits, and takes no account of which mushroom is which.
   spec known = hunch_about(kind, forest, finds)
   claim every square: (Int, Int) {
     result.has(square)
