@@ -1,0 +1,48 @@
+// Going from one forest to another, which must never cost her a find.
+import test_tabs { BrowserTab, css, role }
+import ./helpers { journal_of, mushroom, open_forest, work_through_key }
+
+with test_tabs
+
+fn set_out_for(tab: BrowserTab, number: Int) {
+  tab.click("Another forest")
+  tab.type("Forest number", "{number}")
+  tab.click("Set out")
+}
+
+test "two presses of Enter take her elsewhere, and her notebook is there when she comes back" {
+  tab = open_forest(journal: journal_of(4, [(94, 1), (129, 1)]))
+  tab.press_in("Another forest", "enter")
+  tab.press("enter")
+  expect tab.count(css(".pin")) == 0
+
+  tab.reload()
+  set_out_for(tab, 70)
+  expect tab.count(css(".pin")) == 2 and tab.texts(role(:status)) == ["Day 4 rained 4 days ago"]
+}
+
+test "setting out for the forest that she's in changes nothing" {
+  tab = open_forest(journal: journal_of(4, [(94, 1), (129, 1)]))
+  set_out_for(tab, 70)
+  expect tab.count(css(".pin")) == 2 and tab.texts(role(:status)) == ["Day 4 rained 4 days ago"]
+}
+
+test "a tab that hasn't heard of a find doesn't lose it by setting out" {
+  tab = open_forest()
+  tab.store(:local, "journal", journal_of(1, [(94, 1)]), is_heard: false)
+  set_out_for(tab, 1)
+  set_out_for(tab, 70)
+  expect tab.count(css(".pin")) == 1
+}
+
+test "a find goes in its own forest's notebook, though another tab has just left that forest" {
+  tab = open_forest()
+  tab.click(mushroom(129))
+  work_through_key(tab)
+  tab.store(:local, "journal", journal_of(1, [], forest: 1), is_heard: false)
+  tab.click("Write it in the notebook")
+  expect tab.is_visible("Forest 1") and tab.count(css(".pin")) == 0
+
+  set_out_for(tab, 70)
+  expect tab.count(css(".pin")) == 1
+}
