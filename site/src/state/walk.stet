@@ -1,20 +1,13 @@
 // The walk so far, which is saved in the browser, and all that follows from it.
-import json { Json }
 import storage
 import ../art/relief { Relief }
 import ../rules/finds { Entry, Find, read_entries }
 import ../rules/forest { Forest, ForestNumber, Mushroom }
 import ../rules/hunch { hunch_about }
+import ../rules/journal { Journal }
 import ../rules/species { Species }
-import ../rules/weather { Day, last_day }
 
-// Everyone begins here, since its first view has every kind of tree and every color of cap.
-const first_forest = 70
-
-data Journal { forest: ForestNumber = first_forest, day: Day = 1, entries: List<Entry> = [] }
-Journal is Json
-
-live journal = storage.slot("journal", Journal {})
+live journal = storage.slot("journal", Journal())
 
 pub live number = @journal.value.forest
 pub live day = @journal.value.day
@@ -37,11 +30,9 @@ pub fn finds_of(kind: Species) -> List<Find> {
 
 pub fn write_down(mushroom: Mushroom) {
   (found_in, entry) = (@number, Entry { mushroom: mushroom.id, day: @day })
-
-  // Another tab may have just left for a different forest.
-  @journal.change(it => if it.forest == found_in { it.entries.push(entry) })
+  @journal.change(it => it.write_down(found_in, entry))
 }
 
-pub fn come_back_tomorrow() { @journal.change(it => it.day = min(it.day + 1, last_day)) }
+pub fn come_back_tomorrow() { @journal.change(it => it.come_back_tomorrow()) }
 
-pub fn set_out_for(chosen: ForestNumber) { @journal.set(Journal { forest: chosen }) }
+pub fn set_out_for(chosen: ForestNumber) { @journal.change(it => it.set_out_for(chosen)) }

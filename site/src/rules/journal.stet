@@ -1,0 +1,52 @@
+// All that's saved: the forest that the walker is in, and her notebook for it.
+import json { Json }
+import ./finds { Entry }
+import ./forest { ForestNumber }
+import ./weather { Day, last_day }
+
+// Everyone begins here, since its first view has every kind of tree and every color of cap.
+const first_forest = 70
+
+// How far she has got in one forest.
+data Notebook { day: Day = 1, entries: List<Entry> = [] }
+
+pub type Journal {
+  pub readonly forest: ForestNumber = first_forest,
+  pub readonly day: Day = 1,
+  pub readonly entries: List<Entry> = [],
+}
+  // Nothing that she does loses a find, in any forest.
+  claim every method {
+    every number: ForestNumber {
+      every entry in old @notebook(number).entries { @notebook(number).entries.has(entry) }
+    }
+  }
+
+pub Journal is Json
+
+pub fn Journal.new() -> Journal { Journal {} }
+
+fn Journal.notebook(self, number: ForestNumber) -> Notebook {
+  if number == @forest { Notebook { day: @day, entries: @entries } } else { Notebook {} }
+}
+
+// Another tab may have just left the forest that it was found in.
+pub fn Journal.write_down(edit self, found_in: ForestNumber, entry: Entry) {
+  claim @forest == old @forest
+  claim every number: ForestNumber {
+    @notebook(number).day == old @notebook(number).day
+      and @notebook(number).entries
+        == old @notebook(number).entries + (if number == found_in { [entry] } else { [] })
+  }
+
+  if @forest == found_in { @entries.push(entry) }
+}
+
+pub fn Journal.come_back_tomorrow(edit self) { @day = min(@day + 1, last_day) }
+
+pub fn Journal.set_out_for(edit self, chosen: ForestNumber) {
+  claim @forest == chosen
+  claim every number: ForestNumber { @notebook(number) == old @notebook(number) }
+
+  self = Journal { forest: chosen }
+}
