@@ -17,7 +17,7 @@ May the map's shading hint at a mushroom that she hasn't found? Today it can. A 
 - **Watch the notebook.** It pins each find and works out that kind's habits. Four old sayings each tie the rarest kind to a common one, so finding those narrows the purple ground on the map.
 - **Come back the next day,** since each kind has its own days after rain. **Kneel,** or zoom in, to see those that hide under the leaves, as the rarest always does.
 
-The walk is saved in the browser. "Another forest" grows any of 9,999 from its number, each with its own hills, twelve species and key, and starts an empty notebook.
+The walk is saved in the browser. "Another forest" grows any of 9,999 from its number, each with its own hills, twelve species and key. Each has its own notebook too, which is as you left it when you come back.
 
 ## The rules that it keeps
 
@@ -27,7 +27,8 @@ These are proved, for every forest and every day:
 - True answers to the key lead every mushroom to exactly one name, which is its own. Each kind is in the key just once, so a wrong answer can't lead to the right name.
 - At each fork, both answers are about the feature that's asked about, and they don't overlap. The underside is asked about only once the kinds that are left look the same from above. The questions' wording is only tested.
 - No two species share a name or look the same all over. Every species has a double, which looks the same from above and differs underneath. These hold because each pair is checked as it's invented, and drawn again if it fails.
-- The notebook has every mushroom that was written down on a day when it was up, and no others. Each is there once, in the order found, with its first such day. Writing it down and saving it are only tested.
+- The notebook has every mushroom that was written down on a day when it was up, and no others. Each is there once, in the order found, with its first such day.
+- No change to the journal loses a find, in any forest. A find goes in its own forest's notebook, and setting out leaves every notebook as it was. That the buttons make those changes, and that the browser saves them, is only tested.
 - The old sayings are true, and none names the rarest kind itself. The rarest is always one of those that hide.
 - The notebook rules out just what the finds contradict: a kind's own finds and, for the rarest, those that a saying points to. It never rules out a kind's real habit, and another find never brings back something that it had ruled out.
 - The squares that the map picks out for a kind include every one that holds a mushroom of that kind. They're exactly those that fit the notebook at their middle or at a mushroom of any kind, and another find never adds one.

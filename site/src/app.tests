@@ -44,7 +44,7 @@ test "a newcomer gets a tip until her first find, and can ask for help" {
 test "another forest starts an empty notebook, but only once she has set out" {
   tab = open_forest(journal: journal_of(4, [(94, 1), (129, 1)]))
   tab.click("Another forest")
-  expect tab.is_visible("You’ll start an empty notebook, and lose this one’s 2 finds.")
+  expect tab.has_text(role(:dialog), "To come back to this one, set out for 70.")
   for wrong in ["", "0", "10000", "oak"] {
     tab.type("Forest number", wrong)
     expect tab.is_disabled("Set out")

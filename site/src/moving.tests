@@ -46,3 +46,11 @@ test "a find goes in its own forest's notebook, though another tab has just left
   set_out_for(tab, 70)
   expect tab.count(css(".pin")) == 1
 }
+
+test "a notebook on the shelf is read back, and the open one takes its place" {
+  first = `"day":4,"entries":[{"mushroom":94,"day":1}]`
+  fifth = `"day":3,"entries":[]`
+  tab = open_forest(journal: "\{\"forest\":5,{fifth},\"shelf\":[[70,\{{first}}]]}")
+  set_out_for(tab, 70)
+  expect tab.stored(:local, "journal") == "\{\"forest\":70,{first},\"shelf\":[[5,\{{fifth}}]]}"
+}

@@ -1,4 +1,4 @@
-// All that's saved: the forest that the walker is in, and her notebook for it.
+// All that's saved: the forest that the walker is in, and her notebook for each forest.
 import json { Json }
 import ./finds { Entry }
 import ./forest { ForestNumber }
@@ -9,11 +9,14 @@ const first_forest = 70
 
 // How far she has got in one forest.
 data Notebook { day: Day = 1, entries: List<Entry> = [] }
+Notebook is Json
 
+// `day` and `entries` are the notebook that's open, and the shelf has those of the other forests.
 pub type Journal {
   pub readonly forest: ForestNumber = first_forest,
   pub readonly day: Day = 1,
   pub readonly entries: List<Entry> = [],
+  shelf: Map<ForestNumber, Notebook> = Map(),
 }
   // Nothing that she does loses a find, in any forest.
   claim every method {
@@ -27,7 +30,8 @@ pub Journal is Json
 pub fn Journal.new() -> Journal { Journal {} }
 
 fn Journal.notebook(self, number: ForestNumber) -> Notebook {
-  if number == @forest { Notebook { day: @day, entries: @entries } } else { Notebook {} }
+  if number == @forest { return Notebook { day: @day, entries: @entries } }
+  @shelf.get(number) else Notebook {}
 }
 
 // Another tab may have just left the forest that it was found in.
@@ -39,7 +43,11 @@ pub fn Journal.write_down(edit self, found_in: ForestNumber, entry: Entry) {
         == old @notebook(number).entries + (if number == found_in { [entry] } else { [] })
   }
 
-  if @forest == found_in { @entries.push(entry) }
+  if @forest == found_in {
+    @entries.push(entry)
+  } else {
+    @shelf.get_or_insert(found_in, Notebook {}).entries.push(entry)
+  }
 }
 
 pub fn Journal.come_back_tomorrow(edit self) { @day = min(@day + 1, last_day) }
@@ -48,5 +56,9 @@ pub fn Journal.set_out_for(edit self, chosen: ForestNumber) {
   claim @forest == chosen
   claim every number: ForestNumber { @notebook(number) == old @notebook(number) }
 
-  self = Journal { forest: chosen }
+  @shelf[@forest] = Notebook { day: @day, entries: @entries }
+  opened = @shelf.swap_remove(chosen) else Notebook {}
+  @forest = chosen
+  @day = opened.day
+  @entries = opened.entries
 }

@@ -24,11 +24,9 @@ pub view MovingOn(on.close) {
         <input aria-label="Forest number" inputmode="numeric" value={edit @number}/>
         <small>"From 1 to {last_number}"</small>
       </label>
-      if not walk.finds.is_empty() {
-        <p class="alert warning">
-          "You’ll start an empty notebook, and lose this one’s {walk.finds.size.with_noun("find", "finds")}."
-        </p>
-      }
+      <p>
+        "Each forest has its own notebook. To come back to this one, set out for {walk.number}."
+      </p>
       <footer>
         <button type="button" on.click={on.close()}>"Stay here"</button>
         <button class="primary" disabled={@number is none}>"Set out"</button>
