@@ -1,5 +1,5 @@
 // The things that people do by accident, and that browsers do to them.
-import test_tabs { css }
+import test_tabs { BrowserTab, css, wait }
 import ./helpers { mushroom, name_it, open_forest, work_through_key }
 
 with test_tabs
@@ -21,6 +21,24 @@ test "a right click on a mushroom isn't taken up by the next click elsewhere" {
   tab.pointer_down()
   tab.pointer_up()
   expect tab.count(css(".specimen")) == 0
+}
+
+// Drags the forest until a mushroom is at this point of the window, and taps it there.
+fn tap_mushroom_at(tab: BrowserTab, x: F64, y: F64) {
+  halo = tab.bounding_box(css(".mushroom[data-id='129'] .halo"))
+  tab.finger_down(css("#woods"), halo.x + halo.width / 2.0, halo.y + halo.height / 2.0)
+  tab.finger_move(css("#woods"), x, y)
+  tab.finger_up()
+  wait(1s)
+  tab.finger_down(css("#woods"), x, y)
+  tab.finger_up()
+}
+
+test "a tap on a mushroom doesn't also move the slider that appears under the finger" {
+  tab = open_forest()
+  tab.resize(390, 700)
+  tap_mushroom_at(tab, 150.0, 345.0)
+  expect tab.value("Tilt") == "0"
 }
 
 test "a tilt that's interrupted stays where it got to" {
