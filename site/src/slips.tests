@@ -41,6 +41,18 @@ test "a tap on a mushroom doesn't also move the slider that appears under the fi
   expect tab.value("Tilt") == "0"
 }
 
+test "wherever a mushroom is tapped, it opens upright and at the first question" {
+  set_time_limit(120s)
+  y = each(70.0, 200.0, 320.0, 335.0, 355.0)
+  tab = open_forest()
+  tab.resize(390, 700)
+  for x in [40.0, 195.0, 340.0] {
+    tap_mushroom_at(tab, x, y)
+    expect tab.value("Tilt") == "0" and tab.is_focused(css("h2", text: "What shape is the cap?"))
+    tab.press("escape")
+  }
+}
+
 test "a tilt that's interrupted stays where it got to" {
   tab = open_forest()
   tab.tap(mushroom(129))
