@@ -49,6 +49,8 @@ pub view Woods() {
       @pointers.cancel(event)
       @pressed = none
     }
+    // A tap would otherwise be followed by mouse events, which land on whatever it has just opened.
+    on.touchstart={event.prevent_default()}
     on.wheel.prevent={gaze.follow(gestures.wheel(event, always_zooms: true))}
   >
     <Picture>
