@@ -1,4 +1,4 @@
-import test_tabs { css, open_tab, wait }
+import test_tabs { BrowserTab, css, open_tab, wait }
 import ./helpers { journal_of, mushroom, open_forest, view_of }
 
 with test_tabs
@@ -98,4 +98,22 @@ test "a tap marks the ground, and she kneels there" {
   expect tab.count(css(".spot")) == 1
   tab.click("Kneel")
   expect view_of(tab).0.is_near(1000.0, 2.0) and view_of(tab).1.is_near(1120.0, 2.0)
+}
+
+// The point of the forest whose ground is being read.
+fn marked(tab: BrowserTab) -> (F64, F64) {
+  [x, y] = ["cx", "cy"].filter_map(name => tab.attribute(css(".spot"), name)?.to_float())
+    else panic("the marker has no place")
+  (x, y)
+}
+
+test "the arrow keys read the ground at the forest's edge, as the mouse can" {
+  set_time_limit(120s)
+  tab = open_forest(journal: journal_of(4, [(7, 4)]))
+  for _ in 0..8 { tab.press("left") }
+  expect marked(tab).0 == 0.0
+  by_keys = tab.texts(css(".reading li"))
+
+  tab.point_at(css(".world"), 1.0, marked(tab).1)
+  expect tab.texts(css(".reading li")) == by_keys
 }
