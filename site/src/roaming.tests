@@ -117,3 +117,35 @@ test "the arrow keys read the ground at the forest's edge, as the mouse can" {
   tab.point_at(css(".world"), 1.0, marked(tab).1)
   expect tab.texts(css(".reading li")) == by_keys
 }
+
+// From the last find, which is near the south-west corner.
+test "at any zoom, the arrow keys bring the marker to a place, and keep it in view" {
+  set_time_limit(120s)
+  (zoom, x, y) = each(
+    ("0", 3000.0, 0.0),
+    ("0", 2400.0, 500.0),
+    ("-", 900.0, 2000.0),
+    ("+", 0.0, 2000.0),
+    ("+", 150.0, 1500.0),
+  )
+
+  tab = open_forest(journal: journal_of(4, [(7, 4)]))
+  tab.press(zoom)
+  frame = tab.bounding_box(css("#woods"))
+
+  // Each press goes a tenth of the way across the window.
+  half_step = frame.width / 20.0 / view_of(tab).2
+  for _ in 0..24 {
+    (east, south) = (x - marked(tab).0, y - marked(tab).1)
+    if east.abs() > half_step {
+      tab.press(if east > 0.0 { "right" } else { "left" })
+    } else if south.abs() > half_step {
+      tab.press(if south > 0.0 { "down" } else { "up" })
+    } else {
+      break
+    }
+  }
+
+  expect marked(tab).0.is_near(x, half_step) and marked(tab).1.is_near(y, half_step)
+  expect tab.bounding_box(css(".spot")).overlaps(frame)
+}
