@@ -57,6 +57,16 @@ pub fn Camera.fitted(self, frame: Frame) -> Camera {
   }
 }
 
+// The nearest camera that looks at a point of the forest, with a zoom that the frame allows. It has
+// to be fitted before it's drawn, which leaves a point near the edge off the middle of the frame.
+pub fn Camera.aimed(self, frame: Frame) -> Camera {
+  Camera {
+    x: @x.clamp(0.0, F64(forest_width)),
+    y: @y.clamp(0.0, F64(forest_height)),
+    zoom: @fitted(frame).zoom,
+  }
+}
+
 // Each way, the forest either covers the frame or is in the middle of it.
 fn confined(middle: F64, seen: F64, whole: F64) -> F64 {
   if seen >= whole { whole / 2.0 } else { max(min(middle, whole - seen / 2.0), seen / 2.0) }

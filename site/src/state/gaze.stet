@@ -17,6 +17,9 @@ var left_behind: Camera? = none
 var pointed: Place? = none
 var is_hovering = false
 
+// She can walk right to the forest's edge, though the picture stops there.
+live aim = @destination.aimed(@frame)
+
 pub live camera = @position.fitted(@frame)
 pub live goal = @destination.fitted(@frame)
 pub live extent = @camera.extent(@frame)
@@ -24,9 +27,9 @@ pub live goal_extent = @goal.extent(@frame)
 pub live is_kneeling = @goal.is_kneeling()
 
 // The place whose ground she's reading.
-pub live spot = @pointed else @goal.middle()
+pub live spot = @pointed else @aim.middle()
 
-// The mouse needs no marker to show where it is, but a tap or the middle of the view does.
+// The mouse needs no marker to show where it is, but a tap or the place that she walked to does.
 pub live marker = if @is_hovering and @pointed is not none { none } else { some(@spot) }
 
 pub fn resize(width: F64, height: F64) {
@@ -39,13 +42,10 @@ pub fn point_at(event: PointerEvent) {
   @pointed = Place.near(east, south)
 }
 
-fn moved(from: Camera, motion: Motion) -> Camera {
-  from.dragged(@frame, motion.dx, motion.dy).zoomed(@frame, motion.scale, motion.x, motion.y)
-}
-
 // A drag or a pinch moves the forest at once, and takes over from any glide.
 pub fn follow(motion: Motion) {
-  @position = moved(@camera, motion)
+  dragged = @camera.dragged(@frame, motion.dx, motion.dy)
+  @position = dragged.zoomed(@frame, motion.scale, motion.x, motion.y)
   @destination = @position
   if @pointed is some(place) and not @extent.holds(place) { @pointed = none }
 }
@@ -58,10 +58,15 @@ pub fn steer(event: KeyEvent) {
   motion = gestures.key(KeyEvent { ..event, target_is_self: true }, @frame.width, @frame.height)
     else return
   event.prevent_default()
-  glide_to(moved(@goal, motion))
+  scale = @aim.scale(@frame)
+  glide_to(Camera {
+    x: @aim.x - motion.dx / scale,
+    y: @aim.y - motion.dy / scale,
+    zoom: @aim.zoom * motion.scale,
+  })
 }
 
-pub fn zoom_by(factor: F64) { glide_to(Camera { ..@goal, zoom: @goal.zoom * factor }) }
+pub fn zoom_by(factor: F64) { glide_to(Camera { ..@aim, zoom: @aim.zoom * factor }) }
 
 pub fn kneel_or_stand() {
   place = @marker else @goal.middle()
@@ -74,7 +79,7 @@ pub fn walk_to(place: Place) {
 }
 
 pub fn close_in_on(place: Place) {
-  @left_behind = @goal
+  @left_behind = @aim
   glide_to(Camera { x: F64(place.x), y: F64(place.y), zoom: closest })
 }
 
@@ -85,7 +90,7 @@ pub fn draw_back() {
 pub fn keeps_still() -> Bool { Window.matches_media("(prefers-reduced-motion: reduce)") }
 
 fn glide_to(camera_goal: Camera) {
-  @destination = camera_goal.fitted(@frame)
+  @destination = camera_goal.aimed(@frame)
   @pointed = none
   if keeps_still() { @position = @destination }
 }
