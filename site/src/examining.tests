@@ -75,3 +75,11 @@ test "she lets go of a mushroom when another tab moves on to a day when it isn't
   tab.store(:local, "journal", `{"day": 3}`)
   expect tab.count(css(".specimen")) == 0 and tab.is_visible("Kneel")
 }
+
+test "on a small phone, the controls don't hide the foot of the stem" {
+  tab = open_forest()
+  tab.press_in(mushroom(129), "enter")
+  tab.resize(320, 454)
+  expect not tab.bounding_box(css(".specimen .stem"))
+    .overlaps(tab.bounding_box(css(".close-up footer")))
+}
