@@ -68,13 +68,16 @@ test "a damaged journal gives the first forest" {
 
 test "it fits a phone and a short window, and a finger can name a mushroom" {
   set_time_limit(120s)
-  (width, height) = each((360, 700), (844, 390))
+  (width, height) = each((360, 700), (844, 390), (568, 320))
   tab = open_forest()
   tab.resize(width, height)
   expect not tab.overflows_horizontally(css("html"))
     and not tab.overflows_horizontally(css("aside"))
   expect tab.bounding_box(css("[role=tablist]")).height > 24.0
   expect not tab.bounding_box("Next day").overlaps(tab.bounding_box("Kneel"))
+  tab.click("Kneel")
+  expect not tab.overflows_horizontally(css(".stage .top"))
+  tab.click("Stand up")
 
   tab.tap(mushroom(129))
   work_through_key(tab)

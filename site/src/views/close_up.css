@@ -45,6 +45,8 @@ input {
 
 @media (max-width: 50rem), (max-height: 30rem) {
   .close-up { padding: .5rem }
-  .specimen { height: calc(100% + 2.5rem); margin-top: -.5rem }
   label { font-size: .75rem }
+
+  /* The picture's margins go under the controls, and the mushroom never does. */
+  .specimen { position: relative; top: -7%; height: 120% }
 }

@@ -5,6 +5,6 @@
 .roots .spot { stroke-dasharray: none; stroke-width: 1.5 }
 
 .reading { display: flex; flex-wrap: wrap; gap: .1rem 1.1rem; margin: 0; list-style: none }
-.reading li { display: flex; align-items: center; gap: .4rem; margin: 0; white-space: nowrap }
-.reading :global(svg) { color: var(--gold) }
+.reading li { display: flex; align-items: center; gap: .4rem; margin: 0 }
+.reading :global(svg) { flex: none; color: var(--gold) }
 .promising, .reading .promising :global(svg) { color: #e2c4ff }

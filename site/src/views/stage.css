@@ -22,7 +22,11 @@
 }
 
 @media (max-width: 50rem), (max-height: 30rem) {
-  .top { inset: .5rem .5rem auto }
+  .top { inset: .5rem .5rem auto; flex-wrap: wrap }
+
+  /* The day's words are squeezed first, and only then does Kneel go below them. */
+  .top > :global(*) { flex: 1 1 min-content; max-width: max-content }
+
   .bottom { inset: auto .5rem .5rem }
   .tip { padding: .35rem .6rem; font-size: .8125rem }
 
