@@ -54,3 +54,13 @@ test "a notebook on the shelf is read back, and the open one takes its place" {
   set_out_for(tab, 70)
   expect tab.stored(:local, "journal") == "\{\"forest\":70,{first},\"shelf\":[[5,\{{fifth}}]]}"
 }
+
+test "a kind's page that another tab's leaving closed doesn't open again by itself" {
+  tab = open_forest()
+  tab.click("Kinds 0/12")
+  tab.click("Poacher’s Mizzle")
+  for number in [1, 70] {
+    tab.store(:local, "journal", journal_of(1, [], forest: number))
+    expect tab.count(role(:dialog)) == 0
+  }
+}
