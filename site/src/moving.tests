@@ -64,3 +64,21 @@ test "a kind's page that another tab's leaving closed doesn't open again by itse
     expect tab.count(role(:dialog)) == 0
   }
 }
+
+test "whatever she had open, she finds the forest as she left it after another tab's round trip" {
+  set_time_limit(120s)
+  tab = open_forest(journal: journal_of(1, [(94, 1)]))
+  other = open_forest(journal: journal_of(1, [(94, 1)]))
+  section = each("Map", "Kinds 1/12", "Key")
+  tab.click(section)
+  before = tab.screen()
+  match section {
+    "Map" => tab.press_in(mushroom(129), "enter")
+    "Key" => tab.click(css("[role=treeitem]", showing: "Tinker’s Mizzle"))
+    else => tab.click("Poacher’s Mizzle")
+  }
+
+  set_out_for(other, 1)
+  set_out_for(other, 70)
+  expect tab.screen() == before
+}
