@@ -18,6 +18,13 @@ pub view Notebook() {
   var shows_help = false
   var is_moving_on = false
 
+  // Another tab may leave for a forest that has no such kind.
+  task close_kind_page {
+    restart on walk.number
+
+    @opened = none
+  }
+
   <tabs.Tabs
     id="sections"
     aria-label="Notebook"
