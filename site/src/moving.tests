@@ -55,6 +55,17 @@ test "a notebook on the shelf is read back, and the open one takes its place" {
   expect tab.stored(:local, "journal") == "\{\"forest\":70,{first},\"shelf\":[[5,\{{fifth}}]]}"
 }
 
+test "she's told which other forests she has finds in, since she may not know their numbers" {
+  set_time_limit(120s)
+  found = `{"entries":[{"mushroom":94,"day":1}]}`
+  tab = open_forest(journal: "\{\"forest\":5,\"shelf\":[[70,{found}],[2,\{}],[9,{found}]]}")
+  tab.click("Another forest")
+  expect tab.texts(css(".shelf")) == ["You have finds in forest 9 and forest 70."]
+
+  tab.store(:local, "journal", journal_of(1, [(94, 1)]))
+  expect tab.count(css(".shelf")) == 0
+}
+
 test "a kind's page that another tab's leaving closed doesn't open again by itself" {
   tab = open_forest()
   tab.click("Kinds 0/12")

@@ -34,6 +34,15 @@ fn Journal.notebook(self, number: ForestNumber) -> Notebook {
   @shelf.get(number) else Notebook {}
 }
 
+// The other forests in which she has found something, from the lowest number up.
+pub fn Journal.other_forests(self) -> List<ForestNumber> {
+  claim every number: ForestNumber {
+    result.has(number) == (number != @forest and not @notebook(number).entries.is_empty())
+  }
+
+  @shelf.keys().filter(number => number != @forest and not @shelf[number].entries.is_empty()).sorted()
+}
+
 // Another tab may have just left the forest that it was found in.
 pub fn Journal.write_down(edit self, found_in: ForestNumber, entry: Entry) {
   claim @forest == old @forest

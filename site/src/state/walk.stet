@@ -11,6 +11,7 @@ live journal = storage.slot("journal", Journal())
 
 pub live number = @journal.value.forest
 pub live day = @journal.value.day
+pub live other_forests = @journal.value.other_forests()
 
 pub live forest = Forest(@number)
 pub live relief = Relief(@forest.land.terrain)

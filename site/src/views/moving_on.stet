@@ -1,6 +1,7 @@
 // Leaving for another forest.
 import widgets/dialog
 import ../rules/forest { ForestNumber, last_number }
+import ../rules/wording
 import ../state/walk
 
 pub view MovingOn(on.close) {
@@ -27,6 +28,10 @@ pub view MovingOn(on.close) {
       <p>
         "Each forest has its own notebook. To come back to this one, set out for {walk.number}."
       </p>
+      if not walk.other_forests.is_empty() {
+        numbers = walk.other_forests.map(other => "forest {other}")
+        <p class="shelf">"You have finds in {wording.listed(numbers, "and")}."</p>
+      }
       <footer>
         <button type="button" on.click={on.close()}>"Stay here"</button>
         <button class="primary" disabled={@number is none}>"Set out"</button>
