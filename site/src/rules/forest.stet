@@ -44,7 +44,8 @@ pub type Forest {
   }
   claim asks_fairly(@key)
   claim every mushroom in @mushrooms { @guide.kinds.has(mushroom.species) }
-  // The rarest kind always keeps under the leaves.
+  // The rarest kind is one of the guide's, and always keeps under the leaves.
+  claim @guide.kinds.has(@rarest)
   claim every mushroom in @mushrooms {
     if mushroom.species == @rarest { mushroom.is_shy }
   }

@@ -16,6 +16,8 @@ pub type Aspect = tree | slope | dampness | flush
 pub type Need = tree(TreeKind) | slope(Slope) | dampness(Dampness) | flush(Flush)
 
 pub fn Habit.need(self, aspect: Aspect) -> Need {
+  claim result.aspect() == aspect
+
   match aspect {
     :tree => :tree(@habitat.tree)
     :slope => :slope(@habitat.ground.slope)
@@ -25,6 +27,11 @@ pub fn Habit.need(self, aspect: Aspect) -> Need {
 }
 
 pub fn Need.is_met(self, conditions: Conditions) -> Bool {
+  // Hunch.fits_place's claim covers the other three aspects.
+  claim if self is :flush(flush) {
+    result == (flush.first <= conditions.days_since_rain <= flush.last)
+  }
+
   match self {
     :tree(kind) => conditions.roots.has(kind)
     :slope(slope) => conditions.ground.slope == slope

@@ -77,11 +77,17 @@ pub proof fn a_find_never_widens_a_hunch(
 }
 
 pub fn Hunch.about(self, aspect: Aspect) -> List<Need> {
+  claim every need: Need {
+    result.has(need) == (need.aspect() == aspect and @possible.has(need))
+  }
+
   @possible.filter(need => need.aspect() == aspect)
 }
 
 // Whether nothing has been ruled out of this aspect yet.
 pub fn Hunch.is_open(self, aspect: Aspect) -> Bool {
+  claim result != (any need: Need { need.aspect() == aspect and not @possible.has(need) })
+
   all_needs.all(need => need.aspect() != aspect or @possible.has(need))
 }
 

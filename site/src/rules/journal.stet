@@ -40,7 +40,9 @@ pub fn Journal.other_forests(self) -> List<ForestNumber> {
     result.has(number) == (number != @forest and not @notebook(number).entries.is_empty())
   }
 
-  @shelf.keys().filter(number => number != @forest and not @shelf[number].entries.is_empty()).sorted()
+  @shelf.keys()
+    .filter(number => number != @forest and not @shelf[number].entries.is_empty())
+    .sorted()
 }
 
 // Another tab may have just left the forest that it was found in.

@@ -22,6 +22,13 @@ pub fn Land.new(edit rng: Rng) -> Land {
 }
 
 pub fn Land.conditions(self, place: Place, day: Day) -> Conditions {
+  // She notes just what the place offers, and the weather of that very day.
+  claim every habitat: Habitat {
+    @offers(habitat, place) == (result.roots.has(habitat.tree) and result.ground == habitat.ground)
+  }
+
+  claim result.days_since_rain == @weather.days_since_rain(day)
+
   Conditions {
     roots: roots_at(@trees, place),
     ground: @terrain.ground_at(place),
