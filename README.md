@@ -6,13 +6,19 @@ An autumn forest of invented mushrooms, drawn in HTML and SVG. Learn which trees
 
 It's written in Stet, whose pages are experimental. It has only been tried in Chromium.
 
-## An open question
+## Open questions
 
-May the map's shading hint at a mushroom that she hasn't found? Today it can. A square is shaded if its middle fits the notebook, or if any mushroom in it stands on ground that does. So where only a corner fits, the shading shows that something grows there, though not what. In about one forest in five, that's how one of the rarest comes to be shaded. It's kept because it guarantees that none is left out. Trying nine points in each square instead would shade about 60% more ground, and would guarantee nothing.
+**May an invented species look like a real one?** Today it can, and nothing checks. The first forest's Hermit’s Nodkin has a scarlet, spotted cap, a ring and cream gills, much as the poisonous fly agaric does. About one forest in a hundred has such a kind, and plainer looks will resemble others. The page never says what's safe to eat. Ruling such looks out would change the species in forests that people have walked.
+
+**May the map's shading hint at a mushroom that she hasn't found?** Today it can. A square is shaded if its middle fits the notebook, or if any mushroom in it stands on ground that does. So where only a corner fits, the shading shows that something grows there. With every clue in, nearly half of those squares hold the rarest, against one in fifty of the others, and one forest in five has such a square. They're drawn like the rest and nearly always touch them, so she'd have to read the ground to pick one out. It's kept because it guarantees that none is left out. Trying nine points in each square instead would shade about 60% more ground, and would guarantee nothing.
+
+**Should a mushroom that's seen again teach her anything?** Today only its first day counts. Someone who names every one of a kind on the first day that it's up is left with two answers for good, such as "0–1 or 1–3 days after rain". The alternative is to note each day on which she kneels at it.
+
+**Should she be able to start a forest afresh?** Today nothing on the page erases a notebook. The alternative is a button that asks first.
 
 ## How to play
 
-- **Roam** by dragging, with the arrow keys, or by choosing a spot on the map. The strip at the bottom reads the ground: whose roots reach it, which way it faces and how damp it is.
+- **Roam** by dragging, with the arrow keys, or by choosing a spot on the map. The strip at the bottom reads the ground under the mouse, or at the ring that marks where you've walked: whose roots reach it, which way it faces and how damp it is.
 - **Choose a mushroom** to kneel at it. Answer the key's questions, and drag the cap up when the key asks what's underneath. A wrong name isn't written down, and you're sent back to the answer that was wrong.
 - **Watch the notebook.** It pins each find and works out that kind's habits. Four old sayings each tie the rarest kind to a common one, so finding those narrows the purple ground on the map.
 - **Come back the next day,** since each kind has its own days after rain. **Kneel,** or zoom in, to see those that hide under the leaves, as the rarest always does.
@@ -28,26 +34,26 @@ These are proved, for every forest and every day:
 - At each fork, both answers are about the feature that's asked about, and they don't overlap. The underside is asked about only once the kinds that are left look the same from above. The questions' wording is only tested.
 - No two species share a name or look the same all over. Every species has a double, which looks the same from above and differs underneath. These hold because each pair is checked as it's invented, and drawn again if it fails.
 - The notebook has every mushroom that was written down on a day when it was up, and no others. Each is there once, in the order found, with its first such day.
-- No change to the journal loses a find, in any forest. A find goes in its own forest's notebook, and setting out leaves every notebook as it was. That the buttons make those changes, and that the browser saves them, is only tested.
-- The old sayings are true, and none names the rarest kind itself. The rarest is always one of those that hide.
-- The notebook rules out just what the finds contradict: a kind's own finds and, for the rarest, those that a saying points to. It never rules out a kind's real habit, and another find never brings back something that it had ruled out.
+- Writing a find down, waiting a day and setting out never lose a find, in any forest. A find goes in its own forest's notebook, and setting out leaves every notebook as it was. That the buttons do those things, and that the browser saves the result, is only tested.
+- The old sayings are true, and none names the rarest kind itself. The rarest is one of the guide's kinds, and always hides.
+- The notebook rules out just what the finds contradict: a kind's own finds and, for the rarest, those that a saying points to. It never rules out a kind's real habit, and another find never brings back something that it had ruled out. Putting that into words is only tested.
 - The squares that the map picks out for a kind include every one that holds a mushroom of that kind. They're exactly those that fit the notebook at their middle or at a mushroom of any kind, and another find never adds one.
 - Every kind has a day to come up in any five days running.
 
 The proofs stop at the rules. They say nothing of what the page draws, and would hold of a forest with no mushrooms, or one that never finished growing. So these are only tested:
 
 - The page says that its species are invented, while roaming, while naming and on each kind's page.
-- Every trait that the key asks about can be seen. `test/by_eye.py` reads all seven features from the pixels of sixteen close-ups, which have every mark on every shape, every texture in every tint, and all six colors. It does so at one window size. The smaller pictures share that drawing, and are checked only by their class names, as the trees are.
+- Every trait that the key asks about can be seen. `test/by_eye.py` reads all seven features from the pixels of sixteen close-ups, which have every mark on every shape, every texture in every tint, and all six colors. It does so at one window size, and a page test sees that nothing covers the mushroom at twelve. The smaller pictures share that drawing, and are checked only by their class names, as the trees are.
 - Each question's words suit its answers, in two forests that between them ask all seven. The key won't take an answer about the underside until the cap has been tilted, and a wrong name isn't written down.
 - The page draws what the rules work out. Tests read back where the mushrooms, fallen leaves, pins and shading are, with a notebook that's full too, and compare the painted slopes with the real ones.
 - Each forest has a hunt in it: twelve kinds, four sayings, three of the rarest, more of every other kind, and doubles under different trees. The gate checks 21 forests, and `slow/every_forest.sh` checks all 9,999.
 - A saved find goes on meaning the same mushroom, which was up on the same days. The gate pins the first forest for all 99,999 days, and 30 others for 100 days. `slow/every_forest.sh` pins all 9,999 for 100 days.
 - The shading really does shrink as the clues come in, to under a tenth of the map in the three forests that are tried.
-- Panning, zooming, tilting, saving, two tabs at once and small screens.
+- Panning, zooming, tilting, saving, two tabs at once and small screens. The arrow keys can read the ground right to the forest's edge, and a tap on a mushroom does nothing but kneel.
 
-These are checked as the page runs: a saved journal that can't be read is set aside for a new one, and a saved find that couldn't be true is left out.
+These are checked as the page runs: a saved find is left out if there's no such mushroom, or it wasn't up that day. A saved journal that can't be read, even for one day that's out of range, is set aside under the key `journal.unread`, and she starts a new one without being told.
 
-Nothing checks that an invented name or look isn't also a real mushroom's, and some will resemble one.
+The browser can still lose finds. One that's killed may forget its last minute, and if two tabs save within a few milliseconds, one change may be lost.
 
 ## Working on it
 
@@ -56,7 +62,7 @@ Nothing checks that an invented name or look isn't also a real mushroom's, and s
     stet test --thorough --scripts    # needs Chromium, and Python 3 for test/by_eye.py
     slow/every_forest.sh              # takes two or three minutes
 
-In site/src, rules/ has the forest, the key and the notebook's reasoning, with their claims. art/ turns those into shapes, state/ has the vars, and views/ has the markup. A saved find is only a mushroom's number and a day, so a change to how forests grow, or to when it rains, would spoil people's notebooks. The fingerprints in rules/forest.tests warn of that.
+In site/src, rules/ has the forest, the key, the notebook's reasoning and the saved journal, with their claims. art/ turns those into shapes, state/ has the vars, and views/ has the markup. A saved find is only a mushroom's number and a day, so a change to how forests grow, or to when it rains, would spoil people's notebooks. The fingerprints in rules/forest.tests warn of that.
 
 It uses Stet's look, icons, dialog, tabs, extra/tree_view, extra/gestures and the buttons of extra/zoomable. It leaves out these parts:
 
