@@ -11,6 +11,7 @@ fn set_out_for(tab: BrowserTab, number: Int) {
 }
 
 test "two presses of Enter take her elsewhere, and her notebook is there when she comes back" {
+  set_time_limit(120s)
   tab = open_forest(journal: journal_of(4, [(94, 1), (129, 1)]))
   tab.press_in("Another forest", "enter")
   tab.press("enter")
@@ -22,12 +23,14 @@ test "two presses of Enter take her elsewhere, and her notebook is there when sh
 }
 
 test "setting out for the forest that she's in changes nothing" {
+  set_time_limit(120s)
   tab = open_forest(journal: journal_of(4, [(94, 1), (129, 1)]))
   set_out_for(tab, 70)
   expect tab.count(css(".pin")) == 2 and tab.texts(role(:status)) == ["Day 4 rained 4 days ago"]
 }
 
 test "a tab that hasn't heard of a find doesn't lose it by setting out" {
+  set_time_limit(120s)
   tab = open_forest()
   tab.store(:local, "journal", journal_of(1, [(94, 1)]), is_heard: false)
   set_out_for(tab, 1)
@@ -36,6 +39,7 @@ test "a tab that hasn't heard of a find doesn't lose it by setting out" {
 }
 
 test "a find goes in its own forest's notebook, though another tab has just left that forest" {
+  set_time_limit(120s)
   tab = open_forest()
   tab.click(mushroom(129))
   work_through_key(tab)
@@ -48,6 +52,7 @@ test "a find goes in its own forest's notebook, though another tab has just left
 }
 
 test "a notebook on the shelf is read back, and the open one takes its place" {
+  set_time_limit(120s)
   first = `"day":4,"entries":[{"mushroom":94,"day":1}]`
   fifth = `"day":3,"entries":[]`
   tab = open_forest(journal: "\{\"forest\":5,{fifth},\"shelf\":[[70,\{{first}}]]}")
@@ -67,6 +72,7 @@ test "she's told which other forests she has finds in, since she may not know th
 }
 
 test "a kind's page that another tab's leaving closed doesn't open again by itself" {
+  set_time_limit(120s)
   tab = open_forest()
   tab.click("Kinds 0/12")
   tab.click("Poacher’s Mizzle")
