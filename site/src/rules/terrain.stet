@@ -73,7 +73,21 @@ pub fn Terrain.ground_at(self, place: Place) -> Ground {
 test "the brook's north bank faces the sun, its south bank doesn't, and both are wet" (seed: u32) {
   var rng = random.new(seed)
   terrain = Terrain(edit rng)
-  y = terrain.brook_y(900.0)
-  expect terrain.ground_at(Place.near(900.0, y - 50.0)) == Ground { slope: :sunny, dampness: :wet }
-  expect terrain.ground_at(Place.near(900.0, y + 50.0)) == Ground { slope: :shaded, dampness: :wet }
+  for (offset, slope) in [(-50.0, Slope.sunny), (50.0, Slope.shaded)] {
+    y = terrain.brook_y(900.0) + offset
+    ground = terrain.ground_at(Place.near(900.0, y))
+    expect ground.dampness == :wet
+
+    // Where the hills' troughs all meet, the land is level with the brook and has no bank.
+    is_hollow = usual_height + terrain.hills.sum(hill => hill.at(900.0, y)) < 10.0
+    expect is_hollow or ground.slope == slope
+  }
+}
+
+test "in a hollow beside the brook, the slope still goes by the lie of the land" {
+  var rng = random.new(334)
+  terrain = Terrain(edit rng)
+  y = terrain.brook_y(900.0) - 50.0
+  expect terrain.height(900.0, y - 10.0) < terrain.height(900.0, y + 10.0) < 0.1
+  expect terrain.ground_at(Place.near(900.0, y)) == Ground { slope: :shaded, dampness: :wet }
 }
