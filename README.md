@@ -6,16 +6,6 @@ An autumn forest of invented mushrooms, drawn in HTML and SVG. Learn which trees
 
 It's written in Stet, whose pages are experimental. It has only been tried in Chromium.
 
-## Open questions
-
-**May an invented species look like a real one?** Today it can, and nothing checks. The first forest's Hermit’s Nodkin has a scarlet, spotted cap, a ring and cream gills, much as the poisonous fly agaric does. About one forest in a hundred has such a kind, and plainer looks will resemble others. The page never says what's safe to eat. Ruling such looks out would change the species in forests that people have walked.
-
-**May the map's shading hint at a mushroom that she hasn't found?** Today it can. A square is shaded if its middle fits the notebook, or if any mushroom in it stands on ground that does. So where only a corner fits, the shading shows that something grows there. With every clue in, nearly half of those squares hold the rarest, against one in fifty of the others, and one forest in five has such a square. They're drawn like the rest and nearly always touch them, so she'd have to read the ground to pick one out. It's kept because it guarantees that none is left out. Trying nine points in each square instead would shade about 60% more ground, and would guarantee nothing.
-
-**Should a mushroom that's seen again teach her anything?** Today only its first day counts. Someone who names every one of a kind on the first day that it's up is left with two answers for good, such as "0–1 or 1–3 days after rain". The alternative is to note each day on which she kneels at it.
-
-**Should she be able to start a forest afresh?** Today nothing on the page erases a notebook. The alternative is a button that asks first.
-
 ## How to play
 
 - **Roam** by dragging, with the arrow keys, or by choosing a spot on the map. The strip at the bottom reads the ground under the mouse, or at the ring that marks where you've walked: whose roots reach it, which way it faces and how damp it is.
@@ -26,6 +16,13 @@ It's written in Stet, whose pages are experimental. It has only been tried in Ch
 The walk is saved in the browser. "Another forest" grows any of 9,999 from its number, each with its own hills, twelve species and key. Each has its own notebook too, which is as you left it when you come back.
 
 ## The rules that it keeps
+
+The owner has settled these:
+
+- A species may happen to look like a real one, as the first forest's Hermit’s Nodkin looks like the fly agaric. The page says that all are invented, and never says what's safe to eat.
+- The map's shading may hint at a mushroom that she hasn't found, since a square is shaded if any mushroom in it stands on ground that fits. Leaving no mushroom out matters more than the hint.
+- She can't start a forest afresh. Nothing erases a notebook.
+- A mushroom that's seen again teaches her something. Choosing one that she has named notes today as a sighting, which rules out days after rain just as a find would. It's still one find. Walking past it, or kneeling nearby, notes nothing.
 
 These are proved, for every forest and every day:
 

@@ -46,7 +46,7 @@ test "the shading shrinks with each companion, to under a tenth of the map" {
   expect shaded < square_count / 10
 }
 
-// The map gives away that something grows in such a square. README.md asks whether it may.
+// The map gives away that something grows in such a square, which README.md allows.
 test "a square is shaded for a mushroom in its corner, even if its middle doesn't fit" {
   forest = Forest(6)
   finds = all_finds_of(forest.sayings.map(saying => saying.companion), forest)
