@@ -101,3 +101,9 @@ pub fn name_it(tab: BrowserTab, id: Int) {
   work_through_key(tab)
   tab.click("Write it in the notebook")
 }
+
+pub fn set_out_for(tab: BrowserTab, number: Int) {
+  tab.click("Another forest")
+  tab.type("Forest number", "{number}")
+  tab.click("Set out")
+}

@@ -1,14 +1,8 @@
 // Going from one forest to another, which must never cost her a find.
-import test_tabs { BrowserTab, css, role }
-import ./helpers { journal_of, mushroom, open_forest, work_through_key }
+import test_tabs { css, role }
+import ./helpers { journal_of, mushroom, open_forest, set_out_for, work_through_key }
 
 with test_tabs
-
-fn set_out_for(tab: BrowserTab, number: Int) {
-  tab.click("Another forest")
-  tab.type("Forest number", "{number}")
-  tab.click("Set out")
-}
 
 test "two presses of Enter take her elsewhere, and her notebook is there when she comes back" {
   set_time_limit(120s)
