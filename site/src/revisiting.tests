@@ -2,6 +2,7 @@
 // 1 and 2 days after rain.
 import test_tabs { BrowserTab, css }
 import ./helpers { journal_of, mushroom, open_forest, set_out_for }
+import ./rules/forest { Forest }
 
 with test_tabs
 
@@ -108,4 +109,32 @@ test "walking past a find, kneeling near it or choosing one that has no name yet
   tab.click("Kneel")
   choose(tab, 133)
   expect tab.count(css(".lead")) == 2 and tab.stored(:local, "journal") == saved
+}
+
+// What a hunter would conclude from the days after rain on which she has seen a kind.
+fn season_from(seen: [Int]) -> Text {
+  fitting =
+    [(0, 1), (1, 3), (3, 5)].filter(((first, last)) => seen.all(days => first <= days <= last))
+  "{fitting.map(((first, last)) => "{first}–{last}").join(" or ")} days after rain"
+}
+
+// Each of these kinds has different days, and is named on one that leaves two answers.
+test "on every day that she goes back, the page says what all of her visits add up to" {
+  set_time_limit(120s)
+  (id, named_on) = each((129, 1), (94, 1), (94, 3), (7, 3))
+  forest = Forest(70)
+  tab = open_forest(journal: journal_of(named_on, [(id, named_on)]))
+  tab.click("Kneel")
+  var seen: List<Int> = [forest.land.weather.days_since_rain(named_on)]
+  for day in named_on + 1..=10 {
+    wait_days(tab, 1)
+    if tab.count(mushroom(id)) == 0 { continue }
+    choose(tab, id)
+    seen.push(forest.land.weather.days_since_rain(day))
+    expect season(tab) == season_from(seen) and last_seen(tab) == ["Last seen on day {day}"]
+    expect tab.texts(css("hgroup .eyebrow")) == ["Find 1 · day {named_on} · a new kind"]
+    tab.press("escape")
+  }
+
+  expect season_from(seen[..1]).contains(" or ") and not season_from(seen).contains(" or ")
 }

@@ -20,7 +20,7 @@ pub type Find {
 spec fn Find.entry(self) -> Entry { Entry { mushroom: @mushroom.id, day: @day } }
 
 // The forest has a mushroom of that number, and the day is one of those after rain when it's up.
-spec fn could_be_true(entry: Entry, forest: Forest) -> Bool {
+pub spec fn could_be_true(entry: Entry, forest: Forest) -> Bool {
   mushroom = forest.mushrooms.get(entry.mushroom) else return false
   flush = mushroom.species.habit.flush
   flush.first <= forest.land.weather.days_since_rain(entry.day) <= flush.last

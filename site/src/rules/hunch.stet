@@ -1,10 +1,11 @@
 // What the notebook can work out about a species' habit from the finds so far.
-import ./finds { Find }
+import ./finds { Entry, Find, could_be_true, read_entries }
 import ./forest { Forest, Mushroom, Saying }
 import ./habit { Aspect, Conditions, Need, all_needs }
 import ./land { Land }
 import ./place { Place, forest_height, forest_width }
 import ./species { Species }
+import ./weather { Flush }
 
 // The needs that no find has ruled out.
 pub data Hunch { possible: List<Need> }
@@ -74,6 +75,25 @@ pub proof fn a_find_never_widens_a_hunch(
   claim every need in hunch_about(kind, forest, after).possible {
     hunch_about(kind, forest, before).possible.has(need)
   }
+}
+
+// From what's saved to what she's told. A kind's days after rain are just those that fit every day
+// on which she noted one, or for the rarest, one of the kind that has the same days.
+pub proof fn every_noted_day_counts(kind: Species, forest: Forest, entries: List<Entry>) {
+  spec known = hunch_about(kind, forest, read_entries(forest, entries))
+  claim every flush: Flush {
+    known.possible.has(:flush(flush)) == (every entry in entries {
+      if could_be_true(entry, forest)
+        and tells_days_of(forest.mushrooms[entry.mushroom].species, kind, forest) {
+        flush.first <= forest.land.weather.days_since_rain(entry.day) <= flush.last
+      }
+    })
+  }
+}
+
+spec fn tells_days_of(seen: Species, kind: Species, forest: Forest) -> Bool {
+  seen == kind
+    or (kind == forest.rarest and forest.sayings.has(Saying { aspect: :flush, companion: seen }))
 }
 
 pub fn Hunch.about(self, aspect: Aspect) -> List<Need> {
