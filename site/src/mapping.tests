@@ -1,6 +1,6 @@
 import test_tabs { BrowserTab, css }
 import ./helpers { journal_of, name_it, open_forest, places_of, view_of }
-import ./rules/finds { Entry, read_entries }
+import ./rules/finds { Entry, read_sightings }
 import ./rules/forest { Forest }
 import ./rules/hunch { likely_squares }
 import ./rules/place { Place }
@@ -109,7 +109,7 @@ test "the shading covers all three of the rarest, and its caption says how much 
 test "each map has a dab on the squares that the rules pick for its own kind, and on no others" {
   forest = Forest(70)
   written = [(94, 1), (45, 1), (129, 1)]
-  finds = read_entries(forest, written.map(((mushroom, day)) => Entry { mushroom, day }))
+  seen = read_sightings(forest, written.map(((mushroom, day)) => Entry { mushroom, day }))
   tab = open_forest(journal: journal_of(1, written))
   var drawn: List<List<Place>> = [dabs(tab)]
   tab.click("Kinds 3/12")
@@ -118,7 +118,7 @@ test "each map has a dab on the squares that the rules pick for its own kind, an
 
   for i, kind in [forest.rarest, forest.mushrooms[129].species] {
     var middles = List<Place>()
-    for (column, row) in likely_squares(kind, forest, finds) {
+    for (column, row) in likely_squares(kind, forest, seen) {
       middles.push(Place { x: 50 * column + 25, y: 50 * row + 25 })
     }
 

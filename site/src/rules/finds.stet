@@ -1,23 +1,28 @@
-// The mushrooms that the walker has named.
+// The mushrooms that the walker has named, and the days on which she has seen them.
 import json { Json }
 import ./forest { Forest, Mushroom }
 import ./habit { Aspect, Conditions }
 import ./weather { Day }
 
-// This is all that's saved of a find. The rest is worked out from the forest.
+// This is all that's saved of a sighting. The rest is worked out from the forest.
 pub data Entry { mushroom: Int, day: Day }
 pub Entry is Json
 
-pub type Find {
-  pub readonly number: Int,
+// A mushroom's first sighting. These are what's numbered, counted and pinned.
+pub type Find { pub readonly number: Int, pub readonly mushroom: Mushroom, pub readonly day: Day }
+
+// A day on which she named a mushroom, or chose it again. These are what the notebook learns from.
+pub type Sighting {
   pub readonly mushroom: Mushroom,
   pub readonly day: Day,
   pub readonly conditions: Conditions,
 }
-  // What was noted at a find always suits its species, so it can't mislead.
+  // What was noted always suits its species, so it can't mislead.
   claim every aspect: Aspect { @mushroom.species.habit.need(aspect).is_met(@conditions) }
 
 spec fn Find.entry(self) -> Entry { Entry { mushroom: @mushroom.id, day: @day } }
+
+spec fn Sighting.entry(self) -> Entry { Entry { mushroom: @mushroom.id, day: @day } }
 
 // The forest has a mushroom of that number, and the day is one of those after rain when it's up.
 pub spec fn could_be_true(entry: Entry, forest: Forest) -> Bool {
@@ -45,12 +50,11 @@ pub fn read_entries(forest: Forest, entries: [Entry]) -> List<Find> {
     }
   }
 
-  // Nothing is made up: each find is a true entry, with the ground and the weather as they were.
+  // Nothing is made up: each find is a true entry.
   claim every find in result {
     entries.has(find.entry())
       and could_be_true(find.entry(), forest)
       and find.mushroom == forest.mushrooms[find.mushroom.id]
-      and find.conditions == forest.land.conditions(find.mushroom.place, find.day)
   }
 
   // The finds are numbered from 1, and no mushroom counts twice.
@@ -66,15 +70,51 @@ pub fn read_entries(forest: Forest, entries: [Entry]) -> List<Find> {
     mushroom = forest.mushrooms.get(entry.mushroom) else continue
     if not forest.is_up(mushroom, entry.day) { continue }
     if finds.any(find => find.mushroom.id == mushroom.id) { continue }
-    finds.push(Find {
-      number: finds.size + 1,
-      mushroom,
-      day: entry.day,
-      conditions: forest.land.conditions(mushroom.place, entry.day),
-    })
+    finds.push(Find { number: finds.size + 1, mushroom, day: entry.day })
   }
 
   finds
+}
+
+pub fn read_sightings(forest: Forest, entries: [Entry]) -> List<Sighting> {
+  // No true entry is lost, and none is made up.
+  claim every entry in entries {
+    if could_be_true(entry, forest) {
+      any sighting in result { sighting.entry() == entry }
+    }
+  }
+
+  // Each has the ground and the weather as they were.
+  claim every sighting in result {
+    entries.has(sighting.entry())
+      and could_be_true(sighting.entry(), forest)
+      and sighting.mushroom == forest.mushrooms[sighting.mushroom.id]
+      and sighting.conditions == forest.land.conditions(sighting.mushroom.place, sighting.day)
+  }
+
+  var sightings = List<Sighting>()
+  for entry in entries {
+    mushroom = forest.mushrooms.get(entry.mushroom) else continue
+    if not forest.is_up(mushroom, entry.day) { continue }
+    conditions = forest.land.conditions(mushroom.place, entry.day)
+    sightings.push(Sighting { mushroom, day: entry.day, conditions })
+  }
+
+  sightings
+}
+
+// The latest day on which she saw it, if that's after she found it.
+pub fn Find.last_seen(self, sightings: [Sighting]) -> Day? {
+  claim every sighting in sightings {
+    if sighting.mushroom.id == @mushroom.id { sighting.day <= (result else @day) }
+  }
+
+  claim if result is some(day) {
+    day > @day and (any sighting in sightings { sighting.mushroom.id == @mushroom.id and sighting.day == day })
+  }
+
+  later = sightings.filter(sighting => sighting.mushroom.id == @mushroom.id and sighting.day > @day)
+  later.map(sighting => sighting.day).max()
 }
 
 test "a repeat, an unknown mushroom and one that wasn't up are all left out" {

@@ -1,5 +1,5 @@
-// What the notebook can work out about a species' habit from the finds so far.
-import ./finds { Entry, Find, could_be_true, read_entries }
+// What the notebook can work out about a species' habit from the sightings so far.
+import ./finds { Entry, Sighting, could_be_true, read_sightings }
 import ./forest { Forest, Mushroom, Saying }
 import ./habit { Aspect, Conditions, Need, all_needs }
 import ./land { Land }
@@ -7,32 +7,32 @@ import ./place { Place, forest_height, forest_width }
 import ./species { Species }
 import ./weather { Flush }
 
-// The needs that no find has ruled out.
+// The needs that no sighting has ruled out.
 pub data Hunch { possible: List<Need> }
 
-pub fn hunch_about(kind: Species, forest: Forest, finds: [Find]) -> Hunch {
+pub fn hunch_about(kind: Species, forest: Forest, sightings: [Sighting]) -> Hunch {
   claim every need: Need {
-    result.possible.has(need) == (every find in finds {
-      if bears_on(find, kind, need.aspect(), forest) { need.is_met(find.conditions) }
+    result.possible.has(need) == (every sighting in sightings {
+      if bears_on(sighting, kind, need.aspect(), forest) { need.is_met(sighting.conditions) }
     })
   }
 
-  // Whatever has been found, the truth is never ruled out.
+  // Whatever has been seen, the truth is never ruled out.
   claim every aspect: Aspect { result.possible.has(kind.habit.need(aspect)) }
 
-  // These three don't rest on bears_on. She learns from each find of the kind itself, and about the
-  // rarest from each find of a saying's companion. Nothing else rules anything out.
-  claim every find in finds {
-    if find.mushroom.species == kind {
-      every need in result.possible { need.is_met(find.conditions) }
+  // These three don't rest on bears_on. She learns from each sighting of the kind itself, and about
+  // the rarest from each one of a saying's companion. Nothing else rules anything out.
+  claim every sighting in sightings {
+    if sighting.mushroom.species == kind {
+      every need in result.possible { need.is_met(sighting.conditions) }
     }
   }
 
-  claim every find in finds {
+  claim every sighting in sightings {
     every saying in forest.sayings {
-      if kind == forest.rarest and find.mushroom.species == saying.companion {
+      if kind == forest.rarest and sighting.mushroom.species == saying.companion {
         every need in result.possible {
-          if need.aspect() == saying.aspect { need.is_met(find.conditions) }
+          if need.aspect() == saying.aspect { need.is_met(sighting.conditions) }
         }
       }
     }
@@ -40,38 +40,38 @@ pub fn hunch_about(kind: Species, forest: Forest, finds: [Find]) -> Hunch {
 
   claim every need: Need {
     result.possible.has(need)
-      or (any find in finds {
-        not need.is_met(find.conditions)
-          and (find.mushroom.species == kind
+      or (any sighting in sightings {
+        not need.is_met(sighting.conditions)
+          and (sighting.mushroom.species == kind
             or (kind == forest.rarest and forest.sayings.has(Saying {
               aspect: need.aspect(),
-              companion: find.mushroom.species,
+              companion: sighting.mushroom.species,
             })))
       })
   }
 
   Hunch {
-    possible: all_needs.filter(need => finds.all(find => {
-      not bears_on(find, kind, need.aspect(), forest) or need.is_met(find.conditions)
+    possible: all_needs.filter(need => sightings.all(sighting => {
+      not bears_on(sighting, kind, need.aspect(), forest) or need.is_met(sighting.conditions)
     })),
   }
 }
 
-// A find tells of its own kind, and through a saying it may tell of the rarest too.
-fn bears_on(find: Find, kind: Species, aspect: Aspect, forest: Forest) -> Bool {
-  found = find.mushroom.species
-  found == kind
+// A sighting tells of its own kind, and through a saying it may tell of the rarest too.
+fn bears_on(sighting: Sighting, kind: Species, aspect: Aspect, forest: Forest) -> Bool {
+  seen = sighting.mushroom.species
+  seen == kind
     or (kind == forest.rarest
-      and forest.sayings.any(saying => saying.aspect == aspect and saying.companion == found))
+      and forest.sayings.any(saying => saying.aspect == aspect and saying.companion == seen))
 }
 
-pub proof fn a_find_never_widens_a_hunch(
+pub proof fn a_sighting_never_widens_a_hunch(
   kind: Species,
   forest: Forest,
-  before: List<Find>,
-  after: List<Find>,
+  before: List<Sighting>,
+  after: List<Sighting>,
 ) {
-  require every find in before { after.has(find) }
+  require every sighting in before { after.has(sighting) }
   claim every need in hunch_about(kind, forest, after).possible {
     hunch_about(kind, forest, before).possible.has(need)
   }
@@ -80,11 +80,11 @@ pub proof fn a_find_never_widens_a_hunch(
 // From what's saved to what she's told. A kind's days after rain are just those that fit every day
 // on which she noted one, or for the rarest, one of the kind that has the same days.
 pub proof fn every_noted_day_counts(kind: Species, forest: Forest, entries: List<Entry>) {
-  spec known = hunch_about(kind, forest, read_entries(forest, entries))
+  spec known = hunch_about(kind, forest, read_sightings(forest, entries))
   claim every flush: Flush {
     known.possible.has(:flush(flush)) == (every entry in entries {
       if could_be_true(entry, forest)
-        and tells_days_of(forest.mushrooms[entry.mushroom].species, kind, forest) {
+          and tells_days_of(forest.mushrooms[entry.mushroom].species, kind, forest) {
         flush.first <= forest.land.weather.days_since_rain(entry.day) <= flush.last
       }
     })
@@ -144,8 +144,8 @@ pub fn square_of(place: Place) -> (Int, Int) {
   (place.x / square_size, place.y / square_size)
 }
 
-// The column and row of each square in which a kind might grow, going by the finds.
-pub fn likely_squares(kind: Species, forest: Forest, finds: [Find]) -> Set<(Int, Int)> {
+// The column and row of each square in which a kind might grow, going by the sightings.
+pub fn likely_squares(kind: Species, forest: Forest, sightings: [Sighting]) -> Set<(Int, Int)> {
   // The map never steers the walker away from a mushroom of the kind that she's after.
   claim every mushroom in forest.mushrooms {
     if mushroom.species == kind { result.has(square_of(mushroom.place)) }
@@ -153,14 +153,14 @@ pub fn likely_squares(kind: Species, forest: Forest, finds: [Find]) -> Set<(Int,
 
   // It shades just the squares that fit the notebook, at their middle or at a mushroom of any kind.
   // So it never sends her where nothing fits, and takes no account of which mushroom is which.
-  spec known = hunch_about(kind, forest, finds)
+  spec known = hunch_about(kind, forest, sightings)
   claim every square: (Int, Int) {
     result.has(square)
       == (fits_at_middle(square, known, forest.land)
         or fits_at_one_of(forest.mushrooms, square, known, forest.land))
   }
 
-  hunch = hunch_about(kind, forest, finds)
+  hunch = hunch_about(kind, forest, sightings)
   var squares = squares_that_fit(hunch, forest.land)
 
   // Only a corner of a square may fit, so the places where anything at all grows are tried too.
@@ -224,18 +224,18 @@ fn squares_that_fit(hunch: Hunch, land: Land) -> Set<(Int, Int)> {
   squares
 }
 
-pub proof fn a_find_never_adds_to_the_shading(
+pub proof fn a_sighting_never_adds_to_the_shading(
   kind: Species,
   forest: Forest,
-  before: List<Find>,
-  after: List<Find>,
+  before: List<Sighting>,
+  after: List<Sighting>,
 ) {
-  require every find in before { after.has(find) }
+  require every sighting in before { after.has(sighting) }
   claim every square: (Int, Int) {
     if likely_squares(kind, forest, after).has(square) {
       likely_squares(kind, forest, before).has(square)
     }
   }
 
-  a_find_never_widens_a_hunch(kind, forest, before, after)
+  a_sighting_never_widens_a_hunch(kind, forest, before, after)
 }

@@ -1,14 +1,17 @@
-import ./finds { Entry, read_entries }
+import ./finds { Entry, read_sightings }
 
-// Every mushroom of these kinds, found again on each day of two weeks' walking.
-fn all_finds_of(kinds: [Species], forest: Forest) -> List<Find> {
-  var finds = List<Find>()
+// Every mushroom of these kinds, seen again on each day of two weeks' walking.
+fn all_sightings_of(kinds: [Species], forest: Forest) -> List<Sighting> {
+  var sightings = List<Sighting>()
   for day in 1..=14 {
     wanted = forest.up_on(day).filter(mushroom => kinds.has(mushroom.species))
-    finds += read_entries(forest, wanted.map(mushroom => Entry { mushroom: mushroom.id, day }))
+    sightings += read_sightings(forest, wanted.map(mushroom => Entry {
+      mushroom: mushroom.id,
+      day,
+    }))
   }
 
-  finds
+  sightings
 }
 
 test "an empty notebook rules nothing out" {
@@ -20,7 +23,7 @@ test "an empty notebook rules nothing out" {
 test "each companion settles its own aspect of the rarest, and no other" {
   forest = Forest(1)
   for saying in forest.sayings {
-    hunch = hunch_about(forest.rarest, forest, all_finds_of([saying.companion], forest))
+    hunch = hunch_about(forest.rarest, forest, all_sightings_of([saying.companion], forest))
     expect hunch.about(saying.aspect) == [forest.rarest.habit.need(saying.aspect)]
     expect Aspect.all.filter(aspect => not hunch.is_open(aspect)) == [saying.aspect]
   }
@@ -28,17 +31,17 @@ test "each companion settles its own aspect of the rarest, and no other" {
 
 test "the sayings tell nothing about a common kind" {
   forest = Forest(1)
-  finds = all_finds_of(forest.sayings.map(saying => saying.companion), forest)
-  expect hunch_about(forest.guide.kinds[1], forest, finds).possible == all_needs
+  sightings = all_sightings_of(forest.sayings.map(saying => saying.companion), forest)
+  expect hunch_about(forest.guide.kinds[1], forest, sightings).possible == all_needs
 }
 
 test "the shading shrinks with each companion, to under a tenth of the map" {
   forest = Forest(each(1, 2, 3))
-  var finds = List<Find>()
-  var shaded = likely_squares(forest.rarest, forest, finds).size
+  var sightings = List<Sighting>()
+  var shaded = likely_squares(forest.rarest, forest, sightings).size
   for saying in forest.sayings[..3] {
-    finds += all_finds_of([saying.companion], forest)
-    fewer = likely_squares(forest.rarest, forest, finds).size
+    sightings += all_sightings_of([saying.companion], forest)
+    fewer = likely_squares(forest.rarest, forest, sightings).size
     expect fewer < shaded
     shaded = fewer
   }
@@ -49,10 +52,10 @@ test "the shading shrinks with each companion, to under a tenth of the map" {
 // The map gives away that something grows in such a square, which README.md allows.
 test "a square is shaded for a mushroom in its corner, even if its middle doesn't fit" {
   forest = Forest(6)
-  finds = all_finds_of(forest.sayings.map(saying => saying.companion), forest)
-  by_middle = squares_that_fit(hunch_about(forest.rarest, forest, finds), forest.land)
+  sightings = all_sightings_of(forest.sayings.map(saying => saying.companion), forest)
+  by_middle = squares_that_fit(hunch_about(forest.rarest, forest, sightings), forest.land)
   rarest = forest.mushrooms.filter(mushroom => mushroom.species == forest.rarest)
   cornered = rarest.map(one => square_of(one.place)).filter(square => not by_middle.has(square))
   expect cornered.size == 1
-  expect likely_squares(forest.rarest, forest, finds).has(cornered[0])
+  expect likely_squares(forest.rarest, forest, sightings).has(cornered[0])
 }

@@ -7,7 +7,7 @@ import ./weather { Day, last_day }
 // Everyone begins here, since its first view has every kind of tree and every color of cap.
 const first_forest = 70
 
-// How far she has got in one forest.
+// How far she has got in one forest. A mushroom has an entry for each day on which she saw it.
 data Notebook { day: Day = 1, entries: List<Entry> = [] }
 Notebook is Json
 
@@ -18,7 +18,7 @@ pub type Journal {
   pub readonly entries: List<Entry> = [],
   shelf: Map<ForestNumber, Notebook> = Map(),
 }
-  // Nothing that she does loses a find, in any forest.
+  // Nothing that she does loses a find or a sighting, in any forest.
   claim every method {
     every number: ForestNumber {
       every entry in old @notebook(number).entries { @notebook(number).entries.has(entry) }
@@ -45,15 +45,18 @@ pub fn Journal.other_forests(self) -> List<ForestNumber> {
     .sorted()
 }
 
-// Another tab may have just left the forest that it was found in.
+// Another tab may have just left the forest that it was found in, or noted the same thing.
 pub fn Journal.write_down(edit self, found_in: ForestNumber, entry: Entry) {
   claim @forest == old @forest
+
+  spec is_new = not old @notebook(found_in).entries.has(entry)
   claim every number: ForestNumber {
     @notebook(number).day == old @notebook(number).day
       and @notebook(number).entries
-        == old @notebook(number).entries + (if number == found_in { [entry] } else { [] })
+        == old @notebook(number).entries + (if number == found_in and is_new { [entry] } else { [] })
   }
 
+  if @notebook(found_in).entries.has(entry) { return }
   if @forest == found_in {
     @entries.push(entry)
   } else {

@@ -25,6 +25,7 @@ pub fn kneel_at(chosen: Mushroom) {
   set_tilt(0.0)
   keying.go_back_to(0)
   gaze.close_in_on(chosen.place)
+  if walk.find_of(chosen) is not none { walk.write_down(chosen) }
 }
 
 pub fn step_back() {

@@ -1,7 +1,7 @@
 // The walk so far, which is saved in the browser, and all that follows from it.
 import storage
 import ../art/relief { Relief }
-import ../rules/finds { Entry, Find, read_entries }
+import ../rules/finds { Entry, Find, read_entries, read_sightings }
 import ../rules/forest { Forest, ForestNumber, Mushroom }
 import ../rules/hunch { hunch_about }
 import ../rules/journal { Journal }
@@ -18,8 +18,9 @@ pub live relief = Relief(@forest.land.terrain)
 pub live days_since_rain = @forest.land.weather.days_since_rain(@day)
 pub live mushrooms = @forest.up_on(@day)
 pub live finds = read_entries(@forest, @journal.value.entries)
+pub live sightings = read_sightings(@forest, @journal.value.entries)
 pub live kinds_found = Set.of(@finds.map(find => find.mushroom.species.name)).size
-pub live hunch = hunch_about(@forest.rarest, @forest, @finds)
+pub live hunch = hunch_about(@forest.rarest, @forest, @sightings)
 
 pub fn find_of(mushroom: Mushroom) -> Find? {
   @finds.first_where(find => find.mushroom.id == mushroom.id)
@@ -31,6 +32,7 @@ pub fn finds_of(kind: Species) -> List<Find> {
 
 pub fn write_down(mushroom: Mushroom) {
   (found_in, entry) = (@number, Entry { mushroom: mushroom.id, day: @day })
+  if @journal.value.entries.has(entry) { return }
   @journal.change(it => it.write_down(found_in, entry))
 }
 

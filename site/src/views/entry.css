@@ -1,3 +1,5 @@
+.last-seen { margin: .15rem 0 0; font-size: .9375rem; color: var(--faded-ink) }
+
 .news {
   display: flex;
   align-items: center;

@@ -8,7 +8,7 @@ import ../state/walk
 import ./sketches { Portrait, UnderView }
 
 pub view Habits(kind: Species) {
-  live hunch = hunch_about(kind, walk.forest, walk.finds)
+  live hunch = hunch_about(kind, walk.forest, walk.sightings)
   live sayings = walk.forest.sayings.filter(_ => kind == walk.forest.rarest)
 
   <ul class="habits" aria-label="Habits of the {kind.name}">

@@ -9,8 +9,8 @@ import ../state/walk
 import ./ground { Brook, Ground }
 
 pub view ForestMap(sought: Species, pins: List<Find>, on.choose: Place) {
-  live is_shaded = hunch_about(sought, walk.forest, walk.finds).says_where()
-  live squares = likely_squares(sought, walk.forest, walk.finds)
+  live is_shaded = hunch_about(sought, walk.forest, walk.sightings).says_where()
+  live squares = likely_squares(sought, walk.forest, walk.sightings)
   live shading = wash(@squares)
 
   fn choose(event: PointerEvent) {
