@@ -111,6 +111,47 @@ test "walking past a find, kneeling near it or choosing one that has no name yet
   expect tab.count(css(".lead")) == 2 and tab.stored(:local, "journal") == saved
 }
 
+test "a sighting that another tab has just saved isn't saved again" {
+  tab = open_forest(journal: journal_of(6, [(94, 1)]))
+  noted = journal_of(6, [(94, 1), (94, 6)])
+  tab.store(:local, "journal", noted, is_heard: false)
+  choose(tab, 94)
+  expect tab.stored(:local, "journal") == noted and last_seen(tab) == ["Last seen on day 6"]
+}
+
+test "a sighting goes in its own forest's notebook, though another tab has just left that forest" {
+  set_time_limit(120s)
+  tab = open_forest(journal: journal_of(7, [(94, 1)]))
+  left = `{"forest":1,"shelf":[[70,{"day":7,"entries":[{"mushroom":94,"day":1}]}]]}`
+  tab.store(:local, "journal", left, is_heard: false)
+  choose(tab, 94)
+  expect tab.is_visible("Forest 1") and tab.count(css(".pin")) == 0
+
+  set_out_for(tab, 70)
+  tab.click("Kinds 1/12")
+  tab.click("Tinker’s Mizzle")
+  expect tab.texts(css("dialog .habits b"))[3] == "1–3 days after rain"
+}
+
+test "a tab that's a day behind adds its sighting, and the latest is still the one that's shown" {
+  set_time_limit(120s)
+  tab = open_forest(journal: journal_of(6, [(94, 1)]))
+  tab.store(:local, "journal", journal_of(7, [(94, 1), (94, 7)]), is_heard: false)
+  choose(tab, 94)
+  expect last_seen(tab) == ["Last seen on day 7"]
+  expect (tab.stored(:local, "journal") else "").contains(`{"mushroom":94,"day":6}`)
+}
+
+test "a kind's own page learns from a sighting too, and its double's doesn't" {
+  tab = open_forest(journal: journal_of(5, [(94, 1), (129, 1), (129, 5)]))
+  tab.click("Kinds 2/12")
+  tab.click("Poacher’s Mizzle")
+  expect tab.texts(css("dialog .habits b"))[3] == "0–1 days after rain"
+  tab.press("escape")
+  tab.click("Tinker’s Mizzle")
+  expect tab.texts(css("dialog .habits b"))[3] == "0–1 or 1–3 days after rain"
+}
+
 // What a hunter would conclude from the days after rain on which she has seen a kind.
 fn season_from(seen: [Int]) -> Text {
   fitting =

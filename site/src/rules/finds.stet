@@ -76,6 +76,12 @@ pub fn read_entries(forest: Forest, entries: [Entry]) -> List<Find> {
   finds
 }
 
+// Seeing a find again leaves the finds as they were, in their order and with their first days.
+pub proof fn a_second_look_is_still_one_find(forest: Forest, entries: List<Entry>, again: Entry) {
+  require any find in read_entries(forest, entries) { find.mushroom.id == again.mushroom }
+  claim first_sightings(entries + [again], forest) == first_sightings(entries, forest)
+}
+
 pub fn read_sightings(forest: Forest, entries: [Entry]) -> List<Sighting> {
   // No true entry is lost, and none is made up.
   claim every entry in entries {

@@ -77,6 +77,19 @@ pub proof fn a_sighting_never_widens_a_hunch(
   }
 }
 
+// The journal only ever gains entries, so nothing that she does brings back what was ruled out.
+pub proof fn an_entry_never_widens_a_hunch(
+  kind: Species,
+  forest: Forest,
+  before: List<Entry>,
+  after: List<Entry>,
+) {
+  require every entry in before { after.has(entry) }
+  claim every need in hunch_about(kind, forest, read_sightings(forest, after)).possible {
+    hunch_about(kind, forest, read_sightings(forest, before)).possible.has(need)
+  }
+}
+
 // From what's saved to what she's told. A kind's days after rain are just those that fit every day
 // on which she noted one, or for the rarest, one of the kind that has the same days.
 pub proof fn every_noted_day_counts(kind: Species, forest: Forest, entries: List<Entry>) {

@@ -32,7 +32,6 @@ pub fn finds_of(kind: Species) -> List<Find> {
 
 pub fn write_down(mushroom: Mushroom) {
   (found_in, entry) = (@number, Entry { mushroom: mushroom.id, day: @day })
-  if @journal.value.entries.has(entry) { return }
   @journal.change(it => it.write_down(found_in, entry))
 }
 
