@@ -11,7 +11,8 @@ It's written in Stet, whose pages are experimental. It has only been tried in Ch
 - **Roam** by dragging, with the arrow keys, or by choosing a spot on the map. The strip at the bottom reads the ground under the mouse, or at the ring that marks where you've walked: whose roots reach it, which way it faces and how damp it is.
 - **Choose a mushroom** to kneel at it. Answer the key's questions, and drag the cap up when the key asks what's underneath. A wrong name isn't written down, and you're sent back to the answer that was wrong.
 - **Watch the notebook.** It pins each find and works out that kind's habits. Four old sayings each tie the rarest kind to a common one, so finding those narrows the purple ground on the map.
-- **Come back the next day,** since each kind has its own days after rain. **Kneel,** or zoom in, to see those that hide under the leaves, as the rarest always does.
+- **Come back the next day,** since each kind has its own days after rain. Visit a find again on another day, and choose it, to narrow those down.
+- **Kneel,** or zoom in, to see those that hide under the leaves, as the rarest always does.
 
 The walk is saved in the browser. "Another forest" grows any of 9,999 from its number, each with its own hills, twelve species and key. Each has its own notebook too, which is as you left it when you come back.
 
@@ -22,7 +23,7 @@ The owner has settled these:
 - A species may happen to look like a real one, as the first forest's Hermit’s Nodkin looks like the fly agaric. The page says that all are invented, and never says what's safe to eat.
 - The map's shading may hint at a mushroom that she hasn't found, since a square is shaded if any mushroom in it stands on ground that fits. Leaving no mushroom out matters more than the hint.
 - She can't start a forest afresh. Nothing erases a notebook.
-- A mushroom that's seen again teaches her something. Choosing one that she has named notes today as a sighting, which rules out days after rain just as a find would. It's still one find. Walking past it, or kneeling nearby, notes nothing.
+- A mushroom that's seen again teaches her something. Choosing one that she has named notes today as a sighting, which rules out days after rain just as a find would. It's still one find, whose page gives the latest later day as “Last seen on day 4”. Walking past it, or kneeling nearby, notes nothing.
 
 These are proved, for every forest and every day:
 
@@ -30,11 +31,12 @@ These are proved, for every forest and every day:
 - True answers to the key lead every mushroom to exactly one name, which is its own. Each kind is in the key just once, so a wrong answer can't lead to the right name.
 - At each fork, both answers are about the feature that's asked about, and they don't overlap. The underside is asked about only once the kinds that are left look the same from above. The questions' wording is only tested.
 - No two species share a name or look the same all over. Every species has a double, which looks the same from above and differs underneath. These hold because each pair is checked as it's invented, and drawn again if it fails.
-- The notebook has every mushroom that was written down on a day when it was up, and no others. Each is there once, in the order found, with its first such day.
-- Writing a find down, waiting a day and setting out never lose a find, in any forest. A find goes in its own forest's notebook, and setting out leaves every notebook as it was. That the buttons do those things, and that the browser saves the result, is only tested.
+- The notebook has every mushroom that was written down on a day when it was up, and no others. Each is there once, in the order found, with its first such day, however often it's seen again.
+- Every such day is a sighting, and no other is. The day that a find was last seen is its latest sighting, if that's after the day it was found.
+- Writing down, waiting a day and setting out never lose a find or a sighting, in any forest. Each goes in its own forest's notebook, unless it's there already, and setting out leaves every notebook as it was. That the buttons do those things, and that the browser saves the result, is only tested.
 - The old sayings are true, and none names the rarest kind itself. The rarest is one of the guide's kinds, and always hides.
-- The notebook rules out just what the finds contradict: a kind's own finds and, for the rarest, those that a saying points to. It never rules out a kind's real habit, and another find never brings back something that it had ruled out. Putting that into words is only tested.
-- The squares that the map picks out for a kind include every one that holds a mushroom of that kind. They're exactly those that fit the notebook at their middle or at a mushroom of any kind, and another find never adds one.
+- The notebook rules out just what the sightings contradict, a find being the first of them: a kind's own and, for the rarest, those that a saying points to. It never rules out a kind's real habit, and another find or sighting never brings back something that it had ruled out. Putting that into words is only tested.
+- The squares that the map picks out for a kind include every one that holds a mushroom of that kind. They're exactly those that fit the notebook at their middle or at a mushroom of any kind, and another find or sighting never adds one.
 - Every kind has a day to come up in any five days running.
 
 The proofs stop at the rules. They say nothing of what the page draws, and would hold of a forest with no mushrooms, or one that never finished growing. So these are only tested:
@@ -43,12 +45,13 @@ The proofs stop at the rules. They say nothing of what the page draws, and would
 - Every trait that the key asks about can be seen. `test/by_eye.py` reads all seven features from the pixels of sixteen close-ups, which have every mark on every shape, every texture in every tint, and all six colors. It does so at one window size, and a page test sees that nothing covers the mushroom at twelve. The smaller pictures share that drawing, and are checked only by their class names, as the trees are.
 - Each question's words suit its answers, in two forests that between them ask all seven. The key won't take an answer about the underside until the cap has been tilted, and a wrong name isn't written down.
 - The page draws what the rules work out. Tests read back where the mushrooms, fallen leaves, pins and shading are, with a notebook that's full too, and compare the painted slopes with the real ones.
+- Choosing a named mushroom notes a sighting, by a click, a tap or a key, and nothing else that's tried does. The page shows the result at once.
 - Each forest has a hunt in it: twelve kinds, four sayings, three of the rarest, more of every other kind, and doubles under different trees. The gate checks 21 forests, and `slow/every_forest.sh` checks all 9,999.
 - A saved find goes on meaning the same mushroom, which was up on the same days. The gate pins the first forest for all 99,999 days, and 30 others for 100 days. `slow/every_forest.sh` pins all 9,999 for 100 days.
 - The shading really does shrink as the clues come in, to under a tenth of the map in the three forests that are tried.
 - Panning, zooming, tilting, saving, two tabs at once and small screens. The arrow keys can read the ground right to the forest's edge, and a tap on a mushroom does nothing but kneel.
 
-These are checked as the page runs: a saved find is left out if there's no such mushroom, or it wasn't up that day. A saved journal that can't be read, even for one day that's out of range, is set aside under the key `journal.unread`, and she starts a new one without being told.
+These are checked as the page runs: a saved find or sighting is left out if there's no such mushroom, or it wasn't up that day. A saved journal that can't be read, even for one day that's out of range, is set aside under the key `journal.unread`, and she starts a new one without being told.
 
 The browser can still lose finds. One that's killed may forget its last minute, and if two tabs save within a few milliseconds, one change may be lost.
 
@@ -59,7 +62,7 @@ The browser can still lose finds. One that's killed may forget its last minute, 
     stet test --thorough --scripts    # needs Chromium, and Python 3 for test/by_eye.py
     slow/every_forest.sh              # takes two or three minutes
 
-In site/src, rules/ has the forest, the key, the notebook's reasoning and the saved journal, with their claims. art/ turns those into shapes, state/ has the vars, and views/ has the markup. A saved find is only a mushroom's number and a day, so a change to how forests grow, or to when it rains, would spoil people's notebooks. The fingerprints in rules/forest.tests warn of that.
+In site/src, rules/ has the forest, the key, the notebook's reasoning and the saved journal, with their claims. art/ turns those into shapes, state/ has the vars, and views/ has the markup. A saved find or sighting is only a mushroom's number and a day, so a change to how forests grow, or to when it rains, would spoil people's notebooks. The fingerprints in rules/forest.tests warn of that.
 
 It uses Stet's look, icons, dialog, tabs, extra/tree_view, extra/gestures and the buttons of extra/zoomable. It leaves out these parts:
 

@@ -35,6 +35,7 @@ test "a newcomer gets a tip until her first find, and can ask for help" {
   tab.click("How to play")
   expect tab.texts(css("dialog li"))[5..]
     == ["wet, with ferns", "moist, with grass", "dry, with heather"]
+  expect tab.has_text(role(:dialog), "Visit a find again on another day")
   tab.press("escape")
   name_it(tab, 129)
   tab.click("Walk on")

@@ -43,8 +43,8 @@ pub view Help(on.close) {
     </ul>
     <p>
       <b>"Rain. "</b>
-      "Some come up with the rain and some take days, so come back tomorrow. A few hide under the"
-      " leaves until you kneel."
+      "Some come up with the rain and some take days, so come back tomorrow. Visit a find again on"
+      " another day, and choose it, to learn its days. A few hide under the leaves until you kneel."
     </p>
     <p>
       <b>"Getting about. "</b>
