@@ -116,7 +116,10 @@ pub fn Find.last_seen(self, sightings: [Sighting]) -> Day? {
   }
 
   claim if result is some(day) {
-    day > @day and (any sighting in sightings { sighting.mushroom.id == @mushroom.id and sighting.day == day })
+    day > @day
+      and (any sighting in sightings {
+        sighting.mushroom.id == @mushroom.id and sighting.day == day
+      })
   }
 
   later = sightings.filter(sighting => sighting.mushroom.id == @mushroom.id and sighting.day > @day)

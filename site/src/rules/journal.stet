@@ -53,7 +53,8 @@ pub fn Journal.write_down(edit self, found_in: ForestNumber, entry: Entry) {
   claim every number: ForestNumber {
     @notebook(number).day == old @notebook(number).day
       and @notebook(number).entries
-        == old @notebook(number).entries + (if number == found_in and is_new { [entry] } else { [] })
+        == old @notebook(number).entries
+          + (if number == found_in and is_new { [entry] } else { [] })
   }
 
   if @notebook(found_in).entries.has(entry) { return }

@@ -18,7 +18,9 @@ pub view Entry(find: Find) {
       if @is_first_of_kind { " · a new kind" }
     </p>
     <h2 tabindex="-1" autofocus>{@kind.name}</h2>
-    if find.last_seen(walk.sightings) is some(day) { <p class="last-seen">"Last seen on day {day}"</p> }
+    if find.last_seen(walk.sightings) is some(day) {
+      <p class="last-seen">"Last seen on day {day}"</p>
+    }
   </hgroup>
   if @is_rarest {
     <p class="news rare">
