@@ -1,0 +1,51 @@
+// A saved journal that can't be read.
+import test_tabs { BrowserTab, css, role, wait }
+import ./helpers { journal_of, mushroom, open_forest }
+
+with test_tabs
+
+const notice = "Your saved notebooks couldn’t be read, so this is a new one."
+
+// Forest 5 is on day 0.
+const damaged =
+  `{"forest":70,"day":4,"entries":[{"mushroom":94,"day":1}],"shelf":[[5,{"day":0,"entries":[]}]]}`
+
+// It's an alert, so a screen reader says it too.
+fn is_told(tab: BrowserTab) -> Bool { tab.count(role(:alert), showing: notice) == 1 }
+
+test "she's told that her notebooks couldn't be read, without scrolling, until she reloads" {
+  set_time_limit(120s)
+  (width, height) = each((1280, 800), (360, 700))
+  tab = open_forest(journal: damaged)
+  tab.resize(width, height)
+  expect tab.texts(role(:status)) == ["Day 1 rained yesterday"] and tab.count(css(".pin")) == 0
+  expect is_told(tab)
+  box = tab.bounding_box(css(".toast", showing: notice))
+  expect box.x >= 0.0 and box.x + box.width <= F64(width)
+  expect box.y >= 0.0 and box.height > 20.0 and box.y + box.height <= F64(height)
+
+  tab.click("Next day")
+  wait(10m)
+  expect is_told(tab) and tab.stored(:local, "journal.unread") == damaged
+  tab.reload()
+  expect not tab.screen().contains(notice) and tab.stored(:local, "journal.unread") == damaged
+}
+
+test "the notice outlasts kneeling and Escape, and is gone for good once she dismisses it" {
+  set_time_limit(120s)
+  tab = open_forest(journal: damaged)
+  tab.click(mushroom(129))
+  expect is_told(tab)
+  tab.press("escape")
+  expect is_told(tab)
+
+  tab.click("Dismiss")
+  expect not tab.screen().contains(notice)
+  tab.click("Next day")
+  expect not tab.screen().contains(notice) and tab.stored(:local, "journal.unread") == damaged
+}
+
+test "there's no notice for a newcomer, or for a find that's just left out" {
+  tab = open_forest(journal: each(none, some(journal_of(1, [(5000, 1), (94, 1)]))))
+  expect not tab.screen().contains(notice) and tab.count(role(:alert)) == 0
+}
