@@ -49,3 +49,33 @@ test "there's no notice for a newcomer, or for a find that's just left out" {
   tab = open_forest(journal: each(none, some(journal_of(1, [(5000, 1), (94, 1)]))))
   expect not tab.screen().contains(notice) and tab.count(role(:alert)) == 0
 }
+
+// Each of the journal's numbers is spoiled in turn.
+test "whatever is wrong with a journal, she's told just when her notebooks have gone" {
+  set_time_limit(120s)
+  form = `{"forest":#,"day":#,"entries":[{"mushroom":#,"day":#}],"shelf":[[#,{"day":#}]]}`
+  numbers = ["70", "4", "94", "1", "5", "3"]
+  wrong = each("0", "100000", `"four"`, "")
+  tab = open_forest()
+  for spoiled in 0..numbers.size {
+    var text = ""
+    for i, piece in form.split('#').list() {
+      text += piece + (if i == spoiled { wrong } else { numbers.get(i) else "" })
+    }
+
+    tab.store(:local, "journal", text)
+    tab.reload()
+    have_gone = tab.texts(role(:status)) != ["Day 4 rained 4 days ago"]
+    expect is_told(tab) == have_gone
+  }
+}
+
+test "a tab that's open when the journal is damaged keeps its notebooks, and so has no notice" {
+  set_time_limit(120s)
+  tab = open_forest(journal: journal_of(4, [(94, 1)]))
+  tab.store(:local, "journal", damaged, is_heard: each(true, false))
+  tab.click("Next day")
+  expect not is_told(tab) and tab.stored(:local, "journal.unread") == damaged
+  tab.reload()
+  expect tab.texts(role(:status)) == ["Day 5 raining"] and tab.count(css(".pin")) == 1
+}
