@@ -49,11 +49,12 @@ The proofs stop at the rules. They say nothing of what the page draws, and would
 - Each forest has a hunt in it: twelve kinds, four sayings, three of the rarest, more of every other kind, and doubles under different trees. The gate checks 21 forests, and `slow/every_forest.sh` checks all 9,999.
 - A saved find goes on meaning the same mushroom, which was up on the same days. The gate pins the first forest for all 99,999 days, and 30 others for 100 days. `slow/every_forest.sh` pins all 9,999 for 100 days.
 - The shading really does shrink as the clues come in, to under a tenth of the map in the three forests that are tried.
+- She's told that her notebooks couldn't be read just when the page has opened without them, on a phone too. The notice is marked as an alert, but no screen reader has been tried.
 - Panning, zooming, tilting, saving, two tabs at once and small screens. The arrow keys can read the ground right to the forest's edge, and a tap on a mushroom does nothing but kneel.
 
-These are checked as the page runs: a saved find or sighting is left out if there's no such mushroom, or it wasn't up that day. A saved journal that can't be read, even for one day that's out of range, is set aside under the key `journal.unread`, and she starts a new one without being told.
+These are checked as the page runs: a saved find or sighting is left out if there's no such mushroom, or it wasn't up that day. A saved journal that can't be read, even for one day that's out of range, isn't repaired. She starts a new one, and a notice says so until she dismisses it or reloads. Her next save sets the old text aside under the key `journal.unread`, so a reload before that brings the notice back. A tab that's already open keeps the notebooks that it has, and shows no notice.
 
-The browser can still lose finds. One that's killed may forget its last minute, and if two tabs save within a few milliseconds, one change may be lost.
+The browser can still lose finds and sightings. One that's killed may forget its last minute, and if two tabs save within a few milliseconds, one change may be lost.
 
 ## Working on it
 
@@ -64,7 +65,7 @@ The browser can still lose finds. One that's killed may forget its last minute, 
 
 In site/src, rules/ has the forest, the key, the notebook's reasoning and the saved journal, with their claims. art/ turns those into shapes, state/ has the vars, and views/ has the markup. A saved find or sighting is only a mushroom's number and a day, so a change to how forests grow, or to when it rains, would spoil people's notebooks. The fingerprints in rules/forest.tests warn of that.
 
-It uses Stet's look, icons, dialog, tabs, extra/tree_view, extra/gestures and the buttons of extra/zoomable. It leaves out these parts:
+It uses Stet's look, icons, dialog, tabs, toasts, extra/tree_view, extra/gestures and the buttons of extra/zoomable. It leaves out these parts:
 
 - extra/zoomable's frame. Its zoom is measured from the whole picture, where this page needs standing and kneeling heights that suit the screen, and has to know which ground is in view and under the pointer.
 - widgets/shortcuts, since extra/gestures already reads the arrows and the zoom keys, and the only other key is Escape.

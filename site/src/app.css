@@ -18,6 +18,9 @@ main {
 /* In a short window the notebook scrolls, and nothing in it is squeezed. */
 .notebook > :global(*) { flex-shrink: 0 }
 
+/* A notice keeps clear of the links at the notebook's foot. */
+main:not(:has(> .kneeling)) :global(.toasts) { --toasts-inset: auto 1rem 3rem auto }
+
 h1 { font-size: 1.75rem; font-style: italic; line-height: 1.1 }
 header p { margin: .3rem 0 0; font-size: .875rem; line-height: 1.3; color: var(--faded-ink) }
 

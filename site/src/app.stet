@@ -1,9 +1,11 @@
 import ./state/gaze
 import ./state/specimen
+import ./state/walk
 import ./views/naming { Naming }
 import ./views/notebook { Notebook }
 import ./views/scenery { Stencils }
 import ./views/stage { Stage }
+import ./views/unreadable { Unreadable }
 
 // This also hears the keys that are pressed while nothing has the focus.
 fn press(event: KeyEvent) {
@@ -31,5 +33,6 @@ view Page() {
       </header>
       if specimen.mushroom is some(mushroom) { <Naming mushroom={mushroom}/> } else { <Notebook/> }
     </aside>
+    if walk.opened_unreadable { <Unreadable/> }
   </main>
 }

@@ -24,6 +24,11 @@ test "she's told that her notebooks couldn't be read, without scrolling, until s
   expect box.x >= 0.0 and box.x + box.width <= F64(width)
   expect box.y >= 0.0 and box.height > 20.0 and box.y + box.height <= F64(height)
 
+  // It covers neither the warning about real mushrooms nor the way to get help.
+  expect not box.overlaps(tab.bounding_box(css("p", showing: "Every species here is invented")))
+  tab.click("How to play")
+  tab.press("escape")
+
   tab.click("Next day")
   wait(10m)
   expect is_told(tab) and tab.stored(:local, "journal.unread") == damaged

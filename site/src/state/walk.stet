@@ -9,6 +9,9 @@ import ../rules/species { Species }
 
 live journal = storage.slot("journal", Journal())
 
+// Only the opening matters. A tab that has read the journal keeps its copy if that's later damaged.
+pub var opened_unreadable = @journal.is_unreadable
+
 pub live number = @journal.value.forest
 pub live day = @journal.value.day
 pub live other_forests = @journal.value.other_forests()
