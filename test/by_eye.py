@@ -3,35 +3,25 @@
 
 The page tests read class names, so they can't tell if pink is painted as cream.
 """
-import json
-import subprocess
 import sys
 from multiprocessing import Pool
 
 sys.dont_write_bytecode = True
-from eye.picture import read_png
+from eye.picture import Picture
+from eye.posing import box_of, pose
 from eye.traits import from_above, from_below
 
 # Each forest's number, and some of its mushrooms. check_coverage says why it's these.
 SITTERS = {83: [17, 68, 99, 128, 136], 111: [43, 64, 97, 127, 135], 190: [20, 22, 42, 84, 98, 145]}
 
 
-def pose(forest, ids):
-    command = ["stet", "eval", "site/src/posing.tests", "--json", "--for", "5m"]
-    run = subprocess.run(command + [f"pose({forest}, {ids})"], capture_output=True, text=True)
-    try:
-        return json.loads(json.loads(run.stdout)["lines"][0]["cases"][0]["results"][0])
-    except (ValueError, LookupError):
-        raise RuntimeError(f"forest {forest} couldn't be photographed:\n{run.stdout}{run.stderr}")
-
-
 def look_at(line):
     """Gives the pictures' name, the traits by which the key knows it, and those that are seen."""
     name, traits, *boxes = line.split(",")
-    cap, stem, underside = boxes = [[round(float(n)) for n in box.split()] for box in boxes]
+    cap, stem, underside = boxes = [box_of(box) for box in boxes]
     right = max(x + width for x, _, width, _ in boxes) + 10
-    upright = read_png(f"tmp/screenshots/{name}-upright.png", right, stem[1] + stem[3])
-    tilted = read_png(f"tmp/screenshots/{name}-tilted.png", right, underside[1] + underside[3])
+    upright = Picture(f"{name}-upright", right, stem[1] + stem[3])
+    tilted = Picture(f"{name}-tilted", right, underside[1] + underside[3])
     seen = from_above(upright, cap, stem) | from_below(tilted, underside)
     return name, dict(trait.split("=") for trait in traits.split()), seen
 
@@ -45,7 +35,8 @@ def check_coverage(looks):
 
 if __name__ == "__main__":
     with Pool() as pool:
-        sittings = pool.map(look_at, sum(pool.starmap(pose, SITTERS.items()), []))
+        calls = [f"pose({forest}, {ids})" for forest, ids in SITTERS.items()]
+        sittings = pool.map(look_at, sum(pool.map(pose, calls), []))
     check_coverage([known for _, known, _ in sittings])
     mistakes = [
         f"tmp/screenshots/{name}-*.png: {feature}: {word} is seen as {seen.get(feature)}"

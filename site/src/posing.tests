@@ -1,12 +1,15 @@
-// Takes the pictures that test/by_eye.py looks at.
-import test_tabs { BrowserTab, css }
-import ./helpers { journal_of, mushroom, open_forest }
+// Takes the pictures that the scripts in test/ look at.
+import test_tabs { BoundingBox, BrowserTab, css }
+import ./helpers { answer_question, is_drawn, journal_of, mushroom, open_forest, words_of }
 import ./rules/forest { Forest, ForestNumber }
 import ./rules/look { Feature }
 
+fn in_pixels(box: BoundingBox, pixel_ratio: F64) -> Text {
+  [box.x, box.y, box.width, box.height].map(length => "{length * pixel_ratio}").join(" ")
+}
+
 fn where_is(tab: BrowserTab, part: Str) -> Text {
-  box = tab.bounding_box(css(".specimen {part}"))
-  "{box.x} {box.y} {box.width} {box.height}"
+  in_pixels(tab.bounding_box(css(".specimen {part}")), 1.0)
 }
 
 // Photographs these mushrooms in the close-up, upright and turned over. Each line of the answer has
@@ -28,6 +31,39 @@ fn pose(number: ForestNumber, ids: [Int]) -> List<Text> {
     tab.screenshot("{name}-tilted")
     traits = Feature.all.map(one => "{one.name}={sitter.species.look.trait_of(one).word()}")
     lines.push([name, traits.join(" "), cap, stem, where_is(tab, ".underside")].join(","))
+    tab.click("Step back")
+  }
+
+  lines
+}
+
+// Takes each forest's mushroom through the key, and photographs any question that has a new word in
+// its answers. Each line has the picture's name, a word, and where the sketch in its place is.
+fn pose_answers(sitters: [(ForestNumber, Int)]) -> List<Text> {
+  pixel_ratio = 4.0
+  tab = open_forest()
+  tab.resize(568, 320, pixel_ratio: pixel_ratio)
+  var lines = List<Text>(), photographed = Set<Text>()
+  for (number, id) in sitters {
+    tab.store(:local, "journal", journal_of(1, [], forest: number))
+    tab.press_in(mushroom(id), "enter")
+    while tab.count(css(".lead")) > 0 {
+      if tab.count(css(".lead:disabled")) > 0 { tab.click("Turn it over") }
+      words = tab.texts(css(".lead")).flat_map(answer => words_of(answer))
+      if words.any(word => not photographed.has(word)) {
+        name = "answers-{words.join("-")}"
+        tab.screenshot(name)
+        sketches = tab.bounding_boxes(css(".lead svg"))
+        expect sketches.size == words.size
+        for i, word in words {
+          lines.push("{name},{word},{in_pixels(sketches[i], pixel_ratio)}")
+          photographed.add(word)
+        }
+      }
+
+      answer_question(tab, word => is_drawn(tab, word))
+    }
+
     tab.click("Step back")
   }
 

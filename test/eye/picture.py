@@ -4,8 +4,19 @@ import struct
 import zlib
 
 
+class Picture:
+    """A screenshot's (red, green, blue) at each [x, y] that's above and left of this corner."""
+
+    def __init__(self, name, right, bottom):
+        self.rows, self.step = read_png(f"tmp/screenshots/{name}.png", right, bottom)
+
+    def __getitem__(self, point):
+        row, at = self.rows[point[1]], (point[0] + 1) * self.step
+        return row[at], row[at + 1], row[at + 2]
+
+
 def read_png(path, right, bottom):
-    """The picture's (red, green, blue) at each (x, y) that's above and left of this corner."""
+    """Gives the rows, which each begin with a blank pixel, and how many bytes a pixel has."""
     with open(path, "rb") as file:
         data = file.read()
     width, _, depth, layout = struct.unpack(">IIBB", data[16:26])
@@ -20,15 +31,14 @@ def read_png(path, right, bottom):
         at += size + 12
 
     raw = zlib.decompress(packed)
-    pixels, above = {}, bytes((right + 1) * step)
+    rows, above = [], bytes((right + 1) * step)
     for y in range(bottom):
         start = y * (width * step + 1)
         row = bytearray(step) + raw[start + 1 : start + 1 + right * step]
         unfilter(raw[start], row, above, step)
-        colors = zip(row[step::step], row[step + 1 :: step], row[step + 2 :: step])
-        pixels.update(((x, y), color) for x, color in enumerate(colors))
+        rows.append(row)
         above = row
-    return pixels
+    return rows, step
 
 
 def unfilter(method, row, above, step):

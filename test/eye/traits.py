@@ -1,4 +1,4 @@
-"""Says what a mushroom looks like, from the pixels of its close-up.
+"""Says what a mushroom looks like, from the pixels of its close-up or of a sketch.
 
 None of this knows how the page draws. Each word is given its everyday meaning, and a drawing that
 fits none of them is "unclear". A box is (x, y, width, height), and only says where to look.
@@ -19,6 +19,19 @@ def from_above(pixels, cap_box, stem_box):
         "marks": marks(pixels, rows),
         **stem_and_foot(pixels, stem_box, below=max(rows)),
     }
+
+
+def in_sketch(pixels, box, feature):
+    """One feature of a sketch, which is either a disc or a mushroom that stands on the bottom."""
+    if feature in ("texture", "tint"):
+        return from_below(pixels, box)[feature]
+    x, y, width, height = box
+    paper = pixels[x, y]
+    drawn = [row for row in range(y, y + height) if contrast(pixels[x + width // 2, row], paper) > 25]
+    if not drawn:
+        return "nothing"
+    rim = max(cap_rows(pixels, box))
+    return from_above(pixels, box, (x, rim, width, drawn[-1] - rim))[feature]
 
 
 def usual(colors):
