@@ -42,7 +42,9 @@ These are proved, for every forest and every day:
 The proofs stop at the rules. They say nothing of what the page draws, and would hold of a forest with no mushrooms, or one that never finished growing. So these are only tested:
 
 - The page says that its species are invented, while roaming, while naming and on each kind's page.
-- Every trait that the key asks about can be seen. `test/by_eye.py` reads all seven features from the pixels of sixteen close-ups, which have every mark on every shape, every texture in every tint, and all six colors. It does so at one window size, and a page test sees that nothing covers the mushroom at twelve. The smaller pictures share that drawing, and are checked only by their class names, as the trees are.
+- Every trait that the key asks about can be seen. `test/by_eye.py` reads all seven features from the pixels of sixteen close-ups, which have every mark on every shape, every texture in every tint, and all six colors. It does so at one window size, and a page test sees that nothing covers the mushroom at twelve.
+- The sketch on an answer in the key shows the trait that it names. `test/sketches_by_eye.py` reads all 25 from their pixels, at one window size. The other small pictures share that drawing, and are checked only by their class names.
+- Each kind of tree can be told by sight. `test/trees_by_eye.py` reads the crown's color and shape, and the fallen leaves' shape, from the pixels of one tree of each kind in the first view. The other trees are checked only by their class names.
 - Each question's words suit its answers, in two forests that between them ask all seven. The key won't take an answer about the underside until the cap has been tilted, and a wrong name isn't written down.
 - The page draws what the rules work out. Tests read back where the mushrooms, fallen leaves, pins and shading are, with a notebook that's full too, and compare the painted slopes with the real ones.
 - Choosing a named mushroom notes a sighting, by a click, a tap or a key, and nothing else that's tried does. The page shows the result at once.
@@ -60,7 +62,7 @@ The browser can still lose finds and sightings. One that's killed may forget its
 
     stet run --watch                  # serves it, and shows each change that you save
     stet prove --thorough
-    stet test --thorough --scripts    # needs Chromium, and Python 3 for test/by_eye.py
+    stet test --thorough --scripts    # needs Chromium, and Python 3 for the scripts in test/
     slow/every_forest.sh              # takes two or three minutes
 
 In site/src, rules/ has the forest, the key, the notebook's reasoning and the saved journal, with their claims. art/ turns those into shapes, state/ has the vars, and views/ has the markup. A saved find or sighting is only a mushroom's number and a day, so a change to how forests grow, or to when it rains, would spoil people's notebooks. The fingerprints in rules/forest.tests warn of that.

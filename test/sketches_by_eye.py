@@ -1,5 +1,5 @@
 #!/usr/bin/env python3
-"""Checks that the sketch on each answer in the key shows the trait that it names, in screenshots."""
+"""Checks that the sketch on each answer in the key shows its trait, in screenshots."""
 import sys
 from itertools import groupby
 from multiprocessing import Pool

@@ -1,5 +1,5 @@
 // Takes the pictures that the scripts in test/ look at.
-import test_tabs { BoundingBox, BrowserTab, css }
+import test_tabs { BoundingBox, BrowserTab, css, wait }
 import ./helpers { answer_question, is_drawn, journal_of, mushroom, open_forest, words_of }
 import ./rules/forest { Forest, ForestNumber }
 import ./rules/look { Feature }
@@ -68,4 +68,20 @@ fn pose_answers(sitters: [(ForestNumber, Int)]) -> List<Text> {
   }
 
   lines
+}
+
+// Photographs the first view. Each line has the kind of one of these trees, then where the foot of
+// its trunk is and how far its roots reach.
+fn pose_trees(ids: [Int]) -> List<Text> {
+  pixel_ratio = 3.0
+  tab = open_forest()
+  tab.resize(1280, 800, pixel_ratio: pixel_ratio)
+  wait(1s)
+  tab.screenshot("trees")
+  world = tab.bounding_box(css(".world"))
+  scale = world.width / 3000.0
+  Forest(70).land.trees.filter(tree => ids.has(tree.id)).map(tree => {
+    (x, y) = (world.x + F64(tree.place.x) * scale, world.y + F64(tree.place.y) * scale)
+    "{tree.kind.name},{x * pixel_ratio} {y * pixel_ratio} {F64(tree.reach) * scale * pixel_ratio}"
+  })
 }

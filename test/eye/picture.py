@@ -61,6 +61,7 @@ class Patch:
     """Points that touch, measured as a bar that has the same spread."""
 
     def __init__(self, points):
+        self.points = points
         xs, ys = zip(*points)
         self.x, self.y = sum(xs) / len(xs), sum(ys) / len(ys)
         self.width, self.height = max(xs) - min(xs) + 1, max(ys) - min(ys) + 1

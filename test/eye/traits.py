@@ -26,8 +26,8 @@ def in_sketch(pixels, box, feature):
     if feature in ("texture", "tint"):
         return from_below(pixels, box)[feature]
     x, y, width, height = box
-    paper = pixels[x, y]
-    drawn = [row for row in range(y, y + height) if contrast(pixels[x + width // 2, row], paper) > 25]
+    paper, middle = pixels[x, y], x + width // 2
+    drawn = [row for row in range(y, y + height) if contrast(pixels[middle, row], paper) > 25]
     if not drawn:
         return "nothing"
     rim = max(cap_rows(pixels, box))
