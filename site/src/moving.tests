@@ -51,7 +51,9 @@ test "a notebook on the shelf is read back, and the open one takes its place" {
   fifth = `"day":3,"entries":[]`
   tab = open_forest(journal: "\{\"forest\":5,{fifth},\"shelf\":[[70,\{{first}}]]}")
   set_out_for(tab, 70)
-  expect tab.stored(:local, "journal") == "\{\"forest\":70,{first},\"shelf\":[[5,\{{fifth}}]]}"
+  unsearched = `"searches":[]`
+  expect tab.stored(:local, "journal")
+    == "\{\"forest\":70,{first},{unsearched},\"shelf\":[[5,\{{fifth},{unsearched}}]]}"
 }
 
 test "she's told which other forests she has finds in, since she may not know their numbers" {

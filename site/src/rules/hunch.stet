@@ -5,6 +5,7 @@ import ./habit { Aspect, Conditions, Need, all_needs }
 import ./land { Land }
 import ./place { Place, forest_height, forest_width }
 import ./species { Species }
+import ./squares { columns, rows, square_of, square_size }
 import ./weather { Flush }
 
 // The needs that no sighting has ruled out.
@@ -140,21 +141,6 @@ pub fn Hunch.fits_place(self, conditions: Conditions) -> Bool {
 
 pub fn Hunch.says_where(self) -> Bool {
   not (@is_open(:tree) and @is_open(:slope) and @is_open(:dampness))
-}
-
-// The map is shaded in squares of this size.
-pub const square_size = 50
-const columns = forest_width / square_size
-const rows = forest_height / square_size
-pub const square_count = columns * rows
-
-pub fn square_of(place: Place) -> (Int, Int) {
-  claim if place.x >= 0 and place.y >= 0 {
-    0 <= place.x - result.0 * square_size < square_size
-      and 0 <= place.y - result.1 * square_size < square_size
-  }
-
-  (place.x / square_size, place.y / square_size)
 }
 
 // The column and row of each square in which a kind might grow, going by the sightings.

@@ -1,4 +1,5 @@
 import ./finds { Entry, read_sightings }
+import ./squares { square_count }
 
 // Every mushroom of these kinds, seen again on each day of two weeks' walking.
 fn all_sightings_of(kinds: [Species], forest: Forest) -> List<Sighting> {

@@ -1,9 +1,10 @@
 // The notebook's map, with a pin for each find and shading where a kind might grow.
 import ../art/outline { Point, circle }
 import ../rules/finds { Find }
-import ../rules/hunch { hunch_about, likely_squares, square_count, square_size }
+import ../rules/hunch { hunch_about, likely_squares }
 import ../rules/place { Place, forest_height, forest_width }
 import ../rules/species { Species }
+import ../rules/squares { square_count, square_size }
 import ../state/gaze
 import ../state/walk
 import ./ground { Brook, Ground }

@@ -1,0 +1,47 @@
+// Searching the ground.
+import json { Json }
+import ./place { Place }
+import ./squares { Square, is_on_map, square_underfoot }
+import ./weather { Day }
+
+// A search goes this many squares each way from the one that she kneels in.
+const reach = 2
+
+// This is all that's saved of a search. It may have been edited, and be off the map.
+pub data Search { column: Int, row: Int, day: Day }
+pub Search is Json
+
+pub fn Search.at(place: Place, day: Day) -> Search {
+  claim (result.column, result.row) == square_underfoot(place) and result.day == day
+
+  (column, row) = square_underfoot(place)
+  Search { column, row, day }
+}
+
+pub fn Search.covers(self, square: Square) -> Bool {
+  // Five squares by five, less any past the edge of the 60 by 40. One that's off the map has none.
+  claim result
+    == (0 <= @column < 60
+      and 0 <= @row < 40
+      and max(@column - 2, 0) <= square.0 <= min(@column + 2, 59)
+      and max(@row - 2, 0) <= square.1 <= min(@row + 2, 39))
+
+  is_on_map((@column, @row))
+    and is_on_map(square)
+    and (square.0 - @column).abs() <= reach
+    and (square.1 - @row).abs() <= reach
+}
+
+pub fn Search.squares(self) -> List<Square> {
+  claim every square: Square { result.has(square) == @covers(square) }
+
+  var squares = List<Square>()
+  if not is_on_map((@column, @row)) { return squares }
+  for row in @row - reach..=@row + reach {
+    for column in @column - reach..=@column + reach {
+      if is_on_map((column, row)) { squares.push((column, row)) }
+    }
+  }
+
+  squares
+}
