@@ -14,11 +14,18 @@ pub fn open_forest(journal: Str? = none) -> BrowserTab {
 }
 
 // A saved journal, whose finds are each a mushroom's number and a day. Without `forest` it names
-// none, and so is for the first.
-pub fn journal_of(day: Int, finds: [(Int, Int)], forest: Int? = none) -> Text {
+// none, and so is for the first. A search is a place's two numbers and a day.
+pub fn journal_of(
+  day: Int,
+  finds: [(Int, Int)],
+  forest: Int? = none,
+  searches: [(Int, Int, Int)] = [],
+) -> Text {
+  made = searches.map(((x, y, on)) => "\{\"column\": {x / 50}, \"row\": {y / 50}, \"day\": {on}}")
+  searched = if made.is_empty() { "" } else { ", \"searches\": [{made.join(", ")}]" }
   named = forest.map(number => "\"forest\": {number}, ") else ""
   entries = finds.map(((id, found_on)) => "\{\"mushroom\": {id}, \"day\": {found_on}}")
-  "\{{named}\"day\": {day}, \"entries\": [{entries.join(", ")}]}"
+  "\{{named}\"day\": {day}, \"entries\": [{entries.join(", ")}]{searched}}"
 }
 
 // The point of the forest that's drawn in the middle of the window onto it, and the pixels to a
@@ -107,3 +114,18 @@ pub fn set_out_for(tab: BrowserTab, number: Int) {
   tab.type("Forest number", "{number}")
   tab.click("Set out")
 }
+
+// A click on the map is only good to a few units, so this aims for the middle of the place's square.
+pub fn walk_to(tab: BrowserTab, x: Int, y: Int) {
+  tab.point_at(css(".chart"), F64(x / 50 * 50 + 25), F64(y / 50 * 50 + 25))
+  tab.pointer_down()
+  tab.pointer_up()
+}
+
+pub fn search_at(tab: BrowserTab, x: Int, y: Int) {
+  walk_to(tab, x, y)
+  tab.press_in("Search here", "enter")
+}
+
+// What the last search turned up, read from where a screen reader would hear it.
+pub fn report(tab: BrowserTab) -> List<Text> { tab.texts(css("[aria-live=polite] .report")) }

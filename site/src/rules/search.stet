@@ -1,7 +1,10 @@
 // Searching the ground.
 import json { Json }
+import ./finds { Find }
+import ./forest { Forest, Mushroom }
 import ./place { Place }
-import ./squares { Square, is_on_map, square_underfoot }
+import ./species { Species }
+import ./squares { Square, is_on_map, square_of, square_underfoot }
 import ./weather { Day }
 
 // A search goes this many squares each way from the one that she kneels in.
@@ -44,4 +47,22 @@ pub fn Search.squares(self) -> List<Square> {
   }
 
   squares
+}
+
+// The unnamed mushrooms that a search turns up.
+pub fn Search.to_name(self, forest: Forest, finds: [Find]) -> List<Mushroom> {
+  forest.mushrooms.filter(mushroom => {
+    @covers(square_of(mushroom.place))
+      and forest.is_up(mushroom, @day)
+      and not finds.any(find => find.mushroom.id == mushroom.id)
+  })
+}
+
+// The kinds that she has found in its ground, and that weren't up.
+pub fn Search.missed(self, forest: Forest, finds: [Find]) -> List<Species> {
+  forest.guide.kinds.filter(kind => finds.any(find => {
+    find.mushroom.species == kind
+      and @covers(square_of(find.mushroom.place))
+      and not forest.is_up(find.mushroom, @day)
+  }))
 }

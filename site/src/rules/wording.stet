@@ -3,6 +3,7 @@ import ./habit { Aspect, Conditions, Need }
 import ./hunch { Hunch }
 import ./key { Lead }
 import ./look { Top, Underside }
+import ./species { Species }
 
 // Gives "a", "a or b", or "a, b or c".
 pub fn listed(words: [Text], conjunction: Str) -> Text {
@@ -29,6 +30,11 @@ pub fn rain(days_since: Int) -> Text {
 
 pub fn answer(lead: Lead) -> Text {
   capitalized(listed(lead.traits.map(one => one.word()), "or"))
+}
+
+pub fn search_report(to_name: Size, missed: [Species]) -> Text {
+  news = if to_name == 0 { "Nothing new here." } else { "{to_name} to name here." }
+  news + missed.map(kind => " Your {kind.name} isn’t up today.").join("")
 }
 
 // What a hunch has left possible, such as "Under birch or pine". It's none if that's everything.

@@ -29,6 +29,9 @@ pub live is_kneeling = @goal.is_kneeling()
 // The place whose ground she's reading.
 pub live spot = @pointed else @aim.middle()
 
+// Where she has walked to, wherever she may be pointing.
+pub live footing = @aim.middle()
+
 // The mouse needs no marker to show where it is, but a tap or the place that she walked to does.
 pub live marker = if @is_hovering and @pointed is not none { none } else { some(@spot) }
 
@@ -69,8 +72,15 @@ pub fn steer(event: KeyEvent) {
 pub fn zoom_by(factor: F64) { glide_to(Camera { ..@aim, zoom: @aim.zoom * factor }) }
 
 pub fn kneel_or_stand() {
+  settle(if @is_kneeling { 1.0 } else { kneeling_zoom })
+}
+
+pub fn kneel() {
+  settle(if @is_kneeling { @goal.zoom } else { kneeling_zoom })
+}
+
+fn settle(zoom: F64) {
   place = @marker else @goal.middle()
-  zoom = if @is_kneeling { 1.0 } else { kneeling_zoom }
   glide_to(Camera { x: F64(place.x), y: F64(place.y), zoom })
 }
 

@@ -5,6 +5,7 @@ import ../rules/finds { Entry, Find, read_entries, read_sightings }
 import ../rules/forest { Forest, ForestNumber, Mushroom }
 import ../rules/hunch { hunch_about }
 import ../rules/journal { Journal }
+import ../rules/search { Search }
 import ../rules/species { Species }
 
 live journal = storage.slot("journal", Journal())
@@ -22,6 +23,7 @@ pub live days_since_rain = @forest.land.weather.days_since_rain(@day)
 pub live mushrooms = @forest.up_on(@day)
 pub live finds = read_entries(@forest, @journal.value.entries)
 pub live sightings = read_sightings(@forest, @journal.value.entries)
+pub live searches = @journal.value.searches
 pub live kinds_found = Set.of(@finds.map(find => find.mushroom.species.name)).size
 pub live hunch = hunch_about(@forest.rarest, @forest, @sightings)
 
@@ -36,6 +38,11 @@ pub fn finds_of(kind: Species) -> List<Find> {
 pub fn write_down(mushroom: Mushroom) {
   (found_in, entry) = (@number, Entry { mushroom: mushroom.id, day: @day })
   @journal.change(it => it.write_down(found_in, entry))
+}
+
+pub fn note_search(search: Search) {
+  made_in = @number
+  @journal.change(it => it.note_search(made_in, search))
 }
 
 pub fn come_back_tomorrow() { @journal.change(it => it.come_back_tomorrow()) }

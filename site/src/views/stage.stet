@@ -7,6 +7,7 @@ import ../state/specimen
 import ../state/walk
 import ./close_up { CloseUp }
 import ./reading { Reading }
+import ./searching { Searching }
 import ./weather { Almanac, Sky }
 import ./woods { Woods }
 
@@ -30,6 +31,7 @@ view Controls() {
     </button>
   </div>
   <div class="bottom">
+    <Searching/>
     if walk.finds.is_empty() {
       <p class="tip">"Drag to roam. Choose a mushroom to kneel down and name it."</p>
     }

@@ -1,0 +1,150 @@
+// The button that searches, and what it says. In the first forest, days 1 to 7 are 1, 2, 3, 4, 0, 1
+// and 2 days after rain.
+import json
+import test_tabs { BrowserTab, css }
+import ./helpers {
+  journal_of, name_it, open_forest, report, search_at, set_out_for, view_of, walk_to,
+}
+import ./rules/journal { Journal }
+
+with test_tabs
+
+// The column, row and day of each search that's saved for the forest that she's in.
+fn saved(tab: BrowserTab) -> List<(Int, Int, Int)> {
+  journal = json.try_decode<Journal>(tab.stored(:local, "journal") else "\{}")
+    else panic("the journal can't be read")
+  journal.searches.map(search => (search.column, search.row, Int(search.day)))
+}
+
+test "a search counts what's left to name, until she walks away or the day ends" {
+  set_time_limit(120s)
+  tab = open_forest(journal: journal_of(3, [(94, 1)]))
+  expect report(tab) == [] and tab.count(css(".searching [aria-live=polite]:empty")) == 1
+  search_at(tab, 1084, 818)
+  expect report(tab) == ["1 to name here."]
+  search_at(tab, 1125, 825)
+  expect report(tab) == ["3 to name here."]
+
+  name_it(tab, 0)
+  tab.click("Walk on")
+  expect report(tab) == ["2 to name here."]
+  walk_to(tab, 1275, 825)
+  expect report(tab) == []
+  walk_to(tab, 1225, 825)
+  expect report(tab) == ["2 to name here."]
+  tab.click("Next day")
+  expect report(tab) == []
+}
+
+test "she's told of a find that isn't up, but not of a mushroom that she has never named" {
+  set_time_limit(120s)
+  tab = open_forest(journal: journal_of(7, [(7, 3), (69, 3)]))
+  search_at(tab, 403, 1936)
+  expect report(tab) == ["Nothing new here. Your Hermit’s Nodkin isn’t up today."]
+
+  tab.store(:local, "journal", journal_of(1, []))
+  search_at(tab, 1125, 1025)
+  expect report(tab) == ["Nothing new here."]
+}
+
+// Numbers 7 and 34 are both Hermit's Nodkins.
+test "a kind that isn't up is mentioned once, however many of it she has found there" {
+  tab = open_forest(journal: journal_of(7, [(7, 3), (34, 3)]))
+  search_at(tab, 403, 1936)
+  expect report(tab) == ["Nothing new here. Your Hermit’s Nodkin isn’t up today."]
+}
+
+test "a search kneels her just where Kneel would, however she has pointed" {
+  set_time_limit(120s)
+  way = each("not at all", "mouse", "finger")
+  var views = List<(F64, F64, F64)>()
+  for button in ["Kneel", "Search here"] {
+    tab = open_forest()
+    if way == "mouse" { tab.point_at(css(".world"), 1000.0, 1120.0) }
+    if way == "finger" {
+      tab.finger_down(css(".world"), 1010.0, 1120.0)
+      tab.finger_up()
+    }
+
+    tab.press_in(button, "enter")
+    (x, y, _) = view_of(tab)
+    square = ((x / 50.0).floor().to_int_clamped(0, 59), (y / 50.0).floor().to_int_clamped(0, 39))
+    expect saved(tab) == (if button == "Kneel" { [] } else { [(square.0, square.1, 1)] })
+    views.push(view_of(tab))
+    tab.close()
+  }
+
+  expect views[0] == views[1]
+}
+
+test "a search keeps her kneeling, as low as she was" {
+  tab = open_forest()
+  tab.click("Kneel")
+  tab.click("Zoom in")
+  scale = view_of(tab).2
+  tab.click("Search here")
+  expect tab.is_visible("Stand up") and view_of(tab).2 == scale and saved(tab).size == 1
+}
+
+test "she can search the forest's very corners" {
+  set_time_limit(120s)
+  (x, y, keys, square) =
+    each((0, 0, ["left", "up"], (0, 0)), (2999, 1999, ["right", "down"], (59, 39)))
+  tab = open_forest()
+  walk_to(tab, x, y)
+  for key in keys { tab.press_in(css("#woods"), key) }
+  tab.press_in("Search here", "enter")
+  expect saved(tab) == [(square.0, square.1, 1)] and report(tab).size == 1
+}
+
+test "only the button searches, and it saves once for each square and day" {
+  set_time_limit(120s)
+  tab = open_forest()
+  tab.click("Kneel")
+  tab.click("Zoom in")
+  name_it(tab, 94)
+  tab.click("Walk on")
+  expect saved(tab) == [] and report(tab) == []
+
+  search_at(tab, 1084, 818)
+  search_at(tab, 1051, 849)
+  expect saved(tab) == [(21, 16, 1)]
+  tab.click("Next day")
+  tab.press_in("Search here", "enter")
+  expect saved(tab) == [(21, 16, 1), (21, 16, 2)]
+}
+
+test "a search keeps another tab's, and goes in its own notebook though that tab has moved on" {
+  set_time_limit(120s)
+  tab = open_forest()
+  left = `{"forest":1,"shelf":[[70,{"searches":[{"column":3,"row":4,"day":1}]}]]}`
+  tab.store(:local, "journal", left, is_heard: false)
+  search_at(tab, 1084, 818)
+  expect tab.is_visible("Forest 1") and saved(tab) == [] and report(tab) == []
+  set_out_for(tab, 70)
+  expect saved(tab) == [(3, 4, 1), (21, 16, 1)]
+}
+
+test "a finger and the keyboard can both search, and nothing covers another control" {
+  set_time_limit(120s)
+  (width, height) = each((360, 700), (1280, 800))
+  tab = open_forest(journal: journal_of(7, [(69, 3), (7, 3)]))
+  tab.resize(width, height)
+  tab.tap("Search here")
+  tab.tap("Next day")
+  tab.press_in("Stand up", "tab")
+  expect tab.is_focused("Search here")
+  tab.press("space")
+  expect saved(tab) == [(8, 38, 7), (8, 38, 8)]
+
+  tab.store(:local, "journal", journal_of(7, [(69, 3), (7, 3)]))
+  tab.press("enter")
+  expect report(tab) == ["Nothing new here. Your Hermit’s Nodkin isn’t up today."]
+  (button, message) = (tab.bounding_box("Search here"), tab.bounding_box(css(".report")))
+  expect button.height >= 40.0 and not button.overlaps(message)
+  others = tab.bounding_boxes(css(".almanac, .top > button, .reading, .zoom button, .notebook"))
+  for box in [button, message] {
+    expect box.x >= 0.0 and box.x + box.width <= F64(width)
+    expect not others.any(other => other.overlaps(box))
+  }
+}
