@@ -3,9 +3,11 @@
 import json
 import test_tabs { BrowserTab, css }
 import ./helpers {
-  journal_of, name_it, open_forest, report, search_at, set_out_for, view_of, walk_to,
+  journal_of, mushroom, name_it, open_forest, places_of, report, search_at, set_out_for, view_of,
+  walk_to,
 }
 import ./rules/journal { Journal }
+import ./rules/place { Place }
 
 with test_tabs
 
@@ -34,6 +36,41 @@ test "a search counts what's left to name, until she walks away or the day ends"
   expect report(tab) == ["2 to name here."]
   tab.click("Next day")
   expect report(tab) == []
+}
+
+// Number 0, a Starlit Fuddle at (1200, 722), is just outside the first search.
+test "searched ground is raked and outlined, and hides nothing, for the rest of the day" {
+  set_time_limit(120s)
+  tab = open_forest(journal: journal_of(3, [(94, 1)]))
+  search_at(tab, 1084, 818)
+  expect tab.count(mushroom(0)) == 1
+  tab.click("Stand up")
+  expect tab.count(mushroom(0)) == 0
+  expect places_of(tab, ".raked") == [Place { x: 1075, y: 825 }]
+  expect (tab.bounding_box(css(".raked")).width / view_of(tab).2).is_near(250.0, 1.0)
+
+  search_at(tab, 1125, 825)
+  tab.click("Stand up")
+  expect tab.count(mushroom(0)) == 1
+  tab.reload()
+  expect tab.count(mushroom(0)) == 1 and places_of(tab, ".raked") == [Place { x: 1100, y: 825 }]
+  expect places_of(tab, ".searched-today", picture: ".chart") == [Place { x: 1100, y: 825 }]
+  tab.click("Kinds 1/12")
+  tab.click("Poacher’s Mizzle")
+  expect tab.count(css("dialog .searched-today")) == 1
+  tab.press("escape")
+  tab.click("Map")
+
+  tab.click("Next day")
+  expect tab.count(mushroom(0)) == 0 and tab.count(css(".raked, .searched-today")) == 0
+  tab.click("Kneel")
+  expect tab.count(mushroom(0)) == 1
+}
+
+test "a saved search that's off the map is left out, and the rest of the journal opens" {
+  off_the_map = [(3000, 800, 1), (800, -50, 1), (4_000_000_000_000, 800, 1)]
+  tab = open_forest(journal: journal_of(1, [(94, 1)], searches: off_the_map + [(1084, 818, 1)]))
+  expect places_of(tab, ".raked") == [Place { x: 1075, y: 825 }] and tab.count(css(".pin")) == 1
 }
 
 test "she's told of a find that isn't up, but not of a mushroom that she has never named" {

@@ -49,6 +49,20 @@ pub fn Search.squares(self) -> List<Square> {
   squares
 }
 
+// The ground that's raked on a day, where nothing hides.
+pub fn raked_on(day: Day, searches: [Search]) -> Set<Square> {
+  claim every square: Square {
+    result.has(square) == (any search in searches { search.day == day and search.covers(square) })
+  }
+
+  var raked = Set<Square>()
+  for search in searches {
+    if search.day == day { raked.extend(search.squares()) }
+  }
+
+  raked
+}
+
 // The unnamed mushrooms that a search turns up.
 pub fn Search.to_name(self, forest: Forest, finds: [Find]) -> List<Mushroom> {
   forest.mushrooms.filter(mushroom => {

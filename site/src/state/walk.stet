@@ -5,7 +5,7 @@ import ../rules/finds { Entry, Find, read_entries, read_sightings }
 import ../rules/forest { Forest, ForestNumber, Mushroom }
 import ../rules/hunch { hunch_about }
 import ../rules/journal { Journal }
-import ../rules/search { Search }
+import ../rules/search { Search, raked_on }
 import ../rules/species { Species }
 
 live journal = storage.slot("journal", Journal())
@@ -24,6 +24,7 @@ pub live mushrooms = @forest.up_on(@day)
 pub live finds = read_entries(@forest, @journal.value.entries)
 pub live sightings = read_sightings(@forest, @journal.value.entries)
 pub live searches = @journal.value.searches
+pub live raked = raked_on(@day, @searches)
 pub live kinds_found = Set.of(@finds.map(find => find.mushroom.species.name)).size
 pub live hunch = hunch_about(@forest.rarest, @forest, @sightings)
 

@@ -16,6 +16,8 @@
 .rim { stroke: var(--hunch); stroke-width: 22 }
 .wash { fill: #c9a0ff }
 
+.searched-today { fill: none; stroke: var(--primary); stroke-width: 16; stroke-linecap: square }
+
 .pin { stroke: var(--ink); stroke-width: 9; stroke-linejoin: round }
 .stalk { fill: #fffaea }
 .head { fill: var(--skin) }

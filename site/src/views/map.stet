@@ -1,5 +1,6 @@
 // The notebook's map, with a pin for each find and shading where a kind might grow.
 import ../art/outline { Point, circle }
+import ../art/patches { border }
 import ../rules/finds { Find }
 import ../rules/hunch { hunch_about, likely_squares }
 import ../rules/place { Place, forest_height, forest_width }
@@ -41,6 +42,7 @@ pub view ForestMap(sought: Species, pins: List<Find>, on.choose: Place) {
         for tree in walk.forest.land.trees {
           <circle class="tree tree-{tree.kind.name}" cx={tree.place.x} cy={tree.place.y} r="27"/>
         }
+        if not walk.raked.is_empty() { <path class="searched-today" d={border(walk.raked)}/> }
         for find in pins key find.mushroom.id { <Pin find={find}/> }
       </svg>
       <Viewfinder/>

@@ -1,5 +1,6 @@
 // The mushrooms that are up today, as they stand in the forest.
 import ../rules/forest { Mushroom }
+import ../rules/squares { square_of }
 import ../rules/wording
 import ../state/gaze
 import ../state/specimen
@@ -21,7 +22,8 @@ pub view Mushrooms(on.press: Mushroom) {
     }
   </defs>
   for mushroom in walk.mushrooms {
-    if (gaze.is_kneeling or not mushroom.is_shy) and specimen.mushroom?.id != mushroom.id {
+    is_covered = mushroom.is_shy and not walk.raked.has(square_of(mushroom.place))
+    if (gaze.is_kneeling or not is_covered) and specimen.mushroom?.id != mushroom.id {
       <Tuft mushroom={mushroom} on.press={on.press(mushroom)}/>
     }
   }

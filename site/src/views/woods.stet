@@ -7,6 +7,7 @@ import ../state/gaze
 import ../state/specimen
 import ./ground { Ground }
 import ./mushrooms { Mushrooms }
+import ./raked { Raked }
 import ./reading { Roots }
 import ./scenery { Crowns, Floor, Trunks }
 
@@ -55,6 +56,7 @@ pub view Woods() {
   >
     <Picture>
       <Layer><Ground/><Floor/></Layer>
+      <Layer><Raked/></Layer>
       <Layer><Roots/></Layer>
       <Layer><Trunks/></Layer>
       <Layer class="crowns"><Crowns/></Layer>
