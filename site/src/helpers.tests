@@ -129,3 +129,13 @@ pub fn search_at(tab: BrowserTab, x: Int, y: Int) {
 
 // What the last search turned up, read from where a screen reader would hear it.
 pub fn report(tab: BrowserTab) -> List<Text> { tab.texts(css("[aria-live=polite] .report")) }
+
+// Reads a kind's page, and goes back to the map.
+pub fn on_page_of<T>(tab: BrowserTab, kind: Str, reading: fn() -> T) -> T {
+  tab.click(css("[role=tab]", showing: "Kinds"))
+  tab.click(css(".kinds button", showing: kind))
+  seen = reading()
+  tab.press("escape")
+  tab.click("Map")
+  seen
+}

@@ -1,28 +1,35 @@
-// What the notebook can work out about a species' habit from the sightings so far.
-import ./finds { Entry, Sighting, could_be_true, read_sightings }
+// What the notebook can work out about a species' habit from the sightings and searches so far.
+import ./finds { Entry, Sighting, could_be_true, read_entries, read_sightings }
 import ./forest { Forest, Mushroom, Saying }
 import ./habit { Aspect, Conditions, Need, all_needs }
 import ./land { Land }
 import ./place { Place, forest_height, forest_width }
+import ./search { Check, Search, checks_on, read_searches }
 import ./species { Species }
 import ./squares { columns, rows, square_of, square_size }
 import ./weather { Flush }
 
-// The needs that no sighting has ruled out.
+// The needs that no sighting or search has ruled out.
 pub data Hunch { possible: List<Need> }
 
-pub fn hunch_about(kind: Species, forest: Forest, sightings: [Sighting]) -> Hunch {
+pub fn hunch_about(kind: Species, forest: Forest, sightings: [Sighting], checks: [Check]) -> Hunch {
   claim every need: Need {
-    result.possible.has(need) == (every sighting in sightings {
-      if bears_on(sighting, kind, need.aspect(), forest) { need.is_met(sighting.conditions) }
-    })
+    result.possible.has(need)
+      == ((every sighting in sightings {
+        if bears_on(sighting.mushroom.species, kind, need.aspect(), forest) {
+          need.is_met(sighting.conditions)
+        }
+      })
+        and (every check in checks {
+          if bears_on(check.species, kind, :flush, forest) { check.allows(need) }
+        }))
   }
 
   // Whatever has been seen, the truth is never ruled out.
   claim every aspect: Aspect { result.possible.has(kind.habit.need(aspect)) }
 
-  // These three don't rest on bears_on. She learns from each sighting of the kind itself, and about
-  // the rarest from each one of a saying's companion. Nothing else rules anything out.
+  // These four don't rest on bears_on. She learns from each sighting or check of the kind itself,
+  // and about the rarest from each one of a saying's companion. Nothing else rules anything out.
   claim every sighting in sightings {
     if sighting.mushroom.species == kind {
       every need in result.possible { need.is_met(sighting.conditions) }
@@ -39,6 +46,12 @@ pub fn hunch_about(kind: Species, forest: Forest, sightings: [Sighting]) -> Hunc
     }
   }
 
+  claim every check in checks {
+    if tells_days_of(check.species, kind, forest) {
+      every need in result.possible { check.allows(need) }
+    }
+  }
+
   claim every need: Need {
     result.possible.has(need)
       or (any sighting in sightings {
@@ -49,18 +62,26 @@ pub fn hunch_about(kind: Species, forest: Forest, sightings: [Sighting]) -> Hunc
               companion: sighting.mushroom.species,
             })))
       })
+      or (any check in checks {
+        not check.allows(need) and tells_days_of(check.species, kind, forest)
+      })
   }
 
   Hunch {
-    possible: all_needs.filter(need => sightings.all(sighting => {
-      not bears_on(sighting, kind, need.aspect(), forest) or need.is_met(sighting.conditions)
-    })),
+    possible: all_needs.filter(need => {
+      sightings.all(sighting => {
+        not bears_on(sighting.mushroom.species, kind, need.aspect(), forest)
+          or need.is_met(sighting.conditions)
+      })
+        and checks.all(check => {
+          check.allows(need) or not bears_on(check.species, kind, :flush, forest)
+        })
+    }),
   }
 }
 
-// A sighting tells of its own kind, and through a saying it may tell of the rarest too.
-fn bears_on(sighting: Sighting, kind: Species, aspect: Aspect, forest: Forest) -> Bool {
-  seen = sighting.mushroom.species
+// What she sees of one kind tells of that kind, and through a saying it may tell of the rarest too.
+fn bears_on(seen: Species, kind: Species, aspect: Aspect, forest: Forest) -> Bool {
   seen == kind
     or (kind == forest.rarest
       and forest.sayings.any(saying => saying.aspect == aspect and saying.companion == seen))
@@ -71,37 +92,74 @@ pub proof fn a_sighting_never_widens_a_hunch(
   forest: Forest,
   before: List<Sighting>,
   after: List<Sighting>,
+  checks: List<Check>,
 ) {
   require every sighting in before { after.has(sighting) }
-  claim every need in hunch_about(kind, forest, after).possible {
-    hunch_about(kind, forest, before).possible.has(need)
+  claim every need in hunch_about(kind, forest, after, checks).possible {
+    hunch_about(kind, forest, before, checks).possible.has(need)
   }
 }
 
-// The journal only ever gains entries, so nothing that she does brings back what was ruled out.
+// What the page makes of a saved notebook.
+pub spec fn hunch_from(
+  kind: Species,
+  forest: Forest,
+  entries: List<Entry>,
+  searches: List<Search>,
+) -> Hunch {
+  checks = checks_on(read_entries(forest, entries), read_searches(forest.land.weather, searches))
+  hunch_about(kind, forest, read_sightings(forest, entries), checks)
+}
+
+// The journal only ever gains entries and searches, so nothing that she does brings back what was
+// ruled out.
 pub proof fn an_entry_never_widens_a_hunch(
   kind: Species,
   forest: Forest,
   before: List<Entry>,
   after: List<Entry>,
+  searches_before: List<Search>,
+  searches_after: List<Search>,
 ) {
   require every entry in before { after.has(entry) }
-  claim every need in hunch_about(kind, forest, read_sightings(forest, after)).possible {
-    hunch_about(kind, forest, read_sightings(forest, before)).possible.has(need)
+  require every search in searches_before { searches_after.has(search) }
+  claim every need in hunch_from(kind, forest, after, searches_after).possible {
+    hunch_from(kind, forest, before, searches_before).possible.has(need)
   }
 }
 
 // From what's saved to what she's told. A kind's days after rain are just those that fit every day
-// on which she noted one, or for the rarest, one of the kind that has the same days.
-pub proof fn every_noted_day_counts(kind: Species, forest: Forest, entries: List<Entry>) {
-  spec known = hunch_about(kind, forest, read_sightings(forest, entries))
+// on which she noted one, or for the rarest, one of the kind that has the same days. They also have
+// to fit whether each of those was up, on every day that its square was searched.
+pub proof fn every_noted_day_counts(
+  kind: Species,
+  forest: Forest,
+  entries: List<Entry>,
+  searches: List<Search>,
+) {
+  spec known = hunch_from(kind, forest, entries, searches)
   claim every flush: Flush {
     known.possible.has(:flush(flush)) == (every entry in entries {
       if could_be_true(entry, forest)
           and tells_days_of(forest.mushrooms[entry.mushroom].species, kind, forest) {
         flush.first <= forest.land.weather.days_since_rain(entry.day) <= flush.last
+          and fits_searches(flush, forest.mushrooms[entry.mushroom], forest, searches)
       }
     })
+  }
+}
+
+spec fn fits_searches(
+  flush: Flush,
+  mushroom: Mushroom,
+  forest: Forest,
+  searches: [Search],
+) -> Bool {
+  every search in searches {
+    if search.covers(square_of(mushroom.place)) {
+      forest.is_up(mushroom, search.day)
+        == (flush.first <= forest.land.weather.days_since_rain(search.day) <= flush.last)
+    }
   }
 }
 
@@ -143,7 +201,8 @@ pub fn Hunch.says_where(self) -> Bool {
   not (@is_open(:tree) and @is_open(:slope) and @is_open(:dampness))
 }
 
-// The column and row of each square in which a kind might grow, going by the sightings.
+// The column and row of each square in which a kind might grow, going by the sightings. A search
+// only tells of days, and so has no say in this.
 pub fn likely_squares(kind: Species, forest: Forest, sightings: [Sighting]) -> Set<(Int, Int)> {
   // The map never steers the walker away from a mushroom of the kind that she's after.
   claim every mushroom in forest.mushrooms {
@@ -152,14 +211,14 @@ pub fn likely_squares(kind: Species, forest: Forest, sightings: [Sighting]) -> S
 
   // It shades just the squares that fit the notebook, at their middle or at a mushroom of any kind.
   // So it never sends her where nothing fits, and takes no account of which mushroom is which.
-  spec known = hunch_about(kind, forest, sightings)
+  spec known = hunch_about(kind, forest, sightings, [])
   claim every square: (Int, Int) {
     result.has(square)
       == (fits_at_middle(square, known, forest.land)
         or fits_at_one_of(forest.mushrooms, square, known, forest.land))
   }
 
-  hunch = hunch_about(kind, forest, sightings)
+  hunch = hunch_about(kind, forest, sightings, [])
   var squares = squares_that_fit(hunch, forest.land)
 
   // Only a corner of a square may fit, so the places where anything at all grows are tried too.
@@ -236,5 +295,5 @@ pub proof fn a_sighting_never_adds_to_the_shading(
     }
   }
 
-  a_sighting_never_widens_a_hunch(kind, forest, before, after)
+  a_sighting_never_widens_a_hunch(kind, forest, before, after, [])
 }

@@ -17,14 +17,14 @@ fn all_sightings_of(kinds: [Species], forest: Forest) -> List<Sighting> {
 
 test "an empty notebook rules nothing out" {
   forest = Forest(1)
-  hunch = hunch_about(forest.rarest, forest, [])
+  hunch = hunch_about(forest.rarest, forest, [], [])
   expect hunch.possible == all_needs and not hunch.says_where()
 }
 
 test "each companion settles its own aspect of the rarest, and no other" {
   forest = Forest(1)
   for saying in forest.sayings {
-    hunch = hunch_about(forest.rarest, forest, all_sightings_of([saying.companion], forest))
+    hunch = hunch_about(forest.rarest, forest, all_sightings_of([saying.companion], forest), [])
     expect hunch.about(saying.aspect) == [forest.rarest.habit.need(saying.aspect)]
     expect Aspect.all.filter(aspect => not hunch.is_open(aspect)) == [saying.aspect]
   }
@@ -33,7 +33,7 @@ test "each companion settles its own aspect of the rarest, and no other" {
 test "the sayings tell nothing about a common kind" {
   forest = Forest(1)
   sightings = all_sightings_of(forest.sayings.map(saying => saying.companion), forest)
-  expect hunch_about(forest.guide.kinds[1], forest, sightings).possible == all_needs
+  expect hunch_about(forest.guide.kinds[1], forest, sightings, []).possible == all_needs
 }
 
 test "the shading shrinks with each companion, to under a tenth of the map" {
@@ -54,7 +54,7 @@ test "the shading shrinks with each companion, to under a tenth of the map" {
 test "a square is shaded for a mushroom in its corner, even if its middle doesn't fit" {
   forest = Forest(6)
   sightings = all_sightings_of(forest.sayings.map(saying => saying.companion), forest)
-  by_middle = squares_that_fit(hunch_about(forest.rarest, forest, sightings), forest.land)
+  by_middle = squares_that_fit(hunch_about(forest.rarest, forest, sightings, []), forest.land)
   rarest = forest.mushrooms.filter(mushroom => mushroom.species == forest.rarest)
   cornered = rarest.map(one => square_of(one.place)).filter(square => not by_middle.has(square))
   expect cornered.size == 1

@@ -2,10 +2,11 @@
 import json { Json }
 import ./finds { Find }
 import ./forest { Forest, Mushroom }
+import ./habit { Need }
 import ./place { Place }
 import ./species { Species }
 import ./squares { Square, is_on_map, square_of, square_underfoot }
-import ./weather { Day }
+import ./weather { Day, Weather, spell }
 
 // A search goes this many squares each way from the one that she kneels in.
 const reach = 2
@@ -79,4 +80,75 @@ pub fn Search.missed(self, forest: Forest, finds: [Find]) -> List<Species> {
       and @covers(square_of(find.mushroom.place))
       and not forest.is_up(find.mushroom, @day)
   }))
+}
+
+// Each square that she has searched, with how many days after rain that was. Days that are alike in
+// this have the same mushrooms up, so it's all that the notebook needs, and it can't grow for ever.
+pub type Searched = Set<(Square, Int)>
+
+pub fn read_searches(weather: Weather, searches: [Search]) -> Searched {
+  claim every square: Square {
+    every days: Int {
+      result.has((square, days)) == (any search in searches {
+        search.covers(square) and weather.days_since_rain(search.day) == days
+      })
+    }
+  }
+
+  var searched = Searched()
+  for search in searches {
+    days = weather.days_since_rain(search.day)
+    for square in search.squares() { searched.add((square, days)) }
+  }
+
+  searched
+}
+
+// What a search showed of a find in its ground, whether she named that before or after.
+pub type Check {
+  pub readonly species: Species,
+  pub readonly days_since_rain: Int,
+  pub readonly was_up: Bool,
+}
+  // It's always true to its species, so it can't mislead.
+  claim @was_up == @species.habit.flush.is_up(@days_since_rain)
+
+pub fn Check.allows(self, need: Need) -> Bool {
+  claim result == match need {
+    :flush(flush) => (flush.first <= @days_since_rain <= flush.last) == @was_up
+    else => true
+  }
+
+  :flush(flush) = need else return true
+  flush.is_up(@days_since_rain) == @was_up
+}
+
+pub fn checks_on(finds: [Find], searched: Searched) -> List<Check> {
+  claim every find in finds {
+    every days in 0..=spell {
+      if searched.has((square_of(find.mushroom.place), days)) {
+        any check in result {
+          check.species == find.mushroom.species and check.days_since_rain == days
+        }
+      }
+    }
+  }
+
+  claim every check in result {
+    any find in finds {
+      find.mushroom.species == check.species
+        and searched.has((square_of(find.mushroom.place), check.days_since_rain))
+    }
+  }
+
+  var checks = List<Check>()
+  for find in finds {
+    species = find.mushroom.species
+    for days in 0..=spell {
+      if not searched.has((square_of(find.mushroom.place), days)) { continue }
+      checks.push(Check { species, days_since_rain: days, was_up: species.habit.flush.is_up(days) })
+    }
+  }
+
+  checks
 }

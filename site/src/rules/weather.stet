@@ -6,7 +6,7 @@ pub const last_day = 99_999
 pub type Day = Int where 1 <= it <= last_day
 
 // It rains once in each spell of this many days.
-const spell = 5
+pub const spell = 5
 
 pub type Weather { seed: u32 }
 

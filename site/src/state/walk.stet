@@ -3,9 +3,9 @@ import storage
 import ../art/relief { Relief }
 import ../rules/finds { Entry, Find, read_entries, read_sightings }
 import ../rules/forest { Forest, ForestNumber, Mushroom }
-import ../rules/hunch { hunch_about }
+import ../rules/hunch { Hunch, hunch_about }
 import ../rules/journal { Journal }
-import ../rules/search { Search, raked_on }
+import ../rules/search { Search, checks_on, raked_on, read_searches }
 import ../rules/species { Species }
 
 live journal = storage.slot("journal", Journal())
@@ -25,8 +25,12 @@ pub live finds = read_entries(@forest, @journal.value.entries)
 pub live sightings = read_sightings(@forest, @journal.value.entries)
 pub live searches = @journal.value.searches
 pub live raked = raked_on(@day, @searches)
+pub live searched = read_searches(@forest.land.weather, @searches)
+pub live checks = checks_on(@finds, @searched)
 pub live kinds_found = Set.of(@finds.map(find => find.mushroom.species.name)).size
-pub live hunch = hunch_about(@forest.rarest, @forest, @sightings)
+pub live hunch = hunch_of(@forest.rarest)
+
+pub fn hunch_of(kind: Species) -> Hunch { hunch_about(kind, @forest, @sightings, @checks) }
 
 pub fn find_of(mushroom: Mushroom) -> Find? {
   @finds.first_where(find => find.mushroom.id == mushroom.id)

@@ -1,14 +1,13 @@
 // What the notebook believes about where and when a kind grows.
 import icons { Icon }
 import ../rules/habit { Aspect }
-import ../rules/hunch { hunch_about }
 import ../rules/species { Species }
 import ../rules/wording
 import ../state/walk
 import ./sketches { Portrait, UnderView }
 
 pub view Habits(kind: Species) {
-  live hunch = hunch_about(kind, walk.forest, walk.sightings)
+  live hunch = walk.hunch_of(kind)
   live sayings = walk.forest.sayings.filter(_ => kind == walk.forest.rarest)
 
   <ul class="habits" aria-label="Habits of the {kind.name}">

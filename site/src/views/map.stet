@@ -2,7 +2,7 @@
 import ../art/outline { Point, circle }
 import ../art/patches { border }
 import ../rules/finds { Find }
-import ../rules/hunch { hunch_about, likely_squares }
+import ../rules/hunch { likely_squares }
 import ../rules/place { Place, forest_height, forest_width }
 import ../rules/species { Species }
 import ../rules/squares { square_count, square_size }
@@ -11,7 +11,7 @@ import ../state/walk
 import ./ground { Brook, Ground }
 
 pub view ForestMap(sought: Species, pins: List<Find>, on.choose: Place) {
-  live is_shaded = hunch_about(sought, walk.forest, walk.sightings).says_where()
+  live is_shaded = walk.hunch_of(sought).says_where()
   live squares = likely_squares(sought, walk.forest, walk.sightings)
   live shading = wash(@squares)
 

@@ -1,0 +1,61 @@
+// What searches teach her of each kind's days. In the first forest, days 1 to 7 are 1, 2, 3, 4, 0,
+// 1 and 2 days after rain.
+import test_tabs { BrowserTab, css }
+import ./helpers { journal_of, mushroom, name_it, on_page_of, open_forest, report, search_at }
+
+with test_tabs
+
+// This is the rarest kind's while she's on her feet, and a find's own at its page.
+fn season(tab: BrowserTab, within: Str = "aside") -> Text {
+  tab.texts(css("{within} .habits b"))[3]
+}
+
+fn season_of(tab: BrowserTab, kind: Str) -> Text {
+  on_page_of(tab, kind, () => season(tab, within: "dialog"))
+}
+
+test "a find that's up in searched ground narrows its kind's days, but isn't noted as seen" {
+  set_time_limit(120s)
+  tab = open_forest(journal: journal_of(3, [(94, 1)]))
+  expect season_of(tab, "Tinker’s Mizzle") == "0–1 or 1–3 days after rain"
+  search_at(tab, 1084, 818)
+  expect season_of(tab, "Tinker’s Mizzle") == "1–3 days after rain"
+  expect season(tab) == "How long after rain?" and tab.count(css(".pin")) == 1
+  expect (tab.stored(:local, "journal") else "").contains(`"entries":[{"mushroom":94,"day":1}]`)
+}
+
+// Number 7 is a Hermit's Nodkin, whose saying is about dampness, and 69 is a Badger's Snickle.
+test "a find that isn't up rules out that day, and reaches the rarest by the saying about days" {
+  set_time_limit(120s)
+  tab = open_forest(journal: journal_of(7, [(7, 3), (69, 3)]))
+  search_at(tab, 403, 1936)
+  expect season_of(tab, "Hermit’s Nodkin") == "3–5 days after rain"
+  expect season(tab) == "1–3 or 3–5 days after rain"
+
+  search_at(tab, 1147, 1006)
+  expect report(tab) == ["Nothing new here. Your Badger’s Snickle isn’t up today."]
+  expect season(tab) == "3–5 days after rain"
+}
+
+test "an old search tells of a mushroom as soon as she names it, and not before" {
+  set_time_limit(120s)
+  tab = open_forest()
+  search_at(tab, 1125, 1025)
+  for _ in 0..2 { tab.press_in("Next day", "enter") }
+  expect season(tab) == "How long after rain?"
+  name_it(tab, 69)
+  expect season(tab) == "3–5 days after rain"
+  expect tab.texts(css(".news")) == ["A clue! Look for the Starlit Fuddle 3–5 days after rain."]
+  tab.click("Walk on")
+  expect season(tab) == "3–5 days after rain"
+}
+
+test "a find's first day is the day that she named it, though a search had turned it up before" {
+  set_time_limit(120s)
+  tab = open_forest()
+  search_at(tab, 1084, 818)
+  expect tab.count(mushroom(94)) == 1 and tab.is_visible("Kinds 0/12")
+  tab.click("Next day")
+  name_it(tab, 94)
+  expect tab.texts(css("hgroup .eyebrow")) == ["Find 1 · day 2 · a new kind"]
+}
