@@ -7,7 +7,8 @@ with test_tabs
 
 // This is the rarest kind's while she's on her feet, and a find's own at its page.
 fn season(tab: BrowserTab, within: Str = "aside") -> Text {
-  tab.texts(css("{within} .habits b"))[3]
+  days = "{within} .habits li:last-child"
+  tab.texts(css("{days} b, {days} .prospect")).join("; ")
 }
 
 fn season_of(tab: BrowserTab, kind: Str) -> Text {
@@ -17,10 +18,10 @@ fn season_of(tab: BrowserTab, kind: Str) -> Text {
 test "a find that's up in searched ground narrows its kind's days, but isn't noted as seen" {
   set_time_limit(120s)
   tab = open_forest(journal: journal_of(3, [(94, 1)]))
-  expect season_of(tab, "Tinker’s Mizzle") == "0–1 or 1–3 days after rain"
+  expect season_of(tab, "Tinker’s Mizzle") == "0–1 or 1–3 days after rain; May be up today"
   search_at(tab, 1084, 818)
-  expect season_of(tab, "Tinker’s Mizzle") == "1–3 days after rain"
-  expect season(tab) == "How long after rain?" and tab.count(css(".pin")) == 1
+  expect season_of(tab, "Tinker’s Mizzle") == "1–3 days after rain; Up today"
+  expect season(tab) == "How long after rain?; May be up today" and tab.count(css(".pin")) == 1
   expect (tab.stored(:local, "journal") else "").contains(`"entries":[{"mushroom":94,"day":1}]`)
 }
 
@@ -29,12 +30,12 @@ test "a find that isn't up rules out that day, and reaches the rarest by the say
   set_time_limit(120s)
   tab = open_forest(journal: journal_of(7, [(7, 3), (69, 3)]))
   search_at(tab, 403, 1936)
-  expect season_of(tab, "Hermit’s Nodkin") == "3–5 days after rain"
-  expect season(tab) == "1–3 or 3–5 days after rain"
+  expect season_of(tab, "Hermit’s Nodkin") == "3–5 days after rain; Not up today"
+  expect season(tab) == "1–3 or 3–5 days after rain; May be up today"
 
   search_at(tab, 1147, 1006)
   expect report(tab) == ["Nothing new here. Your Badger’s Snickle isn’t up today."]
-  expect season(tab) == "3–5 days after rain"
+  expect season(tab) == "3–5 days after rain; Not up today"
 }
 
 test "an old search tells of a mushroom as soon as she names it, and not before" {
@@ -42,12 +43,12 @@ test "an old search tells of a mushroom as soon as she names it, and not before"
   tab = open_forest()
   search_at(tab, 1125, 1025)
   for _ in 0..2 { tab.press_in("Next day", "enter") }
-  expect season(tab) == "How long after rain?"
+  expect season(tab) == "How long after rain?; May be up today"
   name_it(tab, 69)
-  expect season(tab) == "3–5 days after rain"
+  expect season(tab) == "3–5 days after rain; Up today"
   expect tab.texts(css(".news")) == ["A clue! Look for the Starlit Fuddle 3–5 days after rain."]
   tab.click("Walk on")
-  expect season(tab) == "3–5 days after rain"
+  expect season(tab) == "3–5 days after rain; Up today"
 }
 
 test "a find's first day is the day that she named it, though a search had turned it up before" {
@@ -58,4 +59,16 @@ test "a find's first day is the day that she named it, though a search had turne
   tab.click("Next day")
   name_it(tab, 94)
   expect tab.texts(css("hgroup .eyebrow")) == ["Find 1 · day 2 · a new kind"]
+}
+
+test "each day, the notebook says whether all, some or none of the seasons that are left are up" {
+  set_time_limit(120s)
+  tab = open_forest(journal: journal_of(3, [(69, 3)]))
+  var prospects = List<Text>()
+  for _ in 3..=6 {
+    prospects += tab.texts(css(".prospect"))
+    tab.press_in("Next day", "enter")
+  }
+
+  expect prospects == ["Up today", "May be up today", "Not up today", "May be up today"]
 }

@@ -7,7 +7,7 @@ import ./place { Place, forest_height, forest_width }
 import ./search { Check, Search, checks_on, read_searches }
 import ./species { Species }
 import ./squares { columns, rows, square_of, square_size }
-import ./weather { Flush }
+import ./weather { Day, Flush }
 
 // The needs that no sighting or search has ruled out.
 pub data Hunch { possible: List<Need> }
@@ -181,6 +181,44 @@ pub fn Hunch.is_open(self, aspect: Aspect) -> Bool {
   claim result != (any need: Need { need.aspect() == aspect and not @possible.has(need) })
 
   all_needs.all(need => need.aspect() != aspect or @possible.has(need))
+}
+
+pub fn Hunch.seasons(self) -> List<Flush> {
+  claim every flush: Flush { result.has(flush) == @possible.has(:flush(flush)) }
+
+  Flush.all.filter(flush => @possible.has(:flush(flush)))
+}
+
+pub type Prospect = up | maybe_up | not_up
+
+pub fn Hunch.prospect(self, days_since_rain: Int) -> Prospect {
+  spec could_be_up = any flush: Flush {
+    @possible.has(:flush(flush)) and flush.first <= days_since_rain <= flush.last
+  }
+
+  spec could_be_down = any flush: Flush {
+    @possible.has(:flush(flush)) and not (flush.first <= days_since_rain <= flush.last)
+  }
+
+  claim (result == :not_up) == not could_be_up
+  claim (result == :maybe_up) == (could_be_up and could_be_down)
+
+  seasons = @seasons()
+  if not seasons.any(flush => flush.is_up(days_since_rain)) { return :not_up }
+  if seasons.all(flush => flush.is_up(days_since_rain)) { :up } else { :maybe_up }
+}
+
+// She's never sent out for a kind that isn't up, or kept at home when it is.
+pub proof fn a_prospect_is_never_wrong(
+  mushroom: Mushroom,
+  forest: Forest,
+  sightings: List<Sighting>,
+  checks: List<Check>,
+  day: Day,
+) {
+  spec known = hunch_about(mushroom.species, forest, sightings, checks)
+  claim known.prospect(forest.land.weather.days_since_rain(day))
+    != (if forest.is_up(mushroom, day) { :not_up } else { :up })
 }
 
 pub fn Hunch.allows(self, aspect: Aspect, conditions: Conditions) -> Bool {

@@ -1,6 +1,6 @@
 // Puts what the walker notices into words.
 import ./habit { Aspect, Conditions, Need }
-import ./hunch { Hunch }
+import ./hunch { Hunch, Prospect }
 import ./key { Lead }
 import ./look { Top, Underside }
 import ./species { Species }
@@ -56,6 +56,12 @@ fn need_word(need: Need) -> Text {
     :dampness(dampness) => dampness.name
     :flush(flush) => "{flush.first}–{flush.last}"
   }
+}
+
+pub table outlook(prospect: Prospect) -> Str {
+  :up       => "Up today"
+  :maybe_up => "May be up today"
+  :not_up   => "Not up today"
 }
 
 pub table puzzle(aspect: Aspect) -> Str {

@@ -13,6 +13,18 @@ li > div { flex: 1; line-height: 1.2 }
 b { font-weight: normal; font-style: italic; color: var(--faded-ink) }
 small { display: block; font-size: .85rem; color: var(--faded-ink) }
 
+.prospect {
+  display: inline-block;
+  padding: 0 .4em;
+  border-radius: .6em;
+  background: #e6dcc4;
+  font-size: .8125rem;
+  white-space: nowrap;
+}
+
+.prospect.up { background: #3f6b2c; color: white }
+.prospect.maybe_up { background: var(--gold) }
+
 .mark {
   display: grid;
   flex: none;

@@ -8,6 +8,7 @@ import ./sketches { Portrait, UnderView }
 
 pub view Habits(kind: Species) {
   live hunch = walk.hunch_of(kind)
+  live prospect = @hunch.prospect(walk.days_since_rain)
   live sayings = walk.forest.sayings.filter(_ => kind == walk.forest.rarest)
 
   <ul class="habits" aria-label="Habits of the {kind.name}">
@@ -18,6 +19,9 @@ pub view Habits(kind: Species) {
         <AspectIcon aspect={aspect}/>
         <div>
           <b>{belief else wording.puzzle(aspect)}</b>
+          if aspect == :flush {
+            " "<span class="prospect {@prospect.name}">{wording.outlook(@prospect)}</span>
+          }
           if saying is some(said) {
             <small>"{wording.likeness(aspect)} {said.companion.name}"</small>
           }
