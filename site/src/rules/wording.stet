@@ -37,6 +37,15 @@ pub fn search_report(to_name: Size, missed: [Species]) -> Text {
   news + missed.map(kind => " Your {kind.name} isn’t up today.").join("")
 }
 
+// How much of a map's purple is crossed off. It's none until that comes to one in a hundred.
+pub fn progress(percent: Int) -> Text? {
+  match percent {
+    0 => none
+    100 => "You’ve searched it all, and named every one."
+    else => "You’ve searched {percent}% of it."
+  }
+}
+
 // What a hunch has left possible, such as "Under birch or pine". It's none if that's everything.
 pub fn belief(hunch: Hunch, aspect: Aspect) -> Text? {
   if hunch.is_open(aspect) { return none }

@@ -1,12 +1,14 @@
 // The walk so far, which is saved in the browser, and all that follows from it.
 import storage
 import ../art/relief { Relief }
+import ../rules/crossing { crossed_off }
 import ../rules/finds { Entry, Find, read_entries, read_sightings }
 import ../rules/forest { Forest, ForestNumber, Mushroom }
 import ../rules/hunch { Hunch, hunch_about }
 import ../rules/journal { Journal }
 import ../rules/search { Search, checks_on, raked_on, read_searches }
 import ../rules/species { Species }
+import ../rules/squares { Square }
 
 live journal = storage.slot("journal", Journal())
 
@@ -29,8 +31,13 @@ pub live searched = read_searches(@forest.land.weather, @searches)
 pub live checks = checks_on(@finds, @searched)
 pub live kinds_found = Set.of(@finds.map(find => find.mushroom.species.name)).size
 pub live hunch = hunch_of(@forest.rarest)
+pub live crossed = crossed_for(@forest.rarest)
 
 pub fn hunch_of(kind: Species) -> Hunch { hunch_about(kind, @forest, @sightings, @checks) }
+
+pub fn crossed_for(kind: Species) -> Set<Square> {
+  crossed_off(kind, @forest, @finds, @sightings, @searched)
+}
 
 pub fn find_of(mushroom: Mushroom) -> Find? {
   @finds.first_where(find => find.mushroom.id == mushroom.id)

@@ -14,7 +14,13 @@
 
 .shading { opacity: .62; animation: appear .8s }
 .rim { stroke: var(--hunch); stroke-width: 22 }
-.wash { fill: #c9a0ff }
+.wash, .open { fill: #c9a0ff }
+.faint { opacity: .25 }
+.left { opacity: .8 }
+
+.hatched { fill: url(#hatching) }
+.rubbed-out { fill: var(--page); fill-opacity: .45 }
+.hatch { stroke: var(--ink); stroke-opacity: .7; stroke-width: 7 }
 
 .searched-today { fill: none; stroke: var(--primary); stroke-width: 16; stroke-linecap: square }
 

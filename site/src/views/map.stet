@@ -1,11 +1,14 @@
-// The notebook's map, with a pin for each find and shading where a kind might grow.
+// The notebook's map, with a pin for each find, shading where a kind might grow, and hatching where
+// it's been crossed off.
 import ../art/outline { Point, circle }
-import ../art/patches { border }
+import ../art/patches { border, filled }
+import ../rules/crossing { percent_searched }
 import ../rules/finds { Find }
 import ../rules/hunch { likely_squares }
 import ../rules/place { Place, forest_height, forest_width }
 import ../rules/species { Species }
 import ../rules/squares { square_count, square_size }
+import ../rules/wording
 import ../state/gaze
 import ../state/walk
 import ./ground { Brook, Ground }
@@ -14,6 +17,8 @@ pub view ForestMap(sought: Species, pins: List<Find>, on.choose: Place) {
   live is_shaded = walk.hunch_of(sought).says_where()
   live squares = likely_squares(sought, walk.forest, walk.sightings)
   live shading = wash(@squares)
+  live crossed = walk.crossed_for(sought)
+  live left = wash(@squares.difference(@crossed))
 
   fn choose(event: PointerEvent) {
     on.choose(
@@ -37,7 +42,16 @@ pub view ForestMap(sought: Species, pins: List<Find>, on.choose: Place) {
         <rect class="veil" width={forest_width} height={forest_height}/>
         <Brook/>
         if @is_shaded {
-          <g class="shading"><path class="rim" d={@shading}/><path class="wash" d={@shading}/></g>
+          <g class="shading" class.faint={not @crossed.is_empty()}>
+            <path class="rim" d={@shading}/><path class="wash" d={@shading}/>
+          </g>
+        }
+        if not @crossed.is_empty() {
+          <path class="hatched" d={filled(@crossed)}/>
+          // The purple that's left goes on top, or one square of it would be lost in the hatching.
+          if @is_shaded {
+            <g class="left"><path class="rim" d={@left}/><path class="open" d={@left}/></g>
+          }
         }
         for tree in walk.forest.land.trees {
           <circle class="tree tree-{tree.kind.name}" cx={tree.place.x} cy={tree.place.y} r="27"/>
@@ -51,11 +65,20 @@ pub view ForestMap(sought: Species, pins: List<Find>, on.choose: Place) {
       if @is_shaded {
         <i class="swatch"></i>
         "The {sought.name} might grow in this {(100 * @squares.size).ceil_div(square_count)}% of the forest."
+        if wording.progress(percent_searched(@squares, @crossed)) is some(words) { " {words}" }
       } else {
         "Your finds are pinned here. Choose a spot to walk there."
       }
     </figcaption>
   </figure>
+}
+
+// It's defined once, for every map.
+pub view Hatching() {
+  <pattern id="hatching" width="36" height="36" patternUnits="userSpaceOnUse">
+    <rect class="rubbed-out" width="36" height="36"/>
+    <path class="hatch" d="M-9 9 9-9M0 36 36 0M27 45 45 27"/>
+  </pattern>
 }
 
 // Each square gets a dab that's just wide enough to cover its corners.

@@ -3,6 +3,7 @@ import icons { Icon }
 import ../art/crowns { root_system }
 import ../art/leaves { drawn_reach }
 import ../rules/place { Place }
+import ../rules/squares { square_underfoot }
 import ../rules/wording
 import ../state/gaze
 import ../state/walk
@@ -37,9 +38,13 @@ pub view Reading(place: Place) {
       <Icon name={icons.droplets}/>{wording.capitalized("{@here.ground.dampness.name} ground")}
     </li>
     if walk.hunch.says_where() and walk.hunch.fits_place(@here) {
-      <li class="promising">
-        <Icon name={icons.sparkles}/>"Might suit the {walk.forest.rarest.name}"
-      </li>
+      if walk.crossed.has(square_underfoot(place)) {
+        <li><Icon name={icons.search_check}/>"Already searched"</li>
+      } else {
+        <li class="promising">
+          <Icon name={icons.sparkles}/>"Might suit the {walk.forest.rarest.name}"
+        </li>
+      }
     }
   </ul>
 }

@@ -7,11 +7,13 @@ import ../rules/trees { Tree, TreeKind }
 import ../state/walk
 import ./figure { Lighting }
 import ./ground { Brook }
+import ./map { Hatching }
 
 pub view Stencils() {
   <svg class="stencils" aria-hidden="true">
     <defs>
       <Lighting/>
+      <Hatching/>
       for kind in TreeKind.all {
         <g id="trunk-{kind.name}" class="tree-{kind.name}">
           <path class="trunk" d={trunk(kind)}/>
