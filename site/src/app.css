@@ -8,8 +8,8 @@ main {
   position: relative;
   display: flex;
   flex-direction: column;
-  gap: .7rem;
-  padding: 1rem 1.4rem;
+  gap: .5rem;
+  padding: .7rem 1.4rem;
   overflow-y: auto;
   background: var(--paper);
   box-shadow: -2px 0 18px #1a120866, inset 14px 0 18px -14px #6b4a1e66;
@@ -26,7 +26,7 @@ header p { margin: .3rem 0 0; font-size: .875rem; line-height: 1.3; color: var(-
 
 @media (max-width: 50rem) and (orientation: portrait) {
   main { grid-template: 53dvh minmax(0, 1fr) / minmax(0, 1fr) }
-  .notebook { gap: .5rem; padding: .7rem 1rem; box-shadow: 0 -2px 14px #1a120866 }
+  .notebook { padding: .7rem 1rem; box-shadow: 0 -2px 14px #1a120866 }
 }
 
 @media (max-width: 50rem), (max-height: 30rem) {

@@ -68,3 +68,15 @@ test "each answer in the key is sketched" {
   tab.click("Plain")
   expect tab.texts(css(".lead:has(.texture-ripples)")) == ["Ripples"]
 }
+
+test "the map's legend has each kind of tree in its own color, the purple and the hatching" {
+  tab = open_forest()
+  expect tab.texts(css(".legend li"))
+    == ["birch", "beech", "maple", "oak", "pine", "might grow here", "crossed off"]
+  for kind in TreeKind.all {
+    expect tab.texts(css(".legend li:has(.tree-{kind.name})")) == ["{kind.name}"]
+  }
+
+  expect tab.texts(css(".legend li:has(.swatch)")) == ["might grow here"]
+  expect tab.texts(css(".legend li:has([fill='url(#hatching)'])")) == ["crossed off"]
+}

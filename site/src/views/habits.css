@@ -5,7 +5,7 @@ li {
   align-items: center;
   gap: .6rem;
   margin: 0;
-  padding: .3rem 0;
+  padding: .15rem 0;
   border-top: 1px dotted var(--rule);
 }
 

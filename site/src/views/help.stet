@@ -47,6 +47,16 @@ pub view Help(on.close) {
       " another day, and choose it, to learn its days. A few hide under the leaves until you kneel."
     </p>
     <p>
+      <b>"Searching. "</b>
+      "“Search here” rakes the ground round you, and uncovers what hides there for the rest of the"
+      " day. Finding nothing counts too, since a find that isn’t up tells you its days."
+    </p>
+    <p>
+      <b>"Crossing off. "</b>
+      "A kind’s map hatches the ground that you’ve searched in each season that it might have. A"
+      " square stays open until you name whatever was up there that looks like it from above."
+    </p>
+    <p>
       <b>"Getting about. "</b>
       "Drag to roam, and scroll or pinch to zoom. Or use the arrow keys, + and −, then Tab to a"
       " mushroom and press Enter. Escape steps back."

@@ -36,7 +36,23 @@
   will-change: left;
 }
 
-figcaption { margin-top: .4rem; font-size: .875rem; line-height: 1.25; color: var(--faded-ink) }
+.legend {
+  display: flex;
+  flex-wrap: wrap;
+  gap: 0 .9rem;
+  margin: .3rem 0 0;
+  padding: 0;
+  list-style: none;
+  font-size: .75rem;
+  line-height: 1.25;
+  color: var(--faded-ink);
+}
+
+.legend li { display: flex; align-items: center; margin: 0 }
+.legend svg { width: 1em; height: 1em; margin-right: .4em }
+.dot { width: .7em; height: .7em; margin-right: .4em; border-radius: 50%; background: var(--middle) }
+
+figcaption { margin-top: .2rem; font-size: .875rem; line-height: 1.25; color: var(--faded-ink) }
 
 .swatch {
   display: inline-block;

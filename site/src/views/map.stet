@@ -8,6 +8,7 @@ import ../rules/hunch { likely_squares }
 import ../rules/place { Place, forest_height, forest_width }
 import ../rules/species { Species }
 import ../rules/squares { square_count, square_size }
+import ../rules/trees { TreeKind }
 import ../rules/wording
 import ../state/gaze
 import ../state/walk
@@ -61,9 +62,9 @@ pub view ForestMap(sought: Species, pins: List<Find>, on.choose: Place) {
       </svg>
       <Viewfinder/>
     </div>
+    <Legend/>
     <figcaption>
       if @is_shaded {
-        <i class="swatch"></i>
         "The {sought.name} might grow in this {(100 * @squares.size).ceil_div(square_count)}% of the forest."
         if wording.progress(percent_searched(@squares, @crossed)) is some(words) { " {words}" }
       } else {
@@ -71,6 +72,21 @@ pub view ForestMap(sought: Species, pins: List<Find>, on.choose: Place) {
       }
     </figcaption>
   </figure>
+}
+
+view Legend() {
+  <ul class="legend" aria-label="Legend">
+    for kind in TreeKind.all {
+      <li><i class="dot tree-{kind.name}"></i>{kind.name}</li>
+    }
+    <li><i class="swatch"></i>"might grow here"</li>
+    <li>
+      <svg viewBox="0 0 108 108" aria-hidden="true">
+        <rect fill="url(#hatching)" width="108" height="108"/>
+      </svg>
+      "crossed off"
+    </li>
+  </ul>
 }
 
 // It's defined once, for every map.
