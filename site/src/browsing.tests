@@ -1,5 +1,5 @@
 import test_tabs { css, role }
-import ./helpers { journal_of, open_forest, view_of, words_of }
+import ./helpers { journal_of, mushroom, open_forest, view_of, words_of }
 
 with test_tabs
 
@@ -58,4 +58,48 @@ test "each line of the whole key names the part that its words describe" {
       else => "Cap"
     }
   }
+}
+
+test "each saying opens the page of the kind that it names, by its words or its pictures" {
+  set_time_limit(120s)
+  tab = open_forest()
+  for name in ["Tinker’s Mizzle", "Miller’s Quibble", "Hermit’s Nodkin", "Badger’s Snickle"] {
+    tab.press_in(css(".saying", showing: name), "enter")
+    expect tab.texts(css("dialog h2")) == [name]
+    tab.press("escape")
+    expect tab.is_focused(css(".saying", showing: name))
+  }
+
+  row = css(".habits li:first-child")
+  tab.point_at(row, tab.bounding_box(row).width - 10.0, 20.0)
+  tab.pointer_down()
+  tab.pointer_up()
+  expect tab.texts(css("dialog h2")) == ["Tinker’s Mizzle"]
+}
+
+test "a saying on the rarest kind's own page turns to the other's" {
+  tab = open_forest()
+  tab.click("Kinds 0/12")
+  tab.click("Starlit Fuddle")
+  tab.click("Same days as the Badger’s Snickle")
+  expect tab.texts(css("dialog h2")) == ["Badger’s Snickle"]
+  tab.press("escape")
+  expect tab.count(role(:dialog)) == 0 and tab.is_focused("Starlit Fuddle")
+}
+
+test "a saying opens its page while she's at a find, and that page's map takes her away" {
+  set_time_limit(120s)
+  tab = open_forest(journal: journal_of(3, [(0, 3)]))
+  tab.click("Kneel")
+  tab.press_in(mushroom(0), "enter")
+  tab.click("Same tree as the Tinker’s Mizzle")
+  expect tab.texts(css("dialog h2")) == ["Tinker’s Mizzle"]
+  tab.press("escape")
+  expect tab.count(role(:dialog)) == 0 and tab.is_visible("Walk on")
+
+  tab.click("Same days as the Badger’s Snickle")
+  tab.point_at(css("dialog .chart"), 2000.0, 1400.0)
+  tab.pointer_down()
+  tab.pointer_up()
+  expect tab.count(css("dialog, .specimen")) == 0 and view_of(tab).0.is_near(2000.0, 10.0)
 }

@@ -1,13 +1,16 @@
 // The notebook's page for a mushroom that has been named.
 import icons { Icon }
 import ../rules/finds { Find }
+import ../rules/species { Species }
 import ../rules/wording
 import ../state/specimen
 import ../state/walk
 import ./habits { Habits }
+import ./kinds { OpenPage }
 import ./map { ForestMap }
 
 pub view Entry(find: Find) {
+  var opened: Species? = none
   live kind = find.mushroom.species
   live is_rarest = @kind == walk.forest.rarest
   live is_first_of_kind = walk.finds_of(@kind).first() == find
@@ -51,7 +54,8 @@ pub view Entry(find: Find) {
     <p class="eyebrow">
       "Where this kind grows · {walk.finds_of(@kind).size.with_noun("find", "finds")}"
     </p>
-    <Habits kind={@kind}/>
+    <Habits kind={@kind} on.open={@opened = value}/>
   </section>
   <ForestMap sought={@kind} pins={walk.finds_of(@kind)} on.choose={specimen.walk_to(value)}/>
+  <OpenPage kind={edit @opened}/>
 }

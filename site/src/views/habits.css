@@ -1,6 +1,7 @@
 .habits { margin: 0; padding: 0; list-style: none }
 
 li {
+  position: relative;
   display: flex;
   align-items: center;
   gap: .6rem;
@@ -12,6 +13,13 @@ li {
 li > div { flex: 1; line-height: 1.2 }
 b { font-weight: normal; font-style: italic; color: var(--faded-ink) }
 small { display: block; font-size: .85rem; color: var(--faded-ink) }
+
+.saying { display: block; padding: 0; line-height: inherit; text-align: start }
+.saying u { color: var(--primary); text-underline-offset: .15em }
+.saying:not(:hover) u { text-decoration-style: dotted }
+
+/* The whole row opens the page, its pictures too. */
+.saying::after { content: ""; position: absolute; inset: 0 }
 
 .prospect {
   display: inline-block;

@@ -6,7 +6,7 @@ import ../rules/wording
 import ../state/walk
 import ./sketches { Portrait, UnderView }
 
-pub view Habits(kind: Species) {
+pub view Habits(kind: Species, on.open: Species) {
   live hunch = walk.hunch_of(kind)
   live prospect = @hunch.prospect(walk.days_since_rain)
   live sayings = walk.forest.sayings.filter(_ => kind == walk.forest.rarest)
@@ -23,7 +23,9 @@ pub view Habits(kind: Species) {
             " "<span class="prospect {@prospect.name}">{wording.outlook(@prospect)}</span>
           }
           if saying is some(said) {
-            <small>"{wording.likeness(aspect)} {said.companion.name}"</small>
+            <button class="plain saying" aria-haspopup="dialog" on.click={on.open(said.companion)}>
+              <small>"{wording.likeness(aspect)} "<u>{said.companion.name}</u></small>
+            </button>
           }
         </div>
         if saying is some(said) {

@@ -1,12 +1,13 @@
 // The notebook's first page: the map, and the search for the rarest kind.
 import ../rules/habit { Aspect }
+import ../rules/species { Species }
 import ../state/gaze
 import ../state/walk
 import ./habits { Habits }
 import ./map { ForestMap }
 import ./sketches { Portrait }
 
-pub view Hunt() {
+pub view Hunt(on.open: Species) {
   live rarest = walk.forest.rarest
   live first_find = walk.finds.first_where(find => find.mushroom.species == @rarest)
 
@@ -29,6 +30,6 @@ pub view Hunt() {
         </p>
       </div>
     </header>
-    <Habits kind={@rarest}/>
+    <Habits kind={@rarest} on.open={on.open(value)}/>
   </section>
 }

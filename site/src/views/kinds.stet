@@ -1,7 +1,7 @@
 // The field guide: every kind in the forest beside its double, and a page for each.
 import widgets/dialog
 import ../rules/species { Species }
-import ../state/gaze
+import ../state/specimen
 import ../state/walk
 import ./habits { Habits }
 import ./map { ForestMap }
@@ -43,7 +43,21 @@ pub view Kinds(on.open: Species) {
   </ul>
 }
 
-pub view KindPage(kind: Species, on.close) {
+// The page of whichever kind has been opened, if any.
+pub view OpenPage(edit kind: Species?) {
+  // Another tab may leave for a forest that has no such kind.
+  task close {
+    restart on walk.number
+
+    @kind = none
+  }
+
+  if @kind is some(kind) and walk.forest.guide.kinds.has(kind) {
+    <KindPage kind={kind} key={kind.name} on.open={@kind = value} on.close={@kind = none}/>
+  }
+}
+
+view KindPage(kind: Species, on.open: Species, on.close) {
   live finds = walk.finds_of(kind)
   live double = walk.forest.guide.kinds.first_where(other => other.is_double_of(kind))
     else panic("a kind has no double")
@@ -72,11 +86,11 @@ pub view KindPage(kind: Species, on.close) {
           sought={kind}
           pins={@finds}
           on.choose={
-            gaze.walk_to(value)
+            specimen.walk_to(value)
             on.close()
           }
         />
-        <Habits kind={kind}/>
+        <Habits kind={kind} on.open={on.open(value)}/>
       </div>
     </div>
   </dialog.Dialog>

@@ -4,7 +4,7 @@ import ../rules/species { Species }
 import ../state/walk
 import ./help { Help }
 import ./hunt { Hunt }
-import ./kinds { KindPage, Kinds }
+import ./kinds { Kinds, OpenPage }
 import ./moving_on { MovingOn }
 import ./whole_key { WholeKey }
 
@@ -17,13 +17,6 @@ pub view Notebook() {
   var opened: Species? = none
   var shows_help = false
   var is_moving_on = false
-
-  // Another tab may leave for a forest that has no such kind.
-  task close_kind_page {
-    restart on walk.number
-
-    @opened = none
-  }
 
   <tabs.Tabs
     id="sections"
@@ -42,7 +35,7 @@ pub view Notebook() {
   </tabs.Tabs>
   <tabs.Panel id="sections" class="section">
     match @section {
-      :map => <Hunt/>
+      :map => <Hunt on.open={@opened = value}/>
       :kinds => <Kinds on.open={@opened = value}/>
       :key => <WholeKey on.open={@opened = value}/>
     }
@@ -54,7 +47,5 @@ pub view Notebook() {
   </footer>
   if @shows_help { <Help on.close={@shows_help = false}/> }
   if @is_moving_on { <MovingOn on.close={@is_moving_on = false}/> }
-  if @opened is some(kind) and walk.forest.guide.kinds.has(kind) {
-    <KindPage kind={kind} on.close={@opened = none}/>
-  }
+  <OpenPage kind={edit @opened}/>
 }
