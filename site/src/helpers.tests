@@ -115,7 +115,8 @@ pub fn set_out_for(tab: BrowserTab, number: Int) {
   tab.click("Set out")
 }
 
-// A click on the map is only good to a few units, so this aims for the middle of the place's square.
+// A click on the map is only good to a few units, so this aims for the middle of the place's
+// square.
 pub fn walk_to(tab: BrowserTab, x: Int, y: Int) {
   tab.point_at(css(".chart"), F64(x / 50 * 50 + 25), F64(y / 50 * 50 + 25))
   tab.pointer_down()

@@ -1,6 +1,8 @@
-// Takes the pictures that the scripts in test/ look at.
+// Takes the pictures that the scripts in test/ look at, and the steps that they time.
 import test_tabs { BoundingBox, BrowserTab, css, wait }
-import ./helpers { answer_question, is_drawn, journal_of, mushroom, open_forest, words_of }
+import ./helpers {
+  answer_question, is_drawn, journal_of, mushroom, open_forest, report, walk_to, words_of,
+}
 import ./rules/forest { Forest, ForestNumber }
 import ./rules/look { Feature }
 
@@ -84,4 +86,35 @@ fn pose_trees(ids: [Int]) -> List<Text> {
     (x, y) = (world.x + F64(tree.place.x) * scale, world.y + F64(tree.place.y) * scale)
     "{tree.kind.name},{x * pixel_ratio} {y * pixel_ratio} {F64(tree.reach) * scale * pixel_ratio}"
   })
+}
+
+// Photographs the map with the four clues and three searches, in a wide window and on a phone. Each
+// line has the picture's name, and where the map is.
+fn pose_map() -> List<Text> {
+  searches = [(1975, 1675, 3), (2175, 1675, 3), (2675, 225, 3)]
+  tab = open_forest(journal: journal_of(4, [(94, 1), (45, 1), (7, 3), (69, 3)], searches: searches))
+  [(1280, 800), (360, 700)].map(((width, height)) => {
+    tab.resize(width, height)
+    wait(1s)
+    tab.screenshot("map-{width}")
+    "map-{width},{in_pixels(tab.bounding_box(css(".chart")), 1.0)}"
+  })
+}
+
+// With every mushroom named and this many searches saved, she walks to ten places, and searches at
+// some of them. Each line is what she's told.
+fn search_again(saved: Size, more: Size) -> List<Text> {
+  forest = Forest(70)
+  finds = forest.mushrooms.map(one => (one.id, if forest.is_up(one, 1) { 1 } else { 4 }))
+  searches =
+    List.filled_by(saved, i => (i * 7 % 60 * 50, i / 8 % 40 * 50, 1 + i % 7 + i / 2000 * 7))
+  tab = open_forest(journal: journal_of(8, finds, searches: searches))
+  var lines = List<Text>()
+  for i in 0..10 {
+    walk_to(tab, 300 + 250 * i, 900)
+    if i < more { tab.press_in("Search here", "enter") }
+    lines += report(tab)
+  }
+
+  lines
 }

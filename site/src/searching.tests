@@ -6,6 +6,7 @@ import ./helpers {
   journal_of, mushroom, name_it, open_forest, places_of, report, search_at, set_out_for, view_of,
   walk_to,
 }
+import ./rules/forest { Forest }
 import ./rules/journal { Journal }
 import ./rules/place { Place }
 
@@ -184,4 +185,21 @@ test "a finger and the keyboard can both search, and nothing covers another cont
     expect box.x >= 0.0 and box.x + box.width <= F64(width)
     expect not others.any(other => other.overlaps(box))
   }
+}
+
+// Nowhere in the first forest has more kinds that aren't up.
+test "the longest message still fits a phone, and names each kind once" {
+  set_time_limit(120s)
+  forest = Forest(70)
+  finds = forest.mushrooms.map(one => (one.id, if forest.is_up(one, 1) { 1 } else { 4 }))
+  tab = open_forest(journal: journal_of(4, finds))
+  walk_to(tab, 1725, 575)
+  tab.resize(360, 700)
+  tab.tap("Search here")
+  sentences = report(tab)[0].split('.').list()
+  expect sentences.size == 6 and Set.of(sentences.map(one => "{one}")).size == 6
+
+  message = tab.bounding_box(css(".report"))
+  expect message.x + message.width <= 360.0
+  expect not tab.bounding_boxes(css(".stage button, .reading")).any(box => box.overlaps(message))
 }

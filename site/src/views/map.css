@@ -20,7 +20,7 @@
 
 .hatched { fill: url(#hatching) }
 .rubbed-out { fill: var(--page); fill-opacity: .45 }
-.hatch { stroke: var(--ink); stroke-opacity: .7; stroke-width: 7 }
+.hatch { stroke: var(--ink); stroke-opacity: .85; stroke-width: 9 }
 
 .searched-today { fill: none; stroke: var(--primary); stroke-width: 16; stroke-linecap: square }
 
