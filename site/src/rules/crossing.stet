@@ -1,8 +1,10 @@
 // The squares in which there's nothing left to find of a kind.
 import ./finds { Entry, Find, Sighting, could_be_true, read_entries, read_sightings }
 import ./forest { Forest, Mushroom }
-import ./hunch { an_entry_never_widens_a_hunch, hunch_about, hunch_from, likely_squares }
-import ./search { Search, Searched, checks_on, read_searches }
+import ./hunch {
+  a_season_stays_ruled_out, every_noted_day_counts, hunch_about, is_season_left, likely_squares,
+}
+import ./search { Check, Search, Searched, are_checks_on, sums_up }
 import ./species { Species }
 import ./squares { Square, square_of }
 import ./weather { Flush }
@@ -12,6 +14,7 @@ pub fn crossed_off(
   forest: Forest,
   finds: [Find],
   sightings: [Sighting],
+  checks: [Check],
   searched: Searched,
 ) -> Set<Square> {
   // She's never told that there's nothing more in a square that has one still to name.
@@ -21,21 +24,39 @@ pub fn crossed_off(
     }
   }
 
-  spec known = hunch_about(kind, forest, sightings, checks_on(finds, searched))
+  spec known = hunch_about(kind, forest, sightings, checks)
   claim every square: Square {
     result.has(square) == (every flush: Flush {
       if known.possible.has(:flush(flush)) {
-        any days in flush.first..=flush.last {
-          searched.has((square, days)) and not is_held_open(square, days, kind, forest, finds)
-        }
+        is_cleared_in(flush, square, kind, forest, finds, searched)
       }
     })
   }
 
-  seasons = hunch_about(kind, forest, sightings, checks_on(finds, searched)).seasons()
+  seasons = hunch_about(kind, forest, sightings, checks).seasons()
   cleared = cleared_for(kind, forest, finds, searched)
-  Set.of(cleared.map(((square, _)) => square))
-    .filter(square => seasons.all(season => is_cleared_in(season, square, cleared)))
+  prove seasons.has(kind.habit.flush)
+  prove every square: Square {
+    every flush: Flush {
+      has_day_in(flush, square, cleared)
+        == is_cleared_in(flush, square, kind, forest, finds, searched)
+    }
+  }
+
+  in_every_season(seasons, cleared)
+}
+
+spec fn is_cleared_in(
+  season: Flush,
+  square: Square,
+  kind: Species,
+  forest: Forest,
+  finds: [Find],
+  searched: Searched,
+) -> Bool {
+  any days in season.first..=season.last {
+    searched.has((square, days)) and not is_held_open(square, days, kind, forest.mushrooms, finds)
+  }
 }
 
 // A mushroom is up there that she hasn't named, and from above it could be this kind.
@@ -43,10 +64,10 @@ spec fn is_held_open(
   square: Square,
   days: Int,
   kind: Species,
-  forest: Forest,
+  mushrooms: [Mushroom],
   finds: [Find],
 ) -> Bool {
-  any mushroom in forest.mushrooms {
+  any mushroom in mushrooms {
     square_of(mushroom.place) == square
       and mushroom.species.look.top == kind.look.top
       and mushroom.species.habit.flush.first <= days <= mushroom.species.habit.flush.last
@@ -58,21 +79,56 @@ fn cleared_for(kind: Species, forest: Forest, finds: [Find], searched: Searched)
   claim every square: Square {
     every days: Int {
       result.has((square, days))
-        == (searched.has((square, days)) and not is_held_open(square, days, kind, forest, finds))
+        == (searched.has((square, days))
+          and not is_held_open(square, days, kind, forest.mushrooms, finds))
     }
   }
 
-  lookalikes = forest.mushrooms.filter(mushroom => {
-    mushroom.species.look.top == kind.look.top
-      and not finds.any(find => find.mushroom.id == mushroom.id)
-  })
+  var cleared = copy searched
+  for at, mushroom in forest.mushrooms {
+    invariant every square: Square {
+      every days: Int {
+        cleared.has((square, days))
+          == (searched.has((square, days))
+            and not is_held_open(square, days, kind, forest.mushrooms[..at], finds))
+      }
+    }
 
-  searched.filter(((square, days)) => not lookalikes.any(mushroom => {
-    square_of(mushroom.place) == square and mushroom.species.habit.flush.is_up(days)
-  }))
+    if mushroom.species.look.top != kind.look.top { continue }
+    if finds.any(find => find.mushroom.id == mushroom.id) { continue }
+    reopen(edit cleared, square_of(mushroom.place), mushroom.species.habit.flush)
+  }
+
+  cleared
 }
 
-fn is_cleared_in(season: Flush, square: Square, cleared: Searched) -> Bool {
+fn reopen(edit cleared: Searched, held: Square, season: Flush) {
+  claim every square: Square {
+    every days: Int {
+      cleared.has((square, days))
+        == ((old cleared).has((square, days))
+          and not (square == held and season.first <= days <= season.last))
+    }
+  }
+
+  for days in season.first..=season.last { cleared.swap_remove((held, days)) }
+}
+
+fn in_every_season(seasons: [Flush], cleared: Searched) -> Set<Square> {
+  require not seasons.is_empty()
+  claim every square: Square {
+    result.has(square) == (every season in seasons { has_day_in(season, square, cleared) })
+  }
+
+  on_some_day = Set.of(cleared.keys().map(((square, _)) => square))
+  prove every square: Square {
+    if has_day_in(seasons[0], square, cleared) { on_some_day.has(square) }
+  }
+
+  on_some_day.filter(square => seasons.all(season => has_day_in(season, square, cleared)))
+}
+
+fn has_day_in(season: Flush, square: Square, cleared: Searched) -> Bool {
   claim result == (any days in season.first..=season.last { cleared.has((square, days)) })
 
   for days in season.first..=season.last {
@@ -95,24 +151,94 @@ pub fn percent_searched(likely: Set<Square>, crossed: Set<Square>) -> Int {
   100 * likely.count(square => crossed.has(square)) / likely.size
 }
 
-// What the page makes of a saved notebook.
-spec fn crossed_from(
+// The rule, in terms of what's saved. For each of the kind's remaining seasons, some search on a
+// day in that season covered the square, and all that was up in it and looks like the kind is
+// named.
+spec fn is_crossed_off(
+  square: Square,
+  kind: Species,
+  forest: Forest,
+  entries: [Entry],
+  searches: [Search],
+) -> Bool {
+  every flush: Flush {
+    if is_season_left(flush, kind, forest, entries, searches) {
+      has_search_in(flush, square, kind, forest, entries, searches)
+    }
+  }
+}
+
+spec fn has_search_in(
+  season: Flush,
+  square: Square,
+  kind: Species,
+  forest: Forest,
+  entries: [Entry],
+  searches: [Search],
+) -> Bool {
+  any search in searches {
+    search.covers(square)
+      and season.is_up(forest.land.weather.days_since_rain(search.day))
+      and (every mushroom in forest.mushrooms {
+        if square_of(mushroom.place) == square
+            and mushroom.species.look.top == kind.look.top
+            and forest.is_up(mushroom, search.day) {
+          is_named(mushroom, forest, entries)
+        }
+      })
+  }
+}
+
+spec fn is_named(mushroom: Mushroom, forest: Forest, entries: [Entry]) -> Bool {
+  any entry in entries {
+    entry.mushroom == mushroom.id and could_be_true(entry, forest)
+  }
+}
+
+// From what's saved to what's hatched. The requirements are what read_searches and checks_on claim.
+pub proof fn every_search_counts_afresh(
   kind: Species,
   forest: Forest,
   entries: List<Entry>,
   searches: List<Search>,
-) -> Set<Square> {
-  crossed_off(
-    kind,
-    forest,
-    read_entries(forest, entries),
-    read_sightings(forest, entries),
-    read_searches(forest.land.weather, searches),
-  )
+  searched: Searched,
+  checks: List<Check>,
+) {
+  require sums_up(searched, forest.land.weather, searches)
+  require are_checks_on(checks, read_entries(forest, entries), searched)
+
+  spec finds = read_entries(forest, entries)
+  spec sightings = read_sightings(forest, entries)
+  claim if crossed_off(kind, forest, finds, sightings, checks, searched) returns crossed {
+    every square: Square {
+      crossed.has(square) == is_crossed_off(square, kind, forest, entries, searches)
+    }
+  }
+
+  every_noted_day_counts(kind, forest, entries, searches, searched, checks)
+  prove every mushroom in forest.mushrooms {
+    is_named(mushroom, forest, entries) == (any find in finds { find.mushroom.id == mushroom.id })
+  }
+
+  prove every square: Square {
+    every search in searches {
+      if search.covers(square) {
+        searched.has((square, forest.land.weather.days_since_rain(search.day)))
+      }
+    }
+  }
+
+  prove every square: Square {
+    every flush: Flush {
+      is_cleared_in(flush, square, kind, forest, finds, searched)
+        == has_search_in(flush, square, kind, forest, entries, searches)
+    }
+  }
 }
 
 // The journal only ever gains entries and searches, so nothing that she does opens a square again.
 pub proof fn a_square_stays_crossed_off(
+  square: Square,
   kind: Species,
   forest: Forest,
   before: List<Entry>,
@@ -122,28 +248,26 @@ pub proof fn a_square_stays_crossed_off(
 ) {
   require every entry in before { after.has(entry) }
   require every search in searches_before { searches_after.has(search) }
-  claim every square: Square {
-    if crossed_from(kind, forest, before, searches_before).has(square) {
-      crossed_from(kind, forest, after, searches_after).has(square)
-    }
-  }
+  require is_crossed_off(square, kind, forest, before, searches_before)
+  claim is_crossed_off(square, kind, forest, after, searches_after)
 
-  an_entry_never_widens_a_hunch(kind, forest, before, after, searches_before, searches_after)
+  a_season_stays_ruled_out(kind, forest, before, after, searches_before, searches_after)
 }
 
-// When the caption says that she has named every one, each is in her saved notebook.
+// When the caption says that she has named every one, she has.
 pub proof fn searching_it_all_names_every_one(
   kind: Species,
   forest: Forest,
-  entries: List<Entry>,
-  searches: List<Search>,
+  finds: List<Find>,
+  sightings: List<Sighting>,
+  checks: List<Check>,
+  searched: Searched,
 ) {
-  spec likely = likely_squares(kind, forest, read_sightings(forest, entries))
-  claim if percent_searched(likely, crossed_from(kind, forest, entries, searches)) == 100 {
-    every mushroom in forest.mushrooms {
-      if mushroom.species == kind {
-        any entry in entries {
-          entry.mushroom == mushroom.id and could_be_true(entry, forest)
+  claim if crossed_off(kind, forest, finds, sightings, checks, searched) returns crossed {
+    if percent_searched(likely_squares(kind, forest, sightings), crossed) == 100 {
+      every mushroom in forest.mushrooms {
+        if mushroom.species == kind {
+          any find in finds { find.mushroom.id == mushroom.id }
         }
       }
     }

@@ -1,5 +1,6 @@
 import random
 import ./place { Place }
+import ./search { checks_on, read_searches }
 import ./weather { Day }
 
 // A notebook for the first forest, unless another is given.
@@ -12,13 +13,9 @@ fn Notes.search(edit self, x: Int, y: Int, day: Day) {
 }
 
 fn Notes.crossed(self, kind: Species) -> Set<Square> {
-  crossed_off(
-    kind,
-    @forest,
-    read_entries(@forest, @entries),
-    read_sightings(@forest, @entries),
-    read_searches(@forest.land.weather, @searches),
-  )
+  (finds, sightings) = (read_entries(@forest, @entries), read_sightings(@forest, @entries))
+  searched = read_searches(@forest.land.weather, @searches)
+  crossed_off(kind, @forest, finds, sightings, checks_on(finds, searched), searched)
 }
 
 fn Notes.seasons(self, kind: Species) -> List<Flush> {

@@ -1,10 +1,10 @@
 // What the notebook can work out about a species' habit from the sightings and searches so far.
-import ./finds { Entry, Sighting, could_be_true, read_entries, read_sightings }
+import ./finds { Entry, Find, Sighting, could_be_true, read_entries, read_sightings }
 import ./forest { Forest, Mushroom, Saying }
 import ./habit { Aspect, Conditions, Need, all_needs }
 import ./land { Land }
 import ./place { Place, forest_height, forest_width }
-import ./search { Check, Search, checks_on, read_searches }
+import ./search { Check, Search, Searched, are_checks_on, sums_up, was_searched }
 import ./species { Species }
 import ./squares { columns, rows, square_of, square_size }
 import ./weather { Day, Flush }
@@ -100,20 +100,141 @@ pub proof fn a_sighting_never_widens_a_hunch(
   }
 }
 
-// What the page makes of a saved notebook.
-pub spec fn hunch_from(
+// The journal only ever gains entries, so nothing that she does brings back what was ruled out.
+pub proof fn an_entry_never_widens_a_hunch(
+  kind: Species,
+  forest: Forest,
+  before: List<Entry>,
+  after: List<Entry>,
+  checks: List<Check>,
+) {
+  require every entry in before { after.has(entry) }
+  claim every need in hunch_about(kind, forest, read_sightings(forest, after), checks).possible {
+    hunch_about(kind, forest, read_sightings(forest, before), checks).possible.has(need)
+  }
+}
+
+// A kind's seasons are just those that fit every day on which she noted one, or for the rarest, one
+// of the kind that has the same days. They also have to fit whether each of those was up, on every
+// day that its square was searched.
+pub spec fn is_season_left(
+  flush: Flush,
+  kind: Species,
+  forest: Forest,
+  entries: [Entry],
+  searches: [Search],
+) -> Bool {
+  every entry in entries {
+    if could_be_true(entry, forest)
+        and tells_days_of(forest.mushrooms[entry.mushroom].species, kind, forest) {
+      flush.first <= forest.land.weather.days_since_rain(entry.day) <= flush.last
+        and fits_searches(flush, forest.mushrooms[entry.mushroom], forest, searches)
+    }
+  }
+}
+
+// From what's saved to what she's told. The requirements are what read_searches and checks_on
+// claim.
+pub proof fn every_noted_day_counts(
   kind: Species,
   forest: Forest,
   entries: List<Entry>,
   searches: List<Search>,
-) -> Hunch {
-  checks = checks_on(read_entries(forest, entries), read_searches(forest.land.weather, searches))
-  hunch_about(kind, forest, read_sightings(forest, entries), checks)
+  searched: Searched,
+  checks: List<Check>,
+) {
+  require sums_up(searched, forest.land.weather, searches)
+  require are_checks_on(checks, read_entries(forest, entries), searched)
+
+  spec known = hunch_about(kind, forest, read_sightings(forest, entries), checks)
+  claim every flush: Flush {
+    known.possible.has(:flush(flush)) == is_season_left(flush, kind, forest, entries, searches)
+  }
+
+  // Searches tell of nothing but days.
+  spec by_sight = hunch_about(kind, forest, read_sightings(forest, entries), [])
+  claim every need: Need {
+    if need.aspect() != :flush { known.possible.has(need) == by_sight.possible.has(need) }
+  }
+
+  spec finds = read_entries(forest, entries)
+  every_search_counts(kind, forest, finds, searches, searched, checks)
+  prove every flush: Flush {
+    by_sight.possible.has(:flush(flush)) == is_season_left(flush, kind, forest, entries, [])
+  }
+
+  prove every flush: Flush {
+    known.possible.has(:flush(flush))
+      == (by_sight.possible.has(:flush(flush)) and fits_checks(flush, kind, forest, checks))
+  }
+
+  prove every entry in entries {
+    if could_be_true(entry, forest) {
+      any find in finds { find.mushroom == forest.mushrooms[entry.mushroom] }
+    }
+  }
+
+  prove every find in finds {
+    any entry in entries {
+      could_be_true(entry, forest) and find.mushroom == forest.mushrooms[entry.mushroom]
+    }
+  }
 }
 
-// The journal only ever gains entries and searches, so nothing that she does brings back what was
-// ruled out.
-pub proof fn an_entry_never_widens_a_hunch(
+proof fn every_search_counts(
+  kind: Species,
+  forest: Forest,
+  finds: List<Find>,
+  searches: List<Search>,
+  searched: Searched,
+  checks: List<Check>,
+) {
+  require sums_up(searched, forest.land.weather, searches)
+  require are_checks_on(checks, finds, searched)
+  claim every flush: Flush {
+    fits_checks(flush, kind, forest, checks) == (every find in finds {
+      if tells_days_of(find.mushroom.species, kind, forest) {
+        fits_searches(flush, find.mushroom, forest, searches)
+      }
+    })
+  }
+
+  prove every find in finds {
+    every search in searches {
+      if search.covers(square_of(find.mushroom.place)) {
+        searched.has(
+          (square_of(find.mushroom.place), forest.land.weather.days_since_rain(search.day))
+        )
+      }
+    }
+  }
+
+  prove every find in finds {
+    every search in searches {
+      if search.covers(square_of(find.mushroom.place)) {
+        any check in checks {
+          check.species == find.mushroom.species
+            and check.days_since_rain == forest.land.weather.days_since_rain(search.day)
+        }
+      }
+    }
+  }
+
+  prove every check in checks {
+    any find in finds {
+      find.mushroom.species == check.species
+        and was_searched(
+          square_of(find.mushroom.place),
+          check.days_since_rain,
+          forest.land.weather,
+          searches,
+        )
+    }
+  }
+}
+
+// The journal only ever gains entries and searches.
+pub proof fn a_season_stays_ruled_out(
   kind: Species,
   forest: Forest,
   before: List<Entry>,
@@ -123,29 +244,16 @@ pub proof fn an_entry_never_widens_a_hunch(
 ) {
   require every entry in before { after.has(entry) }
   require every search in searches_before { searches_after.has(search) }
-  claim every need in hunch_from(kind, forest, after, searches_after).possible {
-    hunch_from(kind, forest, before, searches_before).possible.has(need)
+  claim every flush: Flush {
+    if is_season_left(flush, kind, forest, after, searches_after) {
+      is_season_left(flush, kind, forest, before, searches_before)
+    }
   }
 }
 
-// From what's saved to what she's told. A kind's days after rain are just those that fit every day
-// on which she noted one, or for the rarest, one of the kind that has the same days. They also have
-// to fit whether each of those was up, on every day that its square was searched.
-pub proof fn every_noted_day_counts(
-  kind: Species,
-  forest: Forest,
-  entries: List<Entry>,
-  searches: List<Search>,
-) {
-  spec known = hunch_from(kind, forest, entries, searches)
-  claim every flush: Flush {
-    known.possible.has(:flush(flush)) == (every entry in entries {
-      if could_be_true(entry, forest)
-          and tells_days_of(forest.mushrooms[entry.mushroom].species, kind, forest) {
-        flush.first <= forest.land.weather.days_since_rain(entry.day) <= flush.last
-          and fits_searches(flush, forest.mushrooms[entry.mushroom], forest, searches)
-      }
-    })
+spec fn fits_checks(flush: Flush, kind: Species, forest: Forest, checks: [Check]) -> Bool {
+  every check in checks {
+    if tells_days_of(check.species, kind, forest) { check.allows(:flush(flush)) }
   }
 }
 

@@ -86,19 +86,29 @@ pub fn Search.missed(self, forest: Forest, finds: [Find]) -> List<Species> {
 // this have the same mushrooms up, so it's all that the notebook needs, and it can't grow for ever.
 pub type Searched = Set<(Square, Int)>
 
-pub fn read_searches(weather: Weather, searches: [Search]) -> Searched {
-  claim every square: Square {
+pub spec fn was_searched(square: Square, days: Int, weather: Weather, searches: [Search]) -> Bool {
+  any search in searches {
+    search.covers(square) and weather.days_since_rain(search.day) == days
+  }
+}
+
+pub spec fn sums_up(searched: Searched, weather: Weather, searches: [Search]) -> Bool {
+  every square: Square {
     every days: Int {
-      result.has((square, days)) == (any search in searches {
-        search.covers(square) and weather.days_since_rain(search.day) == days
-      })
+      searched.has((square, days)) == was_searched(square, days, weather, searches)
     }
   }
+}
+
+pub fn read_searches(weather: Weather, searches: [Search]) -> Searched {
+  claim sums_up(result, weather, searches)
 
   var searched = Searched()
-  for search in searches {
-    days = weather.days_since_rain(search.day)
-    for square in search.squares() { searched.add((square, days)) }
+  for at, search in searches {
+    invariant sums_up(searched, weather, searches[..at])
+
+    since_rain = weather.days_since_rain(search.day)
+    searched.extend(search.squares().map(square => (square, since_rain)))
   }
 
   searched
@@ -123,23 +133,31 @@ pub fn Check.allows(self, need: Need) -> Bool {
   flush.is_up(@days_since_rain) == @was_up
 }
 
-pub fn checks_on(finds: [Find], searched: Searched) -> List<Check> {
-  claim every find in finds {
+// There's a check for each find and each time after rain that its square was searched, and no
+// other.
+pub spec fn are_checks_on(checks: [Check], finds: [Find], searched: Searched) -> Bool {
+  none_lost = every find in finds {
     every days in 0..=spell {
       if searched.has((square_of(find.mushroom.place), days)) {
-        any check in result {
+        any check in checks {
           check.species == find.mushroom.species and check.days_since_rain == days
         }
       }
     }
   }
 
-  claim every check in result {
+  none_made_up = every check in checks {
     any find in finds {
       find.mushroom.species == check.species
         and searched.has((square_of(find.mushroom.place), check.days_since_rain))
     }
   }
+
+  none_lost and none_made_up
+}
+
+pub fn checks_on(finds: [Find], searched: Searched) -> List<Check> {
+  claim are_checks_on(result, finds, searched)
 
   var checks = List<Check>()
   for find in finds {

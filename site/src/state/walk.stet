@@ -36,7 +36,7 @@ pub live crossed = crossed_for(@forest.rarest)
 pub fn hunch_of(kind: Species) -> Hunch { hunch_about(kind, @forest, @sightings, @checks) }
 
 pub fn crossed_for(kind: Species) -> Set<Square> {
-  crossed_off(kind, @forest, @finds, @sightings, @searched)
+  crossed_off(kind, @forest, @finds, @sightings, @checks, @searched)
 }
 
 pub fn find_of(mushroom: Mushroom) -> Find? {
