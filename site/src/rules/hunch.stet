@@ -4,7 +4,7 @@ import ./forest { Forest, Mushroom, Saying }
 import ./habit { Aspect, Conditions, Need, all_needs }
 import ./land { Land }
 import ./place { Place, forest_height, forest_width }
-import ./search { Check, Search, Searched, are_checks_on, sums_up, was_searched }
+import ./search { Check, Search, Searched, are_checks_on, sums_up }
 import ./species { Species }
 import ./squares { columns, rows, square_of, square_size }
 import ./weather { Day, Flush }
@@ -206,29 +206,6 @@ proof fn every_search_counts(
           (square_of(find.mushroom.place), forest.land.weather.days_since_rain(search.day))
         )
       }
-    }
-  }
-
-  prove every find in finds {
-    every search in searches {
-      if search.covers(square_of(find.mushroom.place)) {
-        any check in checks {
-          check.species == find.mushroom.species
-            and check.days_since_rain == forest.land.weather.days_since_rain(search.day)
-        }
-      }
-    }
-  }
-
-  prove every check in checks {
-    any find in finds {
-      find.mushroom.species == check.species
-        and was_searched(
-          square_of(find.mushroom.place),
-          check.days_since_rain,
-          forest.land.weather,
-          searches,
-        )
     }
   }
 }

@@ -86,7 +86,7 @@ pub fn Search.missed(self, forest: Forest, finds: [Find]) -> List<Species> {
 // this have the same mushrooms up, so it's all that the notebook needs, and it can't grow for ever.
 pub type Searched = Set<(Square, Int)>
 
-pub spec fn was_searched(square: Square, days: Int, weather: Weather, searches: [Search]) -> Bool {
+spec fn was_searched(square: Square, days: Int, weather: Weather, searches: [Search]) -> Bool {
   any search in searches {
     search.covers(square) and weather.days_since_rain(search.day) == days
   }
