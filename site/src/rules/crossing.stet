@@ -55,7 +55,7 @@ spec fn is_cleared_in(
   searched: Searched,
 ) -> Bool {
   any days in season.first..=season.last {
-    searched.has((square, days)) and not is_held_open(square, days, kind, forest, finds)
+    searched.has((square, days)) and not is_held_open(square, days, kind, forest.mushrooms, finds)
   }
 }
 
@@ -64,10 +64,10 @@ spec fn is_held_open(
   square: Square,
   days: Int,
   kind: Species,
-  forest: Forest,
+  mushrooms: [Mushroom],
   finds: [Find],
 ) -> Bool {
-  any mushroom in forest.mushrooms {
+  any mushroom in mushrooms {
     square_of(mushroom.place) == square
       and mushroom.species.look.top == kind.look.top
       and mushroom.species.habit.flush.first <= days <= mushroom.species.habit.flush.last
@@ -79,12 +79,22 @@ fn cleared_for(kind: Species, forest: Forest, finds: [Find], searched: Searched)
   claim every square: Square {
     every days: Int {
       result.has((square, days))
-        == (searched.has((square, days)) and not is_held_open(square, days, kind, forest, finds))
+        == (searched.has((square, days))
+          and not is_held_open(square, days, kind, forest.mushrooms, finds))
     }
   }
 
   var cleared = copy searched
-  for mushroom in forest.mushrooms {
+  for at, mushroom in forest.mushrooms {
+    // What's open is what the mushrooms so far hold open.
+    invariant every square: Square {
+      every days: Int {
+        cleared.has((square, days))
+          == (searched.has((square, days))
+            and not is_held_open(square, days, kind, forest.mushrooms[..at], finds))
+      }
+    }
+
     if mushroom.species.look.top != kind.look.top { continue }
     if finds.any(find => find.mushroom.id == mushroom.id) { continue }
     reopen(edit cleared, square_of(mushroom.place), mushroom.species.habit.flush)
