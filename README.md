@@ -14,6 +14,7 @@ It's written in Stet, whose pages are experimental. It has only been tried in Ch
 - **Come back the next day,** since each kind has its own days after rain. Visit a find again on another day, and choose it, to narrow those down.
 - **Kneel,** or zoom in, to see those that hide under the leaves, as the rarest always does.
 - **Search here** to rake the ground round you and learn how many there are still to name. Finding nothing counts too: a find that isn't up tells you its days, and each kind's map hatches the ground where there's no more of it to find. The caption says when you've named every one.
+- **Pick it,** once you've named it, to take it home. A cut stalk stands in its place until the next rain, and the Kinds tab counts what's in your basket.
 
 The walk is saved in the browser. "Another forest" grows any of 9,999 from its number, each with its own hills, twelve species and key. Each has its own notebook too, which is as you left it when you come back.
 
@@ -29,6 +30,15 @@ The owner has settled these:
 - A kind's season is 0–1, 1–3 or 3–5 days after rain. Each find in searched ground tells of it, whenever she named it. One that was up rules out the seasons that don't include that day, and one that wasn't rules out those that do. Both reach the rarest through the saying about days. A search never makes a find, or changes its number or first day.
 - A search clears a square for a kind, unless a mushroom was up in it that looks like that kind from above and is still unnamed. A square is crossed off once it's been cleared in each of the kind's remaining seasons, and old searches count afresh as she learns more. Crossing off doesn't change which squares are purple.
 - A square that holds an unnamed mushroom of a kind is never crossed off for it. Nothing that she does loses a search, or brings back what was ruled out or crossed off.
+- Only a named mushroom can be picked. “Pick it” picks that one, and then walks on. From then on it isn't up, and a cut stalk stands in its place, which is seen standing or kneeling and can't be chosen.
+- A picked mushroom never comes back before the next day on which it rains, and one that's picked in the rain waits for the rain after that. Then it comes up on its kind's days as the same find, and can be picked again. Picking loses no find or pin, and changes no find's number or first day.
+- A search finds a picked mushroom missing. While the stalk stands, it says “You picked your Tinker’s Mizzle here.” in place of “Your Tinker’s Mizzle isn’t up today.” Each is said once for a kind, and both are said if another find of that kind there is missing and has no stalk.
+- Pickings are saved in their own forest's notebook, and the Kinds tab counts them once there are any. A saved one is left out if the notebook doesn't have that mushroom as seen on that day, or it was already picked then.
+
+Picking clashes with two of the older rules, which win on just the days when it does:
+
+- **A stalk on one of its kind's own days tells nothing of the season.** Counted like any missing find, it would rule out the real season, and could cross off a square that has one still to name. On any other day it does count as missing. That's always true to the kind, though it's more than she could tell from a stalk. *For the owner: should a stalk tell nothing on any day?*
+- A picking isn't saved if the notebook already has a search from a later day, as it may when this tab is a day behind another. That search could have seen the mushroom up, and what it ruled out would come back.
 
 The owner left these open, and they were decided this way:
 
@@ -36,6 +46,9 @@ The owner left these open, and they were decided this way:
 - A search while she's already kneeling keeps her zoom.
 - A search doesn't change “Last seen on day 4”, which is still the last day on which she chose the mushroom.
 - A kind that she knows nothing about “May be up today”.
+- “Up today” goes by a kind's days, however many of it she has picked.
+- Picking a mushroom is seeing it, so it notes a sighting if today has none. A saved picking that was left out stays out, even if she then sees the mushroom on that day.
+- Of two saved pickings with no rain between them, the earlier day's counts, whichever was saved first. A saved sighting is kept even if a stalk stood on its day.
 
 These are proved, for every forest and every day:
 
