@@ -51,9 +51,9 @@ test "a notebook on the shelf is read back, and the open one takes its place" {
   fifth = `"day":3,"entries":[]`
   tab = open_forest(journal: "\{\"forest\":5,{fifth},\"shelf\":[[70,\{{first}}]]}")
   set_out_for(tab, 70)
-  unsearched = `"searches":[]`
+  untouched = `"searches":[],"pickings":[]`
   expect tab.stored(:local, "journal")
-    == "\{\"forest\":70,{first},{unsearched},\"shelf\":[[5,\{{fifth},{unsearched}}]]}"
+    == "\{\"forest\":70,{first},{untouched},\"shelf\":[[5,\{{fifth},{untouched}}]]}"
 }
 
 test "she's told which other forests she has finds in, since she may not know their numbers" {

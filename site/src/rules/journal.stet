@@ -8,17 +8,29 @@ import ./weather { Day, last_day }
 // Everyone begins here, since its first view has every kind of tree and every color of cap.
 const first_forest = 70
 
-// How far she has got in one forest. A mushroom has an entry for each day on which she saw it.
-data Notebook { day: Day = 1, entries: List<Entry> = [], searches: List<Search> = [] }
+// How far she has got in one forest. A mushroom has an entry for each day on which she saw it, and
+// a picking is a copy of the entry for the day on which she picked it.
+data Notebook {
+  day: Day = 1,
+  entries: List<Entry> = [],
+  searches: List<Search> = [],
+  pickings: List<Entry> = [],
+}
+
 Notebook is Json
 
-// `day`, `entries` and `searches` are the notebook that's open, and the shelf has the other
-// forests'.
+spec fn Notebook.has_picked(self, picking: Entry) -> Bool {
+  @pickings.has(picking) and @entries.has(picking)
+}
+
+// `day`, `entries`, `searches` and `pickings` are the notebook that's open, and the shelf has the
+// other forests'.
 pub type Journal {
   pub readonly forest: ForestNumber = first_forest,
   pub readonly day: Day = 1,
   pub readonly entries: List<Entry> = [],
   pub readonly searches: List<Search> = [],
+  pub readonly pickings: List<Entry> = [],
   shelf: Map<ForestNumber, Notebook> = Map(),
 }
   // Nothing that she does loses a find or a sighting, in any forest.
@@ -33,6 +45,18 @@ pub type Journal {
       every search in old @notebook(number).searches { @notebook(number).searches.has(search) }
     }
   }
+  // Nor a picking of what she has seen. A new one is never older than a search.
+  claim every method {
+    every number: ForestNumber {
+      every picking: Entry {
+        if old @notebook(number).has_picked(picking) {
+          @notebook(number).has_picked(picking)
+        } else if @notebook(number).has_picked(picking) {
+          every search in old @notebook(number).searches { search.day <= picking.day }
+        }
+      }
+    }
+  }
 
 pub Journal is Json
 
@@ -40,7 +64,7 @@ pub fn Journal.new() -> Journal { Journal {} }
 
 fn Journal.notebook(self, number: ForestNumber) -> Notebook {
   if number == @forest {
-    return Notebook { day: @day, entries: @entries, searches: @searches }
+    return Notebook { day: @day, entries: @entries, searches: @searches, pickings: @pickings }
   }
 
   @shelf.get(number) else Notebook {}
@@ -70,11 +94,21 @@ pub fn Journal.write_down(edit self, found_in: ForestNumber, entry: Entry) {
           + (if number == found_in and is_new { [entry] } else { [] })
   }
 
+  // Seeing a mushroom never picks it, though an edited journal may have a picking for that day.
+  claim every number: ForestNumber {
+    every picking: Entry {
+      @notebook(number).has_picked(picking) == old @notebook(number).has_picked(picking)
+    }
+  }
+
   if @notebook(found_in).entries.has(entry) { return }
   if @forest == found_in {
     @entries.push(entry)
+    @pickings.retain(picking => picking != entry)
   } else {
-    @shelf.get_or_insert(found_in, Notebook {}).entries.push(entry)
+    edit shelved = @shelf.get_or_insert(found_in, Notebook {})
+    shelved.entries.push(entry)
+    shelved.pickings.retain(picking => picking != entry)
   }
 }
 
@@ -86,6 +120,7 @@ pub fn Journal.note_search(edit self, made_in: ForestNumber, search: Search) {
   claim every number: ForestNumber {
     @notebook(number).day == old @notebook(number).day
       and @notebook(number).entries == old @notebook(number).entries
+      and @notebook(number).pickings == old @notebook(number).pickings
       and @notebook(number).searches
         == old @notebook(number).searches
           + (if number == made_in and is_new { [search] } else { [] })
@@ -99,16 +134,50 @@ pub fn Journal.note_search(edit self, made_in: ForestNumber, search: Search) {
   }
 }
 
+// Another tab may have gone on to a later day and searched. That search may have seen the mushroom
+// up, and a picking would undo what it taught her.
+pub fn Journal.note_picking(edit self, picked_in: ForestNumber, picking: Entry) {
+  claim @forest == old @forest
+
+  spec is_taken = old @notebook(picked_in).entries.has(picking)
+    and not old @notebook(picked_in).pickings.has(picking)
+    and (every search in old @notebook(picked_in).searches { search.day <= picking.day })
+  claim every number: ForestNumber {
+    @notebook(number).day == old @notebook(number).day
+      and @notebook(number).entries == old @notebook(number).entries
+      and @notebook(number).searches == old @notebook(number).searches
+      and @notebook(number).pickings
+        == old @notebook(number).pickings
+          + (if number == picked_in and is_taken { [picking] } else { [] })
+  }
+
+  notebook = @notebook(picked_in)
+  if not notebook.entries.has(picking) or notebook.pickings.has(picking) { return }
+  if notebook.searches.any(search => search.day > picking.day) { return }
+  if @forest == picked_in {
+    @pickings.push(picking)
+  } else {
+    @shelf.get_or_insert(picked_in, Notebook {}).pickings.push(picking)
+  }
+}
+
 pub fn Journal.come_back_tomorrow(edit self) { @day = min(@day + 1, last_day) }
 
 pub fn Journal.set_out_for(edit self, chosen: ForestNumber) {
   claim @forest == chosen
   claim every number: ForestNumber { @notebook(number) == old @notebook(number) }
 
-  @shelf[@forest] = Notebook { day: @day, entries: @entries, searches: @searches }
+  @shelf[@forest] = Notebook {
+    day: @day,
+    entries: @entries,
+    searches: @searches,
+    pickings: @pickings,
+  }
+
   opened = @shelf.swap_remove(chosen) else Notebook {}
   @forest = chosen
   @day = opened.day
   @entries = opened.entries
   @searches = opened.searches
+  @pickings = opened.pickings
 }
