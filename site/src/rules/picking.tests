@@ -1,0 +1,68 @@
+// In the first forest it rains on days 5 and 11.
+import random
+
+fn entries_of(pairs: [(Int, Day)]) -> List<Entry> {
+  pairs.map(((mushroom, day)) => Entry { mushroom, day })
+}
+
+// The days up to 12 on which a mushroom has a stalk, and those on which it's up.
+fn fortunes(id: Int, picked_on: [Day]) -> (List<Int>, List<Int>) {
+  (forest, pickings) = (Forest(70), picked_on.map(day => Entry { mushroom: id, day }))
+  basket = read_pickings(forest, pickings, pickings)
+  var cut = List<Int>(), up = List<Int>()
+  for day in 1..=12 {
+    if basket.stalks(forest, day).has(forest.mushrooms[id]) { cut.push(day) }
+    if basket.left_up(forest, day).has(forest.mushrooms[id]) { up.push(day) }
+  }
+
+  (cut, up)
+}
+
+test "a stalk stands until it rains, and then the mushroom comes up on its own days" {
+  expect fortunes(94, []) == ([], [1, 2, 3, 6, 7, 8, 12])
+  expect fortunes(94, [1]) == ([1, 2, 3, 4], [6, 7, 8, 12])
+  expect fortunes(94, [1, 6]) == ([1, 2, 3, 4, 6, 7, 8, 9, 10], [12])
+  expect fortunes(0, [3]) == ([3, 4], [8, 9, 10])
+}
+
+test "one that's picked in the rain waits for the rain after that" {
+  expect fortunes(45, [5]) == ([5, 6, 7, 8, 9, 10], [1, 11, 12])
+}
+
+test "a saved picking is left out if she didn't see it that day, or it was already picked" {
+  entries = entries_of([(94, 1), (94, 2), (94, 4), (94, 6), (9999, 1), (-1, 1)])
+  saved = entries_of([(94, 2), (94, 1), (94, 1), (94, 4), (94, 7), (107, 1), (9999, 1), (-1, 1)])
+  expect read_pickings(Forest(70), entries, saved).pickings.keys() == entries_of([(94, 1)])
+}
+
+test "a picking that's left out doesn't keep a later one from counting" {
+  basket = read_pickings(Forest(70), entries_of([(94, 2)]), entries_of([(94, 1), (94, 2)]))
+  expect basket.pickings.keys() == entries_of([(94, 2)])
+}
+
+// The model lives through the days one by one, as the ticket tells it.
+test "the stalks and the basket agree with a slow model, however the journal was edited" {
+  (number, first_day) = each((1, 1), (70, 1), (9999, 99_960))
+  var rng = random.new(number), entries = List<Entry>(), saved = List<Entry>()
+  forest = Forest(number)
+  for _ in 0..400 {
+    entry = Entry { mushroom: rng.below(8), day: first_day + rng.below(40) }
+    if rng.chance(0.7) { entries.push(entry) }
+    if rng.chance(0.5) { saved.push(entry) }
+  }
+
+  basket = read_pickings(forest, entries, saved)
+  var cut = Set<Int>(), count = 0
+  for day in first_day..first_day + 40 {
+    if forest.land.weather.days_since_rain(day) == 0 { cut.clear() }
+    for mushroom in forest.up_on(day) {
+      today = Entry { mushroom: mushroom.id, day }
+      if saved.has(today) and entries.has(today) and cut.add(mushroom.id) { count += 1 }
+    }
+
+    expect basket.stalks(forest, day).map(one => one.id) == cut.keys().sorted()
+    expect basket.left_up(forest, day) == forest.up_on(day).filter(one => not cut.has(one.id))
+  }
+
+  expect basket.pickings.size == count and count > 20
+}
