@@ -14,18 +14,25 @@ pub fn open_forest(journal: Str? = none) -> BrowserTab {
 }
 
 // A saved journal, whose finds are each a mushroom's number and a day. Without `forest` it names
-// none, and so is for the first. A search is a place's two numbers and a day.
+// none, and so is for the first. A search is a place's two numbers and a day, and a picking is
+// written like a find.
 pub fn journal_of(
   day: Int,
   finds: [(Int, Int)],
   forest: Int? = none,
   searches: [(Int, Int, Int)] = [],
+  pickings: [(Int, Int)] = [],
 ) -> Text {
   made = searches.map(((x, y, on)) => "\{\"column\": {x / 50}, \"row\": {y / 50}, \"day\": {on}}")
   searched = if made.is_empty() { "" } else { ", \"searches\": [{made.join(", ")}]" }
   named = forest.map(number => "\"forest\": {number}, ") else ""
-  entries = finds.map(((id, found_on)) => "\{\"mushroom\": {id}, \"day\": {found_on}}")
-  "\{{named}\"day\": {day}, \"entries\": [{entries.join(", ")}]{searched}}"
+  picked = if pickings.is_empty() { "" } else { ", \"pickings\": {entries_of(pickings)}" }
+  "\{{named}\"day\": {day}, \"entries\": {entries_of(finds)}{searched}{picked}}"
+}
+
+fn entries_of(finds: [(Int, Int)]) -> Text {
+  entries = finds.map(((id, day)) => "\{\"mushroom\": {id}, \"day\": {day}}")
+  "[{entries.join(", ")}]"
 }
 
 // The point of the forest that's drawn in the middle of the window onto it, and the pixels to a
@@ -53,6 +60,8 @@ pub fn places_of(tab: BrowserTab, selector: Str, picture: Str = ".world") -> Lis
 }
 
 pub fn mushroom(id: Int) -> Text { css(".mushroom[data-id='{id}']") }
+
+pub fn stalk(id: Int) -> Text { css(".cut-stalk[data-id='{id}']") }
 
 // Whether the close-up's drawing is labeled with the trait that this word names.
 pub fn is_drawn(tab: BrowserTab, word: Str) -> Bool {
@@ -107,6 +116,10 @@ pub fn name_it(tab: BrowserTab, id: Int) {
   tab.press_in(mushroom(id), "enter")
   work_through_key(tab)
   tab.click("Write it in the notebook")
+}
+
+pub fn wait_days(tab: BrowserTab, days: Int) {
+  for _ in 0..days { tab.press_in("Next day", "enter") }
 }
 
 pub fn set_out_for(tab: BrowserTab, number: Int) {

@@ -1,7 +1,7 @@
 // Going back to a mushroom that she has named. In the first forest, days 1 to 7 are 1, 2, 3, 4, 0,
 // 1 and 2 days after rain.
 import test_tabs { BrowserTab, css }
-import ./helpers { journal_of, mushroom, open_forest, set_out_for }
+import ./helpers { journal_of, mushroom, open_forest, set_out_for, wait_days }
 import ./rules/forest { Forest }
 
 with test_tabs
@@ -12,10 +12,6 @@ fn choose(tab: BrowserTab, id: Int) { tab.press_in(mushroom(id), "enter") }
 fn season(tab: BrowserTab) -> Text { tab.texts(css(".habits b"))[3] }
 
 fn last_seen(tab: BrowserTab) -> List<Text> { tab.texts(css("p", showing: "Last seen")) }
-
-fn wait_days(tab: BrowserTab, days: Int) {
-  for _ in 0..days { tab.press_in("Next day", "enter") }
-}
 
 // Numbers 0, 35 and 55 are the three Starlit Fuddles.
 test "a second look settles a kind's days, for good, and is still one find" {

@@ -1,4 +1,5 @@
 // The mushroom that the walker is kneeling at, and how far she has tilted its cap.
+import ../rules/finds { Find }
 import ../rules/forest { Mushroom }
 import ../rules/place { Place }
 import ./gaze
@@ -35,6 +36,11 @@ pub fn step_back() {
   Window.focus("woods")
 }
 
+pub fn pick(find: Find) {
+  walk.pick(find)
+  step_back()
+}
+
 // Leaves any mushroom that she's at, and goes somewhere else.
 pub fn walk_to(place: Place) {
   step_back()
@@ -68,7 +74,7 @@ task swing {
   }
 }
 
-// Another tab may move on to a new day or a new forest, where this mushroom isn't up.
+// Another tab may pick this mushroom, or move on to a day or a forest where it isn't up.
 task let_go {
   restart on walk.mushrooms
 

@@ -6,6 +6,7 @@ import ../rules/finds { Entry, Find, read_entries, read_sightings }
 import ../rules/forest { Forest, ForestNumber, Mushroom }
 import ../rules/hunch { Hunch, hunch_about }
 import ../rules/journal { Journal }
+import ../rules/picking { read_pickings }
 import ../rules/search { Search, checks_on, raked_on, read_searches }
 import ../rules/species { Species }
 import ../rules/squares { Square }
@@ -22,7 +23,9 @@ pub live other_forests = @journal.value.other_forests()
 pub live forest = Forest(@number)
 pub live relief = Relief(@forest.land.terrain)
 pub live days_since_rain = @forest.land.weather.days_since_rain(@day)
-pub live mushrooms = @forest.up_on(@day)
+pub live basket = read_pickings(@forest, @journal.value.entries, @journal.value.pickings)
+pub live mushrooms = @basket.left_up(@forest, @day)
+pub live stalks = @basket.stalks(@forest, @day)
 pub live finds = read_entries(@forest, @journal.value.entries)
 pub live sightings = read_sightings(@forest, @journal.value.entries)
 pub live searches = @journal.value.searches
@@ -50,6 +53,15 @@ pub fn finds_of(kind: Species) -> List<Find> {
 pub fn write_down(mushroom: Mushroom) {
   (found_in, entry) = (@number, Entry { mushroom: mushroom.id, day: @day })
   @journal.change(it => it.write_down(found_in, entry))
+}
+
+// Another tab may have moved on a day since she chose it, so today's sighting is noted too.
+pub fn pick(find: Find) {
+  (picked_in, entry) = (@number, Entry { mushroom: find.mushroom.id, day: @day })
+  @journal.change(it => {
+    it.write_down(picked_in, entry)
+    it.note_picking(picked_in, entry)
+  })
 }
 
 pub fn note_search(search: Search) {

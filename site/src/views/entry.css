@@ -1,5 +1,10 @@
 .last-seen { margin: .15rem 0 0; font-size: .9375rem; color: var(--faded-ink) }
 
+.choices { display: flex; gap: .6rem }
+.choices > button { flex: 1 }
+.pick { background: var(--gold) }
+.pick:hover { background: #ffe29a }
+
 .news {
   display: flex;
   align-items: center;

@@ -47,9 +47,12 @@ pub view Entry(find: Find) {
       <span>"Every kind in this forest is now in your notebook."</span>
     </p>
   }
-  <button class="primary" on.click={specimen.step_back()}>
-    "Walk on"<Icon name={icons.footprints}/>
-  </button>
+  <div class="choices">
+    <button class="primary" on.click={specimen.step_back()}>
+      "Walk on"<Icon name={icons.footprints}/>
+    </button>
+    <button class="pick" on.click={specimen.pick(find)}>"Pick it"<Icon name={icons.shopping_basket}/></button>
+  </div>
   <section>
     <p class="eyebrow">
       "Where this kind grows · {walk.finds_of(@kind).size.with_noun("find", "finds")}"

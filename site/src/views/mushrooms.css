@@ -3,6 +3,12 @@
 .soil { fill: #2a1c0e; fill-opacity: .5 }
 .growth { transition: scale .2s }
 
+.cut-stalk { pointer-events: none }
+.cut-stalk .soil { fill-opacity: .75 }
+.stump, .cut { stroke: #33200f; stroke-width: 1.2; stroke-linejoin: round }
+.stump { fill: url(#stem-light) }
+.cut { fill: #fffdf5 }
+
 .tag rect { fill: var(--page); stroke: var(--ink); stroke-width: .8 }
 
 .tag text {

@@ -1,4 +1,4 @@
-// The mushrooms that are up today, as they stand in the forest.
+// The mushrooms that are up today, and the stalks of picked ones, as they stand in the forest.
 import ../rules/forest { Mushroom }
 import ../rules/squares { square_of }
 import ../rules/wording
@@ -21,12 +21,28 @@ pub view Mushrooms(on.press: Mushroom) {
       <g id="tuft-{color.name}"><Figure look={look}/></g>
     }
   </defs>
+  for mushroom in walk.stalks { <Stalk mushroom={mushroom}/> }
   for mushroom in walk.mushrooms {
     is_covered = mushroom.is_shy and not walk.raked.has(square_of(mushroom.place))
     if (gaze.is_kneeling or not is_covered) and specimen.mushroom?.id != mushroom.id {
       <Tuft mushroom={mushroom} on.press={on.press(mushroom)}/>
     }
   }
+}
+
+// It has no cap, halo or label, and a pointer goes through it to the ground.
+view Stalk(mushroom: Mushroom) {
+  <g
+    class="cut-stalk"
+    data-id={mushroom.id}
+    transform="translate({mushroom.place.x} {mushroom.place.y})"
+    role="img"
+    aria-label="The cut stalk of your {mushroom.species.name}"
+  >
+    <ellipse class="soil" rx="17" ry="5.5"/>
+    <path class="stump" d="M-6-18L6-14C5-9 6-4 8 0Q0 4-8 0C-6-5-5-11-6-18Z"/>
+    <ellipse class="cut" transform="translate(0 -16) rotate(18)" rx="6.4" ry="2.8"/>
+  </g>
 }
 
 // A mushroom with a young one or two, which all spring from the same point. Its on.click is for a
