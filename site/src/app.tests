@@ -37,6 +37,7 @@ test "a newcomer gets a tip until her first find, and can ask for help" {
     == ["wet, with ferns", "moist, with grass", "dry, with heather"]
   expect tab.has_text(role(:dialog), "Visit a find again on another day")
   expect tab.has_text(role(:dialog), "“Search here” rakes the ground")
+  expect tab.has_text(role(:dialog), "“Pick it” puts it in your basket")
   tab.press("escape")
   name_it(tab, 129)
   tab.click("Walk on")

@@ -26,6 +26,15 @@ fn watch(tab: BrowserTab, id: Int, days: Size) -> Text {
   seen
 }
 
+// What the Kinds tab says after its first two sentences.
+fn basket(tab: BrowserTab) -> Text {
+  tab.click(css("[role=tab]", showing: "Kinds"))
+  (_, rest) = tab.texts(css(".tally"))[0].cut_text("Each stands beside its double.")
+  added = rest else panic("the Kinds tab has other words")
+  tab.click("Map")
+  added.trim()
+}
+
 test "she can pick a mushroom only once she has named it, and only that one is picked" {
   set_time_limit(120s)
   tab = open_forest()
@@ -51,12 +60,14 @@ test "she can pick a mushroom only once she has named it, and only that one is p
   expect places_of(tab, ".cut-stalk .soil") == [Place { x: 1084, y: 818 }]
   expect tab.attribute(stalk(94), "aria-label") == "The cut stalk of your Tinker’s Mizzle"
   expect tab.count(mushroom(94)) == 0 and tab.count(mushroom(107)) == 1
+  expect basket(tab) == "1 in your basket."
 }
 
 test "picking leaves her just where walking on would, which picks nothing" {
   set_time_limit(120s)
   tab = open_forest(journal: journal_of(1, [(94, 1), (107, 1)]))
   before = view_of(tab)
+  expect basket(tab) == ""
   for (button, stalks) in [("Walk on", 0), ("Pick it", 1)] {
     tab.press_in(mushroom(94), "enter")
     tab.click(button)
@@ -87,7 +98,7 @@ test "after the rain it's the same find, and she can pick it again" {
   tab.press_in(mushroom(94), "enter")
   expect tab.texts(css("hgroup .eyebrow")) == ["Find 1 · day 1 · a new kind"]
   tab.click("Pick it")
-  expect tab.count(css(".pin")) == 1
+  expect tab.count(css(".pin")) == 1 and basket(tab) == "2 in your basket."
   expect watch(tab, 94, 7) == "|||||.T"
 }
 
@@ -120,13 +131,13 @@ test "a picking is saved, and stays with its own forest" {
   name_it(tab, 94)
   tab.click("Pick it")
   tab.reload()
-  expect watch(tab, 94, 1) == "|"
+  expect watch(tab, 94, 1) == "|" and basket(tab) == "1 in your basket."
 
   set_out_for(tab, 1)
   tab.click("Kneel")
-  expect watch(tab, 94, 1) == "T" and tab.count(css(".cut-stalk")) == 0
+  expect watch(tab, 94, 1) == "T" and tab.count(css(".cut-stalk")) == 0 and basket(tab) == ""
   set_out_for(tab, 70)
-  expect watch(tab, 94, 1) == "|"
+  expect watch(tab, 94, 1) == "|" and basket(tab) == "1 in your basket."
 }
 
 test "an edited journal opens with just the pickings that could be true" {
@@ -135,6 +146,7 @@ test "an edited journal opens with just the pickings that could be true" {
   expect tab.count(css(".cut-stalk")) == 1
     and watch(tab, 94, 1) == "|"
     and watch(tab, 107, 1) == "T"
+  expect basket(tab) == "1 in your basket."
 }
 
 test "choosing a mushroom doesn't pick it, though a picking for that day was left out" {
@@ -171,6 +183,7 @@ test "a picking keeps another tab's, and goes in its own notebook though that ta
   expect tab.is_visible("Forest 1") and tab.count(css(".cut-stalk")) == 0
   set_out_for(tab, 70)
   expect watch(tab, 94, 1) == "|" and watch(tab, 107, 1) == "|"
+  expect basket(tab) == "2 in your basket."
 }
 
 test "a finger and the keyboard can both pick, with a button that's beside Walk on" {

@@ -57,6 +57,11 @@ pub view Help(on.close) {
       " square stays open until you name whatever was up there that looks like it from above."
     </p>
     <p>
+      <b>"Picking. "</b>
+      "Once you’ve named a mushroom, “Pick it” puts it in your basket. A cut stalk stands in its"
+      " place until the next rain, and then it comes up on its kind’s days again."
+    </p>
+    <p>
       <b>"Getting about. "</b>
       "Drag to roam, and scroll or pinch to zoom. Or use the arrow keys, + and −, then Tab to a"
       " mushroom and press Enter. Escape steps back."

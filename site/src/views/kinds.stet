@@ -11,6 +11,7 @@ pub view Kinds(on.open: Species) {
   <p class="tally">
     "You’ve named {walk.kinds_found} of the {walk.forest.guide.kinds.size} kinds, in {walk.finds.size.with_noun("find", "finds")}."
     " Each stands beside its double."
+    if not walk.basket.pickings.is_empty() { " {walk.basket.pickings.size} in your basket." }
   </p>
   <ul class="kinds">
     for kind in walk.forest.key.kinds() {
