@@ -9,6 +9,8 @@ import ./helpers {
 import ./rules/forest { Forest }
 import ./rules/journal { Journal }
 import ./rules/place { Place }
+import ./rules/search { Search }
+import ./rules/squares { square_of }
 
 with test_tabs
 
@@ -202,4 +204,58 @@ test "the longest message still fits a phone, and names each kind once" {
   message = tab.bounding_box(css(".report"))
   expect message.x + message.width <= 360.0
   expect not tab.bounding_boxes(css(".stage button, .reading")).any(box => box.overlaps(message))
+}
+
+// Nowhere in the first forest has more to say, whatever she picks.
+test "the longest message about pickings still fits a phone" {
+  set_time_limit(120s)
+  forest = Forest(70)
+  finds = forest.mushrooms.map(one => (one.id, if forest.is_up(one, 1) { 1 } else { 4 }))
+  search = Search { column: 33, row: 10, day: 4 }
+  here = finds.filter(((id, _)) => search.covers(square_of(forest.mushrooms[id].place)))
+  one_of_each = Map.of(here, find => (forest.mushrooms[find.0].species.name, find)).values()
+  tab = open_forest(journal: journal_of(4, finds, pickings: one_of_each))
+  walk_to(tab, 1675, 525)
+  tab.resize(360, 700)
+  tab.tap("Search here")
+  sentences = report(tab)[0].split('.').list()
+  expect sentences.size == 8 and Set.of(sentences.map(one => "{one}")).size == 8
+
+  message = tab.bounding_box(css(".report"))
+  expect message.x + message.width <= 360.0
+  expect not tab.bounding_boxes(css(".stage button, .reading")).any(box => box.overlaps(message))
+}
+
+const picked_here = " You picked your Tinker’s Mizzle here."
+const not_up = " Your Tinker’s Mizzle isn’t up today."
+
+// Numbers 94 and 107 are both Tinker's Mizzles.
+test "she's told that she picked a find while its stalk stands, once for a kind" {
+  set_time_limit(120s)
+  tab = open_forest()
+  cases: List<(List<(Int, Int)>, Text)> = [
+    ([], not_up),
+    ([(94, 1)], picked_here + not_up),
+    ([(94, 1), (107, 1)], picked_here),
+  ]
+  for (pickings, words) in cases {
+    tab.store(:local, "journal", journal_of(4, [(94, 1), (107, 1)], pickings: pickings))
+    search_at(tab, 1084, 818)
+    expect report(tab) == ["Nothing new here.{words}"]
+    tab.click("Next day")
+    search_at(tab, 1084, 818)
+    expect report(tab) == ["Nothing new here.{not_up}"]
+  }
+}
+
+test "the message follows a picking, and tells only of stalks in the searched ground" {
+  set_time_limit(120s)
+  tab = open_forest(journal: journal_of(2, [(94, 1), (107, 1)]))
+  search_at(tab, 1084, 818)
+  expect report(tab) == ["Nothing new here."]
+  tab.press_in(mushroom(94), "enter")
+  tab.click("Pick it")
+  expect report(tab) == ["Nothing new here.{picked_here}"]
+  search_at(tab, 925, 825)
+  expect report(tab) == ["Nothing new here."]
 }

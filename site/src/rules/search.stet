@@ -3,6 +3,7 @@ import json { Json }
 import ./finds { Find }
 import ./forest { Forest, Mushroom }
 import ./habit { Need }
+import ./picking { Basket }
 import ./place { Place }
 import ./species { Species }
 import ./squares { Square, is_on_map, square_of, square_underfoot }
@@ -73,13 +74,22 @@ pub fn Search.to_name(self, forest: Forest, finds: [Find]) -> List<Mushroom> {
   })
 }
 
-// The kinds that she has found in its ground, and that weren't up.
-pub fn Search.missed(self, forest: Forest, finds: [Find]) -> List<Species> {
-  forest.guide.kinds.filter(kind => finds.any(find => {
-    find.mushroom.species == kind
-      and @covers(square_of(find.mushroom.place))
-      and not forest.is_up(find.mushroom, @day)
-  }))
+// Why a find is missing.
+pub type Absence = picked | out_of_season
+
+// The kinds that she has found in its ground, and that weren't up, once for each reason.
+pub fn Search.missed(self, forest: Forest, finds: [Find], basket: Basket) -> List<(Species, Absence)> {
+  here = finds.map(find => find.mushroom).filter(one => @covers(square_of(one.place)))
+  var missed = List<(Species, Absence)>()
+  for kind in forest.guide.kinds {
+    of_kind = here.filter(one => one.species == kind)
+    if of_kind.any(one => basket.has_stalk(one, @day)) { missed.push((kind, :picked)) }
+    if of_kind.any(one => not basket.has_stalk(one, @day) and not forest.is_up(one, @day)) {
+      missed.push((kind, :out_of_season))
+    }
+  }
+
+  missed
 }
 
 // Each square that she has searched, with how many days after rain that was. Days that are alike in

@@ -3,6 +3,7 @@ import ./habit { Aspect, Conditions, Need }
 import ./hunch { Hunch, Prospect }
 import ./key { Lead }
 import ./look { Top, Underside }
+import ./search { Absence }
 import ./species { Species }
 
 // Gives "a", "a or b", or "a, b or c".
@@ -32,9 +33,14 @@ pub fn answer(lead: Lead) -> Text {
   capitalized(listed(lead.traits.map(one => one.word()), "or"))
 }
 
-pub fn search_report(to_name: Size, missed: [Species]) -> Text {
+pub fn search_report(to_name: Size, missed: [(Species, Absence)]) -> Text {
   news = if to_name == 0 { "Nothing new here." } else { "{to_name} to name here." }
-  news + missed.map(kind => " Your {kind.name} isn’t up today.").join("")
+  notes = missed.map(((kind, absence)) => match absence {
+    :picked => " You picked your {kind.name} here."
+    :out_of_season => " Your {kind.name} isn’t up today."
+  })
+
+  news + notes.join("")
 }
 
 // How much of a map's purple is crossed off. It's none until that comes to one in a hundred.

@@ -12,10 +12,11 @@ pub view Searching() {
     <div aria-live="polite" aria-atomic="true">
       if searching.current is some(search) {
         to_name = search.to_name(walk.forest, walk.finds)
+        missed = search.missed(walk.forest, walk.finds, walk.basket)
 
         // A new `key` has a screen reader say it again, though the words may be the same.
         <p class="report plaque" key={searching.count}>
-          {wording.search_report(to_name.size, search.missed(walk.forest, walk.finds))}
+          {wording.search_report(to_name.size, missed)}
         </p>
       }
     </div>
