@@ -1,7 +1,9 @@
 // What searches teach her of each kind's days. In the first forest, days 1 to 7 are 1, 2, 3, 4, 0,
 // 1 and 2 days after rain.
 import test_tabs { BrowserTab, css }
-import ./helpers { journal_of, mushroom, name_it, on_page_of, open_forest, report, search_at }
+import ./helpers {
+  journal_of, mushroom, name_it, on_page_of, open_forest, report, search_at, wait_days,
+}
 
 with test_tabs
 
@@ -48,6 +50,35 @@ test "an old search tells of a mushroom as soon as she names it, and not before"
   expect season(tab) == "3–5 days after rain; Up today"
   expect tab.texts(css(".news")) == ["A clue! Look for the Starlit Fuddle 3–5 days after rain."]
   tab.click("Walk on")
+  expect season(tab) == "3–5 days after rain; Up today"
+}
+
+test "a stalk on one of its kind's own days tells nothing, though another find that's up does" {
+  set_time_limit(120s)
+  tab = open_forest(journal: journal_of(2, [(94, 1)], pickings: [(94, 1)]))
+  search_at(tab, 1084, 818)
+  expect season_of(tab, "Tinker’s Mizzle") == "0–1 or 1–3 days after rain; May be up today"
+
+  tab.store(:local, "journal", journal_of(2, [(94, 1), (107, 1)], pickings: [(94, 1)]))
+  search_at(tab, 1084, 818)
+  expect season_of(tab, "Tinker’s Mizzle") == "1–3 days after rain; Up today"
+}
+
+test "on any other day, a stalk counts like any find that's missing" {
+  tab = open_forest(journal: journal_of(4, [(94, 3)], pickings: [(94, 3)]))
+  search_at(tab, 1084, 818)
+  expect season_of(tab, "Tinker’s Mizzle") == "1–3 days after rain; Not up today"
+}
+
+// Days 4 and 9 are both 4 days after rain.
+test "a stalk doesn't mislead her about the rarest, and its find tells of it again once it's back" {
+  set_time_limit(120s)
+  tab = open_forest(journal: journal_of(4, [(69, 3)], pickings: [(69, 3)]))
+  search_at(tab, 1147, 1006)
+  expect season(tab) == "1–3 or 3–5 days after rain; May be up today"
+  wait_days(tab, 5)
+  expect season(tab) == "1–3 or 3–5 days after rain; May be up today"
+  search_at(tab, 1147, 1006)
   expect season(tab) == "3–5 days after rain; Up today"
 }
 

@@ -4,6 +4,7 @@ import ./forest { Forest, Mushroom }
 import ./hunch {
   a_season_stays_ruled_out, every_noted_day_counts, hunch_about, is_season_left, likely_squares,
 }
+import ./picking { Basket, read_pickings }
 import ./search { Check, Search, Searched, are_checks_on, sums_up }
 import ./species { Species }
 import ./squares { Square, square_of }
@@ -161,9 +162,10 @@ spec fn is_crossed_off(
   forest: Forest,
   entries: [Entry],
   searches: [Search],
+  basket: Basket,
 ) -> Bool {
   every flush: Flush {
-    if is_season_left(flush, kind, forest, entries, searches) {
+    if is_season_left(flush, kind, forest, entries, searches, basket) {
       has_search_in(flush, square, kind, forest, entries, searches)
     }
   }
@@ -202,21 +204,22 @@ pub proof fn every_search_counts_afresh(
   forest: Forest,
   entries: List<Entry>,
   searches: List<Search>,
+  basket: Basket,
   searched: Searched,
   checks: List<Check>,
 ) {
   require sums_up(searched, forest.land.weather, searches)
-  require are_checks_on(checks, read_entries(forest, entries), searched)
+  require are_checks_on(checks, forest, read_entries(forest, entries), searches, basket)
 
   spec finds = read_entries(forest, entries)
   spec sightings = read_sightings(forest, entries)
   claim if crossed_off(kind, forest, finds, sightings, checks, searched) returns crossed {
     every square: Square {
-      crossed.has(square) == is_crossed_off(square, kind, forest, entries, searches)
+      crossed.has(square) == is_crossed_off(square, kind, forest, entries, searches, basket)
     }
   }
 
-  every_noted_day_counts(kind, forest, entries, searches, searched, checks)
+  every_noted_day_counts(kind, forest, entries, searches, basket, checks)
   prove every mushroom in forest.mushrooms {
     is_named(mushroom, forest, entries) == (any find in finds { find.mushroom.id == mushroom.id })
   }
@@ -237,7 +240,8 @@ pub proof fn every_search_counts_afresh(
   }
 }
 
-// The journal only ever gains entries and searches, so nothing that she does opens a square again.
+// The journal only ever gains entries and searches, and a new picking is never older than a search.
+// So nothing that she does opens a square again.
 pub proof fn a_square_stays_crossed_off(
   square: Square,
   kind: Species,
@@ -246,13 +250,37 @@ pub proof fn a_square_stays_crossed_off(
   after: List<Entry>,
   searches_before: List<Search>,
   searches_after: List<Search>,
+  picked_before: List<Entry>,
+  picked_after: List<Entry>,
 ) {
   require every entry in before { after.has(entry) }
   require every search in searches_before { searches_after.has(search) }
-  require is_crossed_off(square, kind, forest, before, searches_before)
-  claim is_crossed_off(square, kind, forest, after, searches_after)
+  require every picking in picked_after {
+    if after.has(picking) and not (before.has(picking) and picked_before.has(picking)) {
+      every search in searches_before { search.day <= picking.day }
+    }
+  }
 
-  a_season_stays_ruled_out(kind, forest, before, after, searches_before, searches_after)
+  require is_crossed_off(
+    square,
+    kind,
+    forest,
+    before,
+    searches_before,
+    read_pickings(forest, before, picked_before),
+  )
+  claim is_crossed_off(
+    square,
+    kind,
+    forest,
+    after,
+    searches_after,
+    read_pickings(forest, after, picked_after),
+  )
+
+  a_season_stays_ruled_out(
+    kind, forest, before, after, searches_before, searches_after, picked_before, picked_after,
+  )
 }
 
 // When the caption says that she has named every one, she has.

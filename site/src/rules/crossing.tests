@@ -4,24 +4,37 @@ import ./search { checks_on, read_searches }
 import ./weather { Day }
 
 // A notebook for the first forest, unless another is given.
-data Notes { forest: Forest = Forest(70), entries: List<Entry> = [], searches: List<Search> = [] }
+data Notes {
+  forest: Forest = Forest(70),
+  entries: List<Entry> = [],
+  searches: List<Search> = [],
+  pickings: List<Entry> = [],
+}
 
 fn Notes.choose(edit self, id: Int, day: Day) { @entries.push(Entry { mushroom: id, day }) }
+
+fn Notes.pick(edit self, id: Int, day: Day) {
+  @choose(id, day)
+  @pickings.push(Entry { mushroom: id, day })
+}
 
 fn Notes.search(edit self, x: Int, y: Int, day: Day) {
   @searches.push(Search.at(Place { x, y }, day))
 }
 
+fn Notes.checks(self) -> List<Check> {
+  basket = read_pickings(@forest, @entries, @pickings)
+  checks_on(@forest, read_entries(@forest, @entries), @searches, basket)
+}
+
 fn Notes.crossed(self, kind: Species) -> Set<Square> {
   (finds, sightings) = (read_entries(@forest, @entries), read_sightings(@forest, @entries))
   searched = read_searches(@forest.land.weather, @searches)
-  crossed_off(kind, @forest, finds, sightings, checks_on(finds, searched), searched)
+  crossed_off(kind, @forest, finds, sightings, @checks(), searched)
 }
 
 fn Notes.seasons(self, kind: Species) -> List<Flush> {
-  checks =
-    checks_on(read_entries(@forest, @entries), read_searches(@forest.land.weather, @searches))
-  hunch_about(kind, @forest, read_sightings(@forest, @entries), checks).seasons()
+  hunch_about(kind, @forest, read_sightings(@forest, @entries), @checks()).seasons()
 }
 
 // How many squares are crossed off for the rarest, and the percent of its purple that's done.
@@ -70,6 +83,17 @@ test "a double holds its square open until she keys it out" {
   expect notes.crossed(notes.forest.rarest).size == 24
 }
 
+// Numbers 0 and 35 are both of the rarest, which is up 3 to 5 days after rain. Days 4 and 7 are 4
+// and 2 days after it.
+test "a search at a stalk doesn't lead to crossing off a square that has one still to name" {
+  var notes = Notes {}
+  notes.pick(0, 3)
+  notes.search(1200, 722, 4)
+  notes.search(1875, 1675, 7)
+  expect notes.seasons(notes.forest.rarest) == [:middle, :late]
+  expect not notes.crossed(notes.forest.rarest).has(square_of(notes.forest.mushrooms[35].place))
+}
+
 // The rest is a slow model, written from the ticket's words, which goes through the searches one by
 // one. It takes every entry and search to be true.
 
@@ -86,6 +110,16 @@ fn Notes.includes(self, season: Flush, day: Day) -> Bool {
   }
 }
 
+fn Notes.is_cut(self, id: Int, day: Day) -> Bool {
+  var is_cut = false
+  for lived in 1..=day {
+    if @forest.land.weather.days_since_rain(lived) == 0 { is_cut = false }
+    if @pickings.has(Entry { mushroom: id, day: lived }) { is_cut = true }
+  }
+
+  is_cut
+}
+
 fn Notes.model_seasons(self, kind: Species) -> List<Flush> {
   var seasons = Flush.all.filter(_ => true)
   for entry in @entries {
@@ -95,9 +129,10 @@ fn Notes.model_seasons(self, kind: Species) -> List<Flush> {
     seasons.retain(season => @includes(season, entry.day))
     for search in @searches {
       if not is_inside((find.place.x / 50, find.place.y / 50), search) { continue }
-      if @includes(find.species.habit.flush, search.day) {
+      is_its_day = @includes(find.species.habit.flush, search.day)
+      if is_its_day and not @is_cut(find.id, search.day) {
         seasons.retain(season => @includes(season, search.day))
-      } else {
+      } else if not is_its_day {
         seasons.retain(season => not @includes(season, search.day))
       }
     }
@@ -110,6 +145,7 @@ fn Notes.clears(self, search: Search, square: Square, kind: Species) -> Bool {
   is_inside(square, search) and not @forest.mushrooms.any(one => {
     (one.place.x / 50, one.place.y / 50) == square
       and @includes(one.species.habit.flush, search.day)
+      and not @is_cut(one.id, search.day)
       and (one.species == kind or one.species.is_double_of(kind))
       and not @entries.any(entry => entry.mushroom == one.id)
   })
@@ -159,4 +195,39 @@ test "at each step of a random walk, the notebook agrees with the slow model" {
   }
 
   expect most_crossed > 25
+}
+
+// Here the days pass in order, as they do for her. Each short walk keeps to one mushroom and its
+// nearest neighbor, so that she often searches at a stalk while its season is still in doubt.
+test "on walks with pickings, the notebook agrees with the model and nothing comes back" {
+  set_time_limit(120s)
+  number = each(1, 70, 9999)
+  var rng = random.new(number), at_stalks = 0
+  forest = Forest(number)
+  for _ in 0..12 {
+    first = forest.mushrooms[rng.below(forest.mushrooms.size)]
+    pair = forest.mushrooms.sorted_by(
+      one => (one.place.x - first.place.x).abs() + (one.place.y - first.place.y).abs()
+    )[..2]
+    var notes = Notes { forest }, day: Day = 1
+    for _ in 0..16 {
+      (near, before) = (pair[rng.below(2)], copy notes)
+      if rng.chance(0.5) { day += 1 }
+      if forest.is_up(near, day) and not notes.is_cut(near.id, day) and rng.chance(0.7) {
+        if rng.chance(0.8) { notes.pick(near.id, day) } else { notes.choose(near.id, day) }
+      } else {
+        notes.search(near.place.x, near.place.y, day)
+        if notes.is_cut(near.id, day) { at_stalks += 1 }
+      }
+
+      for kind in [near.species, forest.rarest] {
+        (seasons, crossed) = (notes.seasons(kind), notes.crossed(kind))
+        expect seasons == notes.model_seasons(kind) and crossed.same_as(notes.model_crossed(kind))
+        expect seasons.has(kind.habit.flush) and crossed.has_all(before.crossed(kind))
+        expect seasons.all(season => before.seasons(kind).has(season))
+      }
+    }
+  }
+
+  expect at_stalks > 25
 }

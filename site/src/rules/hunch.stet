@@ -3,8 +3,9 @@ import ./finds { Entry, Find, Sighting, could_be_true, read_entries, read_sighti
 import ./forest { Forest, Mushroom, Saying }
 import ./habit { Aspect, Conditions, Need, all_needs }
 import ./land { Land }
+import ./picking { Basket, read_pickings }
 import ./place { Place, forest_height, forest_width }
-import ./search { Check, Search, Searched, are_checks_on, sums_up }
+import ./search { Check, Search, are_checks_on }
 import ./species { Species }
 import ./squares { columns, rows, square_of, square_size }
 import ./weather { Day, Flush }
@@ -116,39 +117,39 @@ pub proof fn an_entry_never_widens_a_hunch(
 
 // A kind's seasons are just those that fit every day on which she noted one, or for the rarest, one
 // of the kind that has the same days. They also have to fit whether each of those was up, on every
-// day that its square was searched.
+// day that its square was searched, unless it was only missing because she had picked it.
 pub spec fn is_season_left(
   flush: Flush,
   kind: Species,
   forest: Forest,
   entries: [Entry],
   searches: [Search],
+  basket: Basket,
 ) -> Bool {
   every entry in entries {
     if could_be_true(entry, forest)
         and tells_days_of(forest.mushrooms[entry.mushroom].species, kind, forest) {
       flush.first <= forest.land.weather.days_since_rain(entry.day) <= flush.last
-        and fits_searches(flush, forest.mushrooms[entry.mushroom], forest, searches)
+        and fits_searches(flush, forest.mushrooms[entry.mushroom], forest, searches, basket)
     }
   }
 }
 
-// From what's saved to what she's told. The requirements are what read_searches and checks_on
-// claim.
+// From what's saved to what she's told. The requirement is what checks_on claims.
 pub proof fn every_noted_day_counts(
   kind: Species,
   forest: Forest,
   entries: List<Entry>,
   searches: List<Search>,
-  searched: Searched,
+  basket: Basket,
   checks: List<Check>,
 ) {
-  require sums_up(searched, forest.land.weather, searches)
-  require are_checks_on(checks, read_entries(forest, entries), searched)
+  require are_checks_on(checks, forest, read_entries(forest, entries), searches, basket)
 
   spec known = hunch_about(kind, forest, read_sightings(forest, entries), checks)
   claim every flush: Flush {
-    known.possible.has(:flush(flush)) == is_season_left(flush, kind, forest, entries, searches)
+    known.possible.has(:flush(flush))
+      == is_season_left(flush, kind, forest, entries, searches, basket)
   }
 
   // Searches tell of nothing but days.
@@ -158,9 +159,9 @@ pub proof fn every_noted_day_counts(
   }
 
   spec finds = read_entries(forest, entries)
-  every_search_counts(kind, forest, finds, searches, searched, checks)
+  every_search_counts(kind, forest, finds, searches, basket, checks)
   prove every flush: Flush {
-    by_sight.possible.has(:flush(flush)) == is_season_left(flush, kind, forest, entries, [])
+    by_sight.possible.has(:flush(flush)) == is_season_left(flush, kind, forest, entries, [], basket)
   }
 
   prove every flush: Flush {
@@ -186,31 +187,21 @@ proof fn every_search_counts(
   forest: Forest,
   finds: List<Find>,
   searches: List<Search>,
-  searched: Searched,
+  basket: Basket,
   checks: List<Check>,
 ) {
-  require sums_up(searched, forest.land.weather, searches)
-  require are_checks_on(checks, finds, searched)
+  require are_checks_on(checks, forest, finds, searches, basket)
   claim every flush: Flush {
     fits_checks(flush, kind, forest, checks) == (every find in finds {
       if tells_days_of(find.mushroom.species, kind, forest) {
-        fits_searches(flush, find.mushroom, forest, searches)
+        fits_searches(flush, find.mushroom, forest, searches, basket)
       }
     })
   }
-
-  prove every find in finds {
-    every search in searches {
-      if search.covers(square_of(find.mushroom.place)) {
-        searched.has(
-          (square_of(find.mushroom.place), forest.land.weather.days_since_rain(search.day))
-        )
-      }
-    }
-  }
 }
 
-// The journal only ever gains entries and searches.
+// The journal only ever gains entries and searches, and a new picking is never older than a search.
+// One on the day of a search takes nothing away, since she saw the mushroom that day.
 pub proof fn a_season_stays_ruled_out(
   kind: Species,
   forest: Forest,
@@ -218,12 +209,22 @@ pub proof fn a_season_stays_ruled_out(
   after: List<Entry>,
   searches_before: List<Search>,
   searches_after: List<Search>,
+  picked_before: List<Entry>,
+  picked_after: List<Entry>,
 ) {
   require every entry in before { after.has(entry) }
   require every search in searches_before { searches_after.has(search) }
+  require every picking in picked_after {
+    if after.has(picking) and not (before.has(picking) and picked_before.has(picking)) {
+      every search in searches_before { search.day <= picking.day }
+    }
+  }
+
+  spec basket_before = read_pickings(forest, before, picked_before)
+  spec basket_after = read_pickings(forest, after, picked_after)
   claim every flush: Flush {
-    if is_season_left(flush, kind, forest, after, searches_after) {
-      is_season_left(flush, kind, forest, before, searches_before)
+    if is_season_left(flush, kind, forest, after, searches_after, basket_after) {
+      is_season_left(flush, kind, forest, before, searches_before, basket_before)
     }
   }
 }
@@ -239,9 +240,11 @@ spec fn fits_searches(
   mushroom: Mushroom,
   forest: Forest,
   searches: [Search],
+  basket: Basket,
 ) -> Bool {
   every search in searches {
-    if search.covers(square_of(mushroom.place)) {
+    if search.covers(square_of(mushroom.place))
+        and not (basket.has_stalk(mushroom, search.day) and forest.is_up(mushroom, search.day)) {
       forest.is_up(mushroom, search.day)
         == (flush.first <= forest.land.weather.days_since_rain(search.day) <= flush.last)
     }

@@ -7,7 +7,7 @@ import ./picking { Basket }
 import ./place { Place }
 import ./species { Species }
 import ./squares { Square, is_on_map, square_of, square_underfoot }
-import ./weather { Day, Weather, spell }
+import ./weather { Day, Weather }
 
 // A search goes this many squares each way from the one that she kneels in.
 const reach = 2
@@ -78,7 +78,12 @@ pub fn Search.to_name(self, forest: Forest, finds: [Find]) -> List<Mushroom> {
 pub type Absence = picked | out_of_season
 
 // The kinds that she has found in its ground, and that weren't up, once for each reason.
-pub fn Search.missed(self, forest: Forest, finds: [Find], basket: Basket) -> List<(Species, Absence)> {
+pub fn Search.missed(
+  self,
+  forest: Forest,
+  finds: [Find],
+  basket: Basket,
+) -> List<(Species, Absence)> {
   here = finds.map(find => find.mushroom).filter(one => @covers(square_of(one.place)))
   var missed = List<(Species, Absence)>()
   for kind in forest.guide.kinds {
@@ -143,14 +148,27 @@ pub fn Check.allows(self, need: Need) -> Bool {
   flush.is_up(@days_since_rain) == @was_up
 }
 
-// There's a check for each find and each time after rain that its square was searched, and no
-// other.
-pub spec fn are_checks_on(checks: [Check], finds: [Find], searched: Searched) -> Bool {
+// A find that's missing on one of its kind's own days, because she picked it, would rule out the
+// real season. So there a search tells nothing of it.
+pub fn Search.tells_of(self, mushroom: Mushroom, forest: Forest, basket: Basket) -> Bool {
+  @covers(square_of(mushroom.place))
+    and not (forest.is_up(mushroom, @day) and basket.has_stalk(mushroom, @day))
+}
+
+// There's a check for each find and each time after rain that a search told of it, and no other.
+pub spec fn are_checks_on(
+  checks: [Check],
+  forest: Forest,
+  finds: [Find],
+  searches: [Search],
+  basket: Basket,
+) -> Bool {
   none_lost = every find in finds {
-    every days in 0..=spell {
-      if searched.has((square_of(find.mushroom.place), days)) {
+    every search in searches {
+      if search.tells_of(find.mushroom, forest, basket) {
         any check in checks {
-          check.species == find.mushroom.species and check.days_since_rain == days
+          check.species == find.mushroom.species
+            and check.days_since_rain == forest.land.weather.days_since_rain(search.day)
         }
       }
     }
@@ -158,22 +176,25 @@ pub spec fn are_checks_on(checks: [Check], finds: [Find], searched: Searched) ->
 
   none_made_up = every check in checks {
     any find in finds {
-      find.mushroom.species == check.species
-        and searched.has((square_of(find.mushroom.place), check.days_since_rain))
+      any search in searches {
+        search.tells_of(find.mushroom, forest, basket)
+          and check.species == find.mushroom.species
+          and check.days_since_rain == forest.land.weather.days_since_rain(search.day)
+      }
     }
   }
 
   none_lost and none_made_up
 }
 
-pub fn checks_on(finds: [Find], searched: Searched) -> List<Check> {
-  claim are_checks_on(result, finds, searched)
+pub fn checks_on(forest: Forest, finds: [Find], searches: [Search], basket: Basket) -> List<Check> {
+  claim are_checks_on(result, forest, finds, searches, basket)
 
   var checks = List<Check>()
   for find in finds {
     species = find.mushroom.species
-    for days in 0..=spell {
-      if not searched.has((square_of(find.mushroom.place), days)) { continue }
+    telling = searches.filter(search => search.tells_of(find.mushroom, forest, basket))
+    for days in Set.of(telling.map(search => forest.land.weather.days_since_rain(search.day))) {
       checks.push(Check { species, days_since_rain: days, was_up: species.habit.flush.is_up(days) })
     }
   }

@@ -31,7 +31,7 @@ pub live sightings = read_sightings(@forest, @journal.value.entries)
 pub live searches = @journal.value.searches
 pub live raked = raked_on(@day, @searches)
 pub live searched = read_searches(@forest.land.weather, @searches)
-pub live checks = checks_on(@finds, @searched)
+pub live checks = checks_on(@forest, @finds, @searches, @basket)
 pub live kinds_found = Set.of(@finds.map(find => find.mushroom.species.name)).size
 pub live hunch = hunch_of(@forest.rarest)
 pub live crossed = crossed_for(@forest.rarest)

@@ -51,7 +51,9 @@ pub view Entry(find: Find) {
     <button class="primary" on.click={specimen.step_back()}>
       "Walk on"<Icon name={icons.footprints}/>
     </button>
-    <button class="pick" on.click={specimen.pick(find)}>"Pick it"<Icon name={icons.shopping_basket}/></button>
+    <button class="pick" on.click={specimen.pick(find)}>
+      "Pick it"<Icon name={icons.shopping_basket}/>
+    </button>
   </div>
   <section>
     <p class="eyebrow">
