@@ -101,14 +101,37 @@ fn pose_map() -> List<Text> {
   })
 }
 
-// With every mushroom named and this many searches saved, she walks to ten places, and searches at
-// some of them. Each line is what she's told.
+// Photographs a mushroom and then its stalk while she stands, in a wide window and on a phone. Each
+// line has the picture's name, where its foot is, and the pixels to a unit.
+fn pose_picking(id: Int, day: Int) -> List<Text> {
+  place = Forest(70).mushrooms[id].place
+  tab = open_forest(journal: journal_of(day, [(id, day)]))
+  var lines = List<Text>()
+  for (width, height) in [(1280, 800), (360, 700)] {
+    tab.resize(width, height)
+    for is_picked in [false, true] {
+      pickings = [(id, day)].filter(_ => is_picked)
+      tab.store(:local, "journal", journal_of(day, [(id, day)], pickings: pickings))
+      wait(1s)
+      name = "{if is_picked { "stalk" } else { "mushroom" }}-{id}-{width}"
+      tab.screenshot(name)
+      world = tab.bounding_box(css(".world"))
+      scale = world.width / 3000.0
+      lines.push("{name},{world.x + F64(place.x) * scale} {world.y + F64(place.y) * scale},{scale}")
+    }
+  }
+
+  lines
+}
+
+// With every mushroom named and picked, and this many searches saved, she walks to ten places, and
+// searches at some of them. Each line is what she's told.
 fn search_again(saved: Size, more: Size) -> List<Text> {
   forest = Forest(70)
   finds = forest.mushrooms.map(one => (one.id, if forest.is_up(one, 1) { 1 } else { 4 }))
   searches =
     List.filled_by(saved, i => (i * 7 % 60 * 50, i / 8 % 40 * 50, 1 + i % 7 + i / 2000 * 7))
-  tab = open_forest(journal: journal_of(8, finds, searches: searches))
+  tab = open_forest(journal: journal_of(8, finds, searches: searches, pickings: finds))
   var lines = List<Text>()
   for i in 0..10 {
     walk_to(tab, 300 + 250 * i, 900)
