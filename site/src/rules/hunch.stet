@@ -3,7 +3,7 @@ import ./finds { Entry, Find, Sighting, could_be_true, read_entries, read_sighti
 import ./forest { Forest, Mushroom, Saying }
 import ./habit { Aspect, Conditions, Need, all_needs }
 import ./land { Land }
-import ./picking { Basket, read_pickings }
+import ./picking { Basket, read_pickings, was_seen }
 import ./place { Place, forest_height, forest_width }
 import ./search { Check, Search, are_checks_on }
 import ./species { Species }
@@ -225,6 +225,16 @@ pub proof fn a_season_stays_ruled_out(
   claim every flush: Flush {
     if is_season_left(flush, kind, forest, after, searches_after, basket_after) {
       is_season_left(flush, kind, forest, before, searches_before, basket_before)
+    }
+  }
+
+  // A stalk that's new on the day of an old search was cut that very day.
+  prove every mushroom in forest.mushrooms {
+    every search in searches_before {
+      if basket_after.has_stalk(mushroom, search.day)
+          and not basket_before.has_stalk(mushroom, search.day) {
+        was_seen(Entry { mushroom: mushroom.id, day: search.day }, forest, after)
+      }
     }
   }
 }

@@ -1,7 +1,7 @@
 // The mushrooms that the walker has picked, and the stalks that they leave until it rains.
-import ./finds { Entry, could_be_true }
+import ./finds { Entry, could_be_true, read_entries }
 import ./forest { Forest, Mushroom }
-import ./weather { Day, Weather }
+import ./weather { Day, Weather, dry_days_count_up_until_it_rains }
 
 // Each picking that counts in one forest.
 pub type Basket { weather: Weather, pub readonly pickings: Set<Entry> }
@@ -17,6 +17,15 @@ spec fn stays_dry(weather: Weather, first: Day, last: Day) -> Bool {
     and (every day: Day {
       if first < day <= last { weather.days_since_rain(day) > 0 }
     })
+}
+
+proof fn dry_days_are_counted(weather: Weather, first: Day, last: Day) {
+  claim stays_dry(weather, first, last) == (last - weather.days_since_rain(last) <= first <= last)
+
+  if first < last {
+    dry_days_are_counted(weather, first, last - 1)
+    dry_days_count_up_until_it_rains(weather, last - 1)
+  }
 }
 
 // The rule, in terms of what's saved: she has picked it, and it hasn't rained since.
@@ -61,15 +70,58 @@ pub fn read_pickings(forest: Forest, entries: [Entry], saved: [Entry]) -> Basket
     noted.has(picking) and forest.is_up(mushroom, picking.day)
   })
 
-  pickings = seen.filter(picking => {
-    first_since_rain(picking.mushroom, picking.day, weather, seen) == picking.day
-  })
+  prove every picking: Entry {
+    seen.has(picking) == (saved.has(picking) and was_seen(picking, forest, entries))
+  }
 
-  Basket { weather, pickings }
+  Basket { weather, pickings: without_repeats(seen, weather) }
+}
+
+// Leaves out each picking of a mushroom that was already picked then, which changes no stalk.
+fn without_repeats(pickings: Set<Entry>, weather: Weather) -> Set<Entry> {
+  claim every picking: Entry {
+    result.has(picking)
+      == (pickings.has(picking)
+        and not (any earlier in pickings {
+          earlier.mushroom == picking.mushroom
+            and earlier.day < picking.day
+            and stays_dry(weather, earlier.day, picking.day)
+        }))
+  }
+
+  claim every picking in pickings {
+    every day: Day {
+      if stays_dry(weather, picking.day, day) {
+        any kept in result {
+          kept.mushroom == picking.mushroom and stays_dry(weather, kept.day, day)
+        }
+      }
+    }
+  }
+
+  pickings.filter(
+    picking => first_since_rain(picking.mushroom, picking.day, weather, pickings) == picking.day
+  )
 }
 
 // The first day on which a mushroom was picked, from the latest rain up to this day.
 fn first_since_rain(id: Int, day: Day, weather: Weather, pickings: Set<Entry>) -> Day? {
+  claim if result is some(first) {
+    pickings.has(Entry { mushroom: id, day: first }) and stays_dry(weather, first, day)
+  }
+
+  claim every picking in pickings {
+    if picking.mushroom == id and stays_dry(weather, picking.day, day) {
+      result is some(first) and first <= picking.day
+    }
+  }
+
+  prove every first: Day {
+    stays_dry(weather, first, day) == (day - weather.days_since_rain(day) <= first <= day)
+  } by {
+    dry_days_are_counted(weather, first, day)
+  }
+
   for earlier in max(day - weather.days_since_rain(day), 1)..=day {
     if pickings.has(Entry { mushroom: id, day: earlier }) { return earlier }
   }
@@ -78,6 +130,10 @@ fn first_since_rain(id: Int, day: Day, weather: Weather, pickings: Set<Entry>) -
 }
 
 pub fn Basket.has_stalk(self, mushroom: Mushroom, day: Day) -> Bool {
+  claim result == (any picking in @pickings {
+    picking.mushroom == mushroom.id and stays_dry(@weather, picking.day, day)
+  })
+
   first_since_rain(mushroom.id, day, @weather, @pickings) is not none
 }
 
@@ -99,4 +155,39 @@ pub fn Basket.stalks(self, forest: Forest, day: Day) -> List<Mushroom> {
   }
 
   forest.mushrooms.filter(mushroom => @has_stalk(mushroom, day))
+}
+
+// She never sees a stalk where she hasn't named a mushroom, and the basket has only her finds.
+pub proof fn only_a_named_mushroom_is_picked(
+  forest: Forest,
+  entries: List<Entry>,
+  saved: List<Entry>,
+  day: Day,
+) {
+  spec basket = read_pickings(forest, entries, saved)
+  spec finds = read_entries(forest, entries)
+  claim every picking in basket.pickings {
+    any find in finds { find.mushroom.id == picking.mushroom }
+  }
+
+  claim every mushroom in basket.stalks(forest, day) {
+    any find in finds { find.mushroom.id == mushroom.id }
+  }
+}
+
+// However many others she picks, one that's up again has had a rainy day since she picked it.
+pub proof fn it_never_comes_back_before_the_rain(
+  forest: Forest,
+  entries: List<Entry>,
+  saved: List<Entry>,
+  picking: Entry,
+  day: Day,
+) {
+  require saved.has(picking) and was_seen(picking, forest, entries) and picking.day <= day
+  require read_pickings(forest, entries, saved)
+    .left_up(forest, day)
+    .has(forest.mushrooms[picking.mushroom])
+  claim any rainy: Day {
+    picking.day < rainy <= day and forest.land.weather.days_since_rain(rainy) == 0
+  }
 }

@@ -84,17 +84,30 @@ pub fn Search.missed(
   finds: [Find],
   basket: Basket,
 ) -> List<(Species, Absence)> {
-  here = finds.map(find => find.mushroom).filter(one => @covers(square_of(one.place)))
   var missed = List<(Species, Absence)>()
   for kind in forest.guide.kinds {
-    of_kind = here.filter(one => one.species == kind)
-    if of_kind.any(one => basket.has_stalk(one, @day)) { missed.push((kind, :picked)) }
-    if of_kind.any(one => not basket.has_stalk(one, @day) and not forest.is_up(one, @day)) {
-      missed.push((kind, :out_of_season))
-    }
+    if @misses(kind, :picked, forest, finds, basket) { missed.push((kind, :picked)) }
+    if @misses(kind, :out_of_season, forest, finds, basket) { missed.push((kind, :out_of_season)) }
   }
 
   missed
+}
+
+fn Search.misses(
+  self,
+  kind: Species,
+  absence: Absence,
+  forest: Forest,
+  finds: [Find],
+  basket: Basket,
+) -> Bool {
+  finds.any(find => {
+    one = find.mushroom
+    one.species == kind and @covers(square_of(one.place)) and match absence {
+      :picked => basket.has_stalk(one, @day)
+      :out_of_season => not basket.has_stalk(one, @day) and not forest.is_up(one, @day)
+    }
+  })
 }
 
 // Each square that she has searched, with how many days after rain that was. Days that are alike in
@@ -191,13 +204,44 @@ pub fn checks_on(forest: Forest, finds: [Find], searches: [Search], basket: Bask
   claim are_checks_on(result, forest, finds, searches, basket)
 
   var checks = List<Check>()
-  for find in finds {
+  for at, find in finds {
+    invariant are_checks_on(checks, forest, finds[..at], searches, basket)
+
     species = find.mushroom.species
-    telling = searches.filter(search => search.tells_of(find.mushroom, forest, basket))
-    for days in Set.of(telling.map(search => forest.land.weather.days_since_rain(search.day))) {
-      checks.push(Check { species, days_since_rain: days, was_up: species.habit.flush.is_up(days) })
+    times = times_checked(find.mushroom, forest, searches, basket)
+    own = times.map(days => Check {
+      species,
+      days_since_rain: days,
+      was_up: species.habit.flush.is_up(days),
+    })
+
+    prove every search in searches {
+      if search.tells_of(find.mushroom, forest, basket) {
+        times.has(forest.land.weather.days_since_rain(search.day))
+      }
     }
+
+    prove are_checks_on(own, forest, [find], searches, basket)
+    checks += own
   }
 
   checks
+}
+
+// How many days after rain each search that told of a find was, without repeats.
+fn times_checked(
+  mushroom: Mushroom,
+  forest: Forest,
+  searches: [Search],
+  basket: Basket,
+) -> List<Int> {
+  claim every days: Int {
+    result.has(days) == (any search in searches {
+      search.tells_of(mushroom, forest, basket)
+        and forest.land.weather.days_since_rain(search.day) == days
+    })
+  }
+
+  telling = searches.filter(search => search.tells_of(mushroom, forest, basket))
+  Set.of(telling.map(search => forest.land.weather.days_since_rain(search.day))).keys()
 }
