@@ -1,7 +1,7 @@
 // The mushrooms that the walker has picked, and the stalks that they leave until it rains.
 import ./finds { Entry, could_be_true, read_entries }
 import ./forest { Forest, Mushroom }
-import ./weather { Day, Weather, dry_days_count_up_until_it_rains }
+import ./weather { Day, Weather }
 
 // Each picking that counts in one forest.
 pub type Basket { weather: Weather, pub readonly pickings: Set<Entry> }
@@ -22,10 +22,7 @@ spec fn stays_dry(weather: Weather, first: Day, last: Day) -> Bool {
 proof fn dry_days_are_counted(weather: Weather, first: Day, last: Day) {
   claim stays_dry(weather, first, last) == (last - weather.days_since_rain(last) <= first <= last)
 
-  if first < last {
-    dry_days_are_counted(weather, first, last - 1)
-    dry_days_count_up_until_it_rains(weather, last - 1)
-  }
+  if first < last { dry_days_are_counted(weather, first, last - 1) }
 }
 
 // The rule, in terms of what's saved: she has picked it, and it hasn't rained since.

@@ -204,9 +204,7 @@ pub fn checks_on(forest: Forest, finds: [Find], searches: [Search], basket: Bask
   claim are_checks_on(result, forest, finds, searches, basket)
 
   var checks = List<Check>()
-  for at, find in finds {
-    invariant are_checks_on(checks, forest, finds[..at], searches, basket)
-
+  for find in finds {
     species = find.mushroom.species
     times = times_checked(find.mushroom, forest, searches, basket)
     own = times.map(days => Check {
