@@ -58,13 +58,15 @@ These are proved, for every forest and every day:
 - No two species share a name or look the same all over. Every species has a double, which looks the same from above and differs underneath. These hold because each pair is checked as it's invented, and drawn again if it fails.
 - The notebook has every mushroom that was written down on a day when it was up, and no others. Each is there once, in the order found, with its first such day, however often it's seen again.
 - Every such day is a sighting, and no other is. The day that a find was last seen is its latest sighting, if that's after the day it was found.
-- Writing down, searching, waiting a day and setting out never lose a find, a sighting or a search, in any forest. Each goes in its own forest's notebook, unless it's there already, and setting out leaves every notebook as it was. A search leaves the finds and sightings as they were. That the buttons do those things, and that the browser saves the result, is only tested.
+- Writing down, searching, picking, waiting a day and setting out never lose a find, a sighting, a search or a picking, in any forest. Each goes in its own forest's notebook, unless it's there already, and setting out leaves every notebook as it was. A picking goes in only if she saw the mushroom that day and no search is later, and writing down never picks. Saving a search or a picking leaves the finds and sightings as they were. That the buttons do those things, and that the browser saves the result, is only tested.
+- The basket has each saved picking once, unless the notebook doesn't have that mushroom as seen that day, or it was already picked then. So only a named mushroom is in the basket or has a stalk.
+- A stalk stands from the day of a picking until the next day on which it rains. A mushroom is up just when it's one of its kind's days and it has no stalk, so a picked one never comes back before the rain.
 - The old sayings are true, and none names the rarest kind itself. The rarest is one of the guide's kinds, and always hides.
-- A search covers the five by five squares round a place, less any past the edge, and one that's off the map covers none. The ground that's raked is just what that day's searches cover. Choosing the place, and counting what's there to name or isn't up, are only tested.
-- The notebook rules out just what the sightings contradict, a find being the first of them, and the seasons that don't fit whether a find was up when its square was searched. Those are a kind's own and, for the rarest, those that a saying points to. It never rules out a kind's real habit, and another find, sighting or search never brings back something that it had ruled out. Putting that into words is only tested.
-- A kind is up, may be up or isn't up today as all, some or none of its remaining seasons include the day. So it's never said to be up when it isn't, or the other way round.
+- A search covers the five by five squares round a place, less any past the edge, and one that's off the map covers none. The ground that's raked is just what that day's searches cover. Choosing the place, and counting what's there to name, was picked or isn't up, are only tested.
+- The notebook rules out just what the sightings contradict, a find being the first of them, and the seasons that don't fit whether a find was up when its square was searched, leaving aside a stalk on one of its kind's own days. Those are a kind's own and, for the rarest, those that a saying points to. It never rules out a kind's real habit, and another find, sighting, search or picking never brings back something that it had ruled out. Putting that into words is only tested.
+- A kind is up, may be up or isn't up today as all, some or none of its remaining seasons include the day. So it's never said to be up on a day that isn't one of its own, or the other way round.
 - The squares that the map picks out for a kind include every one that holds a mushroom of that kind. They're exactly those that fit the notebook at their middle or at a mushroom of any kind, and another find or sighting never adds one.
-- A square is crossed off for a kind just when, in each of its remaining seasons, a search found nothing up there that looks like it and is still unnamed. One that holds an unnamed mushroom of the kind is never crossed off, and no later find, sighting or search opens one again.
+- A square is crossed off for a kind just when, in each of its remaining seasons, a search found nothing up there that looks like it and is still unnamed. One that holds an unnamed mushroom of the kind is never crossed off, and no later find, sighting, search or picking opens one again.
 - The share that's been searched is rounded down, and comes to 100% only when every mushroom of the kind has been named.
 - Every kind has a day to come up in any five days running.
 
@@ -78,18 +80,19 @@ The proofs stop at the rules. They say nothing of what the page draws, and would
 - The page draws what the rules work out. Tests read back where the mushrooms, fallen leaves, pins and shading are, with a notebook that's full too, and compare the painted slopes with the real ones.
 - Choosing a named mushroom notes a sighting, by a click, a tap or a key, and nothing else that's tried does. The page shows the result at once.
 - “Search here” kneels where Kneel would, by touch or by keyboard, and no other control that's tried saves a search. At 360 by 700 and 1280 by 800, neither it nor its message covers a button or the strip, though like those they float over the forest and its mushrooms. The message is marked for a screen reader, but none has been tried.
-- The page gives the rules the notebook that's open, and shows their raked ground, hatching, shares and seasons. The rules are also compared with a slow model, on random walks in five forests.
+- “Pick it” shows only on a named mushroom's page, and works by touch and by keyboard at 360 by 700 and 1280 by 800. Neither a click, a tap nor a key chooses a stalk. `test/stalk_by_eye.py` tells one stalk from its mushroom by their pixels, at both sizes.
+- The page gives the rules the notebook that's open, and shows their raked ground, hatching, shares, seasons, stalks and basket. The rules are also compared with slow models, on random walks in five forests, and with pickings in three.
 - Hatched, purple and untouched ground can be told apart. `test/map_by_eye.py` reads eight places from the map's pixels, at two window sizes.
-- With every mushroom named and 2,000 searches saved, another takes under a second, as `test/search_speed.py` times it. With 120,000, near what the browser can store, it took about two seconds when that was tried by hand.
+- With every mushroom named and picked, and 2,000 searches saved, another takes under a second, as `test/search_speed.py` times it. With 120,000, near what the browser can store, it took about two seconds when that was tried by hand.
 - Each forest has a hunt in it: twelve kinds, four sayings, three of the rarest, more of every other kind, and doubles under different trees. The gate checks 21 forests, and `slow/every_forest.sh` checks all 9,999.
 - A saved find goes on meaning the same mushroom, which was up on the same days. The gate pins the first forest for all 99,999 days, and 30 others for 100 days. `slow/every_forest.sh` pins all 9,999 for 100 days.
 - The shading really does shrink as the clues come in, to under a tenth of the map in the three forests that are tried.
 - She's told that her notebooks couldn't be read just when the page has opened without them, on a phone too. The notice is marked as an alert, but no screen reader has been tried.
 - Panning, zooming, tilting, saving, two tabs at once and small screens. The arrow keys can read the ground right to the forest's edge, and a tap on a mushroom does nothing but kneel.
 
-These are checked as the page runs: a saved find or sighting is left out if there's no such mushroom, or it wasn't up that day, and a saved search is left out if it's off the map. A saved journal that can't be read, even for one day that's out of range, isn't repaired. She starts a new one, and a notice says so until she dismisses it or reloads. Her next save sets the old text aside under the key `journal.unread`, so a reload before that brings the notice back. A tab that's already open keeps the notebooks that it has, and shows no notice.
+These are checked as the page runs: a saved find or sighting is left out if there's no such mushroom, or that wasn't one of its kind's days, and a saved search is left out if it's off the map. A saved journal that can't be read, even for one day that's out of range, isn't repaired. She starts a new one, and a notice says so until she dismisses it or reloads. Her next save sets the old text aside under the key `journal.unread`, so a reload before that brings the notice back. A tab that's already open keeps the notebooks that it has, and shows no notice.
 
-The browser can still lose finds, sightings and searches. One that's killed may forget its last minute, and if two tabs save within a few milliseconds, one change may be lost. A version of the page from before searching opens the journal, but drops its searches when it saves.
+The browser can still lose finds, sightings, searches and pickings. One that's killed may forget its last minute, and if two tabs save within a few milliseconds, one change may be lost. A version of the page from before searching or picking opens the journal, but drops its searches or pickings when it saves.
 
 ## Working on it
 
@@ -98,7 +101,7 @@ The browser can still lose finds, sightings and searches. One that's killed may 
     stet test --thorough --scripts    # needs Chromium, and Python 3 for the scripts in test/
     slow/every_forest.sh              # takes two or three minutes
 
-In site/src, rules/ has the forest, the key, searching, the notebook's reasoning and the saved journal, with their claims. art/ turns those into shapes, state/ has the vars, and views/ has the markup. A saved find or sighting is only a mushroom's number and a day, and a search is only a square and a day, so a change to how forests grow, or to when it rains, would spoil people's notebooks. The fingerprints in rules/forest.tests warn of that.
+In site/src, rules/ has the forest, the key, searching, picking, the notebook's reasoning and the saved journal, with their claims. art/ turns those into shapes, state/ has the vars, and views/ has the markup. A saved find, sighting or picking is only a mushroom's number and a day, and a search is only a square and a day, so a change to how forests grow, or to when it rains, would spoil people's notebooks. The fingerprints in rules/forest.tests warn of that.
 
 It uses Stet's look, icons, dialog, tabs, toasts, extra/tree_view, extra/gestures and the buttons of extra/zoomable. It leaves out these parts:
 
