@@ -50,27 +50,49 @@ The owner left these open, and they were decided this way:
 - Picking a mushroom is seeing it, so it notes a sighting if today has none. A saved picking that was left out stays out, even if she then sees the mushroom on that day.
 - Of two saved pickings with no rain between them, the earlier day's counts, whichever was saved first. A saved sighting is kept even if a stalk stood on its day.
 
-These are proved, for every forest and every day:
+## What's proved
+
+These hold for every forest and every day. “A kind's days” are those that its season includes.
+
+The forest and the key:
 
 - A mushroom comes up only within reach of the roots of a tree of its partner kind, and only on the slope and in the dampness that it favors. Working out the slope and the dampness from the hills is only tested.
+- Every kind has one of its days in any five days running.
 - True answers to the key lead every mushroom to exactly one name, which is its own. Each kind is in the key just once, so a wrong answer can't lead to the right name.
-- At each fork, both answers are about the feature that's asked about, and they don't overlap. The underside is asked about only once the kinds that are left look the same from above. The questions' wording is only tested.
+- At each fork, both answers are about the feature that's asked about, and they don't overlap. The underside is asked about only once the kinds that are left look the same from above.
 - No two species share a name or look the same all over. Every species has a double, which looks the same from above and differs underneath. These hold because each pair is checked as it's invented, and drawn again if it fails.
-- The notebook has every mushroom that was written down on a day when it was up, and no others. Each is there once, in the order found, with its first such day, however often it's seen again.
-- Every such day is a sighting, and no other is. The day that a find was last seen is its latest sighting, if that's after the day it was found.
-- Writing down, searching, picking, waiting a day and setting out never lose a find, a sighting, a search or a picking, in any forest. Each goes in its own forest's notebook, unless it's there already, and setting out leaves every notebook as it was. A picking goes in only if she saw the mushroom that day and no search is later, and writing down never picks. Saving a search or a picking leaves the finds and sightings as they were. That the buttons do those things, and that the browser saves the result, is only tested.
-- The basket has each saved picking once, unless the notebook doesn't have that mushroom as seen that day, or it was already picked then. So only a named mushroom is in the basket or has a stalk.
-- A stalk stands from the day of a picking until the next day on which it rains. A mushroom is up just when it's one of its kind's days and it has no stalk, so a picked one never comes back before the rain.
-- The old sayings are true, and none names the rarest kind itself. The rarest is one of the guide's kinds, and always hides.
-- A search covers the five by five squares round a place, less any past the edge, and one that's off the map covers none. The ground that's raked is just what that day's searches cover. Choosing the place, and counting what's there to name, was picked or isn't up, are only tested.
-- The notebook rules out just what the sightings contradict, a find being the first of them, and the seasons that don't fit whether a find was up when its square was searched, leaving aside a stalk on one of its kind's own days. Those are a kind's own and, for the rarest, those that a saying points to. It never rules out a kind's real habit, and another find, sighting, search or picking never brings back something that it had ruled out. Putting that into words is only tested.
-- A kind is up, may be up or isn't up today as all, some or none of its remaining seasons include the day. So it's never said to be up on a day that isn't one of its own, or the other way round.
-- The squares that the map picks out for a kind include every one that holds a mushroom of that kind. They're exactly those that fit the notebook at their middle or at a mushroom of any kind, and another find or sighting never adds one.
-- A square is crossed off for a kind just when, in each of its remaining seasons, a search found nothing up there that looks like it and is still unnamed. One that holds an unnamed mushroom of the kind is never crossed off, and no later find, sighting, search or picking opens one again.
-- The share that's been searched is rounded down, and comes to 100% only when every mushroom of the kind has been named.
-- Every kind has a day to come up in any five days running.
+- The old sayings are true, and none names the rarest kind itself. The rarest is one of the guide's kinds, and all its mushrooms are of the sort that hide.
 
-The proofs stop at the rules. They say nothing of what the page draws, and would hold of a forest with no mushrooms, or one that never finished growing. So these are only tested:
+What the notebook keeps:
+
+- A sighting is a mushroom that was written down on one of its kind's days. Every one counts, even if a stalk stood that day, and nothing else does.
+- Each mushroom with a sighting is one find, however often it's seen again. Finds are numbered in the order found, and keep their first day. “Last seen” is a find's latest sighting, if that's on a later day.
+- Writing down, searching, picking, waiting a day and setting out never lose a find, a sighting, a search or a picking, in any forest.
+- Whatever is added goes in its own forest's notebook, unless it's there already. Setting out leaves every notebook as it was.
+
+Picking:
+
+- A picking goes in the notebook just when she saw the mushroom that day, and there's no search from a later day. Writing a mushroom down never picks it. Adding a picking or a search leaves the finds and sightings as they were.
+- The basket has each saved picking once, unless the notebook doesn't have that mushroom as seen that day, or it was already picked then. So only a named mushroom is in the basket or has a stalk.
+- A stalk stands from the day of a saved picking until the next day on which it rains. A mushroom is up just when it's one of its kind's days and it has no stalk. So once its picking is saved, it never comes back before the rain.
+
+What the notebook works out:
+
+- It never rules out a kind's real habit. Another find, sighting, search or picking never brings back what it had ruled out.
+- A sighting rules out whatever it contradicts. A search rules out the seasons that don't fit whether a find in its ground was up, except that a stalk on one of its kind's days tells nothing. Both tell of their own kind, and of the rarest where a saying links the two. Nothing else rules anything out.
+- A kind is “Up today”, “May be up today” or “Not up today” as all, some or none of its remaining seasons include the day. So it's “Up today” only on one of its days, and never “Not up today” on one. That takes no account of what she has picked.
+- A kind's purple squares include every one that holds a mushroom of that kind. A square is purple just when the ground fits the notebook at its middle, or where a mushroom of any kind grows in it. Another find or sighting never adds one.
+
+Searching:
+
+- A search covers the five by five squares round the place that it's given, less any past the edge. One that's off the map covers none. The raked ground is just what that day's searches cover. Which place “Search here” gives it, and what its message counts, are only tested.
+- A square is crossed off for a kind just when, in each of the kind's remaining seasons, a search found no unnamed mushroom up there that looks like it from above.
+- A square that holds an unnamed mushroom of a kind is never crossed off for it. No later find, sighting, search or picking opens a square again.
+- The share that's been searched is rounded down, and comes to 100% only when every mushroom of the kind has been named.
+
+## What's only tested
+
+The proofs stop at the rules. They say nothing of the page's words, what it draws or hides, what its buttons do, or whether the browser saves the result. They'd also hold of a forest with no mushrooms, or one that never finished growing. So these are only tested:
 
 - The page says that its species are invented, while roaming, while naming and on each kind's page.
 - Every trait that the key asks about can be seen. `test/by_eye.py` reads all seven features from the pixels of sixteen close-ups, which have every mark on every shape, every texture in every tint, and all six colors. It does so at one window size, and a page test sees that nothing covers the mushroom at twelve.
@@ -89,6 +111,8 @@ The proofs stop at the rules. They say nothing of what the page draws, and would
 - The shading really does shrink as the clues come in, to under a tenth of the map in the three forests that are tried.
 - She's told that her notebooks couldn't be read just when the page has opened without them, on a phone too. The notice is marked as an alert, but no screen reader has been tried.
 - Panning, zooming, tilting, saving, two tabs at once and small screens. The arrow keys can read the ground right to the forest's edge, and a tap on a mushroom does nothing but kneel.
+
+## Saved journals
 
 These are checked as the page runs: a saved find or sighting is left out if there's no such mushroom, or that wasn't one of its kind's days, and a saved search is left out if it's off the map. A saved journal that can't be read, even for one day that's out of range, isn't repaired. She starts a new one, and a notice says so until she dismisses it or reloads. Her next save sets the old text aside under the key `journal.unread`, so a reload before that brings the notice back. A tab that's already open keeps the notebooks that it has, and shows no notice.
 
