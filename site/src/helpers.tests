@@ -1,5 +1,7 @@
 // Steps and readings that the page tests share.
+import json
 import test_tabs { BrowserTab, css, open_blank_tab, wait }
+import ./rules/journal { Journal }
 import ./rules/place { Place }
 
 // With reduced motion the camera doesn't glide, so a test needn't wait for it.
@@ -57,6 +59,13 @@ pub fn places_of(tab: BrowserTab, selector: Str, picture: Str = ".world") -> Lis
       (box.y + box.height / 2.0 - world.y) / scale,
     )
   })
+}
+
+// The point of the forest that the ring marks.
+pub fn marked(tab: BrowserTab) -> (F64, F64) {
+  [x, y] = ["cx", "cy"].filter_map(name => tab.attribute(css(".spot"), name)?.to_float())
+    else panic("the marker has no place")
+  (x, y)
 }
 
 pub fn mushroom(id: Int) -> Text { css(".mushroom[data-id='{id}']") }
@@ -139,6 +148,13 @@ pub fn walk_to(tab: BrowserTab, x: Int, y: Int) {
 pub fn search_at(tab: BrowserTab, x: Int, y: Int) {
   walk_to(tab, x, y)
   tab.press_in("Search here", "enter")
+}
+
+// The column, row and day of each search that's saved for the forest that she's in.
+pub fn saved(tab: BrowserTab) -> List<(Int, Int, Int)> {
+  journal = json.try_decode<Journal>(tab.stored(:local, "journal") else "\{}")
+    else panic("the journal can't be read")
+  journal.searches.map(search => (search.column, search.row, Int(search.day)))
 }
 
 // What the last search turned up, read from where a screen reader would hear it.

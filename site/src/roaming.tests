@@ -1,5 +1,5 @@
-import test_tabs { BrowserTab, css, open_tab, wait }
-import ./helpers { journal_of, mushroom, open_forest, view_of }
+import test_tabs { css, open_tab, wait }
+import ./helpers { journal_of, marked, mushroom, open_forest, view_of }
 
 with test_tabs
 
@@ -98,13 +98,6 @@ test "a tap marks the ground, and she kneels there" {
   expect tab.count(css(".spot")) == 1
   tab.click("Kneel")
   expect view_of(tab).0.is_near(1000.0, 2.0) and view_of(tab).1.is_near(1120.0, 2.0)
-}
-
-// The point of the forest whose ground is being read.
-fn marked(tab: BrowserTab) -> (F64, F64) {
-  [x, y] = ["cx", "cy"].filter_map(name => tab.attribute(css(".spot"), name)?.to_float())
-    else panic("the marker has no place")
-  (x, y)
 }
 
 test "the arrow keys read the ground at the forest's edge, as the mouse can" {

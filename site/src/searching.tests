@@ -1,25 +1,16 @@
 // The button that searches, and what it says. In the first forest, days 1 to 7 are 1, 2, 3, 4, 0, 1
 // and 2 days after rain.
-import json
-import test_tabs { BrowserTab, css }
+import test_tabs { css }
 import ./helpers {
-  journal_of, mushroom, name_it, open_forest, places_of, report, search_at, set_out_for, view_of,
+  journal_of, mushroom, name_it, open_forest, places_of, report, saved, search_at, set_out_for, view_of,
   walk_to,
 }
 import ./rules/forest { Forest }
-import ./rules/journal { Journal }
 import ./rules/place { Place }
 import ./rules/search { Search }
 import ./rules/squares { square_of }
 
 with test_tabs
-
-// The column, row and day of each search that's saved for the forest that she's in.
-fn saved(tab: BrowserTab) -> List<(Int, Int, Int)> {
-  journal = json.try_decode<Journal>(tab.stored(:local, "journal") else "\{}")
-    else panic("the journal can't be read")
-  journal.searches.map(search => (search.column, search.row, Int(search.day)))
-}
 
 test "a search counts what's left to name, until she walks away or the day ends" {
   set_time_limit(120s)
