@@ -1,4 +1,5 @@
 // Where Kneel and "Search here" go.
+import random
 import test_tabs { BrowserTab, css }
 import ./helpers { journal_of, marked, open_forest, report, saved, walk_to }
 
@@ -50,4 +51,68 @@ test "by mouse, she searches the spot that she chose while the whole forest was 
   walk_to(tab, 2225, 1725)
   by_mouse(tab, "Search here")
   expect report(tab) == ["1 to name here."] and saved(tab) == [(44, 34, 3)]
+}
+
+// The ways in which she can move the ring.
+type Way = map | tap | drag | keys
+
+// Gives the place that she meant, if this is a way of choosing one.
+fn move_ring(tab: BrowserTab, way: Way, edit rng: random.Rng) -> (F64, F64)? {
+  (frame, world) = (tab.bounding_box(css("#woods")), tab.bounding_box(css(".world")))
+  (x, y) = (frame.width * (0.02 + 0.96 * rng.float()), frame.height * (0.3 + 0.2 * rng.float()))
+  match way {
+    :map => {
+      // Most are near an edge, where the picture can't follow her.
+      east = [25, 2975, 25 + 50 * rng.below(60)][rng.below(3)]
+      south = [25, 1975, 25 + 50 * rng.below(40)][rng.below(3)]
+      walk_to(tab, east, south)
+      return (F64(east), F64(south))
+    }
+    :tap => {
+      tab.finger_down(css("#woods"), x, y)
+      tab.finger_up()
+      if tab.count(css(".specimen")) == 0 {
+        scale = world.width / 3000.0
+        return (
+          ((x - world.x) / scale).clamp(0.0, 3000.0),
+          ((y - world.y) / scale).clamp(0.0, 2000.0),
+        )
+      }
+
+      tab.press("escape")
+    }
+    :drag => {
+      tab.finger_down(css("#woods"), x, y)
+      tab.finger_move(css("#woods"), frame.width - x, y + 60.0)
+      tab.finger_up()
+    }
+    :keys => tab.press_in(css("#woods"), ["left", "right", "up", "down"][rng.below(4)])
+  }
+
+  none
+}
+
+test "at any zoom and size, both buttons go to the ring, wherever the mouse has been since" {
+  set_time_limit(120s)
+  (width, height) = each((1280, 800), (2560, 1440), (360, 700), (844, 390))
+  var rng = random.new(width)
+  tab = open_forest()
+  tab.resize(width, height)
+  for way in Way.all.flat_map(way => [way, way, way]) {
+    tab.press_in(css("#woods"), ["0", "0", "-", "+"][rng.below(4)])
+    meant = move_ring(tab, way, edit rng)
+    (east, south) = marked(tab)
+    if meant is some((x, y)) { expect east.is_near(x, 12.0) and south.is_near(y, 12.0) }
+
+    is_search = rng.chance(0.6)
+    by_mouse(tab, if is_search { "Search here" } else { css(".top > button") })
+    expect marked(tab) == (east, south)
+    expect tab.bounding_box(css(".spot")).overlaps(tab.bounding_box(css("#woods")))
+    if is_search {
+      column = (east / 50.0).floor().to_int_clamped(0, 59)
+      row = (south / 50.0).floor().to_int_clamped(0, 39)
+      expect saved(tab) == [(column, row, 1)]
+      tab.store(:local, "journal", journal_of(1, []))
+    }
+  }
 }
