@@ -26,6 +26,7 @@ The owner has settled these:
 - The map's shading may hint at a mushroom that she hasn't found, since a square is shaded if any mushroom in it stands on ground that fits. Leaving no mushroom out matters more than the hint.
 - She can't start a forest afresh. Nothing erases a notebook.
 - A mushroom that's seen again teaches her something. Choosing one that she has named notes today as a sighting, which rules out days after rain just as a find would. It's still one find, whose page gives the latest later day as “Last seen on day 4”. Walking past it, or kneeling nearby, notes nothing.
+- Kneel and “Search here” go to the ring, at any zoom and right to the edge. Just moving the mouse never moves the ring.
 - Only “Search here” searches. It kneels her where Kneel would, and covers the five by five map squares round that place, or fewer at the edge. For the rest of that day the ground is raked, outlined on the maps, and hides nothing. A search is saved in its own forest's notebook, once for each square and day.
 - A kind's season is 0–1, 1–3 or 3–5 days after rain. Each find in searched ground tells of it, whenever she named it. One that was up rules out the seasons that don't include that day, and one that wasn't rules out those that do. Both reach the rarest through the saying about days. A search never makes a find, or changes its number or first day.
 - A search clears a square for a kind, unless a mushroom was up in it that looks like that kind from above and is still unnamed. A square is crossed off once it's been cleared in each of the kind's remaining seasons, and old searches count afresh as she learns more. Crossing off doesn't change which squares are purple.

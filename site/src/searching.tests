@@ -2,8 +2,8 @@
 // and 2 days after rain.
 import test_tabs { css }
 import ./helpers {
-  journal_of, mushroom, name_it, open_forest, places_of, report, saved, search_at, set_out_for, view_of,
-  walk_to,
+  journal_of, mushroom, name_it, open_forest, places_of, report, saved, search_at, set_out_for,
+  view_of, walk_to,
 }
 import ./rules/forest { Forest }
 import ./rules/place { Place }

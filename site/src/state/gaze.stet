@@ -13,9 +13,11 @@ var destination = Camera { x: 1500.0, y: 1000.0 }
 // Where she was looking before she knelt at a mushroom.
 var left_behind: Camera? = none
 
-// The ground that's under the mouse, or that was last tapped.
-var pointed: Place? = none
-var is_hovering = false
+// The ground that she has marked, until she moves on or it goes out of view.
+var marked: Place? = none
+
+// The ground that's under the mouse. It's only read, and has no say in where she goes.
+var hovered: Place? = none
 
 // She can walk right to the forest's edge, though the picture stops there.
 live aim = @destination.aimed(@frame)
@@ -26,23 +28,32 @@ pub live extent = @camera.extent(@frame)
 pub live goal_extent = @goal.extent(@frame)
 pub live is_kneeling = @goal.is_kneeling()
 
-// The place whose ground she's reading.
-pub live spot = @pointed else @aim.middle()
-
 // Where she has walked to, wherever she may be pointing.
 pub live footing = @aim.middle()
 
+// Where she'll kneel or search.
+pub live ring = @marked else @footing
+
+// The place whose ground she's reading.
+pub live spot = @hovered else @ring
+
 // The mouse needs no marker to show where it is, but a tap or the place that she walked to does.
-pub live marker = if @is_hovering and @pointed is not none { none } else { some(@spot) }
+pub live marker = if @hovered is not none { none } else { some(@ring) }
 
 pub fn resize(width: F64, height: F64) {
   @frame = Frame { width: max(width, 1.0), height: max(height, 1.0) }
 }
 
-pub fn point_at(event: PointerEvent) {
+pub fn hover(event: PointerEvent) { @hovered = ground_under(event) }
+
+pub fn mark(event: PointerEvent) {
+  @marked = ground_under(event)
+  @hovered = none
+}
+
+fn ground_under(event: PointerEvent) -> Place {
   (east, south) = @camera.under(@frame, event.x, event.y)
-  @is_hovering = not event.touch
-  @pointed = Place.near(east, south)
+  Place.near(east, south)
 }
 
 // A drag or a pinch moves the forest at once, and takes over from any glide.
@@ -50,7 +61,8 @@ pub fn follow(motion: Motion) {
   dragged = @camera.dragged(@frame, motion.dx, motion.dy)
   @position = dragged.zoomed(@frame, motion.scale, motion.x, motion.y)
   @destination = @position
-  if @pointed is some(place) and not @extent.holds(place) { @pointed = none }
+  if @marked is some(place) and not @extent.holds(place) { @marked = none }
+  if @hovered is some(place) and not @extent.holds(place) { @hovered = none }
 }
 
 // The arrow keys, plus and minus add to a glide that's under way, unless she's at a mushroom.
@@ -79,10 +91,7 @@ pub fn kneel() {
   settle(if @is_kneeling { @goal.zoom } else { kneeling_zoom })
 }
 
-fn settle(zoom: F64) {
-  place = @marker else @goal.middle()
-  glide_to(Camera { x: F64(place.x), y: F64(place.y), zoom })
-}
+fn settle(zoom: F64) { glide_to(Camera { x: F64(@ring.x), y: F64(@ring.y), zoom }) }
 
 pub fn walk_to(place: Place) {
   glide_to(Camera { ..@goal, x: F64(place.x), y: F64(place.y) })
@@ -101,7 +110,8 @@ pub fn keeps_still() -> Bool { Window.matches_media("(prefers-reduced-motion: re
 
 fn glide_to(camera_goal: Camera) {
   @destination = camera_goal.aimed(@frame)
-  @pointed = none
+  @marked = none
+  @hovered = none
   if keeps_still() { @position = @destination }
 }
 
@@ -123,5 +133,6 @@ task arrive {
   @destination = Camera { x: F64(place.x), y: F64(place.y) }
   @position = @destination
   @left_behind = none
-  @pointed = none
+  @marked = none
+  @hovered = none
 }

@@ -25,14 +25,14 @@ pub view Woods() {
     if @pointers.move(event) is some(motion) {
       gaze.follow(motion)
     } else if not event.touch {
-      gaze.point_at(event)
+      gaze.hover(event)
     }
   }
 
   fn lift(event: PointerEvent) {
     touched = @pressed.take()
     if not @pointers.lift(event) { return }
-    if touched is some(mushroom) { specimen.kneel_at(mushroom) } else { gaze.point_at(event) }
+    if touched is some(mushroom) { specimen.kneel_at(mushroom) } else if event.touch { gaze.mark(event) }
   }
 
   <div
