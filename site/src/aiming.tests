@@ -53,6 +53,36 @@ test "by mouse, she searches the spot that she chose while the whole forest was 
   expect report(tab) == ["1 to name here."] and saved(tab) == [(44, 34, 3)]
 }
 
+fn click_ground(tab: BrowserTab, x: F64, y: F64) {
+  tab.point_at(css(".world"), x, y)
+  tab.pointer_down()
+  tab.pointer_up()
+}
+
+// Number 94 is at (1084, 818), and a Starlit Fuddle hides at (1200, 722).
+test "a click marks the ground, and the ring stays there while the strip follows the mouse" {
+  set_time_limit(120s)
+  tab = open_forest(journal: journal_of(3, [(94, 1)]))
+  click_ground(tab, 1210.0, 712.0)
+  expect tab.count(css(".spot")) == 1 and marked(tab) == (1210.0, 712.0)
+  expect tab.texts(css(".reading li"))
+    == ["Pine roots", "Sunny slope", "Dry ground", "Might suit the Starlit Fuddle"]
+
+  tab.point_at(css(".world"), 823.0, 830.0)
+  expect marked(tab) == (1210.0, 712.0)
+  expect tab.texts(css(".reading li")) == ["Maple roots", "Sunny slope", "Moist ground"]
+  by_mouse(tab, "Search here")
+  expect report(tab) == ["3 to name here."] and saved(tab) == [(24, 14, 3)]
+}
+
+test "passing the mouse over the ground marks nothing" {
+  tab = open_forest(journal: journal_of(3, [(94, 1)]))
+  tab.point_at(css(".world"), 1210.0, 712.0)
+  expect tab.count(css(".spot")) == 1 and marked(tab) == (1084.0, 818.0)
+  by_mouse(tab, "Search here")
+  expect report(tab) == ["1 to name here."] and saved(tab) == [(21, 16, 3)]
+}
+
 // The ways in which she can move the ring.
 type Way = map | tap | drag | keys
 
