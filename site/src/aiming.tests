@@ -146,3 +146,48 @@ test "at any zoom and size, both buttons go to the ring, wherever the mouse has 
     }
   }
 }
+
+type Step = press | drag | zoom | key | button
+
+// Takes the same steps for the same seed, and gives where the ring is after each. The mouse wanders
+// over the forest in between.
+fn trail_of_ring(seed: Int, has_mouse: Bool) -> List<(F64, F64)> {
+  var rng = random.new(seed), trail = List<(F64, F64)>()
+  (tab, woods) = (open_forest(), css("#woods"))
+  for _ in 0..14 {
+    (x, y) = (F64(rng.between(20, 870)), F64(rng.between(80, 620)))
+    (to_x, to_y) = (F64(rng.between(20, 870)), F64(rng.between(80, 620)))
+    step = if trail.size % 2 == 0 { Step.press } else { Step.all[rng.below(Step.all.size)] }
+    match step {
+      :press | :drag if has_mouse => {
+        tab.point_at(woods, x, y)
+        tab.pointer_down()
+        if step == :drag { tab.point_at(woods, to_x, to_y) }
+        tab.pointer_up()
+      }
+      :press | :drag => {
+        tab.finger_down(woods, x, y)
+        if step == :drag { tab.finger_move(woods, to_x, to_y) }
+        tab.finger_up()
+      }
+      :zoom => tab.press_in(["Zoom in", "Show all"][rng.below(2)], "enter")
+      :key => tab.press_in(woods, ["left", "right", "up", "down", "+", "-"][rng.below(6)])
+      :button => tab.press_in(css(".top > button"), "enter")
+    }
+
+    // A press may have landed on a mushroom.
+    tab.press("escape")
+    if has_mouse { tab.point_at(woods, to_x, y) }
+    expect tab.count(css(".spot")) == 1
+    trail.push(marked(tab))
+  }
+
+  tab.close()
+  trail
+}
+
+test "a mouse leaves the ring just where a finger would, after every step" {
+  set_time_limit(120s)
+  seed = each(1, 2, 3)
+  expect trail_of_ring(seed, true) == trail_of_ring(seed, false)
+}
