@@ -8,7 +8,7 @@ It's written in Stet, whose pages are experimental. It has only been tried in Ch
 
 ## How to play
 
-- **Roam** by dragging, with the arrow keys, or by choosing a spot on the map. The strip at the bottom reads the ground under the mouse, or at the ring that marks where you've walked: whose roots reach it, which way it faces and how damp it is.
+- **Roam** by dragging, with the arrow keys, or by choosing a spot on the map. A ring marks where you've walked, or the ground that you click or tap. The strip at the bottom reads the ground under the mouse, or else at the ring: whose roots reach it, which way it faces and how damp it is.
 - **Choose a mushroom** to kneel at it. Answer the key's questions, and drag the cap up when the key asks what's underneath. A wrong name isn't written down, and you're sent back to the answer that was wrong.
 - **Watch the notebook.** It pins each find and works out that kind's habits. Four old sayings each tie the rarest kind to a common one, so finding those narrows the purple ground on the map. Choose a saying to see the kind that it names.
 - **Come back the next day,** since each kind has its own days after rain. Visit a find again on another day, and choose it, to narrow those down.
@@ -26,7 +26,7 @@ The owner has settled these:
 - The map's shading may hint at a mushroom that she hasn't found, since a square is shaded if any mushroom in it stands on ground that fits. Leaving no mushroom out matters more than the hint.
 - She can't start a forest afresh. Nothing erases a notebook.
 - A mushroom that's seen again teaches her something. Choosing one that she has named notes today as a sighting, which rules out days after rain just as a find would. It's still one find, whose page gives the latest later day as “Last seen on day 4”. Walking past it, or kneeling nearby, notes nothing.
-- Kneel and “Search here” go to the ring, at any zoom and right to the edge. Just moving the mouse never moves the ring.
+- Kneel and “Search here” go to the ring, at any zoom and right to the edge. A click on the ground puts the ring there, just as a tap does, and just moving the mouse never moves or hides it. It stays there through a drag, a pinch or the wheel for as long as it's in view. Otherwise those put it in the middle of the window, and the keys and the zoom buttons go on from where she had walked.
 - Only “Search here” searches. It kneels her where Kneel would, and covers the five by five map squares round that place, or fewer at the edge. For the rest of that day the ground is raked, outlined on the maps, and hides nothing. A search is saved in its own forest's notebook, once for each square and day.
 - A kind's season is 0–1, 1–3 or 3–5 days after rain. Each find in searched ground tells of it, whenever she named it. One that was up rules out the seasons that don't include that day, and one that wasn't rules out those that do. Both reach the rarest through the saying about days. A search never makes a find, or changes its number or first day.
 - A search clears a square for a kind, unless a mushroom was up in it that looks like that kind from above and is still unnamed. A square is crossed off once it's been cleared in each of the kind's remaining seasons, and old searches count afresh as she learns more. Crossing off doesn't change which squares are purple.

@@ -1,6 +1,6 @@
 // Where Kneel and "Search here" go.
 import random
-import test_tabs { BrowserTab, css }
+import test_tabs { BoundingBox, BrowserTab, css }
 import ./helpers { journal_of, marked, open_forest, report, saved, walk_to }
 
 with test_tabs
@@ -68,7 +68,7 @@ test "a click marks the ground, and the ring stays there while the strip follows
   expect tab.texts(css(".reading li"))
     == ["Pine roots", "Sunny slope", "Dry ground", "Might suit the Starlit Fuddle"]
 
-  tab.point_at(css(".world"), 823.0, 830.0)
+  tab.point_at(css(".world"), 780.0, 830.0)
   expect marked(tab) == (1210.0, 712.0)
   expect tab.texts(css(".reading li")) == ["Maple roots", "Sunny slope", "Moist ground"]
   by_mouse(tab, "Search here")
@@ -124,11 +124,13 @@ fn move_ring(tab: BrowserTab, way: Way, edit rng: random.Rng) -> (F64, F64)? {
 
 test "at any zoom and size, both buttons go to the ring, wherever the mouse has been since" {
   set_time_limit(120s)
-  (width, height) = each((1280, 800), (2560, 1440), (360, 700), (844, 390))
+
+  // The largest window is slow to draw.
+  (width, height, rounds) = each((1280, 800, 3), (2560, 1440, 1), (360, 700, 3), (844, 390, 3))
   var rng = random.new(width)
   tab = open_forest()
   tab.resize(width, height)
-  for way in Way.all.flat_map(way => [way, way, way]) {
+  for way in Way.all.flat_map(way => List.filled(rounds, way)) {
     tab.press_in(css("#woods"), ["0", "0", "-", "+"][rng.below(4)])
     meant = move_ring(tab, way, edit rng)
     (east, south) = marked(tab)
@@ -147,6 +149,16 @@ test "at any zoom and size, both buttons go to the ring, wherever the mouse has 
   }
 }
 
+// The browser gives a finger some leeway, so a tap just beside a mushroom chooses that.
+fn bare_ground(tab: BrowserTab, edit rng: random.Rng) -> (F64, F64) {
+  mushrooms = tab.bounding_boxes(css(".mushroom"))
+  loop {
+    (x, y) = (F64(rng.between(20, 870)), F64(rng.between(80, 620)))
+    fingertip = BoundingBox { x: x - 20.0, y: y - 20.0, width: 40.0, height: 40.0 }
+    if not mushrooms.any(one => one.overlaps(fingertip)) { return (x, y) }
+  }
+}
+
 type Step = press | drag | zoom | key | button
 
 // Takes the same steps for the same seed, and gives where the ring is after each. The mouse wanders
@@ -155,7 +167,7 @@ fn trail_of_ring(seed: Int, has_mouse: Bool) -> List<(F64, F64)> {
   var rng = random.new(seed), trail = List<(F64, F64)>()
   (tab, woods) = (open_forest(), css("#woods"))
   for _ in 0..14 {
-    (x, y) = (F64(rng.between(20, 870)), F64(rng.between(80, 620)))
+    (x, y) = bare_ground(tab, edit rng)
     (to_x, to_y) = (F64(rng.between(20, 870)), F64(rng.between(80, 620)))
     step = if trail.size % 2 == 0 { Step.press } else { Step.all[rng.below(Step.all.size)] }
     match step {
@@ -175,8 +187,6 @@ fn trail_of_ring(seed: Int, has_mouse: Bool) -> List<(F64, F64)> {
       :button => tab.press_in(css(".top > button"), "enter")
     }
 
-    // A press may have landed on a mushroom.
-    tab.press("escape")
     if has_mouse { tab.point_at(woods, to_x, y) }
     expect tab.count(css(".spot")) == 1
     trail.push(marked(tab))

@@ -37,9 +37,6 @@ pub live ring = @marked else @footing
 // The place whose ground she's reading.
 pub live spot = @hovered else @ring
 
-// The mouse needs no marker to show where it is, but a tap or the place that she walked to does.
-pub live marker = if @hovered is not none { none } else { some(@ring) }
-
 pub fn resize(width: F64, height: F64) {
   @frame = Frame { width: max(width, 1.0), height: max(height, 1.0) }
 }

@@ -64,7 +64,8 @@ pub view Help(on.close) {
     <p>
       <b>"Getting about. "</b>
       "Drag to roam, and scroll or pinch to zoom. Or use the arrow keys, + and −, then Tab to a"
-      " mushroom and press Enter. Escape steps back."
+      " mushroom and press Enter. Escape steps back. Kneel and “Search here” go to the ring, which"
+      " a click or a tap puts on the ground."
     </p>
   </dialog.Dialog>
 }

@@ -21,7 +21,7 @@ pub view Roots() {
         </g>
       }
     }
-    if gaze.marker is some(place) { <circle class="spot" cx={place.x} cy={place.y} r="5"/> }
+    <circle class="spot" cx={gaze.ring.x} cy={gaze.ring.y} r="5"/>
   </g>
 }
 

@@ -32,7 +32,7 @@ pub view Woods() {
   fn lift(event: PointerEvent) {
     touched = @pressed.take()
     if not @pointers.lift(event) { return }
-    if touched is some(mushroom) { specimen.kneel_at(mushroom) } else if event.touch { gaze.mark(event) }
+    if touched is some(mushroom) { specimen.kneel_at(mushroom) } else { gaze.mark(event) }
   }
 
   <div
