@@ -124,6 +124,27 @@ fn pose_picking(id: Int, day: Int) -> List<Text> {
   lines
 }
 
+// Photographs the ring on the crown of each of these trees, while she stands and with the whole
+// forest shown. Each line has the picture's name, and where the ring is.
+fn pose_ring(ids: [Int]) -> List<Text> {
+  tab = open_forest()
+  var lines = List<Text>()
+  for height in ["standing", "far"] {
+    if height == "far" { tab.click("Show all") }
+    for tree in Forest(70).land.trees.filter(tree => ids.has(tree.id)) {
+      tab.point_at(css(".world"), F64(tree.place.x), F64(tree.place.y) - 110.0)
+      tab.pointer_down()
+      tab.pointer_up()
+      wait(1s)
+      name = "ring-{tree.kind.name}-{height}"
+      tab.screenshot(name)
+      lines.push("{name},{in_pixels(tab.bounding_box(css(".spot")), 1.0)}")
+    }
+  }
+
+  lines
+}
+
 // With every mushroom named and picked, and this many searches saved, she walks to ten places, and
 // searches at some of them. Each line is what she's told.
 fn search_again(saved: Size, more: Size) -> List<Text> {
