@@ -21,7 +21,22 @@ pub view Roots() {
         </g>
       }
     }
-    <circle class="spot" cx={gaze.ring.x} cy={gaze.ring.y} r="5"/>
+  </g>
+}
+
+// It doesn't shrink with the forest, or she'd lose it when she zooms out.
+pub view Ring() {
+  live size = max(1.0, 1.0 / gaze.goal.scale(gaze.frame))
+
+  <g class="marker">
+    <circle cx={gaze.ring.x} cy={gaze.ring.y} r={5.0 * @size} stroke-width={4.5 * @size}/>
+    <circle
+      class="spot"
+      cx={gaze.ring.x}
+      cy={gaze.ring.y}
+      r={5.0 * @size}
+      stroke-width={2.0 * @size}
+    />
   </g>
 }
 

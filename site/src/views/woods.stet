@@ -8,7 +8,7 @@ import ../state/specimen
 import ./ground { Ground }
 import ./mushrooms { Mushrooms }
 import ./raked { Raked }
-import ./reading { Roots }
+import ./reading { Ring, Roots }
 import ./scenery { Crowns, Floor, Trunks }
 
 pub view Woods() {
@@ -60,6 +60,7 @@ pub view Woods() {
       <Layer><Roots/></Layer>
       <Layer><Trunks/></Layer>
       <Layer class="crowns"><Crowns/></Layer>
+      <Layer><Ring/></Layer>
       <Layer class="world"><Mushrooms on.press={@pressed = value}/></Layer>
     </Picture>
   </div>
