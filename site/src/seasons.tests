@@ -64,8 +64,44 @@ test "a stalk on one of its kind's own days tells nothing, though another find t
   expect season_of(tab, "Tinker’s Mizzle") == "1–3 days after rain; Up today"
 }
 
-test "on any other day, a stalk counts like any find that's missing" {
+test "on any other day, a stalk tells nothing either" {
   tab = open_forest(journal: journal_of(4, [(94, 3)], pickings: [(94, 3)]))
+  search_at(tab, 1084, 818)
+  expect season_of(tab, "Tinker’s Mizzle") == "1–3 or 3–5 days after rain; May be up today"
+}
+
+// Number 45 is a Miller's Quibble, which is up 0 to 1 days after rain.
+test "a search at a stalk leaves its seasons open, whether it's new or was saved" {
+  set_time_limit(120s)
+  tab = open_forest(journal: journal_of(2, [(45, 1)], pickings: [(45, 1)]))
+  search_at(tab, 763, 1064)
+  expect report(tab) == ["1 to name here. You picked your Miller’s Quibble here."]
+  expect season_of(tab, "Miller’s Quibble") == "0–1 or 1–3 days after rain; May be up today"
+
+  searched = journal_of(2, [(45, 1)], searches: [(763, 1064, 2)], pickings: [(45, 1)])
+  reopened = open_forest(journal: searched)
+  expect season_of(reopened, "Miller’s Quibble") == "0–1 or 1–3 days after rain; May be up today"
+}
+
+test "a find that's missing with no stalk still counts, whether or not she ever picked it" {
+  set_time_limit(120s)
+  (day, was_picked) = each((2, false), (7, true))
+  tab = open_forest(
+    journal: journal_of(day, [(45, 1)], pickings: [(45, 1)].filter(_ => was_picked))
+  )
+  search_at(tab, 763, 1064)
+  expect season_of(tab, "Miller’s Quibble") == "0–1 days after rain; Not up today"
+}
+
+test "searching at a stalk every day tells her nothing, until the rain has taken it" {
+  set_time_limit(120s)
+  tab = open_forest(journal: journal_of(1, [(94, 1)], pickings: [(94, 1)]))
+  for _ in 1..=4 {
+    search_at(tab, 1084, 818)
+    expect season_of(tab, "Tinker’s Mizzle").starts_with("0–1 or 1–3 days after rain;")
+    wait_days(tab, 1)
+  }
+
   search_at(tab, 1084, 818)
   expect season_of(tab, "Tinker’s Mizzle") == "1–3 days after rain; Not up today"
 }
