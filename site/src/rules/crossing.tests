@@ -129,10 +129,10 @@ fn Notes.model_seasons(self, kind: Species) -> List<Flush> {
     seasons.retain(season => @includes(season, entry.day))
     for search in @searches {
       if not is_inside((find.place.x / 50, find.place.y / 50), search) { continue }
-      is_its_day = @includes(find.species.habit.flush, search.day)
-      if is_its_day and not @is_cut(find.id, search.day) {
+      if @is_cut(find.id, search.day) { continue }
+      if @includes(find.species.habit.flush, search.day) {
         seasons.retain(season => @includes(season, search.day))
-      } else if not is_its_day {
+      } else {
         seasons.retain(season => not @includes(season, search.day))
       }
     }

@@ -117,7 +117,7 @@ pub proof fn an_entry_never_widens_a_hunch(
 
 // A kind's seasons are just those that fit every day on which she noted one, or for the rarest, one
 // of the kind that has the same days. They also have to fit whether each of those was up, on every
-// day that its square was searched, unless it was only missing because she had picked it.
+// day that its square was searched, unless its stalk stood there.
 pub spec fn is_season_left(
   flush: Flush,
   kind: Species,
@@ -200,6 +200,33 @@ proof fn every_search_counts(
   }
 }
 
+// She learns nothing that she couldn't see. If all that her searches met of a kind was stalks, the
+// notebook says just what it would had she never searched.
+pub proof fn a_stalk_rules_out_nothing(
+  kind: Species,
+  forest: Forest,
+  finds: List<Find>,
+  sightings: List<Sighting>,
+  searches: List<Search>,
+  basket: Basket,
+  checks: List<Check>,
+) {
+  require are_checks_on(checks, forest, finds, searches, basket)
+  require every find in finds {
+    every search in searches {
+      if tells_days_of(find.mushroom.species, kind, forest)
+          and search.covers(square_of(find.mushroom.place)) {
+        basket.has_stalk(find.mushroom, search.day)
+      }
+    }
+  }
+
+  claim every need: Need {
+    hunch_about(kind, forest, sightings, checks).possible.has(need)
+      == hunch_about(kind, forest, sightings, []).possible.has(need)
+  }
+}
+
 // The journal only ever gains entries and searches, and a new picking is never older than a search.
 // One on the day of a search takes nothing away, since she saw the mushroom that day.
 pub proof fn a_season_stays_ruled_out(
@@ -253,8 +280,7 @@ spec fn fits_searches(
   basket: Basket,
 ) -> Bool {
   every search in searches {
-    if search.covers(square_of(mushroom.place))
-        and not (basket.has_stalk(mushroom, search.day) and forest.is_up(mushroom, search.day)) {
+    if search.covers(square_of(mushroom.place)) and not basket.has_stalk(mushroom, search.day) {
       forest.is_up(mushroom, search.day)
         == (flush.first <= forest.land.weather.days_since_rain(search.day) <= flush.last)
     }
