@@ -28,17 +28,14 @@ The owner has settled these:
 - A mushroom that's seen again teaches her something. Choosing one that she has named notes today as a sighting, which rules out days after rain just as a find would. It's still one find, whose page gives the latest later day as “Last seen on day 4”. Walking past it, or kneeling nearby, notes nothing.
 - Kneel and “Search here” go to the ring, at any zoom and right to the edge. A click on the ground puts the ring there, just as a tap does, and just moving the mouse never moves or hides it. It stays there through a drag, a pinch or the wheel for as long as it's in view. Otherwise those put it in the middle of the window, and the keys and the zoom buttons go on from where she had walked.
 - Only “Search here” searches. It kneels her where Kneel would, and covers the five by five map squares round that place, or fewer at the edge. For the rest of that day the ground is raked, outlined on the maps, and hides nothing. A search is saved in its own forest's notebook, once for each square and day.
-- A kind's season is 0–1, 1–3 or 3–5 days after rain. Each find in searched ground tells of it, whenever she named it. One that was up rules out the seasons that don't include that day, and one that wasn't rules out those that do. Both reach the rarest through the saying about days. A search never makes a find, or changes its number or first day.
+- A kind's season is 0–1, 1–3 or 3–5 days after rain. Each find in searched ground tells of it, whenever she named it, unless its stalk stood there. One that was up rules out the seasons that don't include that day, and one that wasn't rules out those that do. Both reach the rarest through the saying about days. A search never makes a find, or changes its number or first day.
 - A search clears a square for a kind, unless a mushroom was up in it that looks like that kind from above and is still unnamed. A square is crossed off once it's been cleared in each of the kind's remaining seasons, and old searches count afresh as she learns more. Crossing off doesn't change which squares are purple.
 - A square that holds an unnamed mushroom of a kind is never crossed off for it. Nothing that she does loses a search, or brings back what was ruled out or crossed off.
 - Only a named mushroom can be picked. “Pick it” picks that one, and then walks on. From then on it isn't up, and a cut stalk stands in its place, which is seen standing or kneeling and can't be chosen.
 - A picked mushroom never comes back before the next day on which it rains, and one that's picked in the rain waits for the rain after that. Then it comes up on its kind's days as the same find, and can be picked again. Picking loses no find or pin, and changes no find's number or first day.
+- A stalk tells nothing of seasons on any day, for its own kind or the rarest. Searches that were already saved are read by this rule too, so an older notebook may have a season or a square open again.
 - A search finds a picked mushroom missing. While the stalk stands, it says “You picked your Tinker’s Mizzle here.” in place of “Your Tinker’s Mizzle isn’t up today.” Each is said once for a kind, and both are said if another find of that kind there is missing and has no stalk.
 - Pickings are saved in their own forest's notebook, and the Kinds tab counts them once there are any. A saved one is left out if the notebook doesn't have that mushroom as seen on that day, or it was already picked then.
-
-Picking clashes with two of the older rules, which win on just the days when it does:
-
-- **A stalk on one of its kind's own days tells nothing of the season.** Counted like any missing find, it would rule out the real season, and could cross off a square that has one still to name. On any other day it does count as missing. That's always true to the kind, though it's more than she could tell from a stalk. *For the owner: should a stalk tell nothing on any day?*
 - A picking isn't saved if the notebook already has a search from a later day, as it may when this tab is a day behind another. That search could have seen the mushroom up, and what it ruled out would come back.
 
 The owner left these open, and they were decided this way:
@@ -80,7 +77,8 @@ Picking:
 What the notebook works out:
 
 - It never rules out a kind's real habit. Another find, sighting, search or picking never brings back what it had ruled out.
-- A sighting rules out whatever it contradicts. A search rules out the seasons that don't fit whether a find in its ground was up, except that a stalk on one of its kind's days tells nothing. Both tell of their own kind, and of the rarest where a saying links the two. Nothing else rules anything out.
+- A sighting rules out whatever it contradicts. A search rules out the seasons that don't fit whether a find in its ground was up, except that a stalk tells nothing. Both tell of their own kind, and of the rarest where a saying links the two. Nothing else rules anything out.
+- If all that her searches met of a kind was stalks, the notebook says of its habits just what it would had she never searched. For the rarest, that takes in the kind with the same days too.
 - A kind is “Up today”, “May be up today” or “Not up today” as all, some or none of its remaining seasons include the day. So it's “Up today” only on one of its days, and never “Not up today” on one. That takes no account of what she has picked.
 - A kind's purple squares include every one that holds a mushroom of that kind. A square is purple just when the ground fits the notebook at its middle, or where a mushroom of any kind grows in it. Another find or sighting never adds one.
 

@@ -161,11 +161,9 @@ pub fn Check.allows(self, need: Need) -> Bool {
   flush.is_up(@days_since_rain) == @was_up
 }
 
-// A find that's missing on one of its kind's own days, because she picked it, would rule out the
-// real season. So there a search tells nothing of it.
-pub fn Search.tells_of(self, mushroom: Mushroom, forest: Forest, basket: Basket) -> Bool {
-  @covers(square_of(mushroom.place))
-    and not (forest.is_up(mushroom, @day) and basket.has_stalk(mushroom, @day))
+// A stalk looks the same whether or not its mushroom would have been up, so it tells nothing.
+pub fn Search.tells_of(self, mushroom: Mushroom, basket: Basket) -> Bool {
+  @covers(square_of(mushroom.place)) and not basket.has_stalk(mushroom, @day)
 }
 
 // There's a check for each find and each time after rain that a search told of it, and no other.
@@ -178,7 +176,7 @@ pub spec fn are_checks_on(
 ) -> Bool {
   none_lost = every find in finds {
     every search in searches {
-      if search.tells_of(find.mushroom, forest, basket) {
+      if search.tells_of(find.mushroom, basket) {
         any check in checks {
           check.species == find.mushroom.species
             and check.days_since_rain == forest.land.weather.days_since_rain(search.day)
@@ -190,7 +188,7 @@ pub spec fn are_checks_on(
   none_made_up = every check in checks {
     any find in finds {
       any search in searches {
-        search.tells_of(find.mushroom, forest, basket)
+        search.tells_of(find.mushroom, basket)
           and check.species == find.mushroom.species
           and check.days_since_rain == forest.land.weather.days_since_rain(search.day)
       }
@@ -214,7 +212,7 @@ pub fn checks_on(forest: Forest, finds: [Find], searches: [Search], basket: Bask
     })
 
     prove every search in searches {
-      if search.tells_of(find.mushroom, forest, basket) {
+      if search.tells_of(find.mushroom, basket) {
         times.has(forest.land.weather.days_since_rain(search.day))
       }
     }
@@ -235,11 +233,10 @@ fn times_checked(
 ) -> List<Int> {
   claim every days: Int {
     result.has(days) == (any search in searches {
-      search.tells_of(mushroom, forest, basket)
-        and forest.land.weather.days_since_rain(search.day) == days
+      search.tells_of(mushroom, basket) and forest.land.weather.days_since_rain(search.day) == days
     })
   }
 
-  telling = searches.filter(search => search.tells_of(mushroom, forest, basket))
+  telling = searches.filter(search => search.tells_of(mushroom, basket))
   Set.of(telling.map(search => forest.land.weather.days_since_rain(search.day))).keys()
 }
