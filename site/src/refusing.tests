@@ -1,6 +1,7 @@
 // What the key says when she writes a name down has to be in sight.
+import random
 import test_tabs { BrowserTab, css, open_blank_tab, wait }
-import ./helpers { mushroom }
+import ./helpers { is_drawn, mushroom, words_of }
 
 with test_tabs
 
@@ -38,4 +39,36 @@ test "she sees that a name was wrong, though she had scrolled down to her answer
   expect tab.texts(css(".slip"))
     == ["It isn’t the Tinker’s Mizzle, which has pores under the cap. Look again."]
   expect is_in_sight(tab, ".slip", height) and tab.stored(:local, "journal") is none
+}
+
+// She goes wrong at each question in turn, and at last gets it right. The keyboard can press the
+// button even when she has scrolled it out of sight.
+test "wherever she had scrolled to, she sees what came of writing a name down" {
+  set_time_limit(120s)
+  (width, height, keeps_still) =
+    each((360, 700, true), (320, 454, true), (568, 320, true), (640, 280, false), (1280, 500, true))
+
+  var rng = random.new(width)
+  tab = open_phone(width, height, keeps_still)
+  tab.press_in(mushroom(129), "enter")
+  tab.press_in("Turn it over", "enter")
+  for wrong_at in [0, 0, 1, 1, 2, 2, -1] {
+    wait(1s)
+    while tab.count(css(".lead")) > 0 {
+      answers = tab.count(css(".trail li"))
+      right =
+        tab.texts(css(".lead")).find_where(lead => words_of(lead).any(word => is_drawn(tab, word)))
+      is_first = (right == 0) != (answers == wrong_at)
+      tab.press_in(css(if is_first { ".lead:first-child" } else { ".lead:last-child" }), "enter")
+    }
+
+    tab.focus("Write it in the notebook")
+    tab.scroll_by(css(".notebook"), 0.0, F64(rng.between(-100, 200)))
+    wait(1s)
+    tab.press("enter")
+    wait(1s)
+    expect is_in_sight(tab, if wrong_at < 0 { ".naming hgroup" } else { ".slip" }, height)
+  }
+
+  expect tab.is_visible("Walk on")
 }
