@@ -31,6 +31,7 @@ The owner has settled these:
 - A kind's season is 0–1, 1–3 or 3–5 days after rain. Each find in searched ground tells of it, whenever she named it, unless its stalk stood there. One that was up rules out the seasons that don't include that day, and one that wasn't rules out those that do. Both reach the rarest through the saying about days. A search never makes a find, or changes its number or first day.
 - A search clears a square for a kind, unless a mushroom was up in it that looks like that kind from above and is still unnamed. A square is crossed off once it's been cleared in each of the kind's remaining seasons, and old searches count afresh as she learns more. Crossing off doesn't change which squares are purple.
 - A square that holds an unnamed mushroom of a kind is never crossed off for it. Nothing that she does loses a search, or brings back what was ruled out or crossed off.
+- When she writes a name down, what comes of it is brought into view, wherever she had scrolled to: the whole message that it's wrong, or the find's heading.
 - Only a named mushroom can be picked. “Pick it” picks that one, and then walks on. From then on it isn't up, and a cut stalk stands in its place, which is seen standing or kneeling and can't be chosen.
 - A picked mushroom never comes back before the next day on which it rains, and one that's picked in the rain waits for the rain after that. Then it comes up on its kind's days as the same find, and can be picked again. Picking loses no find or pin, and changes no find's number or first day.
 - A stalk tells nothing of seasons on any day, for its own kind or the rarest. Searches that were already saved are read by this rule too, so an older notebook may have a season or a square open again.

@@ -15,7 +15,7 @@ pub view Entry(find: Find) {
   live is_rarest = @kind == walk.forest.rarest
   live is_first_of_kind = walk.finds_of(@kind).first() == find
 
-  <hgroup>
+  <hgroup id="outcome">
     <p class="eyebrow">
       "Find {find.number} · day {find.day}"
       if @is_first_of_kind { " · a new kind" }

@@ -30,7 +30,7 @@ view Question(fork: Fork) {
   live is_hidden = fork.feature.is_underneath and not specimen.has_seen_underside
 
   if keying.mistaken_for is some(kind) {
-    <p class="slip" role="alert">
+    <p id="outcome" class="slip" role="alert">
       "It isn’t the {kind.name}, which has {kind.look.trait_of(fork.feature).phrase()}. Look again."
     </p>
   }
@@ -59,12 +59,18 @@ view Answer(lead: Lead, ...button) {
 }
 
 view Verdict(kind: Species, mushroom: Mushroom) {
+  // She may have scrolled down to her answers, and what comes of this is at the top of the page.
+  fn write_down() {
+    keying.write_down(mushroom)
+    Window.scroll_into_view("outcome")
+  }
+
   <hgroup>
     <p class="eyebrow">"The key says"</p>
     <h2 tabindex="-1" autofocus>{kind.name}</h2>
   </hgroup>
   <Plate look={kind.look}/>
-  <button class="primary" on.click={keying.write_down(mushroom)}>
+  <button class="primary" on.click={write_down()}>
     <Icon name={icons.pencil}/>"Write it in the notebook"
   </button>
 }
