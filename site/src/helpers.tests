@@ -1,8 +1,11 @@
 // Steps and readings that the page tests share.
 import json
 import test_tabs { BrowserTab, css, open_blank_tab, wait }
+import ./rules/forest { Forest }
 import ./rules/journal { Journal }
 import ./rules/place { Place }
+import ./rules/search { Search }
+import ./rules/squares { square_of }
 
 // With reduced motion the camera doesn't glide, so a test needn't wait for it.
 pub fn open_forest(journal: Str? = none) -> BrowserTab {
@@ -30,6 +33,16 @@ pub fn journal_of(
   named = forest.map(number => "\"forest\": {number}, ") else ""
   picked = if pickings.is_empty() { "" } else { ", \"pickings\": {entries_of(pickings)}" }
   "\{{named}\"day\": {day}, \"entries\": {entries_of(finds)}{searched}{picked}}"
+}
+
+// No search in the first forest has more to say than one at (1675, 525) has with this journal.
+pub fn wordiest_journal() -> Text {
+  forest = Forest(70)
+  finds = forest.mushrooms.map(one => (one.id, if forest.is_up(one, 1) { 1 } else { 4 }))
+  search = Search { column: 33, row: 10, day: 4 }
+  here = finds.filter(((id, _)) => search.covers(square_of(forest.mushrooms[id].place)))
+  one_of_each = Map.of(here, find => (forest.mushrooms[find.0].species.name, find)).values()
+  journal_of(4, finds, pickings: one_of_each)
 }
 
 fn entries_of(finds: [(Int, Int)]) -> Text {

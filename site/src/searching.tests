@@ -3,12 +3,10 @@
 import test_tabs { css }
 import ./helpers {
   journal_of, mushroom, name_it, open_forest, places_of, report, saved, search_at, set_out_for,
-  view_of, walk_to,
+  view_of, walk_to, wordiest_journal,
 }
 import ./rules/forest { Forest }
 import ./rules/place { Place }
-import ./rules/search { Search }
-import ./rules/squares { square_of }
 
 with test_tabs
 
@@ -197,15 +195,9 @@ test "the longest message still fits a phone, and names each kind once" {
   expect not tab.bounding_boxes(css(".stage button, .reading")).any(box => box.overlaps(message))
 }
 
-// Nowhere in the first forest has more to say, whatever she picks.
 test "the longest message about pickings still fits a phone" {
   set_time_limit(120s)
-  forest = Forest(70)
-  finds = forest.mushrooms.map(one => (one.id, if forest.is_up(one, 1) { 1 } else { 4 }))
-  search = Search { column: 33, row: 10, day: 4 }
-  here = finds.filter(((id, _)) => search.covers(square_of(forest.mushrooms[id].place)))
-  one_of_each = Map.of(here, find => (forest.mushrooms[find.0].species.name, find)).values()
-  tab = open_forest(journal: journal_of(4, finds, pickings: one_of_each))
+  tab = open_forest(journal: wordiest_journal())
   walk_to(tab, 1675, 525)
   tab.resize(360, 700)
   tab.tap("Search here")
