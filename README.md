@@ -4,7 +4,7 @@ An autumn forest of invented mushrooms, drawn in HTML and SVG. Learn which trees
 
 **Every species is invented. Never use this page to judge a real mushroom.**
 
-It's written in Stet, whose pages are experimental. It has only been tried in Chromium.
+It's written in Stet, whose pages are experimental. It has only been tried in Chromium. The smallest window that it fits is 320 by 200, which is what 1280 by 800 gives at 400% zoom.
 
 ## How to play
 
@@ -32,6 +32,7 @@ The owner has settled these:
 - A search clears a square for a kind, unless a mushroom was up in it that looks like that kind from above and is still unnamed. A square is crossed off once it's been cleared in each of the kind's remaining seasons, and old searches count afresh as she learns more. Crossing off doesn't change which squares are purple.
 - A square that holds an unnamed mushroom of a kind is never crossed off for it. Nothing that she does loses a search, or brings back what was ruled out or crossed off.
 - When she writes a name down, what comes of it is brought into view, wherever she had scrolled to: the whole message that it's wrong, or the find's heading.
+- In any window from 320 by 200 up, she can see the forest, choose a mushroom, and reach every control and message. The close-up shows the whole mushroom, uncovered and over 75 pixels high. She may have to scroll down, but never sideways.
 - Only a named mushroom can be picked. “Pick it” picks that one, and then walks on. From then on it isn't up, and a cut stalk stands in its place, which is seen standing or kneeling and can't be chosen.
 - A picked mushroom never comes back before the next day on which it rains, and one that's picked in the rain waits for the rain after that. Then it comes up on its kind's days as the same find, and can be picked again. Picking loses no find or pin, and changes no find's number or first day.
 - A stalk tells nothing of seasons on any day, for its own kind or the rarest. Searches that were already saved are read by this rule too, so an older notebook may have a season or a square open again.
@@ -42,6 +43,8 @@ The owner has settled these:
 The owner left these open, and they were decided this way:
 
 - A search's message keeps count as she names what's there. It shows while she's in the ground that she last searched, and not after that day or a reload.
+- A window that's too small for the forest and the notebook to share has one column, which scrolls, with the controls above and below the forest. That's one under 560 by 448, under 640 by 280, or under 240 high. The wheel and a finger still move the forest, so she scrolls from outside it. Choosing a mushroom scrolls up to it, and the key is below.
+- In any other window, the forest or the close-up grows if a long message or a flat cap needs the room. A window under 560 wide has the notebook below the forest, whichever way up it is.
 - A search while she's already kneeling keeps her zoom.
 - A search doesn't change “Last seen on day 4”, which is still the last day on which she chose the mushroom.
 - A kind that she knows nothing about “May be up today”.

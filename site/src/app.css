@@ -1,6 +1,7 @@
+/* If the stage needs more room than the window has, it takes it, and the page scrolls. */
 main {
   display: grid;
-  grid-template: minmax(0, 1fr) / minmax(0, 1fr) clamp(20rem, 30vw, 29rem);
+  grid-template: 1fr / minmax(0, 1fr) clamp(20rem, 30vw, 29rem);
   height: 100dvh;
 }
 
@@ -24,8 +25,9 @@ main:not(:has(> .kneeling)) :global(.toasts) { --toasts-inset: auto 1rem 3rem au
 h1 { font-size: 1.75rem; font-style: italic; line-height: 1.1 }
 header p { margin: .3rem 0 0; font-size: .875rem; line-height: 1.3; color: var(--faded-ink) }
 
-@media (max-width: 50rem) and (orientation: portrait) {
-  main { grid-template: 53dvh minmax(0, 1fr) / minmax(0, 1fr) }
+@media (max-width: 50rem) and (orientation: portrait), (width < 35rem) {
+  main { grid-template: min-content minmax(9rem, 1fr) / minmax(0, 1fr) }
+  main :global(.stage) { min-height: 53dvh }
   .notebook { padding: .7rem 1rem; box-shadow: 0 -2px 14px #1a120866 }
 }
 
@@ -35,4 +37,28 @@ header p { margin: .3rem 0 0; font-size: .875rem; line-height: 1.3; color: var(-
 
   /* The key needs the room. */
   .kneeling h1 { display: none }
+}
+
+/* These windows are too small to share, as when the browser is zoomed far in. So the page is one
+   column, which scrolls, and nothing floats over the forest. */
+@media (width < 35rem) and (height < 28rem), (width < 40rem) and (height < 17.5rem), (height < 15rem) {
+  main { display: block; height: auto }
+  .notebook { padding-inline: max(1rem, 50% - 13rem); overflow: visible }
+
+  /* The wheel and a finger move the forest and not the page, so it mustn't fill the window. */
+  main :global(.stage:not(:has(.close-up))) { --view-height: max(8rem, 100dvh - 8rem) }
+  main :global(:is(#woods, .sky)) { grid-row: 2 / 3 }
+  main :global(.stage > :is(.top, .bottom)) { margin: .5rem }
+  main :global(.tip) { order: 1 }
+
+  /* The mushroom and its button come first, and the reading goes below them. */
+  main :global(.close-up) {
+    grid-template: min(100dvh - 4.5rem, 11rem) auto auto / auto minmax(0, 1fr);
+    align-items: start;
+  }
+
+  main :global(.close-up header) { display: contents }
+  main :global(.close-up .specimen) { grid-area: 1 / 2 / 2 / 3 }
+  main :global(.close-up footer) { grid-area: 2 / 1 / 3 / 3 }
+  main :global(.close-up .reading) { z-index: 1; grid-area: 3 / 1 / 4 / 3; margin: .5rem auto 0 }
 }

@@ -63,7 +63,7 @@ test "zoomed far in, a newcomer can search, and see, name and pick a mushroom, a
 // The corners of each layout, or as many drawn at random, most of which are small.
 fn windows(are_drawn: Bool) -> List<(Int, Int)> {
   corners: List<(Int, Int)> = [
-    (320, 200), (320, 447), (320, 448), (527, 448), (528, 320), (560, 280), (640, 240), (801, 240),
+    (320, 200), (320, 447), (320, 448), (559, 448), (560, 447), (560, 280), (640, 240), (801, 240),
     (801, 481), (1920, 200),
   ]
   if not are_drawn { return corners }
@@ -100,6 +100,10 @@ test "in any window, she sees all of a mushroom as soon as she chooses it, and c
     tab.resize(width, height)
     tab.press_in(mushroom(id), "enter")
     expect_whole_mushroom(tab, width, height)
+
+    // A flat cap is at its lowest when it's seen edge on.
+    tab.type("Tilt", "29")
+    expect tab.bounding_box(css(".specimen .figure")).height > 75.0
     tab.click("Turn it over")
     expect_whole_mushroom(tab, width, height)
     tab.click("Step back")

@@ -45,8 +45,15 @@ test "she sees that a name was wrong, though she had scrolled down to her answer
 // button even when she has scrolled it out of sight.
 test "wherever she had scrolled to, she sees what came of writing a name down" {
   set_time_limit(120s)
-  (width, height, keeps_still) =
-    each((360, 700, true), (320, 454, true), (568, 320, true), (640, 280, false), (1280, 500, true))
+  (width, height, keeps_still) = each(
+    (360, 700, true),
+    (320, 454, true),
+    (568, 320, true),
+    (640, 280, false),
+    (1280, 500, true),
+    (320, 200, true),
+    (427, 267, false),
+  )
 
   var rng = random.new(width)
   tab = open_phone(width, height, keeps_still)

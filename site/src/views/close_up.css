@@ -1,17 +1,21 @@
 .close-up {
-  position: absolute;
-  inset: 0;
+  --least-height: 6.125rem;
+  position: relative;
+  grid-row: 1 / -1;
   display: grid;
-  grid-template: auto minmax(0, 1fr) auto / minmax(0, 1fr);
+  grid-template: auto minmax(var(--least-height), 1fr) auto / minmax(0, 1fr);
   padding: .75rem;
   background: radial-gradient(60% 55% at 50% 42%, #fff0b866, #2a1a0888);
   backdrop-filter: blur(14px);
 }
 
+/* The least height keeps the mushroom over 75 pixels high, and a flat cap makes a shorter one. */
+.close-up:has(:global(.shape-flat)) { --least-height: 7.75rem }
+
 header, footer { z-index: 1; display: flex; align-items: center; gap: .5rem 1rem }
 header { justify-content: space-between; align-items: start }
 header button { flex: none }
-footer { justify-self: center; width: min(100%, 26rem) }
+footer { grid-row: 3; justify-self: center; width: min(100%, 26rem) }
 label { flex: 1; gap: 0; font-size: .875rem; font-weight: normal; color: inherit }
 
 input {
@@ -24,6 +28,8 @@ input {
 
 .specimen {
   --outline: .9px;
+  position: absolute;
+  grid-area: 2 / 1 / 3 / 2;
   width: 100%;
   height: 100%;
   overflow: visible;
@@ -48,5 +54,5 @@ input {
   label { font-size: .75rem }
 
   /* The picture's margins go under the controls, and the mushroom never does. */
-  .specimen { position: relative; top: -7%; height: 120% }
+  .specimen { top: -7%; height: 120% }
 }

@@ -23,6 +23,9 @@ pub view CloseUp(mushroom: Mushroom) {
 
   live is_triumph = mushroom.species == walk.forest.rarest and walk.find_of(mushroom) is not none
 
+  // Where the page scrolls, the key's first question takes the focus, and would leave this behind.
+  task show { Window.scroll("html", 0, 0) }
+
   fn drag(event: PointerEvent) {
     motion = @pointers.move(event) else return
     specimen.set_tilt(specimen.tilt - 100.0 * motion.dy / (full_drag * max(event.height, 1.0)))
