@@ -1,3 +1,4 @@
+hgroup { scroll-margin: .5rem }
 .last-seen { margin: .15rem 0 0; font-size: .9375rem; color: var(--faded-ink) }
 
 .choices { display: flex; gap: .6rem }

@@ -31,7 +31,7 @@
 .sketches { display: flex; justify-content: center; gap: .2rem; width: 100% }
 
 .slip, .nudge { margin: 0; padding: .55rem .8rem; border-radius: .5rem; line-height: 1.3 }
-.slip { background: #f5d5c2 }
+.slip { background: #f5d5c2; scroll-margin: .5rem }
 .nudge { background: #f6e3a9 }
 
 .trail { margin: 0; padding: 0; list-style: none; font-size: .9375rem; line-height: 1.25 }

@@ -7,6 +7,7 @@
   position: absolute;
   inset: 0;
   container-type: size;
+  overflow: clip;
   pointer-events: none;
   background: radial-gradient(120% 120% at 40% 45%, transparent 50%, #1c0f0655);
 }
