@@ -26,8 +26,8 @@ The owner has settled these:
 - The map's shading may hint at a mushroom that she hasn't found, since a square is shaded if any mushroom in it stands on ground that fits. Leaving no mushroom out matters more than the hint.
 - She can't start a forest afresh. Nothing erases a notebook.
 - A mushroom that's seen again teaches her something. Choosing one that she has named notes today as a sighting, which rules out days after rain just as a find would. It's still one find, whose page gives the latest later day as “Last seen on day 4”. Walking past it, or kneeling nearby, notes nothing.
-- Kneel and “Search here” go to the ring, at any zoom and right to the edge. A click on the ground puts the ring there, just as a tap does, and just moving the mouse never moves or hides it. It stays there through a drag, a pinch or the wheel for as long as it's in view. Otherwise those put it in the middle of the window, and the keys and the zoom buttons go on from where she had walked.
-- Only “Search here” searches. It kneels her where Kneel would, and covers the five by five map squares round that place, or fewer at the edge. For the rest of that day the ground is raked, outlined on the maps, and hides nothing. A search is saved in its own forest's notebook, once for each square and day.
+- Kneel and “Search here” go to the ring, at any zoom and right to the edge. A click on the ground puts the ring there, just as a tap does, and just moving the mouse never moves or hides it. The ring stays there through a drag, a pinch or the wheel for as long as it's in view. Otherwise those put it in the middle of the window, and the keys and the zoom buttons go on from where she had walked.
+- Only “Search here” searches. It kneels her at the ring, and covers the five by five map squares round it, or fewer at the edge. For the rest of that day the ground is raked, outlined on the maps, and hides nothing. A search is saved in its own forest's notebook, once for each square and day.
 - A kind's season is 0–1, 1–3 or 3–5 days after rain. Each find in searched ground tells of it, whenever she named it, unless its stalk stood there. One that was up rules out the seasons that don't include that day, and one that wasn't rules out those that do. Both reach the rarest through the saying about days. A search never makes a find, or changes its number or first day.
 - A search clears a square for a kind, unless a mushroom was up in it that looks like that kind from above and is still unnamed. A square is crossed off once it's been cleared in each of the kind's remaining seasons, and old searches count afresh as she learns more. Crossing off doesn't change which squares are purple.
 - A square that holds an unnamed mushroom of a kind is never crossed off for it. Nothing that she does loses a search, or brings back what was ruled out or crossed off.
@@ -38,7 +38,9 @@ The owner has settled these:
 - A stalk tells nothing of seasons on any day, for its own kind or the rarest. Searches that were already saved are read by this rule too, so an older notebook may have a season or a square open again.
 - A search finds a picked mushroom missing. While the stalk stands, it says “You picked your Tinker’s Mizzle here.” in place of “Your Tinker’s Mizzle isn’t up today.” Each is said once for a kind, and both are said if another find of that kind there is missing and has no stalk.
 - Pickings are saved in their own forest's notebook, and the Kinds tab counts them once there are any. A saved one is left out if the notebook doesn't have that mushroom as seen on that day, or it was already picked then.
-- A picking isn't saved if the notebook already has a search from a later day, as it may when this tab is a day behind another. That search could have seen the mushroom up, and what it ruled out would come back.
+- A picking isn't saved if the notebook already has a search from a later day, as it may when this tab is a day behind another. That search could have seen the mushroom up, and what it ruled out would come back. She gets no message about it.
+- A saved picking whose day is out of range makes the journal unreadable, like any bad day.
+- Forced colors aren't supported.
 
 The owner left these open, and they were decided this way:
 
@@ -82,7 +84,7 @@ What the notebook works out:
 
 - It never rules out a kind's real habit. Another find, sighting, search or picking never brings back what it had ruled out.
 - A sighting rules out whatever it contradicts. A search rules out the seasons that don't fit whether a find in its ground was up, except that a stalk tells nothing. Both tell of their own kind, and of the rarest where a saying links the two. Nothing else rules anything out.
-- If all that her searches met of a kind was stalks, the notebook says of its habits just what it would had she never searched. For the rarest, that takes in the kind with the same days too.
+- If all that her searches met of a kind was stalks, the notebook says of its habits just what it would had she never searched. For the rarest, the same has to be so of the kind that the saying about days names.
 - A kind is “Up today”, “May be up today” or “Not up today” as all, some or none of its remaining seasons include the day. So it's “Up today” only on one of its days, and never “Not up today” on one. That takes no account of what she has picked.
 - A kind's purple squares include every one that holds a mushroom of that kind. A square is purple just when the ground fits the notebook at its middle, or where a mushroom of any kind grows in it. Another find or sighting never adds one.
 
@@ -98,13 +100,16 @@ Searching:
 The proofs stop at the rules. They say nothing of the page's words, what it draws or hides, what its buttons do, or whether the browser saves the result. They'd also hold of a forest with no mushrooms, or one that never finished growing. So these are only tested:
 
 - The page says that its species are invented, while roaming, while naming and on each kind's page.
-- Every trait that the key asks about can be seen. `test/by_eye.py` reads all seven features from the pixels of sixteen close-ups, which have every mark on every shape, every texture in every tint, and all six colors. It does so at one window size, and a page test sees that nothing covers the mushroom at twelve.
+- Every trait that the key asks about can be seen. `test/by_eye.py` reads all seven features from the pixels of sixteen close-ups, which have every mark on every shape, every texture in every tint, and all six colors. It does so at one window size, and page tests see that nothing covers the mushroom at about thirty.
 - The sketch on an answer in the key shows the trait that it names. `test/sketches_by_eye.py` reads all 25 from their pixels, at one window size. The other small pictures share that drawing, and are checked only by their class names.
 - Each kind of tree can be told by sight. `test/trees_by_eye.py` reads the crown's color and shape, and the fallen leaves' shape, from the pixels of one tree of each kind in the first view. The other trees are checked only by their class names.
 - Each question's words suit its answers, in two forests that between them ask all seven. The key won't take an answer about the underside until the cap has been tilted, and a wrong name isn't written down.
 - The page draws what the rules work out. Tests read back where the mushrooms, fallen leaves, pins and shading are, with a notebook that's full too, and compare the painted slopes with the real ones.
 - Choosing a named mushroom notes a sighting, by a click, a tap or a key, and nothing else that's tried does. The page shows the result at once.
-- “Search here” kneels where Kneel would, by touch or by keyboard, and no other control that's tried saves a search. At 360 by 700 and 1280 by 800, neither it nor its message covers a button or the strip, though like those they float over the forest and its mushrooms. The message is marked for a screen reader, but none has been tried.
+- Kneel and “Search here” go to the ring. That's tried at four window sizes, on random zooms and spots, with the mouse crossing the forest in between. The same random steps by mouse and by finger leave the ring in the same place. `test/ring_by_eye.py` finds it in the pixels on each kind of tree, standing and with the whole forest shown.
+- What comes of writing a name down is in sight, after random scrolling in seven windows, some with reduced motion and some without.
+- Nothing over the forest or the close-up is cut off or covered in twenty windows from 320 by 200 up, with the longest message and three shapes of cap. A newcomer plays by mouse in four of the smallest, and seven phones and desktops have their layout pinned. The tests set the window's size, and not the browser's zoom.
+- “Search here” works by mouse, by touch and by keyboard, and no other control that's tried saves a search. At 360 by 700 and 1280 by 800, neither it nor its message covers a button or the strip, though like those they float over the forest and its mushrooms. The message is marked for a screen reader, but none has been tried.
 - “Pick it” shows only on a named mushroom's page, and works by touch and by keyboard at 360 by 700 and 1280 by 800. Neither a click, a tap nor a key chooses a stalk. `test/stalk_by_eye.py` tells one stalk from its mushroom by their pixels, at both sizes.
 - The page gives the rules the notebook that's open, and shows their raked ground, hatching, shares, seasons, stalks and basket. The rules are also compared with slow models, on random walks in five forests, and with pickings in three.
 - Hatched, purple and untouched ground can be told apart. `test/map_by_eye.py` reads eight places from the map's pixels, at two window sizes.

@@ -1,7 +1,7 @@
 // Where Kneel and "Search here" go.
 import random
 import test_tabs { BoundingBox, BrowserTab, css }
-import ./helpers { journal_of, marked, open_forest, report, saved, walk_to }
+import ./helpers { journal_of, marked, open_forest, report, saved, view_of, walk_to }
 
 with test_tabs
 
@@ -73,6 +73,20 @@ test "a click marks the ground, and the ring stays there while the strip follows
   expect tab.texts(css(".reading li")) == ["Maple roots", "Sunny slope", "Moist ground"]
   by_mouse(tab, "Search here")
   expect report(tab) == ["3 to name here."] and saved(tab) == [(24, 14, 3)]
+}
+
+test "the ring keeps to the ground that she clicked through the wheel and a drag, while it's in view" {
+  tab = open_forest(journal: journal_of(3, [(94, 1)]))
+  click_ground(tab, 1210.0, 712.0)
+  tab.scroll_by(css("#woods"), 0.0, -100.0)
+  for (to_x, is_kept) in [(200.0, true), (850.0, false)] {
+    tab.point_at(css("#woods"), 100.0, 200.0)
+    tab.pointer_down()
+    tab.point_at(css("#woods"), to_x, 200.0)
+    tab.pointer_up()
+    (x, y) = if is_kept { (1210.0, 712.0) } else { (view_of(tab).0, view_of(tab).1) }
+    expect marked(tab).0.is_near(x, 1.5) and marked(tab).1.is_near(y, 1.5)
+  }
 }
 
 test "passing the mouse over the ground marks nothing" {
