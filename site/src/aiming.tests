@@ -1,7 +1,7 @@
 // Where Kneel and "Search here" go.
 import random
 import test_tabs { BoundingBox, BrowserTab, css }
-import ./helpers { journal_of, marked, open_forest, report, saved, view_of, walk_to }
+import ./helpers { journal_of, marked, mushroom, open_forest, report, saved, view_of, walk_to }
 
 with test_tabs
 
@@ -87,6 +87,36 @@ test "the ring keeps to the ground that she clicked through the wheel and a drag
     (x, y) = if is_kept { (1210.0, 712.0) } else { (view_of(tab).0, view_of(tab).1) }
     expect marked(tab).0.is_near(x, 1.5) and marked(tab).1.is_near(y, 1.5)
   }
+}
+
+test "the ring stays on the ground that she clicked when the day changes" {
+  tab = open_forest(journal: journal_of(3, [(94, 1)]))
+  click_ground(tab, 1210.0, 712.0)
+  tab.click("Next day")
+  expect marked(tab) == (1210.0, 712.0)
+  tab.click("Search here")
+  expect report(tab) == ["1 to name here."] and saved(tab) == [(24, 14, 4)]
+}
+
+test "the ring goes back to where she had walked after a zoom button, or a look at a mushroom" {
+  set_time_limit(120s)
+  steps: List<Text> = if each(true, false) { ["Zoom in"] } else { [mushroom(107), "Step back"] }
+  tab = open_forest(journal: journal_of(3, [(94, 1)]))
+  click_ground(tab, 1210.0, 712.0)
+  for step in steps { tab.click(step) }
+  expect marked(tab) == (1084.0, 818.0)
+  tab.click("Search here")
+  expect saved(tab) == [(21, 16, 3)]
+}
+
+test "the strip keeps its reading when the mouse leaves the forest, until she moves" {
+  tab = open_forest(journal: journal_of(3, [(94, 1)]))
+  tab.point_at(css(".world"), 780.0, 830.0)
+  tab.hover("How to play")
+  expect tab.texts(css(".reading li")) == ["Maple roots", "Sunny slope", "Moist ground"]
+  tab.press("+")
+  expect tab.texts(css(".reading li"))
+    == ["Pine roots", "Sunny slope", "Moist ground", "Might suit the Starlit Fuddle"]
 }
 
 test "passing the mouse over the ground marks nothing" {

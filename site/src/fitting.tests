@@ -154,3 +154,34 @@ test "on phones and desktops, the forest and the notebook share the window, whic
     }
   }
 }
+
+type Layout = one_column | stacked | side_by_side
+
+test "the layout changes at just these sizes" {
+  set_time_limit(120s)
+  tab = open_forest()
+  for (width, height, layout) in [
+    (559, 447, Layout.one_column), (639, 279, :one_column), (1280, 239, :one_column),
+    (559, 448, :stacked), (800, 1000, :stacked),
+    (560, 447, :side_by_side), (639, 280, :side_by_side), (640, 279, :side_by_side),
+    (1280, 240, :side_by_side), (801, 1000, :side_by_side),
+  ] {
+    tab.resize(width, height)
+    (woods, notebook) = (tab.bounding_box(css("#woods")), tab.bounding_box(css("aside")))
+    next_day = tab.bounding_box("Next day")
+    match layout {
+      :one_column => {
+        expect next_day.y + next_day.height <= woods.y and woods.y + woods.height <= notebook.y
+        expect woods.width == notebook.width
+      }
+      :stacked => {
+        expect woods.y == 0.0 and woods.width == F64(width) and notebook.width == F64(width)
+        expect notebook.y.is_near(woods.height, 0.1)
+        expect (notebook.y + notebook.height).is_near(F64(height), 0.1)
+      }
+      :side_by_side => {
+        expect woods.y == 0.0 and notebook.y == 0.0 and notebook.x.is_near(woods.width, 0.1)
+      }
+    }
+  }
+}

@@ -1,6 +1,8 @@
 // Going from one forest to another, which must never cost her a find.
 import test_tabs { css, role }
-import ./helpers { journal_of, mushroom, open_forest, set_out_for, work_through_key }
+import ./helpers {
+  journal_of, mushroom, name_it, open_forest, search_at, set_out_for, work_through_key,
+}
 
 with test_tabs
 
@@ -54,6 +56,20 @@ test "a notebook on the shelf is read back, and the open one takes its place" {
   untouched = `"searches":[],"pickings":[]`
   expect tab.stored(:local, "journal")
     == "\{\"forest\":70,{first},{untouched},\"shelf\":[[5,\{{fifth},{untouched}}]]}"
+}
+
+test "a notebook with a find, a picking and a search goes on the shelf in just this form" {
+  set_time_limit(120s)
+  tab = open_forest()
+  name_it(tab, 94)
+  tab.click("Pick it")
+  search_at(tab, 1084, 818)
+  tab.click("Next day")
+  set_out_for(tab, 1)
+  expect tab.stored(:local, "journal")
+    == `{"forest":1,"day":1,"entries":[],"searches":[],"pickings":[],"shelf":[[70,{"day":2,`
+      + `"entries":[{"mushroom":94,"day":1}],"searches":[{"column":21,"row":16,"day":1}],`
+      + `"pickings":[{"mushroom":94,"day":1}]}]]}`
 }
 
 test "she's told which other forests she has finds in, since she may not know their numbers" {

@@ -156,6 +156,18 @@ test "choosing a mushroom doesn't pick it, though a picking for that day was lef
   expect watch(tab, 94, 1) == "T"
 }
 
+test "if the notebook has a search from a later day, Pick it only walks on" {
+  set_time_limit(120s)
+  journal = journal_of(1, [(94, 1)], searches: [(2275, 225, 2)])
+  tab = open_forest(journal: journal)
+  before = tab.screen()
+  tab.click(mushroom(94))
+  tab.click("Pick it")
+  expect tab.screen() == before and tab.count(css(".specimen")) == 0
+  expect watch(tab, 94, 1) == "T" and basket(tab) == ""
+  expect tab.stored(:local, "journal") == journal
+}
+
 test "of two tabs at one mushroom, the one that doesn't pick it steps back" {
   set_time_limit(120s)
   (first, second) = (open_forest(journal: journal_of(1, [(94, 1)])), open_tab("/"))

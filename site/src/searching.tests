@@ -30,6 +30,17 @@ test "a search counts what's left to name, until she walks away or the day ends"
   expect report(tab) == []
 }
 
+test "a reload drops the message and keeps the raked ground, and searching again saves no more" {
+  set_time_limit(120s)
+  tab = open_forest(journal: journal_of(3, [(94, 1)]))
+  tab.click("Search here")
+  expect report(tab) == ["1 to name here."]
+  tab.reload()
+  expect report(tab) == [] and places_of(tab, ".raked") == [Place { x: 1075, y: 825 }]
+  tab.click("Search here")
+  expect report(tab) == ["1 to name here."] and saved(tab) == [(21, 16, 3)]
+}
+
 // Number 0, a Starlit Fuddle at (1200, 722), is just outside the first search.
 test "searched ground is raked and outlined, and hides nothing, for the rest of the day" {
   set_time_limit(120s)

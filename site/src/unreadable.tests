@@ -75,6 +75,19 @@ test "whatever is wrong with a journal, she's told just when her notebooks have 
   }
 }
 
+test "one picking or search on a day that's out of range makes the journal unreadable" {
+  set_time_limit(120s)
+  journal = each(
+    journal_of(1, [(94, 1)], pickings: [(94, 0)]),
+    journal_of(1, [(94, 1)], searches: [(1084, 818, 100_000)]),
+  )
+
+  tab = open_forest(journal: journal)
+  expect is_told(tab) and tab.count(css(".pin")) == 0
+  tab.click("Next day")
+  expect tab.stored(:local, "journal.unread") == journal
+}
+
 test "a tab that's open when the journal is damaged keeps its notebooks, and so has no notice" {
   set_time_limit(120s)
   tab = open_forest(journal: journal_of(4, [(94, 1)]))
