@@ -1,7 +1,9 @@
 // Where Kneel and "Search here" go.
 import random
 import test_tabs { BoundingBox, BrowserTab, css }
-import ./helpers { journal_of, marked, mushroom, open_forest, report, saved, view_of, walk_to }
+import ./helpers {
+  click_ground, journal_of, marked, mushroom, open_forest, report, saved_searches, view_of, walk_to,
+}
 
 with test_tabs
 
@@ -20,12 +22,12 @@ test "by mouse, she searches the spot that she chose near the edge of the map" {
   tab = open_forest(journal: journal_of(3, []))
   walk_to(tab, 2275, 225)
   by_mouse(tab, "Search here")
-  expect report(tab) == ["3 to name here."] and saved(tab) == [(45, 4, 3)]
+  expect report(tab) == ["3 to name here."] and saved_searches(tab) == [(45, 4, 3)]
 
   tab.resize(2560, 1440)
   walk_to(tab, 25, 1025)
   by_mouse(tab, "Search here")
-  expect saved(tab) == [(45, 4, 3), (0, 20, 3)]
+  expect saved_searches(tab) == [(45, 4, 3), (0, 20, 3)]
 }
 
 test "by mouse, a search and Kneel both go to a spot in the corner" {
@@ -40,7 +42,7 @@ test "by mouse, a search and Kneel both go to a spot in the corner" {
   expect tab.bounding_box(css(".spot")).overlaps(tab.bounding_box(css("#woods")))
   if button == "Search here" {
     expect report(tab) == ["Nothing new here. Your Hermit’s Nodkin isn’t up today."]
-    expect saved(tab) == [(8, 38, 7)]
+    expect saved_searches(tab) == [(8, 38, 7)]
   }
 }
 
@@ -50,13 +52,7 @@ test "by mouse, she searches the spot that she chose while the whole forest was 
   tab.click("Show all")
   walk_to(tab, 2225, 1725)
   by_mouse(tab, "Search here")
-  expect report(tab) == ["1 to name here."] and saved(tab) == [(44, 34, 3)]
-}
-
-fn click_ground(tab: BrowserTab, x: F64, y: F64) {
-  tab.point_at(css(".world"), x, y)
-  tab.pointer_down()
-  tab.pointer_up()
+  expect report(tab) == ["1 to name here."] and saved_searches(tab) == [(44, 34, 3)]
 }
 
 // Number 94 is at (1084, 818), and a Starlit Fuddle hides at (1200, 722).
@@ -72,7 +68,7 @@ test "a click marks the ground, and the ring stays there while the strip follows
   expect marked(tab) == (1210.0, 712.0)
   expect tab.texts(css(".reading li")) == ["Maple roots", "Sunny slope", "Moist ground"]
   by_mouse(tab, "Search here")
-  expect report(tab) == ["3 to name here."] and saved(tab) == [(24, 14, 3)]
+  expect report(tab) == ["3 to name here."] and saved_searches(tab) == [(24, 14, 3)]
 }
 
 test "the ring keeps to the ground that she clicked through the wheel and a drag, while it's in view" {
@@ -95,7 +91,7 @@ test "the ring stays on the ground that she clicked when the day changes" {
   tab.click("Next day")
   expect marked(tab) == (1210.0, 712.0)
   tab.click("Search here")
-  expect report(tab) == ["1 to name here."] and saved(tab) == [(24, 14, 4)]
+  expect report(tab) == ["1 to name here."] and saved_searches(tab) == [(24, 14, 4)]
 }
 
 test "the ring goes back to where she had walked after a zoom button, or a look at a mushroom" {
@@ -106,7 +102,7 @@ test "the ring goes back to where she had walked after a zoom button, or a look 
   for step in steps { tab.click(step) }
   expect marked(tab) == (1084.0, 818.0)
   tab.click("Search here")
-  expect saved(tab) == [(21, 16, 3)]
+  expect saved_searches(tab) == [(21, 16, 3)]
 }
 
 test "the strip keeps its reading when the mouse leaves the forest, until she moves" {
@@ -124,7 +120,7 @@ test "passing the mouse over the ground marks nothing" {
   tab.point_at(css(".world"), 1210.0, 712.0)
   expect tab.count(css(".spot")) == 1 and marked(tab) == (1084.0, 818.0)
   by_mouse(tab, "Search here")
-  expect report(tab) == ["1 to name here."] and saved(tab) == [(21, 16, 3)]
+  expect report(tab) == ["1 to name here."] and saved_searches(tab) == [(21, 16, 3)]
 }
 
 // The ways in which she can move the ring.
@@ -187,7 +183,7 @@ test "at any zoom and size, both buttons go to the ring, wherever the mouse has 
     if is_search {
       column = (east / 50.0).floor().to_int_clamped(0, 59)
       row = (south / 50.0).floor().to_int_clamped(0, 39)
-      expect saved(tab) == [(column, row, 1)]
+      expect saved_searches(tab) == [(column, row, 1)]
       tab.store(:local, "journal", journal_of(1, []))
     }
   }

@@ -1,5 +1,5 @@
 import test_tabs { css, role }
-import ./helpers { journal_of, mushroom, open_forest, view_of, words_of }
+import ./helpers { click_at, journal_of, mushroom, open_forest, view_of, words_of }
 
 with test_tabs
 
@@ -22,9 +22,7 @@ test "a kind's page has its own finds and its double, and its map walks there" {
   expect tab.texts(css(".double"))
     == ["Its double, the Tinker’s Mizzle, has pores under the cap and keeps to another tree."]
 
-  tab.point_at(css(".chart"), 2000.0, 1400.0)
-  tab.pointer_down()
-  tab.pointer_up()
+  click_at(tab, css(".chart"), 2000.0, 1400.0)
   expect tab.count(role(:dialog)) == 0 and view_of(tab).0.is_near(2000.0, 10.0)
 }
 
@@ -71,9 +69,7 @@ test "each saying opens the page of the kind that it names, by its words or its 
   }
 
   row = css(".habits li:first-child")
-  tab.point_at(row, tab.bounding_box(row).width - 10.0, 20.0)
-  tab.pointer_down()
-  tab.pointer_up()
+  click_at(tab, row, tab.bounding_box(row).width - 10.0, 20.0)
   expect tab.texts(css("dialog h2")) == ["Tinker’s Mizzle"]
 }
 
@@ -98,8 +94,6 @@ test "a saying opens its page while she's at a find, and that page's map takes h
   expect tab.count(role(:dialog)) == 0 and tab.is_visible("Walk on")
 
   tab.click("Same days as the Badger’s Snickle")
-  tab.point_at(css("dialog .chart"), 2000.0, 1400.0)
-  tab.pointer_down()
-  tab.pointer_up()
+  click_at(tab, css("dialog .chart"), 2000.0, 1400.0)
   expect tab.count(css("dialog, .specimen")) == 0 and view_of(tab).0.is_near(2000.0, 10.0)
 }

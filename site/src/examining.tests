@@ -1,5 +1,5 @@
 import test_tabs { css, open_tab, wait }
-import ./helpers { journal_of, mushroom, open_forest, view_of }
+import ./helpers { click_ground, journal_of, mushroom, open_forest, view_of }
 
 with test_tabs
 
@@ -26,9 +26,7 @@ test "a drag that starts on a mushroom pans, and the next click on bare ground d
   tab.pointer_down()
   tab.point_at(css("#woods"), 200.0, 200.0)
   tab.pointer_up()
-  tab.point_at(css(".world"), 1000.0, 1150.0)
-  tab.pointer_down()
-  tab.pointer_up()
+  click_ground(tab, 1000.0, 1150.0)
   expect tab.count(css(".specimen")) == 0
 }
 

@@ -1,5 +1,5 @@
 import test_tabs { css }
-import ./helpers { journal_of, mushroom, name_it, open_forest, work_through_key }
+import ./helpers { day_to_find, journal_of, mushroom, name_it, open_forest, work_through_key }
 import ./rules/forest { Forest }
 
 with test_tabs
@@ -66,7 +66,7 @@ test "the twelfth kind completes the notebook" {
   for kind in forest.guide.kinds {
     if kind.name == "Poacher’s Mizzle" { continue }
     first = forest.mushrooms.first_where(one => one.species == kind) else panic("a kind is missing")
-    finds.push((first.id, if forest.is_up(first, 1) { 1 } else { 4 }))
+    finds.push((first.id, day_to_find(first, forest)))
   }
 
   tab = open_forest(journal: journal_of(6, finds))

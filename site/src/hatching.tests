@@ -1,7 +1,7 @@
 // What the maps and the strip show of the squares that are crossed off.
 import test_tabs { BrowserTab, css }
 import ./helpers {
-  journal_of, mushroom, name_it, on_page_of, open_forest, report, search_at, set_out_for,
+  journal_of, mushroom, name_it, on_page_of, open_forest, report, search_at, set_out_for, wait_days,
 }
 
 with test_tabs
@@ -70,7 +70,7 @@ test "a map with no purple is hatched too, and gives no share" {
   search_at(tab, 2275, 225)
   expect report(tab) == ["3 to name here."] and hatched(tab) == []
 
-  for _ in 0..2 { tab.press_in("Next day", "enter") }
+  wait_days(tab, 2)
   tab.press_in("Search here", "enter")
   expect hatched(tab).size == 23 and tab.count(css(".shading")) == 0
   expect caption(tab) == "Your finds are pinned here. Choose a spot to walk there."

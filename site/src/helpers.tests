@@ -1,7 +1,7 @@
 // Steps and readings that the page tests share.
 import json
 import test_tabs { BrowserTab, css, open_blank_tab, wait }
-import ./rules/forest { Forest }
+import ./rules/forest { Forest, Mushroom }
 import ./rules/journal { Journal }
 import ./rules/place { Place }
 import ./rules/search { Search }
@@ -35,10 +35,21 @@ pub fn journal_of(
   "\{{named}\"day\": {day}, \"entries\": {entries_of(finds)}{searched}{picked}}"
 }
 
+// A saved find only counts on a day in its season. In every forest, days 1 and 4 are that many days
+// after rain, so each season includes one of them.
+pub fn day_to_find(wanted: Mushroom, forest: Forest) -> Int {
+  if forest.is_up(wanted, 1) { 1 } else { 4 }
+}
+
+// The finds of someone who has named all of these by day 4.
+pub fn as_finds(named: [Mushroom], forest: Forest) -> List<(Int, Int)> {
+  named.map(one => (one.id, day_to_find(one, forest)))
+}
+
 // No search in the first forest has more to say than one at (1675, 525) has with this journal.
 pub fn wordiest_journal() -> Text {
   forest = Forest(70)
-  finds = forest.mushrooms.map(one => (one.id, if forest.is_up(one, 1) { 1 } else { 4 }))
+  finds = as_finds(forest.mushrooms, forest)
   search = Search { column: 33, row: 10, day: 4 }
   here = finds.filter(((id, _)) => search.covers(square_of(forest.mushrooms[id].place)))
   one_of_each = Map.of(here, find => (forest.mushrooms[find.0].species.name, find)).values()
@@ -150,12 +161,19 @@ pub fn set_out_for(tab: BrowserTab, number: Int) {
   tab.click("Set out")
 }
 
+// In an SVG the point is in the picture's own units, which for a map are the forest's.
+pub fn click_at(tab: BrowserTab, target: Str, x: F64, y: F64) {
+  tab.point_at(target, x, y)
+  tab.pointer_down()
+  tab.pointer_up()
+}
+
+pub fn click_ground(tab: BrowserTab, x: F64, y: F64) { click_at(tab, css(".world"), x, y) }
+
 // A click on the map is only good to a few units, so this aims for the middle of the place's
 // square.
 pub fn walk_to(tab: BrowserTab, x: Int, y: Int) {
-  tab.point_at(css(".chart"), F64(x / 50 * 50 + 25), F64(y / 50 * 50 + 25))
-  tab.pointer_down()
-  tab.pointer_up()
+  click_at(tab, css(".chart"), F64(x / 50 * 50 + 25), F64(y / 50 * 50 + 25))
 }
 
 pub fn search_at(tab: BrowserTab, x: Int, y: Int) {
@@ -164,7 +182,7 @@ pub fn search_at(tab: BrowserTab, x: Int, y: Int) {
 }
 
 // The column, row and day of each search that's saved for the forest that she's in.
-pub fn saved(tab: BrowserTab) -> List<(Int, Int, Int)> {
+pub fn saved_searches(tab: BrowserTab) -> List<(Int, Int, Int)> {
   journal = json.try_decode<Journal>(tab.stored(:local, "journal") else "\{}")
     else panic("the journal can't be read")
   journal.searches.map(search => (search.column, search.row, Int(search.day)))
@@ -172,6 +190,13 @@ pub fn saved(tab: BrowserTab) -> List<(Int, Int, Int)> {
 
 // What the last search turned up, read from where a screen reader would hear it.
 pub fn report(tab: BrowserTab) -> List<Text> { tab.texts(css("[aria-live=polite] .report")) }
+
+// The days after rain that the notebook gives: the rarest kind's while she's on her feet, and a
+// find's own at its page.
+pub fn season(tab: BrowserTab, within: Str = "aside") -> Text {
+  [_, _, _, days] = tab.texts(css("{within} .habits b")) else panic("there should be four habits")
+  days
+}
 
 // Reads a kind's page, and goes back to the map.
 pub fn on_page_of<T>(tab: BrowserTab, kind: Str, reading: fn() -> T) -> T {

@@ -1,5 +1,5 @@
 import test_tabs { BrowserTab, css }
-import ./helpers { journal_of, name_it, open_forest, places_of, view_of }
+import ./helpers { as_finds, click_at, journal_of, name_it, open_forest, places_of, view_of }
 import ./rules/finds { Entry, read_sightings }
 import ./rules/forest { Forest }
 import ./rules/hunch { likely_squares }
@@ -43,7 +43,7 @@ test "the last mushroom in the forest is written down and pinned, along with all
   set_time_limit(120s)
   forest = Forest(70)
   others = forest.mushrooms.filter(one => one.id != 129)
-  finds = others.map(one => (one.id, if forest.is_up(one, 1) { 1 } else { 4 }))
+  finds = as_finds(others, forest)
   tab = open_forest(journal: journal_of(6, finds))
   name_it(tab, 129)
   expect tab.texts(css("hgroup .eyebrow")) == ["Find {forest.mushrooms.size} · day 6"]
@@ -56,9 +56,7 @@ test "the last mushroom in the forest is written down and pinned, along with all
 
 test "a click on the map walks there, and the map's frame follows" {
   tab = open_forest()
-  tab.point_at(css(".chart"), 2200.0, 1300.0)
-  tab.pointer_down()
-  tab.pointer_up()
+  click_at(tab, css(".chart"), 2200.0, 1300.0)
   expect view_of(tab).0.is_near(2200.0, 10.0) and view_of(tab).1.is_near(1300.0, 10.0)
   expect places_of(tab, ".viewfinder", picture: ".chart")[0]
     .is_within(15, Place { x: 2200, y: 1300 })

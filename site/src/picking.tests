@@ -2,8 +2,8 @@
 // Numbers 94 and 107 are Tinker's Mizzles, which are up 1 to 3 days after rain.
 import test_tabs { BrowserTab, css, open_tab, wait }
 import ./helpers {
-  answer_question, is_drawn, journal_of, mushroom, name_it, open_forest, places_of, set_out_for,
-  stalk, view_of, wait_days, work_through_key,
+  answer_question, click_ground, is_drawn, journal_of, mushroom, name_it, open_forest, places_of,
+  set_out_for, stalk, view_of, wait_days, work_through_key,
 }
 import ./rules/place { Place }
 
@@ -80,9 +80,7 @@ test "neither a click, a tap nor a key chooses a stalk" {
   set_time_limit(120s)
   tab = after_picking_94(2)
   saved = tab.stored(:local, "journal")
-  tab.point_at(css(".world"), 1084.0, 810.0)
-  tab.pointer_down()
-  tab.pointer_up()
+  click_ground(tab, 1084.0, 810.0)
   tab.finger_down(css(".world"), 1084.0, 810.0)
   tab.finger_up()
   for key in ["enter", "space"] { tab.press_in(css("#woods"), key) }

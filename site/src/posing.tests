@@ -1,7 +1,8 @@
 // Takes the pictures that the scripts in test/ look at, and the steps that they time.
 import test_tabs { BoundingBox, BrowserTab, css, wait }
 import ./helpers {
-  answer_question, is_drawn, journal_of, mushroom, open_forest, report, walk_to, words_of,
+  answer_question, as_finds, click_ground, day_to_find, is_drawn, journal_of, mushroom, open_forest,
+  report, walk_to, words_of,
 }
 import ./rules/forest { Forest, ForestNumber }
 import ./rules/look { Feature }
@@ -23,7 +24,7 @@ fn pose(number: ForestNumber, ids: [Int]) -> List<Text> {
   var lines = List<Text>()
   for id in ids {
     (sitter, name) = (forest.mushrooms[id], "pose-{number}-{id}")
-    day = if forest.is_up(sitter, 1) { 1 } else { 4 }
+    day = day_to_find(sitter, forest)
     tab.store(:local, "journal", journal_of(day, [], forest: number))
     tab.press_in(mushroom(id), "enter")
     tab.screenshot("{name}-upright")
@@ -132,9 +133,7 @@ fn pose_ring(ids: [Int]) -> List<Text> {
   for height in ["standing", "far"] {
     if height == "far" { tab.click("Show all") }
     for tree in Forest(70).land.trees.filter(tree => ids.has(tree.id)) {
-      tab.point_at(css(".world"), F64(tree.place.x), F64(tree.place.y) - 110.0)
-      tab.pointer_down()
-      tab.pointer_up()
+      click_ground(tab, F64(tree.place.x), F64(tree.place.y) - 110.0)
       wait(1s)
       name = "ring-{tree.kind.name}-{height}"
       tab.screenshot(name)
@@ -149,7 +148,7 @@ fn pose_ring(ids: [Int]) -> List<Text> {
 // searches at some of them. Each line is what she's told.
 fn search_again(saved: Size, more: Size) -> List<Text> {
   forest = Forest(70)
-  finds = forest.mushrooms.map(one => (one.id, if forest.is_up(one, 1) { 1 } else { 4 }))
+  finds = as_finds(forest.mushrooms, forest)
   searches =
     List.filled_by(saved, i => (i * 7 % 60 * 50, i / 8 % 40 * 50, 1 + i % 7 + i / 2000 * 7))
   tab = open_forest(journal: journal_of(8, finds, searches: searches, pickings: finds))

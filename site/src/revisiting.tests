@@ -1,15 +1,12 @@
 // Going back to a mushroom that she has named. In the first forest, days 1 to 7 are 1, 2, 3, 4, 0,
 // 1 and 2 days after rain.
 import test_tabs { BrowserTab, css }
-import ./helpers { journal_of, mushroom, open_forest, set_out_for, wait_days }
+import ./helpers { journal_of, mushroom, open_forest, season, set_out_for, wait_days }
 import ./rules/forest { Forest }
 
 with test_tabs
 
 fn choose(tab: BrowserTab, id: Int) { tab.press_in(mushroom(id), "enter") }
-
-// The days after rain on a find's page, or the rarest kind's while she's on her feet.
-fn season(tab: BrowserTab) -> Text { tab.texts(css(".habits b"))[3] }
 
 fn last_seen(tab: BrowserTab) -> List<Text> { tab.texts(css("p", showing: "Last seen")) }
 
@@ -126,7 +123,7 @@ test "a sighting goes in its own forest's notebook, though another tab has just 
   set_out_for(tab, 70)
   tab.click("Kinds 1/12")
   tab.click("Tinker’s Mizzle")
-  expect tab.texts(css("dialog .habits b"))[3] == "1–3 days after rain"
+  expect season(tab, within: "dialog") == "1–3 days after rain"
 }
 
 test "a tab that's a day behind adds its sighting, and the latest is still the one that's shown" {
@@ -142,10 +139,10 @@ test "a kind's own page learns from a sighting too, and its double's doesn't" {
   tab = open_forest(journal: journal_of(5, [(94, 1), (129, 1), (129, 5)]))
   tab.click("Kinds 2/12")
   tab.click("Poacher’s Mizzle")
-  expect tab.texts(css("dialog .habits b"))[3] == "0–1 days after rain"
+  expect season(tab, within: "dialog") == "0–1 days after rain"
   tab.press("escape")
   tab.click("Tinker’s Mizzle")
-  expect tab.texts(css("dialog .habits b"))[3] == "0–1 or 1–3 days after rain"
+  expect season(tab, within: "dialog") == "0–1 or 1–3 days after rain"
 }
 
 // What a hunter would conclude from the days after rain on which she has seen a kind.

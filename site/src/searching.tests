@@ -2,8 +2,8 @@
 // and 2 days after rain.
 import test_tabs { css }
 import ./helpers {
-  journal_of, mushroom, name_it, open_forest, places_of, report, saved, search_at, set_out_for,
-  view_of, walk_to, wordiest_journal,
+  as_finds, journal_of, mushroom, name_it, open_forest, places_of, report, saved_searches,
+  search_at, set_out_for, view_of, walk_to, wordiest_journal,
 }
 import ./rules/forest { Forest }
 import ./rules/place { Place }
@@ -38,7 +38,7 @@ test "a reload drops the message and keeps the raked ground, and searching again
   tab.reload()
   expect report(tab) == [] and places_of(tab, ".raked") == [Place { x: 1075, y: 825 }]
   tab.click("Search here")
-  expect report(tab) == ["1 to name here."] and saved(tab) == [(21, 16, 3)]
+  expect report(tab) == ["1 to name here."] and saved_searches(tab) == [(21, 16, 3)]
 }
 
 // Number 0, a Starlit Fuddle at (1200, 722), is just outside the first search.
@@ -109,7 +109,7 @@ test "a search kneels her just where Kneel would, however she has pointed" {
     tab.press_in(button, "enter")
     (x, y, _) = view_of(tab)
     square = ((x / 50.0).floor().to_int_clamped(0, 59), (y / 50.0).floor().to_int_clamped(0, 39))
-    expect saved(tab) == (if button == "Kneel" { [] } else { [(square.0, square.1, 1)] })
+    expect saved_searches(tab) == (if button == "Kneel" { [] } else { [(square.0, square.1, 1)] })
     views.push(view_of(tab))
     tab.close()
   }
@@ -123,7 +123,7 @@ test "a search keeps her kneeling, as low as she was" {
   tab.click("Zoom in")
   scale = view_of(tab).2
   tab.click("Search here")
-  expect tab.is_visible("Stand up") and view_of(tab).2 == scale and saved(tab).size == 1
+  expect tab.is_visible("Stand up") and view_of(tab).2 == scale and saved_searches(tab).size == 1
 }
 
 test "she can search the forest's very corners" {
@@ -134,7 +134,7 @@ test "she can search the forest's very corners" {
   walk_to(tab, x, y)
   for key in keys { tab.press_in(css("#woods"), key) }
   tab.press_in("Search here", "enter")
-  expect saved(tab) == [(square.0, square.1, 1)] and report(tab).size == 1
+  expect saved_searches(tab) == [(square.0, square.1, 1)] and report(tab).size == 1
 }
 
 test "only the button searches, and it saves once for each square and day" {
@@ -144,14 +144,14 @@ test "only the button searches, and it saves once for each square and day" {
   tab.click("Zoom in")
   name_it(tab, 94)
   tab.click("Walk on")
-  expect saved(tab) == [] and report(tab) == []
+  expect saved_searches(tab) == [] and report(tab) == []
 
   search_at(tab, 1084, 818)
   search_at(tab, 1051, 849)
-  expect saved(tab) == [(21, 16, 1)]
+  expect saved_searches(tab) == [(21, 16, 1)]
   tab.click("Next day")
   tab.press_in("Search here", "enter")
-  expect saved(tab) == [(21, 16, 1), (21, 16, 2)]
+  expect saved_searches(tab) == [(21, 16, 1), (21, 16, 2)]
 }
 
 test "a search keeps another tab's, and goes in its own notebook though that tab has moved on" {
@@ -160,9 +160,9 @@ test "a search keeps another tab's, and goes in its own notebook though that tab
   left = `{"forest":1,"shelf":[[70,{"searches":[{"column":3,"row":4,"day":1}]}]]}`
   tab.store(:local, "journal", left, is_heard: false)
   search_at(tab, 1084, 818)
-  expect tab.is_visible("Forest 1") and saved(tab) == [] and report(tab) == []
+  expect tab.is_visible("Forest 1") and saved_searches(tab) == [] and report(tab) == []
   set_out_for(tab, 70)
-  expect saved(tab) == [(3, 4, 1), (21, 16, 1)]
+  expect saved_searches(tab) == [(3, 4, 1), (21, 16, 1)]
 }
 
 test "a finger and the keyboard can both search, and nothing covers another control" {
@@ -175,7 +175,7 @@ test "a finger and the keyboard can both search, and nothing covers another cont
   tab.press_in("Stand up", "tab")
   expect tab.is_focused("Search here")
   tab.press("space")
-  expect saved(tab) == [(8, 38, 7), (8, 38, 8)]
+  expect saved_searches(tab) == [(8, 38, 7), (8, 38, 8)]
 
   tab.store(:local, "journal", journal_of(7, [(69, 3), (7, 3)]))
   tab.press("enter")
@@ -193,7 +193,7 @@ test "a finger and the keyboard can both search, and nothing covers another cont
 test "the longest message still fits a phone, and names each kind once" {
   set_time_limit(120s)
   forest = Forest(70)
-  finds = forest.mushrooms.map(one => (one.id, if forest.is_up(one, 1) { 1 } else { 4 }))
+  finds = as_finds(forest.mushrooms, forest)
   tab = open_forest(journal: journal_of(4, finds))
   walk_to(tab, 1725, 575)
   tab.resize(360, 700)

@@ -2,28 +2,27 @@
 // 1 and 2 days after rain.
 import test_tabs { BrowserTab, css }
 import ./helpers {
-  journal_of, mushroom, name_it, on_page_of, open_forest, report, search_at, wait_days,
+  journal_of, mushroom, name_it, on_page_of, open_forest, report, search_at, season, wait_days,
 }
 
 with test_tabs
 
-// This is the rarest kind's while she's on her feet, and a find's own at its page.
-fn season(tab: BrowserTab, within: Str = "aside") -> Text {
-  days = "{within} .habits li:last-child"
-  tab.texts(css("{days} b, {days} .prospect")).join("; ")
+// A kind's season, and what the notebook makes of it for today.
+fn forecast(tab: BrowserTab, within: Str = "aside") -> Text {
+  "{season(tab, within: within)}; {tab.texts(css("{within} .prospect")).join("; ")}"
 }
 
-fn season_of(tab: BrowserTab, kind: Str) -> Text {
-  on_page_of(tab, kind, () => season(tab, within: "dialog"))
+fn forecast_of(tab: BrowserTab, kind: Str) -> Text {
+  on_page_of(tab, kind, () => forecast(tab, within: "dialog"))
 }
 
 test "a find that's up in searched ground narrows its kind's days, but isn't noted as seen" {
   set_time_limit(120s)
   tab = open_forest(journal: journal_of(3, [(94, 1)]))
-  expect season_of(tab, "Tinker’s Mizzle") == "0–1 or 1–3 days after rain; May be up today"
+  expect forecast_of(tab, "Tinker’s Mizzle") == "0–1 or 1–3 days after rain; May be up today"
   search_at(tab, 1084, 818)
-  expect season_of(tab, "Tinker’s Mizzle") == "1–3 days after rain; Up today"
-  expect season(tab) == "How long after rain?; May be up today" and tab.count(css(".pin")) == 1
+  expect forecast_of(tab, "Tinker’s Mizzle") == "1–3 days after rain; Up today"
+  expect forecast(tab) == "How long after rain?; May be up today" and tab.count(css(".pin")) == 1
   expect (tab.stored(:local, "journal") else "").contains(`"entries":[{"mushroom":94,"day":1}]`)
 }
 
@@ -32,42 +31,42 @@ test "a find that isn't up rules out that day, and reaches the rarest by the say
   set_time_limit(120s)
   tab = open_forest(journal: journal_of(7, [(7, 3), (69, 3)]))
   search_at(tab, 403, 1936)
-  expect season_of(tab, "Hermit’s Nodkin") == "3–5 days after rain; Not up today"
-  expect season(tab) == "1–3 or 3–5 days after rain; May be up today"
+  expect forecast_of(tab, "Hermit’s Nodkin") == "3–5 days after rain; Not up today"
+  expect forecast(tab) == "1–3 or 3–5 days after rain; May be up today"
 
   search_at(tab, 1147, 1006)
   expect report(tab) == ["Nothing new here. Your Badger’s Snickle isn’t up today."]
-  expect season(tab) == "3–5 days after rain; Not up today"
+  expect forecast(tab) == "3–5 days after rain; Not up today"
 }
 
 test "an old search tells of a mushroom as soon as she names it, and not before" {
   set_time_limit(120s)
   tab = open_forest()
   search_at(tab, 1125, 1025)
-  for _ in 0..2 { tab.press_in("Next day", "enter") }
-  expect season(tab) == "How long after rain?; May be up today"
+  wait_days(tab, 2)
+  expect forecast(tab) == "How long after rain?; May be up today"
   name_it(tab, 69)
-  expect season(tab) == "3–5 days after rain; Up today"
+  expect forecast(tab) == "3–5 days after rain; Up today"
   expect tab.texts(css(".news")) == ["A clue! Look for the Starlit Fuddle 3–5 days after rain."]
   tab.click("Walk on")
-  expect season(tab) == "3–5 days after rain; Up today"
+  expect forecast(tab) == "3–5 days after rain; Up today"
 }
 
 test "a stalk on one of its kind's own days tells nothing, though another find that's up does" {
   set_time_limit(120s)
   tab = open_forest(journal: journal_of(2, [(94, 1)], pickings: [(94, 1)]))
   search_at(tab, 1084, 818)
-  expect season_of(tab, "Tinker’s Mizzle") == "0–1 or 1–3 days after rain; May be up today"
+  expect forecast_of(tab, "Tinker’s Mizzle") == "0–1 or 1–3 days after rain; May be up today"
 
   tab.store(:local, "journal", journal_of(2, [(94, 1), (107, 1)], pickings: [(94, 1)]))
   search_at(tab, 1084, 818)
-  expect season_of(tab, "Tinker’s Mizzle") == "1–3 days after rain; Up today"
+  expect forecast_of(tab, "Tinker’s Mizzle") == "1–3 days after rain; Up today"
 }
 
 test "on any other day, a stalk tells nothing either" {
   tab = open_forest(journal: journal_of(4, [(94, 3)], pickings: [(94, 3)]))
   search_at(tab, 1084, 818)
-  expect season_of(tab, "Tinker’s Mizzle") == "1–3 or 3–5 days after rain; May be up today"
+  expect forecast_of(tab, "Tinker’s Mizzle") == "1–3 or 3–5 days after rain; May be up today"
 }
 
 // Number 45 is a Miller's Quibble, which is up 0 to 1 days after rain.
@@ -76,11 +75,11 @@ test "a search at a stalk leaves its seasons open, whether it's new or was saved
   tab = open_forest(journal: journal_of(2, [(45, 1)], pickings: [(45, 1)]))
   search_at(tab, 763, 1064)
   expect report(tab) == ["1 to name here. You picked your Miller’s Quibble here."]
-  expect season_of(tab, "Miller’s Quibble") == "0–1 or 1–3 days after rain; May be up today"
+  expect forecast_of(tab, "Miller’s Quibble") == "0–1 or 1–3 days after rain; May be up today"
 
   searched = journal_of(2, [(45, 1)], searches: [(763, 1064, 2)], pickings: [(45, 1)])
   reopened = open_forest(journal: searched)
-  expect season_of(reopened, "Miller’s Quibble") == "0–1 or 1–3 days after rain; May be up today"
+  expect forecast_of(reopened, "Miller’s Quibble") == "0–1 or 1–3 days after rain; May be up today"
 }
 
 test "a find that's missing with no stalk still counts, whether or not she ever picked it" {
@@ -90,7 +89,7 @@ test "a find that's missing with no stalk still counts, whether or not she ever 
     journal: journal_of(day, [(45, 1)], pickings: [(45, 1)].filter(_ => was_picked))
   )
   search_at(tab, 763, 1064)
-  expect season_of(tab, "Miller’s Quibble") == "0–1 days after rain; Not up today"
+  expect forecast_of(tab, "Miller’s Quibble") == "0–1 days after rain; Not up today"
 }
 
 test "searching at a stalk every day tells her nothing, until the rain has taken it" {
@@ -98,12 +97,12 @@ test "searching at a stalk every day tells her nothing, until the rain has taken
   tab = open_forest(journal: journal_of(1, [(94, 1)], pickings: [(94, 1)]))
   for _ in 1..=4 {
     search_at(tab, 1084, 818)
-    expect season_of(tab, "Tinker’s Mizzle").starts_with("0–1 or 1–3 days after rain;")
+    expect forecast_of(tab, "Tinker’s Mizzle").starts_with("0–1 or 1–3 days after rain;")
     wait_days(tab, 1)
   }
 
   search_at(tab, 1084, 818)
-  expect season_of(tab, "Tinker’s Mizzle") == "1–3 days after rain; Not up today"
+  expect forecast_of(tab, "Tinker’s Mizzle") == "1–3 days after rain; Not up today"
 }
 
 // Days 4 and 9 are both 4 days after rain.
@@ -111,11 +110,11 @@ test "a stalk doesn't mislead her about the rarest, and its find tells of it aga
   set_time_limit(120s)
   tab = open_forest(journal: journal_of(4, [(69, 3)], pickings: [(69, 3)]))
   search_at(tab, 1147, 1006)
-  expect season(tab) == "1–3 or 3–5 days after rain; May be up today"
+  expect forecast(tab) == "1–3 or 3–5 days after rain; May be up today"
   wait_days(tab, 5)
-  expect season(tab) == "1–3 or 3–5 days after rain; May be up today"
+  expect forecast(tab) == "1–3 or 3–5 days after rain; May be up today"
   search_at(tab, 1147, 1006)
-  expect season(tab) == "3–5 days after rain; Up today"
+  expect forecast(tab) == "3–5 days after rain; Up today"
 }
 
 test "a find's first day is the day that she named it, though a search had turned it up before" {

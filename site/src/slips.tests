@@ -1,6 +1,6 @@
 // The things that people do by accident, and that browsers do to them.
 import test_tabs { BrowserTab, css, wait }
-import ./helpers { mushroom, name_it, open_forest, work_through_key }
+import ./helpers { click_ground, mushroom, name_it, open_forest, work_through_key }
 
 with test_tabs
 
@@ -17,9 +17,7 @@ test "a double click answers one question, and writes down one find" {
 test "a right click on a mushroom isn't taken up by the next click elsewhere" {
   tab = open_forest()
   tab.right_click(mushroom(129))
-  tab.point_at(css(".world"), 1000.0, 1120.0)
-  tab.pointer_down()
-  tab.pointer_up()
+  click_ground(tab, 1000.0, 1120.0)
   expect tab.count(css(".specimen")) == 0
 }
 
