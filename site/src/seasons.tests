@@ -52,21 +52,21 @@ test "an old search tells of a mushroom as soon as she names it, and not before"
   expect forecast(tab) == "3–5 days after rain; Up today"
 }
 
-test "a stalk on one of its kind's own days tells nothing, though another find that's up does" {
+test "a stalk tells nothing, whichever seasons are in doubt" {
   set_time_limit(120s)
-  tab = open_forest(journal: journal_of(2, [(94, 1)], pickings: [(94, 1)]))
+  (picked_on, in_doubt) = each((1, "0–1 or 1–3"), (3, "1–3 or 3–5"))
+  picked = [(94, picked_on)]
+  tab = open_forest(journal: journal_of(picked_on + 1, picked, pickings: picked))
   search_at(tab, 1084, 818)
-  expect forecast_of(tab, "Tinker’s Mizzle") == "0–1 or 1–3 days after rain; May be up today"
-
-  tab.store(:local, "journal", journal_of(2, [(94, 1), (107, 1)], pickings: [(94, 1)]))
-  search_at(tab, 1084, 818)
-  expect forecast_of(tab, "Tinker’s Mizzle") == "1–3 days after rain; Up today"
+  expect forecast_of(tab, "Tinker’s Mizzle") == "{in_doubt} days after rain; May be up today"
 }
 
-test "on any other day, a stalk tells nothing either" {
-  tab = open_forest(journal: journal_of(4, [(94, 3)], pickings: [(94, 3)]))
+// Numbers 94 and 107 are both Tinker's Mizzles.
+test "a find that's up beside a stalk still tells of their kind" {
+  set_time_limit(120s)
+  tab = open_forest(journal: journal_of(2, [(94, 1), (107, 1)], pickings: [(94, 1)]))
   search_at(tab, 1084, 818)
-  expect forecast_of(tab, "Tinker’s Mizzle") == "1–3 or 3–5 days after rain; May be up today"
+  expect forecast_of(tab, "Tinker’s Mizzle") == "1–3 days after rain; Up today"
 }
 
 // Number 45 is a Miller's Quibble, which is up 0 to 1 days after rain.
