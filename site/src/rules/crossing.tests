@@ -94,8 +94,8 @@ test "a search at a stalk doesn't lead to crossing off a square that has one sti
   expect not notes.crossed(notes.forest.rarest).has(square_of(notes.forest.mushrooms[35].place))
 }
 
-// The rest is a slow model, written from the ticket's words, which goes through the searches one by
-// one. It takes every entry and search to be true.
+// The rest is a slow model, written from the rules in README.md, which goes through the searches
+// one by one. It takes every entry and search to be true.
 
 fn is_inside(square: Square, search: Search) -> Bool {
   (square.0 - search.column).abs() <= 2 and (square.1 - search.row).abs() <= 2

@@ -40,7 +40,8 @@ test "a picking that's left out doesn't keep a later one from counting" {
   expect basket.pickings.keys() == entries_of([(94, 2)])
 }
 
-// The model lives through the days one by one, as the ticket tells it.
+// The model lives through the days one by one. Rain clears every stalk, and then she may pick what
+// she saw that day.
 test "the stalks and the basket agree with a slow model, however the journal was edited" {
   (number, first_day) = each((1, 1), (70, 1), (9999, 99_960))
   var rng = random.new(number), entries = List<Entry>(), saved = List<Entry>()
