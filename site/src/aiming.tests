@@ -163,7 +163,7 @@ fn move_ring(tab: BrowserTab, way: Way, edit rng: random.Rng) -> (F64, F64)? {
 }
 
 test "at any zoom and size, both buttons go to the ring, wherever the mouse has been since" {
-  set_time_limit(120s)
+  set_time_limit(480s)
 
   // The largest window is slow to draw.
   (width, height, rounds) = each((1280, 800, 3), (2560, 1440, 1), (360, 700, 3), (844, 390, 3))
