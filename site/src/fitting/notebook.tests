@@ -1,7 +1,12 @@
-// What the key says when she writes a name down has to be in sight.
+// The notebook has to fit the window, and what it tells her has to be in sight.
 import random
 import test_tabs { BrowserTab, css, open_blank_tab, wait }
-import ./helpers { is_drawn, mushroom, words_of }
+import ../helpers { is_drawn, mushroom, open_forest, words_of }
+import ./windows {
+  is_in_window, is_inside, laptop_at_300_percent, laptop_at_400_percent, lowest_sideways_phone,
+  narrowest_sideways_phone, phone, short_laptop, sideways_phone, small_phone, smallest_phone,
+  too_small_to_share, wide_phone,
+}
 
 with test_tabs
 
@@ -17,15 +22,14 @@ fn open_phone(width: Int, height: Int, keeps_still: Bool) -> BrowserTab {
 }
 
 // Whether all of it is in the part of the notebook that's in the window.
-fn is_in_sight(tab: BrowserTab, selector: Str, window_height: Int) -> Bool {
-  (box, notebook) = (tab.bounding_box(css(selector)), tab.bounding_box(css(".notebook")))
-  (top, bottom) = (max(notebook.y, 0.0), min(notebook.y + notebook.height, F64(window_height)))
-  box.y > top - 1.0 and box.y + box.height < bottom + 1.0
+fn is_in_sight(tab: BrowserTab, target: Str, width: Int, height: Int) -> Bool {
+  box = tab.bounding_box(target)
+  is_inside(box, tab.bounding_box(css(".notebook"))) and is_in_window(box, width, height)
 }
 
 test "she sees that a name was wrong, though she had scrolled down to her answers" {
   set_time_limit(120s)
-  (width, height) = each((360, 700), (320, 568), (390, 664), (667, 375))
+  (width, height) = each(phone, small_phone, wide_phone, sideways_phone)
   tab = open_phone(width, height, each(true, false))
   for step in [mushroom(129), "Rounded", "Plain", "Turn it over", "Pores"] {
     tab.tap(step)
@@ -38,21 +42,21 @@ test "she sees that a name was wrong, though she had scrolled down to her answer
   wait(1s)
   expect tab.texts(css(".slip"))
     == ["It isn’t the Tinker’s Mizzle, which has pores under the cap. Look again."]
-  expect is_in_sight(tab, ".slip", height) and tab.stored(:local, "journal") is none
+  expect is_in_sight(tab, css(".slip"), width, height) and tab.stored(:local, "journal") is none
 }
 
 // She goes wrong at each question in turn, and at last gets it right. The keyboard can press the
 // button even when she has scrolled it out of sight.
 test "wherever she had scrolled to, she sees what came of writing a name down" {
   set_time_limit(120s)
-  (width, height, keeps_still) = each(
-    (360, 700, true),
-    (320, 454, true),
-    (568, 320, true),
-    (640, 280, false),
-    (1280, 500, true),
-    (320, 200, true),
-    (427, 267, false),
+  ((width, height), keeps_still) = each(
+    (phone, true),
+    (smallest_phone, true),
+    (narrowest_sideways_phone, true),
+    (lowest_sideways_phone, false),
+    (short_laptop, true),
+    (laptop_at_400_percent, true),
+    (laptop_at_300_percent, false),
   )
 
   var rng = random.new(width)
@@ -74,8 +78,27 @@ test "wherever she had scrolled to, she sees what came of writing a name down" {
     wait(1s)
     tab.press("enter")
     wait(1s)
-    expect is_in_sight(tab, if wrong_at < 0 { ".naming hgroup" } else { ".slip" }, height)
+    outcome = css(if wrong_at < 0 { ".naming hgroup" } else { ".slip" })
+    expect is_in_sight(tab, outcome, width, height)
   }
 
   expect tab.is_visible("Walk on")
+}
+
+test "in the smallest windows, she can reach all of the notebook, and never scrolls sideways" {
+  set_time_limit(120s)
+  (width, height) = each(too_small_to_share)
+  tab = open_forest(journal: "not a journal")
+  tab.resize(width, height)
+  expect is_in_window(tab.bounding_box(css(".toast")), width, height)
+  for step in [
+    "Dismiss", "Kinds 0/12", "Widow’s Tumblet", "Close", "Key", "Map", "How to play", "Close",
+    "Another forest", "Set out",
+  ] {
+    tab.click(step)
+    expect not tab.overflows_horizontally(css("html, aside, dialog"))
+    if tab.count(css("dialog")) > 0 {
+      expect is_in_window(tab.bounding_box(css("dialog")), width, height)
+    }
+  }
 }
