@@ -1,31 +1,17 @@
 import test_tabs { css, role }
-import ./helpers { journal_of, mushroom, name_it, open_forest, work_through_key }
+import ./helpers { journal_of, mushroom, name_it, open_forest }
 import ./rules/forest { Forest }
 
 with test_tabs
 
 const notice = "Every species here is invented. Never use this page to judge a real mushroom."
 
-test "the page says that every species is invented, while roaming and while naming" {
+test "the page says that every species is invented, while roaming, while naming and on its page" {
   tab = open_forest()
   expect tab.is_visible(notice)
   tab.click(mushroom(129))
   expect tab.is_visible(notice)
-}
-
-test "it says so on a phone too, without scrolling, and on each kind's page" {
-  set_time_limit(120s)
-  tab = open_forest()
-  tab.resize(360, 700)
-  for is_naming in [false, true] {
-    if is_naming { tab.tap(mushroom(129)) }
-    box = tab.bounding_box(css("p", text: notice))
-    expect box.y >= 0.0 and box.height > 10.0 and box.y + box.height <= 700.0
-  }
-
-  tab.click("Step back")
-  tab.click("Kinds 0/12")
-  tab.click("Poacher’s Mizzle")
+  for step in ["Step back", "Kinds 0/12", "Poacher’s Mizzle"] { tab.click(step) }
   expect tab.texts(css("dialog .eyebrow")) == ["An invented species · 0 finds"]
 }
 
@@ -67,23 +53,4 @@ test "another forest starts an empty notebook, but only once she has set out" {
 test "a damaged journal gives the first forest" {
   tab = open_forest(journal: each("not a journal", `{"forest": 0}`, `{"day": -4}`))
   expect tab.is_visible("Forest 70") and tab.is_visible("Kinds 0/12")
-}
-
-test "it fits a phone and a short window, and a finger can name a mushroom" {
-  set_time_limit(120s)
-  (width, height) = each((360, 700), (844, 390), (568, 320))
-  tab = open_forest()
-  tab.resize(width, height)
-  expect not tab.overflows_horizontally(css("html"))
-    and not tab.overflows_horizontally(css("aside"))
-  expect tab.bounding_box(css("[role=tablist]")).height > 24.0
-  expect not tab.bounding_box("Next day").overlaps(tab.bounding_box("Kneel"))
-  tab.click("Kneel")
-  expect not tab.overflows_horizontally(css(".stage .top"))
-  tab.click("Stand up")
-
-  tab.tap(mushroom(129))
-  work_through_key(tab)
-  tab.tap("Write it in the notebook")
-  expect tab.is_visible("Walk on") and not tab.overflows_horizontally(css("aside"))
 }

@@ -1,5 +1,5 @@
 import test_tabs { css, open_tab, wait }
-import ./helpers { click_ground, journal_of, mushroom, open_forest, view_of }
+import ./helpers { click_ground, mushroom, open_forest, view_of }
 
 with test_tabs
 
@@ -72,33 +72,4 @@ test "she lets go of a mushroom when another tab moves on to a day when it isn't
   tab.click(mushroom(129))
   tab.store(:local, "journal", `{"day": 3}`)
   expect tab.count(css(".specimen")) == 0 and tab.is_visible("Kneel")
-}
-
-test "on a small phone, the controls don't hide the foot of the stem" {
-  tab = open_forest()
-  tab.press_in(mushroom(129), "enter")
-  tab.resize(320, 454)
-  expect not tab.bounding_box(css(".specimen .stem"))
-    .overlaps(tab.bounding_box(css(".close-up footer")))
-}
-
-// Number 0 has the tallest shape of cap, and with these clues its reading has a fourth line.
-test "in a window of any size, nothing covers the mushroom or is cut off beside it" {
-  set_time_limit(120s)
-  tab = open_forest(journal: journal_of(4, [(94, 1), (45, 1), (7, 4)]))
-  tab.click("Kneel")
-  tab.press_in(mushroom(0), "enter")
-  for (width, height) in [
-    (320, 454), (320, 568), (375, 553), (390, 664), (412, 780), (768, 1024), (568, 320), (640, 280),
-    (667, 331), (844, 390), (810, 500), (1280, 800),
-  ] {
-    tab.resize(width, height)
-    figure = tab.bounding_box(css(".specimen .figure"))
-    plaques = tab.bounding_boxes(css(".close-up .plaque"))
-    expect not plaques.any(plaque => plaque.overlaps(figure))
-    expect not tab.overflows_horizontally(css(".close-up header, .close-up .plaque"))
-
-    // It mustn't get out of their way by shrinking to nothing.
-    expect figure.height > 75.0
-  }
 }

@@ -1,6 +1,7 @@
 // Picking a mushroom, and the stalk that it leaves. In the first forest it rains on days 5 and 11.
 // Numbers 94 and 107 are Tinker's Mizzles, which are up 1 to 3 days after rain.
 import test_tabs { BrowserTab, css, open_tab, wait }
+import ./fitting/windows { is_in_window, laptop, phone }
 import ./helpers {
   answer_question, click_ground, is_drawn, journal_of, mushroom, name_it, open_forest, places_of,
   set_out_for, stalk, view_of, wait_days, work_through_key,
@@ -198,13 +199,13 @@ test "a picking keeps another tab's, and goes in its own notebook though that ta
 
 test "a finger and the keyboard can both pick, with a button that's beside Walk on" {
   set_time_limit(120s)
-  (width, height) = each((360, 700), (1280, 800))
+  (width, height) = each(phone, laptop)
   tab = open_forest(journal: journal_of(1, [(107, 1), (94, 1)]))
   tab.resize(width, height)
   tab.tap(mushroom(94))
   (walk_on, pick) = (tab.bounding_box("Walk on"), tab.bounding_box("Pick it"))
   expect pick.y == walk_on.y and pick.height == walk_on.height and not pick.overlaps(walk_on)
-  expect pick.x + pick.width <= F64(width) and pick.y + pick.height <= F64(height)
+  expect is_in_window(pick, width, height)
   tab.tap("Pick it")
 
   tab.press_in(mushroom(107), "enter")

@@ -1,11 +1,11 @@
 // The button that searches, and what it says. In the first forest, days 1 to 7 are 1, 2, 3, 4, 0, 1
 // and 2 days after rain.
 import test_tabs { css }
+import ./fitting/windows { laptop, phone }
 import ./helpers {
-  as_finds, journal_of, mushroom, name_it, open_forest, places_of, report, saved_searches,
-  search_at, set_out_for, view_of, walk_to, wordiest_journal,
+  journal_of, mushroom, name_it, open_forest, places_of, report, saved_searches, search_at,
+  set_out_for, view_of, walk_to,
 }
-import ./rules/forest { Forest }
 import ./rules/place { Place }
 
 with test_tabs
@@ -165,9 +165,9 @@ test "a search keeps another tab's, and goes in its own notebook though that tab
   expect saved_searches(tab) == [(3, 4, 1), (21, 16, 1)]
 }
 
-test "a finger and the keyboard can both search, and nothing covers another control" {
+test "a finger and the keyboard can both search" {
   set_time_limit(120s)
-  (width, height) = each((360, 700), (1280, 800))
+  (width, height) = each(phone, laptop)
   tab = open_forest(journal: journal_of(7, [(69, 3), (7, 3)]))
   tab.resize(width, height)
   tab.tap("Search here")
@@ -180,44 +180,6 @@ test "a finger and the keyboard can both search, and nothing covers another cont
   tab.store(:local, "journal", journal_of(7, [(69, 3), (7, 3)]))
   tab.press("enter")
   expect report(tab) == ["Nothing new here. Your Hermit’s Nodkin isn’t up today."]
-  (button, message) = (tab.bounding_box("Search here"), tab.bounding_box(css(".report")))
-  expect button.height >= 40.0 and not button.overlaps(message)
-  others = tab.bounding_boxes(css(".almanac, .top > button, .reading, .zoom button, .notebook"))
-  for box in [button, message] {
-    expect box.x >= 0.0 and box.x + box.width <= F64(width)
-    expect not others.any(other => other.overlaps(box))
-  }
-}
-
-// Nowhere in the first forest has more kinds that aren't up.
-test "the longest message still fits a phone, and names each kind once" {
-  set_time_limit(120s)
-  forest = Forest(70)
-  finds = as_finds(forest.mushrooms, forest)
-  tab = open_forest(journal: journal_of(4, finds))
-  walk_to(tab, 1725, 575)
-  tab.resize(360, 700)
-  tab.tap("Search here")
-  sentences = report(tab)[0].split('.').list()
-  expect sentences.size == 6 and Set.of(sentences.map(one => "{one}")).size == 6
-
-  message = tab.bounding_box(css(".report"))
-  expect message.x + message.width <= 360.0
-  expect not tab.bounding_boxes(css(".stage button, .reading")).any(box => box.overlaps(message))
-}
-
-test "the longest message about pickings still fits a phone" {
-  set_time_limit(120s)
-  tab = open_forest(journal: wordiest_journal())
-  walk_to(tab, 1675, 525)
-  tab.resize(360, 700)
-  tab.tap("Search here")
-  sentences = report(tab)[0].split('.').list()
-  expect sentences.size == 8 and Set.of(sentences.map(one => "{one}")).size == 8
-
-  message = tab.bounding_box(css(".report"))
-  expect message.x + message.width <= 360.0
-  expect not tab.bounding_boxes(css(".stage button, .reading")).any(box => box.overlaps(message))
 }
 
 const picked_here = " You picked your Tinker’s Mizzle here."

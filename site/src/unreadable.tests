@@ -1,5 +1,6 @@
 // A saved journal that can't be read.
 import test_tabs { BrowserTab, css, role, wait }
+import ./fitting/windows { is_in_window, laptop, phone }
 import ./helpers { journal_of, mushroom, open_forest }
 
 with test_tabs
@@ -15,14 +16,13 @@ fn is_told(tab: BrowserTab) -> Bool { tab.count(role(:alert), showing: notice) =
 
 test "she's told that her notebooks couldn't be read, without scrolling, until she reloads" {
   set_time_limit(120s)
-  (width, height) = each((1280, 800), (360, 700))
+  (width, height) = each(phone, laptop)
   tab = open_forest(journal: damaged)
   tab.resize(width, height)
   expect tab.texts(role(:status)) == ["Day 1 rained yesterday"] and tab.count(css(".pin")) == 0
   expect is_told(tab)
   box = tab.bounding_box(css(".toast", showing: notice))
-  expect box.x >= 0.0 and box.x + box.width <= F64(width)
-  expect box.y >= 0.0 and box.height > 20.0 and box.y + box.height <= F64(height)
+  expect is_in_window(box, width, height) and box.height > 20.0
 
   // It covers neither the warning about real mushrooms nor the way to get help.
   expect not box.overlaps(tab.bounding_box(css("p", showing: "Every species here is invented")))

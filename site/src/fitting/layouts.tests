@@ -2,10 +2,30 @@
 import test_tabs { css }
 import ../helpers { mushroom, open_forest, report, stalk, work_through_key }
 import ./windows {
-  expect_stage_is_legible, expect_whole_mushroom, too_small_to_share, zoomed_far_in,
+  expect_stage_is_legible, expect_whole_mushroom, narrowest_sideways_phone, phone,
+  too_small_to_share, wide_sideways_phone, zoomed_far_in,
 }
 
 with test_tabs
+
+test "it fits a phone and a short window, and a finger can name a mushroom" {
+  set_time_limit(120s)
+  (width, height) = each(phone, wide_sideways_phone, narrowest_sideways_phone)
+  tab = open_forest()
+  tab.resize(width, height)
+  expect not tab.overflows_horizontally(css("html"))
+    and not tab.overflows_horizontally(css("aside"))
+  expect tab.bounding_box(css("[role=tablist]")).height > 24.0
+  expect not tab.bounding_box("Next day").overlaps(tab.bounding_box("Kneel"))
+  tab.click("Kneel")
+  expect not tab.overflows_horizontally(css(".stage .top"))
+  tab.click("Stand up")
+
+  tab.tap(mushroom(129))
+  work_through_key(tab)
+  tab.tap("Write it in the notebook")
+  expect tab.is_visible("Walk on") and not tab.overflows_horizontally(css("aside"))
+}
 
 test "zoomed far in, a newcomer can search, and see, name and pick a mushroom, all by mouse" {
   set_time_limit(120s)

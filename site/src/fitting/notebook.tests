@@ -27,6 +27,22 @@ fn is_in_sight(tab: BrowserTab, target: Str, width: Int, height: Int) -> Bool {
   is_inside(box, tab.bounding_box(css(".notebook"))) and is_in_window(box, width, height)
 }
 
+test "on a phone, she sees that the species are invented without scrolling" {
+  set_time_limit(120s)
+  (width, height) = phone
+  tab = open_forest()
+  tab.resize(width, height)
+  for is_naming in [false, true] {
+    if is_naming { tab.tap(mushroom(129)) }
+    box = tab.bounding_box(css("p", showing: "Every species here is invented."))
+    expect is_in_window(box, width, height) and box.height > 10.0
+  }
+
+  for step in ["Step back", "Kinds 0/12", "Poacher’s Mizzle"] { tab.click(step) }
+  eyebrow = css("dialog .eyebrow", text: "An invented species · 0 finds")
+  expect is_in_window(tab.bounding_box(eyebrow), width, height)
+}
+
 test "she sees that a name was wrong, though she had scrolled down to her answers" {
   set_time_limit(120s)
   (width, height) = each(phone, small_phone, wide_phone, sideways_phone)

@@ -18,6 +18,13 @@ pub const wide_phone = (390, 664)
 pub const narrowest_sideways_phone = (568, 320)
 pub const lowest_sideways_phone = (640, 280)
 pub const sideways_phone = (667, 375)
+pub const wide_sideways_phone = (844, 390)
+
+pub const phones_to_laptops: List<WindowSize> = [
+  smallest_phone, small_phone, (375, 553), wide_phone, (412, 780), (768, 1024),
+  narrowest_sideways_phone, lowest_sideways_phone, (667, 331), wide_sideways_phone, (810, 500),
+  laptop,
+]
 
 pub const zoomed_far_in: List<WindowSize> = [
   laptop_at_300_percent,
