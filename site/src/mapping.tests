@@ -62,7 +62,8 @@ test "a click on the map walks there, and the map's frame follows" {
     .is_within(15, Place { x: 2200, y: 1300 })
 }
 
-// Number 118 grows where maple and pine roots meet. Day 3 is in both the middle and the late flush.
+// Number 118 grows where maple and pine roots meet. Day 3 is in both the middle and the late
+// season.
 test "a find that could be read two ways leaves both open, until another settles it" {
   tab = open_forest(journal: journal_of(4, [(118, 1), (49, 3)]))
   expect beliefs(tab)[0] == "Under maple or pine"

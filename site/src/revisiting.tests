@@ -11,7 +11,7 @@ fn choose(tab: BrowserTab, id: Int) { tab.press_in(mushroom(id), "enter") }
 fn last_seen(tab: BrowserTab) -> List<Text> { tab.texts(css("p", showing: "Last seen")) }
 
 // Numbers 0, 35 and 55 are the three Starlit Fuddles.
-test "a second look settles a kind's days, for good, and is still one find" {
+test "a second look settles a kind's season, for good, and is still one find" {
   set_time_limit(120s)
   tab = open_forest(journal: journal_of(3, [(0, 3), (35, 3), (55, 3)]))
   tab.click("Next day")
@@ -152,7 +152,7 @@ fn season_from(seen: [Int]) -> Text {
   "{fitting.map(((first, last)) => "{first}–{last}").join(" or ")} days after rain"
 }
 
-// Each of these kinds has different days, and is named on one that leaves two answers.
+// Each of these kinds has a different season, and is named on one that leaves two answers.
 test "on every day that she goes back, the page says what all of her visits add up to" {
   set_time_limit(120s)
   (id, named_on) = each((129, 1), (94, 1), (94, 3), (7, 3))

@@ -1,5 +1,5 @@
-// What searches teach her of each kind's days. In the first forest, days 1 to 7 are 1, 2, 3, 4, 0,
-// 1 and 2 days after rain.
+// What searches teach her of each kind's season. In the first forest, days 1 to 7 are 1, 2, 3, 4,
+// 0, 1 and 2 days after rain.
 import test_tabs { BrowserTab, css }
 import ./helpers {
   journal_of, mushroom, name_it, on_page_of, open_forest, report, search_at, season, wait_days,
@@ -16,7 +16,7 @@ fn forecast_of(tab: BrowserTab, kind: Str) -> Text {
   on_page_of(tab, kind, () => forecast(tab, within: "dialog"))
 }
 
-test "a find that's up in searched ground narrows its kind's days, but isn't noted as seen" {
+test "a find that's up in searched ground narrows its kind's season, but isn't noted as seen" {
   set_time_limit(120s)
   tab = open_forest(journal: journal_of(3, [(94, 1)]))
   expect forecast_of(tab, "Tinker’s Mizzle") == "0–1 or 1–3 days after rain; May be up today"

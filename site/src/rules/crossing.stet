@@ -8,7 +8,7 @@ import ./picking { Basket, read_pickings }
 import ./search { Check, Search, Searched, are_checks_on, sums_up }
 import ./species { Species }
 import ./squares { Square, square_of }
-import ./weather { Flush }
+import ./weather { Season }
 
 pub fn crossed_off(
   kind: Species,
@@ -27,20 +27,20 @@ pub fn crossed_off(
 
   spec known = hunch_about(kind, forest, sightings, checks)
   claim every square: Square {
-    result.has(square) == (every flush: Flush {
-      if known.possible.has(:flush(flush)) {
-        is_cleared_in(flush, square, kind, forest, finds, searched)
+    result.has(square) == (every season: Season {
+      if known.possible.has(:season(season)) {
+        is_cleared_in(season, square, kind, forest, finds, searched)
       }
     })
   }
 
   seasons = hunch_about(kind, forest, sightings, checks).seasons()
   cleared = cleared_for(kind, forest, finds, searched)
-  prove seasons.has(kind.habit.flush)
+  prove seasons.has(kind.habit.season)
   prove every square: Square {
-    every flush: Flush {
-      has_day_in(flush, square, cleared)
-        == is_cleared_in(flush, square, kind, forest, finds, searched)
+    every season: Season {
+      has_day_in(season, square, cleared)
+        == is_cleared_in(season, square, kind, forest, finds, searched)
     }
   }
 
@@ -48,22 +48,23 @@ pub fn crossed_off(
 }
 
 spec fn is_cleared_in(
-  season: Flush,
+  season: Season,
   square: Square,
   kind: Species,
   forest: Forest,
   finds: [Find],
   searched: Searched,
 ) -> Bool {
-  any days in season.first..=season.last {
-    searched.has((square, days)) and not is_held_open(square, days, kind, forest.mushrooms, finds)
+  any dry_days in season.first..=season.last {
+    searched.has((square, dry_days))
+      and not is_held_open(square, dry_days, kind, forest.mushrooms, finds)
   }
 }
 
 // A mushroom is up there that she hasn't named, and from above it could be this kind.
 spec fn is_held_open(
   square: Square,
-  days: Int,
+  dry_days: Int,
   kind: Species,
   mushrooms: [Mushroom],
   finds: [Find],
@@ -71,17 +72,17 @@ spec fn is_held_open(
   any mushroom in mushrooms {
     square_of(mushroom.place) == square
       and mushroom.species.look.top == kind.look.top
-      and mushroom.species.habit.flush.first <= days <= mushroom.species.habit.flush.last
+      and mushroom.species.habit.season.first <= dry_days <= mushroom.species.habit.season.last
       and (every find in finds { find.mushroom.id != mushroom.id })
   }
 }
 
 fn cleared_for(kind: Species, forest: Forest, finds: [Find], searched: Searched) -> Searched {
   claim every square: Square {
-    every days: Int {
-      result.has((square, days))
-        == (searched.has((square, days))
-          and not is_held_open(square, days, kind, forest.mushrooms, finds))
+    every dry_days: Int {
+      result.has((square, dry_days))
+        == (searched.has((square, dry_days))
+          and not is_held_open(square, dry_days, kind, forest.mushrooms, finds))
     }
   }
 
@@ -89,34 +90,34 @@ fn cleared_for(kind: Species, forest: Forest, finds: [Find], searched: Searched)
   for at, mushroom in forest.mushrooms {
     // What's open is what the mushrooms so far hold open.
     invariant every square: Square {
-      every days: Int {
-        cleared.has((square, days))
-          == (searched.has((square, days))
-            and not is_held_open(square, days, kind, forest.mushrooms[..at], finds))
+      every dry_days: Int {
+        cleared.has((square, dry_days))
+          == (searched.has((square, dry_days))
+            and not is_held_open(square, dry_days, kind, forest.mushrooms[..at], finds))
       }
     }
 
     if mushroom.species.look.top != kind.look.top { continue }
     if finds.any(find => find.mushroom.id == mushroom.id) { continue }
-    reopen(edit cleared, square_of(mushroom.place), mushroom.species.habit.flush)
+    reopen(edit cleared, square_of(mushroom.place), mushroom.species.habit.season)
   }
 
   cleared
 }
 
-fn reopen(edit cleared: Searched, held: Square, season: Flush) {
+fn reopen(edit cleared: Searched, held: Square, season: Season) {
   claim every square: Square {
-    every days: Int {
-      cleared.has((square, days))
-        == ((old cleared).has((square, days))
-          and not (square == held and season.first <= days <= season.last))
+    every dry_days: Int {
+      cleared.has((square, dry_days))
+        == ((old cleared).has((square, dry_days))
+          and not (square == held and season.first <= dry_days <= season.last))
     }
   }
 
-  for days in season.first..=season.last { cleared.swap_remove((held, days)) }
+  for dry_days in season.first..=season.last { cleared.swap_remove((held, dry_days)) }
 }
 
-fn in_every_season(seasons: [Flush], cleared: Searched) -> Set<Square> {
+fn in_every_season(seasons: [Season], cleared: Searched) -> Set<Square> {
   require not seasons.is_empty()
   claim every square: Square {
     result.has(square) == (every season in seasons { has_day_in(season, square, cleared) })
@@ -130,11 +131,11 @@ fn in_every_season(seasons: [Flush], cleared: Searched) -> Set<Square> {
   on_some_day.filter(square => seasons.all(season => has_day_in(season, square, cleared)))
 }
 
-fn has_day_in(season: Flush, square: Square, cleared: Searched) -> Bool {
-  claim result == (any days in season.first..=season.last { cleared.has((square, days)) })
+fn has_day_in(season: Season, square: Square, cleared: Searched) -> Bool {
+  claim result == (any dry_days in season.first..=season.last { cleared.has((square, dry_days)) })
 
-  for days in season.first..=season.last {
-    if cleared.has((square, days)) { return true }
+  for dry_days in season.first..=season.last {
+    if cleared.has((square, dry_days)) { return true }
   }
 
   false
@@ -164,15 +165,15 @@ spec fn is_crossed_off(
   searches: [Search],
   basket: Basket,
 ) -> Bool {
-  every flush: Flush {
-    if is_season_left(flush, kind, forest, entries, searches, basket) {
-      has_search_in(flush, square, kind, forest, entries, searches)
+  every season: Season {
+    if is_season_left(season, kind, forest, entries, searches, basket) {
+      has_search_in(season, square, kind, forest, entries, searches)
     }
   }
 }
 
 spec fn has_search_in(
-  season: Flush,
+  season: Season,
   square: Square,
   kind: Species,
   forest: Forest,
@@ -181,7 +182,7 @@ spec fn has_search_in(
 ) -> Bool {
   any search in searches {
     search.covers(square)
-      and season.is_up(forest.land.weather.days_since_rain(search.day))
+      and season.includes(forest.land.weather.days_since_rain(search.day))
       and (every mushroom in forest.mushrooms {
         if square_of(mushroom.place) == square
             and mushroom.species.look.top == kind.look.top
@@ -233,9 +234,9 @@ pub proof fn every_search_counts_afresh(
   }
 
   prove every square: Square {
-    every flush: Flush {
-      is_cleared_in(flush, square, kind, forest, finds, searched)
-        == has_search_in(flush, square, kind, forest, entries, searches)
+    every season: Season {
+      is_cleared_in(season, square, kind, forest, finds, searched)
+        == has_search_in(season, square, kind, forest, entries, searches)
     }
   }
 }

@@ -33,7 +33,7 @@ fn Notes.crossed(self, kind: Species) -> Set<Square> {
   crossed_off(kind, @forest, finds, sightings, @checks(), searched)
 }
 
-fn Notes.seasons(self, kind: Species) -> List<Flush> {
+fn Notes.seasons(self, kind: Species) -> List<Season> {
   hunch_about(kind, @forest, read_sightings(@forest, @entries), @checks()).seasons()
 }
 
@@ -101,7 +101,7 @@ fn is_inside(square: Square, search: Search) -> Bool {
   (square.0 - search.column).abs() <= 2 and (square.1 - search.row).abs() <= 2
 }
 
-fn Notes.includes(self, season: Flush, day: Day) -> Bool {
+fn Notes.includes(self, season: Season, day: Day) -> Bool {
   days = @forest.land.weather.days_since_rain(day)
   match season {
     :early => days is 0 | 1
@@ -120,17 +120,17 @@ fn Notes.is_cut(self, id: Int, day: Day) -> Bool {
   is_cut
 }
 
-fn Notes.model_seasons(self, kind: Species) -> List<Flush> {
-  var seasons = Flush.all.filter(_ => true)
+fn Notes.model_seasons(self, kind: Species) -> List<Season> {
+  var seasons = Season.all.filter(_ => true)
   for entry in @entries {
     find = @forest.mushrooms[entry.mushroom]
-    is_said = @forest.sayings.any(one => one.aspect == :flush and one.companion == find.species)
+    is_said = @forest.sayings.any(one => one.aspect == :season and one.companion == find.species)
     if find.species != kind and not (kind == @forest.rarest and is_said) { continue }
     seasons.retain(season => @includes(season, entry.day))
     for search in @searches {
       if not is_inside((find.place.x / 50, find.place.y / 50), search) { continue }
       if @is_cut(find.id, search.day) { continue }
-      if @includes(find.species.habit.flush, search.day) {
+      if @includes(find.species.habit.season, search.day) {
         seasons.retain(season => @includes(season, search.day))
       } else {
         seasons.retain(season => not @includes(season, search.day))
@@ -144,7 +144,7 @@ fn Notes.model_seasons(self, kind: Species) -> List<Flush> {
 fn Notes.clears(self, search: Search, square: Square, kind: Species) -> Bool {
   is_inside(square, search) and not @forest.mushrooms.any(one => {
     (one.place.x / 50, one.place.y / 50) == square
-      and @includes(one.species.habit.flush, search.day)
+      and @includes(one.species.habit.season, search.day)
       and not @is_cut(one.id, search.day)
       and (one.species == kind or one.species.is_double_of(kind))
       and not @entries.any(entry => entry.mushroom == one.id)
@@ -223,7 +223,7 @@ test "on walks with pickings, the notebook agrees with the model and nothing com
       for kind in [near.species, forest.rarest] {
         (seasons, crossed) = (notes.seasons(kind), notes.crossed(kind))
         expect seasons == notes.model_seasons(kind) and crossed.same_as(notes.model_crossed(kind))
-        expect seasons.has(kind.habit.flush) and crossed.has_all(before.crossed(kind))
+        expect seasons.has(kind.habit.season) and crossed.has_all(before.crossed(kind))
         expect seasons.all(season => before.seasons(kind).has(season))
       }
     }

@@ -27,8 +27,8 @@ spec fn Sighting.entry(self) -> Entry { Entry { mushroom: @mushroom.id, day: @da
 // The forest has a mushroom of that number, and the day is one of those after rain when it's up.
 pub spec fn could_be_true(entry: Entry, forest: Forest) -> Bool {
   mushroom = forest.mushrooms.get(entry.mushroom) else return false
-  flush = mushroom.species.habit.flush
-  flush.first <= forest.land.weather.days_since_rain(entry.day) <= flush.last
+  season = mushroom.species.habit.season
+  season.first <= forest.land.weather.days_since_rain(entry.day) <= season.last
 }
 
 // The first true entry for each mushroom, in the order in which they were written.

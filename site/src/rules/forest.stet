@@ -95,7 +95,7 @@ pub fn Forest.up_on(self, day: Day) -> List<Mushroom> {
 }
 
 pub fn Forest.is_up(self, mushroom: Mushroom, day: Day) -> Bool {
-  mushroom.species.habit.flush.is_up(@land.weather.days_since_rain(day))
+  mushroom.species.habit.season.includes(@land.weather.days_since_rain(day))
 }
 
 // Each site goes to a species that it suits, or to the scarcer one if it suits two.

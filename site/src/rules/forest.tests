@@ -1,6 +1,6 @@
 import fnv
 import ./look { Feature }
-import ./weather { Flush, last_day }
+import ./weather { Season, last_day }
 
 fn count_of(forest: Forest, kind: Species) -> Int {
   forest.mushrooms.count(mushroom => mushroom.species == kind)
@@ -44,7 +44,7 @@ test "the day after rain brings up all but the late kinds" {
   forest = Forest(1)
   up = forest.up_on(1)
   for mushroom in forest.mushrooms {
-    expect up.has(mushroom) == (mushroom.species.habit.flush != :late)
+    expect up.has(mushroom) == (mushroom.species.habit.season != :late)
   }
 }
 
@@ -63,7 +63,7 @@ fn fingerprint(forest: Forest, days: Day) -> u32 {
   var facts = ""
   for one in forest.mushrooms {
     (kind, here) = (one.species, forest.land.conditions(one.place, 1))
-    facts.add("{one.id} {kind.name} {one.place.x} {one.place.y} {kind.habit.flush.name} ")
+    facts.add("{one.id} {kind.name} {one.place.x} {one.place.y} {kind.habit.season.name} ")
     facts.add(
       "{kind.habit.habitat.tree.name} {here.ground.slope.name} {here.ground.dampness.name} "
     )
@@ -71,12 +71,17 @@ fn fingerprint(forest: Forest, days: Day) -> u32 {
     for feature in Feature.all { facts.add(kind.look.trait_of(feature).word()) }
   }
 
-  for saying in forest.sayings { facts.add("{saying.aspect.name} {saying.companion.name}") }
+  for saying in forest.sayings {
+    // The fingerprints were taken when a season was called a flush.
+    aspect: Str = if saying.aspect == :season { "flush" } else { saying.aspect.name }
+    facts.add("{aspect} {saying.companion.name}")
+  }
+
   for day in 1..=days {
     dry_days = forest.land.weather.days_since_rain(day)
     facts.add(" {dry_days}")
-    for flush in Flush.all {
-      facts.add(if flush.is_up(dry_days) { "+" } else { "-" })
+    for season in Season.all {
+      facts.add(if season.includes(dry_days) { "+" } else { "-" })
     }
   }
 

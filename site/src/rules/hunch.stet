@@ -8,7 +8,7 @@ import ./place { Place, forest_height, forest_width }
 import ./search { Check, Search, are_checks_on }
 import ./species { Species }
 import ./squares { columns, rows, square_of, square_size }
-import ./weather { Day, Flush }
+import ./weather { Day, Season }
 
 // The needs that no sighting or search has ruled out.
 pub data Hunch { possible: List<Need> }
@@ -22,7 +22,7 @@ pub fn hunch_about(kind: Species, forest: Forest, sightings: [Sighting], checks:
         }
       })
         and (every check in checks {
-          if bears_on(check.species, kind, :flush, forest) { check.allows(need) }
+          if bears_on(check.species, kind, :season, forest) { check.allows(need) }
         }))
   }
 
@@ -48,7 +48,7 @@ pub fn hunch_about(kind: Species, forest: Forest, sightings: [Sighting], checks:
   }
 
   claim every check in checks {
-    if tells_days_of(check.species, kind, forest) {
+    if tells_season_of(check.species, kind, forest) {
       every need in result.possible { check.allows(need) }
     }
   }
@@ -64,7 +64,7 @@ pub fn hunch_about(kind: Species, forest: Forest, sightings: [Sighting], checks:
             })))
       })
       or (any check in checks {
-        not check.allows(need) and tells_days_of(check.species, kind, forest)
+        not check.allows(need) and tells_season_of(check.species, kind, forest)
       })
   }
 
@@ -75,7 +75,7 @@ pub fn hunch_about(kind: Species, forest: Forest, sightings: [Sighting], checks:
           or need.is_met(sighting.conditions)
       })
         and checks.all(check => {
-          check.allows(need) or not bears_on(check.species, kind, :flush, forest)
+          check.allows(need) or not bears_on(check.species, kind, :season, forest)
         })
     }),
   }
@@ -116,10 +116,10 @@ pub proof fn an_entry_never_widens_a_hunch(
 }
 
 // A kind's seasons are just those that fit every day on which she noted one, or for the rarest, one
-// of the kind that has the same days. They also have to fit whether each of those was up, on every
-// day that its square was searched, unless its stalk stood there.
+// of the kind that has the same season. They also have to fit whether each of those was up, on
+// every day that its square was searched, unless its stalk stood there.
 pub spec fn is_season_left(
-  flush: Flush,
+  season: Season,
   kind: Species,
   forest: Forest,
   entries: [Entry],
@@ -128,9 +128,9 @@ pub spec fn is_season_left(
 ) -> Bool {
   every entry in entries {
     if could_be_true(entry, forest)
-        and tells_days_of(forest.mushrooms[entry.mushroom].species, kind, forest) {
-      flush.first <= forest.land.weather.days_since_rain(entry.day) <= flush.last
-        and fits_searches(flush, forest.mushrooms[entry.mushroom], forest, searches, basket)
+        and tells_season_of(forest.mushrooms[entry.mushroom].species, kind, forest) {
+      season.first <= forest.land.weather.days_since_rain(entry.day) <= season.last
+        and fits_searches(season, forest.mushrooms[entry.mushroom], forest, searches, basket)
     }
   }
 }
@@ -147,26 +147,27 @@ pub proof fn every_noted_day_counts(
   require are_checks_on(checks, forest, read_entries(forest, entries), searches, basket)
 
   spec known = hunch_about(kind, forest, read_sightings(forest, entries), checks)
-  claim every flush: Flush {
-    known.possible.has(:flush(flush))
-      == is_season_left(flush, kind, forest, entries, searches, basket)
+  claim every season: Season {
+    known.possible.has(:season(season))
+      == is_season_left(season, kind, forest, entries, searches, basket)
   }
 
-  // Searches tell of nothing but days.
+  // Searches tell of nothing but seasons.
   spec by_sight = hunch_about(kind, forest, read_sightings(forest, entries), [])
   claim every need: Need {
-    if need.aspect() != :flush { known.possible.has(need) == by_sight.possible.has(need) }
+    if need.aspect() != :season { known.possible.has(need) == by_sight.possible.has(need) }
   }
 
   spec finds = read_entries(forest, entries)
   every_search_counts(kind, forest, finds, searches, basket, checks)
-  prove every flush: Flush {
-    by_sight.possible.has(:flush(flush)) == is_season_left(flush, kind, forest, entries, [], basket)
+  prove every season: Season {
+    by_sight.possible.has(:season(season))
+      == is_season_left(season, kind, forest, entries, [], basket)
   }
 
-  prove every flush: Flush {
-    known.possible.has(:flush(flush))
-      == (by_sight.possible.has(:flush(flush)) and fits_checks(flush, kind, forest, checks))
+  prove every season: Season {
+    known.possible.has(:season(season))
+      == (by_sight.possible.has(:season(season)) and fits_checks(season, kind, forest, checks))
   }
 
   prove every entry in entries {
@@ -191,10 +192,10 @@ proof fn every_search_counts(
   checks: List<Check>,
 ) {
   require are_checks_on(checks, forest, finds, searches, basket)
-  claim every flush: Flush {
-    fits_checks(flush, kind, forest, checks) == (every find in finds {
-      if tells_days_of(find.mushroom.species, kind, forest) {
-        fits_searches(flush, find.mushroom, forest, searches, basket)
+  claim every season: Season {
+    fits_checks(season, kind, forest, checks) == (every find in finds {
+      if tells_season_of(find.mushroom.species, kind, forest) {
+        fits_searches(season, find.mushroom, forest, searches, basket)
       }
     })
   }
@@ -214,7 +215,7 @@ pub proof fn a_stalk_rules_out_nothing(
   require are_checks_on(checks, forest, finds, searches, basket)
   require every find in finds {
     every search in searches {
-      if tells_days_of(find.mushroom.species, kind, forest)
+      if tells_season_of(find.mushroom.species, kind, forest)
           and search.covers(square_of(find.mushroom.place)) {
         basket.has_stalk(find.mushroom, search.day)
       }
@@ -249,9 +250,9 @@ pub proof fn a_season_stays_ruled_out(
 
   spec basket_before = read_pickings(forest, before, picked_before)
   spec basket_after = read_pickings(forest, after, picked_after)
-  claim every flush: Flush {
-    if is_season_left(flush, kind, forest, after, searches_after, basket_after) {
-      is_season_left(flush, kind, forest, before, searches_before, basket_before)
+  claim every season: Season {
+    if is_season_left(season, kind, forest, after, searches_after, basket_after) {
+      is_season_left(season, kind, forest, before, searches_before, basket_before)
     }
   }
 
@@ -266,14 +267,14 @@ pub proof fn a_season_stays_ruled_out(
   }
 }
 
-spec fn fits_checks(flush: Flush, kind: Species, forest: Forest, checks: [Check]) -> Bool {
+spec fn fits_checks(season: Season, kind: Species, forest: Forest, checks: [Check]) -> Bool {
   every check in checks {
-    if tells_days_of(check.species, kind, forest) { check.allows(:flush(flush)) }
+    if tells_season_of(check.species, kind, forest) { check.allows(:season(season)) }
   }
 }
 
 spec fn fits_searches(
-  flush: Flush,
+  season: Season,
   mushroom: Mushroom,
   forest: Forest,
   searches: [Search],
@@ -282,14 +283,14 @@ spec fn fits_searches(
   every search in searches {
     if search.covers(square_of(mushroom.place)) and not basket.has_stalk(mushroom, search.day) {
       forest.is_up(mushroom, search.day)
-        == (flush.first <= forest.land.weather.days_since_rain(search.day) <= flush.last)
+        == (season.first <= forest.land.weather.days_since_rain(search.day) <= season.last)
     }
   }
 }
 
-spec fn tells_days_of(seen: Species, kind: Species, forest: Forest) -> Bool {
+spec fn tells_season_of(seen: Species, kind: Species, forest: Forest) -> Bool {
   seen == kind
-    or (kind == forest.rarest and forest.sayings.has(Saying { aspect: :flush, companion: seen }))
+    or (kind == forest.rarest and forest.sayings.has(Saying { aspect: :season, companion: seen }))
 }
 
 pub fn Hunch.about(self, aspect: Aspect) -> List<Need> {
@@ -307,29 +308,29 @@ pub fn Hunch.is_open(self, aspect: Aspect) -> Bool {
   all_needs.all(need => need.aspect() != aspect or @possible.has(need))
 }
 
-pub fn Hunch.seasons(self) -> List<Flush> {
-  claim every flush: Flush { result.has(flush) == @possible.has(:flush(flush)) }
+pub fn Hunch.seasons(self) -> List<Season> {
+  claim every season: Season { result.has(season) == @possible.has(:season(season)) }
 
-  Flush.all.filter(flush => @possible.has(:flush(flush)))
+  Season.all.filter(season => @possible.has(:season(season)))
 }
 
 pub type Prospect = up | maybe_up | not_up
 
 pub fn Hunch.prospect(self, days_since_rain: Int) -> Prospect {
-  spec could_be_up = any flush: Flush {
-    @possible.has(:flush(flush)) and flush.first <= days_since_rain <= flush.last
+  spec could_be_up = any season: Season {
+    @possible.has(:season(season)) and season.first <= days_since_rain <= season.last
   }
 
-  spec could_be_down = any flush: Flush {
-    @possible.has(:flush(flush)) and not (flush.first <= days_since_rain <= flush.last)
+  spec could_be_down = any season: Season {
+    @possible.has(:season(season)) and not (season.first <= days_since_rain <= season.last)
   }
 
   claim (result == :not_up) == not could_be_up
   claim (result == :maybe_up) == (could_be_up and could_be_down)
 
   seasons = @seasons()
-  if not seasons.any(flush => flush.is_up(days_since_rain)) { return :not_up }
-  if seasons.all(flush => flush.is_up(days_since_rain)) { :up } else { :maybe_up }
+  if not seasons.any(season => season.includes(days_since_rain)) { return :not_up }
+  if seasons.all(season => season.includes(days_since_rain)) { :up } else { :maybe_up }
 }
 
 // She's never sent out for a kind that isn't up, or kept at home when it is.
@@ -364,7 +365,7 @@ pub fn Hunch.says_where(self) -> Bool {
 }
 
 // The column and row of each square in which a kind might grow, going by the sightings. A search
-// only tells of days, and so has no say in this.
+// only tells of seasons, and so has no say in this.
 pub fn likely_squares(kind: Species, forest: Forest, sightings: [Sighting]) -> Set<(Int, Int)> {
   // The map never steers the walker away from a mushroom of the kind that she's after.
   claim every mushroom in forest.mushrooms {

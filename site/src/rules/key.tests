@@ -4,7 +4,7 @@ import ./terrain { Ground }
 
 fn named(name: Str, look: Look) -> Species {
   habitat = Habitat { tree: :oak, ground: Ground { slope: :sunny, dampness: :dry } }
-  Species { name, family: name, look, habit: Habit { habitat, flush: :early } }
+  Species { name, family: name, look, habit: Habit { habitat, season: :early } }
 }
 
 fn kind(name: Str, shape: Shape, texture: Texture) -> Species {

@@ -2,7 +2,7 @@
 import random { Rng }
 import ./habit { Aspect, Habit, Habitat }
 import ./land { Site }
-import ./weather { Flush }
+import ./weather { Season }
 
 pub const pair_count = 6
 
@@ -18,18 +18,18 @@ pub fn choose_habits(sites: [Site], edit rng: Rng) -> List<(Habit, Habit)> {
   claim result.size == pair_count
 
   var queue = by_room(sites), pairs = List<(Habit, Habit)>()
-  flushes = rng.sample(Flush.all, 3)
+  seasons = rng.sample(Season.all, 3)
   for i in 0..pair_count {
     shared = if i > 0 { Aspect.all.get(i - 1) } else { none }
-    flush = flushes[if shared == Aspect.flush { 0 } else { i % 3 }]
+    season = seasons[if shared == Aspect.season { 0 } else { i % 3 }]
     habitat = next_habitat(edit queue, habitat => {
       aspect = shared else return true
-      Habit { habitat, flush }.need(aspect) == pairs[0].0.need(aspect)
+      Habit { habitat, season }.need(aspect) == pairs[0].0.need(aspect)
     })
 
     doubles_habitat = next_habitat(edit queue, other => other.tree != habitat.tree)
     pairs.push(
-      (Habit { habitat, flush }, Habit { habitat: doubles_habitat, flush: flushes[(i + 1) % 3] })
+      (Habit { habitat, season }, Habit { habitat: doubles_habitat, season: seasons[(i + 1) % 3] })
     )
   }
 

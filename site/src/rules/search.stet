@@ -114,16 +114,16 @@ fn Search.misses(
 // this have the same mushrooms up, so it's all that the notebook needs, and it can't grow for ever.
 pub type Searched = Set<(Square, Int)>
 
-spec fn was_searched(square: Square, days: Int, weather: Weather, searches: [Search]) -> Bool {
+spec fn was_searched(square: Square, dry_days: Int, weather: Weather, searches: [Search]) -> Bool {
   any search in searches {
-    search.covers(square) and weather.days_since_rain(search.day) == days
+    search.covers(square) and weather.days_since_rain(search.day) == dry_days
   }
 }
 
 pub spec fn sums_up(searched: Searched, weather: Weather, searches: [Search]) -> Bool {
   every square: Square {
-    every days: Int {
-      searched.has((square, days)) == was_searched(square, days, weather, searches)
+    every dry_days: Int {
+      searched.has((square, dry_days)) == was_searched(square, dry_days, weather, searches)
     }
   }
 }
@@ -149,16 +149,16 @@ pub type Check {
   pub readonly was_up: Bool,
 }
   // It's always true to its species, so it can't mislead.
-  claim @was_up == @species.habit.flush.is_up(@days_since_rain)
+  claim @was_up == @species.habit.season.includes(@days_since_rain)
 
 pub fn Check.allows(self, need: Need) -> Bool {
   claim result == match need {
-    :flush(flush) => (flush.first <= @days_since_rain <= flush.last) == @was_up
+    :season(season) => (season.first <= @days_since_rain <= season.last) == @was_up
     else => true
   }
 
-  :flush(flush) = need else return true
-  flush.is_up(@days_since_rain) == @was_up
+  :season(season) = need else return true
+  season.includes(@days_since_rain) == @was_up
 }
 
 // A stalk looks the same whether or not its mushroom would have been up, so it tells nothing.
@@ -205,10 +205,10 @@ pub fn checks_on(forest: Forest, finds: [Find], searches: [Search], basket: Bask
   for find in finds {
     species = find.mushroom.species
     times = times_checked(find.mushroom, forest, searches, basket)
-    own = times.map(days => Check {
+    own = times.map(dry_days => Check {
       species,
-      days_since_rain: days,
-      was_up: species.habit.flush.is_up(days),
+      days_since_rain: dry_days,
+      was_up: species.habit.season.includes(dry_days),
     })
 
     prove every search in searches {
@@ -231,9 +231,10 @@ fn times_checked(
   searches: [Search],
   basket: Basket,
 ) -> List<Int> {
-  claim every days: Int {
-    result.has(days) == (any search in searches {
-      search.tells_of(mushroom, basket) and forest.land.weather.days_since_rain(search.day) == days
+  claim every dry_days: Int {
+    result.has(dry_days) == (any search in searches {
+      search.tells_of(mushroom, basket)
+        and forest.land.weather.days_since_rain(search.day) == dry_days
     })
   }
 

@@ -30,18 +30,18 @@ pub fn Weather.days_since_rain(self, day: Day) -> Int {
   if latest <= day { day - latest } else { day - @rainy_day(day / spell - 1) }
 }
 
-// The days after rain on which a species is up.
-pub table Flush | first: Int | last: Int {
-  early         | 0          | 1
-  middle        | 1          | 3
-  late          | 3          | 5
+// The days after rain on which a species comes up. The page calls these its "days".
+pub table Season | first: Int | last: Int {
+  early          | 0          | 1
+  middle         | 1          | 3
+  late           | 3          | 5
 }
 
-pub fn Flush.is_up(self, days_since_rain: Int) -> Bool { @first <= days_since_rain <= @last }
+pub fn Season.includes(self, days_since_rain: Int) -> Bool { @first <= days_since_rain <= @last }
 
 // The forest is never bare for want of rain.
-claim every days in 0..=spell {
-  any flush: Flush { flush.is_up(days) }
+claim every dry_days in 0..=spell {
+  any season: Season { season.includes(dry_days) }
 }
 
 pub proof fn dry_days_count_up_until_it_rains(weather: Weather, day: Day) {
@@ -52,15 +52,15 @@ pub proof fn dry_days_count_up_until_it_rains(weather: Weather, day: Day) {
 }
 
 // Nobody has to wait more than four days for a kind.
-pub proof fn comes_up_in_any_five_days(flush: Flush, weather: Weather, first: Day) {
+pub proof fn comes_round_in_any_five_days(season: Season, weather: Weather, first: Day) {
   require first + 4 <= last_day
-  claim any day in first..=first + 4 { flush.is_up(weather.days_since_rain(day)) }
+  claim any day in first..=first + 4 { season.includes(weather.days_since_rain(day)) }
 
-  prove flush.is_up(weather.days_since_rain(first))
-    or flush.is_up(weather.days_since_rain(first + 1))
-    or flush.is_up(weather.days_since_rain(first + 2))
-    or flush.is_up(weather.days_since_rain(first + 3))
-    or flush.is_up(weather.days_since_rain(first + 4))
+  prove season.includes(weather.days_since_rain(first))
+    or season.includes(weather.days_since_rain(first + 1))
+    or season.includes(weather.days_since_rain(first + 2))
+    or season.includes(weather.days_since_rain(first + 3))
+    or season.includes(weather.days_since_rain(first + 4))
 }
 
 test "the count of dry days goes up by one until it rains" (seed: u32, day: Day) {
@@ -70,11 +70,11 @@ test "the count of dry days goes up by one until it rains" (seed: u32, day: Day)
   expect tomorrow == 0 or tomorrow == weather.days_since_rain(day) + 1
 }
 
-test "every flush comes up in any five days running" (seed: u32, day: Day) {
+test "every season comes round in any five days running" (seed: u32, day: Day) {
   first = min(day, last_day - 4)
   var dry_days = List<Int>()
   for later in first..first + 5 { dry_days.push(Weather(seed).days_since_rain(later)) }
-  for flush in Flush.all { expect dry_days.any(days => flush.is_up(days)) }
+  for season in Season.all { expect dry_days.any(count => season.includes(count)) }
 }
 
 test "the walk begins on the day after rain" (seed: u32) {

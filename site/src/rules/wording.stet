@@ -60,7 +60,7 @@ pub fn belief(hunch: Hunch, aspect: Aspect) -> Text? {
     :tree => "Under {choices}"
     :slope => "On {choices} slopes"
     :dampness => "In {choices} ground"
-    :flush => "{choices} days after rain"
+    :season => "{choices} days after rain"
   }
 }
 
@@ -69,7 +69,7 @@ fn need_word(need: Need) -> Text {
     :tree(kind) => kind.name
     :slope(slope) => slope.name
     :dampness(dampness) => dampness.name
-    :flush(flush) => "{flush.first}–{flush.last}"
+    :season(season) => "{season.first}–{season.last}"
   }
 }
 
@@ -83,14 +83,14 @@ pub table puzzle(aspect: Aspect) -> Str {
   :tree     => "Under which tree?"
   :slope    => "On which slopes?"
   :dampness => "In how damp a place?"
-  :flush    => "How long after rain?"
+  :season   => "How long after rain?"
 }
 
 pub table likeness(aspect: Aspect) -> Str {
   :tree     => "Same tree as the"
   :slope    => "Same slopes as the"
   :dampness => "Same dampness as the"
-  :flush    => "Same days as the"
+  :season   => "Same days as the"
 }
 
 pub fn top(seen: Top) -> Text {

@@ -19,7 +19,7 @@ pub view Habits(kind: Species, on.open: Species) {
         <AspectIcon aspect={aspect}/>
         <div>
           <b>{belief else wording.puzzle(aspect)}</b>
-          if aspect == :flush {
+          if aspect == :season {
             " "<span class="prospect {@prospect.name}">{wording.outlook(@prospect)}</span>
           }
           if saying is some(said) {
@@ -42,7 +42,7 @@ view AspectIcon(aspect: Aspect) {
     :tree => icons.trees
     :slope => icons.mountain
     :dampness => icons.droplets
-    :flush => icons.cloud_rain
+    :season => icons.cloud_rain
   }
 
   <span class="mark"><Icon name={@icon}/></span>
