@@ -47,7 +47,7 @@ test "another forest starts an empty notebook, but only once she has set out" {
   tab.click("Set out")
   expect tab.is_visible("Forest 1") and tab.is_visible("Moonlit Tussle")
   expect tab.texts(role(:status)) == ["Day 1 rained yesterday"] and tab.count(css(".pin")) == 0
-  expect tab.count(css(".mushroom")) == Forest(1).up_on(1).count(one => not one.is_shy)
+  expect tab.count(css(".mushroom")) == Forest(1).in_season_on(1).count(one => not one.is_shy)
 }
 
 test "a damaged journal gives the first forest" {

@@ -5,7 +5,7 @@ import ./rules/forest { Forest }
 with test_tabs
 
 test "each mushroom is drawn on its partner's fallen leaves, and shy ones only when she kneels" {
-  up = Forest(70).up_on(1)
+  up = Forest(70).in_season_on(1)
   tab = open_forest()
   expect tab.count(css(".mushroom")) == up.count(mushroom => not mushroom.is_shy)
 
@@ -32,7 +32,8 @@ test "the days pass, the rain comes, and the mushrooms change with it" {
   for day in 2..=6 {
     tab.click("Next day")
     days += tab.texts(role(:status))
-    expect tab.count(css(".mushroom")) == forest.up_on(day).count(mushroom => not mushroom.is_shy)
+    expect tab.count(css(".mushroom"))
+      == forest.in_season_on(day).count(mushroom => not mushroom.is_shy)
     expect tab.count(css(".raining")) == (if day == 5 { 1 } else { 0 })
   }
 
@@ -48,7 +49,7 @@ test "the days pass, the rain comes, and the mushrooms change with it" {
 test "finds from late in a long walk are still in the notebook" {
   forest = Forest(70)
   finds = forest.mushrooms.map(one => (one.id, 99_999 - 499 * one.id))
-  kept = finds.filter(((id, day)) => forest.is_up(forest.mushrooms[id], day))
+  kept = finds.filter(((id, day)) => forest.is_in_season(forest.mushrooms[id], day))
   expect 40 < kept.size < finds.size - 40
 
   tab = open_forest(journal: journal_of(99_999, finds))

@@ -38,7 +38,7 @@ pub fn journal_of(
 // A saved find only counts on a day in its season. In every forest, days 1 and 4 are that many days
 // after rain, so each season includes one of them.
 pub fn day_to_find(wanted: Mushroom, forest: Forest) -> Int {
-  if forest.is_up(wanted, 1) { 1 } else { 4 }
+  if forest.is_in_season(wanted, 1) { 1 } else { 4 }
 }
 
 // The finds of someone who has named all of these by day 4.

@@ -13,7 +13,7 @@ test "answering from the drawing's labels leads each of the twelve kinds to its 
   tab = open_forest(journal: journal_of(day, []))
   tab.click("Kneel")
   for kind in forest.guide.kinds {
-    found = forest.up_on(day).first_where(one => one.species == kind) else continue
+    found = forest.in_season_on(day).first_where(one => one.species == kind) else continue
     tab.press_in(mushroom(found.id), "enter")
     work_through_key(tab)
     expect tab.texts(css(".naming h2")) == [kind.name]
@@ -30,7 +30,7 @@ test "a question about color can be answered, but the underside's only once it's
   tab.click("Kneel")
   var asked = Set<Text>()
   for kind in forest.guide.kinds {
-    found = forest.up_on(3).first_where(one => one.species == kind) else continue
+    found = forest.in_season_on(3).first_where(one => one.species == kind) else continue
     tab.press_in(mushroom(found.id), "enter")
     while tab.count(css(".lead")) > 0 {
       question = tab.texts(css(".naming h2"))[0]

@@ -37,7 +37,7 @@ test "each tree's fallen leaves spread as far as its roots reach" {
 }
 
 test "each mushroom in the forest is drawn with its own family's cap" {
-  in_sight = Forest(70).up_on(1).filter(one => not one.is_shy)
+  in_sight = Forest(70).in_season_on(1).filter(one => not one.is_shy)
   tab = open_forest()
   for color in Color.all {
     expect places_of(tab, ".mushroom:has(use[href='#tuft-{color.name}']) .soil")

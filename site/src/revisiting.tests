@@ -87,7 +87,7 @@ test "a sighting in the rain counts, by a click, a tap or a key" {
   expect last_seen(tab) == ["Last seen on day 5"] and season(tab) == "0–1 days after rain"
 }
 
-test "a saved sighting is left out if the mushroom wasn't up that day" {
+test "a saved sighting is left out if the mushroom was out of season that day" {
   tab = open_forest(journal: journal_of(1, [(129, 1), (129, 2)]))
   choose(tab, 129)
   expect last_seen(tab) == [] and season(tab) == "0–1 or 1–3 days after rain"

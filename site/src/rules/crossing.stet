@@ -186,7 +186,7 @@ spec fn has_search_in(
       and (every mushroom in forest.mushrooms {
         if square_of(mushroom.place) == square
             and mushroom.species.look.top == kind.look.top
-            and forest.is_up(mushroom, search.day) {
+            and forest.is_in_season(mushroom, search.day) {
           is_named(mushroom, forest, entries)
         }
       })

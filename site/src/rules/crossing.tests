@@ -180,7 +180,7 @@ test "at each step of a random walk, the notebook agrees with the slow model" {
     + forest.mushrooms.filter(one => one.species.is_double_of(forest.rarest))[..2]
   for _ in 0..40 {
     (near, day) = (telling[rng.below(telling.size)], 1 + rng.below(12))
-    if forest.is_up(near, day) and rng.chance(0.5) {
+    if forest.is_in_season(near, day) and rng.chance(0.5) {
       notes.choose(near.id, day)
     } else {
       (x, y) = (near.place.x + rng.between(-150, 150), near.place.y + rng.between(-150, 150))
@@ -213,7 +213,7 @@ test "on walks with pickings, the notebook agrees with the model and nothing com
     for _ in 0..16 {
       (near, before) = (pair[rng.below(2)], copy notes)
       if rng.chance(0.5) { day += 1 }
-      if forest.is_up(near, day) and not notes.is_cut(near.id, day) and rng.chance(0.7) {
+      if forest.is_in_season(near, day) and not notes.is_cut(near.id, day) and rng.chance(0.7) {
         if rng.chance(0.8) { notes.pick(near.id, day) } else { notes.choose(near.id, day) }
       } else {
         notes.search(near.place.x, near.place.y, day)

@@ -24,7 +24,7 @@ spec fn Find.entry(self) -> Entry { Entry { mushroom: @mushroom.id, day: @day } 
 
 spec fn Sighting.entry(self) -> Entry { Entry { mushroom: @mushroom.id, day: @day } }
 
-// The forest has a mushroom of that number, and the day is one of those after rain when it's up.
+// The forest has a mushroom of that number, and it's in season on that day.
 pub spec fn could_be_true(entry: Entry, forest: Forest) -> Bool {
   mushroom = forest.mushrooms.get(entry.mushroom) else return false
   season = mushroom.species.habit.season
@@ -68,7 +68,7 @@ pub fn read_entries(forest: Forest, entries: [Entry]) -> List<Find> {
     invariant finds.map(find => find.entry()) == first_sightings(entries[..at], forest)
 
     mushroom = forest.mushrooms.get(entry.mushroom) else continue
-    if not forest.is_up(mushroom, entry.day) { continue }
+    if not forest.is_in_season(mushroom, entry.day) { continue }
     if finds.any(find => find.mushroom.id == mushroom.id) { continue }
     finds.push(Find { number: finds.size + 1, mushroom, day: entry.day })
   }
@@ -101,7 +101,7 @@ pub fn read_sightings(forest: Forest, entries: [Entry]) -> List<Sighting> {
   var sightings = List<Sighting>()
   for entry in entries {
     mushroom = forest.mushrooms.get(entry.mushroom) else continue
-    if not forest.is_up(mushroom, entry.day) { continue }
+    if not forest.is_in_season(mushroom, entry.day) { continue }
     conditions = forest.land.conditions(mushroom.place, entry.day)
     sightings.push(Sighting { mushroom, day: entry.day, conditions })
   }
@@ -126,10 +126,11 @@ pub fn Find.last_seen(self, sightings: [Sighting]) -> Day? {
   later.map(sighting => sighting.day).max()
 }
 
-test "a repeat, an unknown mushroom and one that wasn't up are all left out" {
+test "a repeat, an unknown mushroom and one that was out of season are all left out" {
   forest = Forest(1)
-  up = forest.up_on(1)[0]
-  late = forest.mushrooms.first_where(one => not forest.is_up(one, 1)) else panic("all are up")
-  entries = [up.id, late.id, -1, 5000, up.id].map(id => Entry { mushroom: id, day: 1 })
-  expect read_entries(forest, entries).map(find => find.mushroom) == [up]
+  ripe = forest.in_season_on(1)[0]
+  late = forest.mushrooms.first_where(one => not forest.is_in_season(one, 1))
+    else panic("all are in season")
+  entries = [ripe.id, late.id, -1, 5000, ripe.id].map(id => Entry { mushroom: id, day: 1 })
+  expect read_entries(forest, entries).map(find => find.mushroom) == [ripe]
 }

@@ -77,24 +77,27 @@ pub fn Forest.new(number: ForestNumber) -> Forest {
   }
 }
 
-// The mushrooms that are up on a day, from north to south.
-pub fn Forest.up_on(self, day: Day) -> List<Mushroom> {
-  claim every mushroom in result { @mushrooms.has(mushroom) and @is_up(mushroom, day) }
+// The mushrooms that are in season on a day, from north to south. One is only "up" if it also has
+// no stalk, and Basket.left_up gives those, which the page draws.
+pub fn Forest.in_season_on(self, day: Day) -> List<Mushroom> {
+  claim every mushroom in result { @mushrooms.has(mushroom) and @is_in_season(mushroom, day) }
   claim every mushroom in @mushrooms {
-    if @is_up(mushroom, day) { result.has(mushroom) }
+    if @is_in_season(mushroom, day) { result.has(mushroom) }
   }
 
-  // This is the brief's own rule, for the list that the page draws.
+  // This is SPEC.md's own rule: a mushroom appears only within reach of its partner tree's roots.
   claim every mushroom in result {
     any tree in @land.trees {
       tree.kind == mushroom.species.habit.habitat.tree and tree.reaches(mushroom.place)
     }
   }
 
-  @mushrooms.filter(mushroom => @is_up(mushroom, day)).sorted_by(mushroom => mushroom.place.y)
+  @mushrooms
+    .filter(mushroom => @is_in_season(mushroom, day))
+    .sorted_by(mushroom => mushroom.place.y)
 }
 
-pub fn Forest.is_up(self, mushroom: Mushroom, day: Day) -> Bool {
+pub fn Forest.is_in_season(self, mushroom: Mushroom, day: Day) -> Bool {
   mushroom.species.habit.season.includes(@land.weather.days_since_rain(day))
 }
 
@@ -146,7 +149,7 @@ fn sayings_about(rarest: Species, kinds: [Species]) -> List<Saying> {
 
 // A good place to begin a day, with as many kinds as can be in sight of it.
 pub fn Forest.trailhead(self, day: Day) -> Place {
-  in_sight = @up_on(day).filter(mushroom => not mushroom.is_shy)
+  in_sight = @in_season_on(day).filter(mushroom => not mushroom.is_shy)
   best = in_sight.max_by(middle => {
     near = in_sight.filter(other => other.place.is_within(300, middle.place))
     (Set.of(near.map(other => other.species.family)).size, near.size)

@@ -42,9 +42,9 @@ test "a number always grows the same forest" {
 
 test "the day after rain brings up all but the late kinds" {
   forest = Forest(1)
-  up = forest.up_on(1)
+  in_season = forest.in_season_on(1)
   for mushroom in forest.mushrooms {
-    expect up.has(mushroom) == (mushroom.species.habit.season != :late)
+    expect in_season.has(mushroom) == (mushroom.species.habit.season != :late)
   }
 }
 
@@ -58,7 +58,7 @@ test "the first forest is the one that people's notebooks were written in" {
 }
 
 // A digest of all that a notebook depends on: which mushroom each number means, what's noted where
-// it grows, the sayings, and which kinds are up on each of the first `days`.
+// it grows, the sayings, and which kinds are in season on each of the first `days`.
 fn fingerprint(forest: Forest, days: Day) -> u32 {
   var facts = ""
   for one in forest.mushrooms {

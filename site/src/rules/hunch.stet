@@ -282,7 +282,7 @@ spec fn fits_searches(
 ) -> Bool {
   every search in searches {
     if search.covers(square_of(mushroom.place)) and not basket.has_stalk(mushroom, search.day) {
-      forest.is_up(mushroom, search.day)
+      forest.is_in_season(mushroom, search.day)
         == (season.first <= forest.land.weather.days_since_rain(search.day) <= season.last)
     }
   }
@@ -333,7 +333,7 @@ pub fn Hunch.prospect(self, days_since_rain: Int) -> Prospect {
   if seasons.all(season => season.includes(days_since_rain)) { :up } else { :maybe_up }
 }
 
-// She's never sent out for a kind that isn't up, or kept at home when it is.
+// She's never sent out for a kind that's out of season, or kept at home when it's in season.
 pub proof fn a_prospect_is_never_wrong(
   mushroom: Mushroom,
   forest: Forest,
@@ -343,7 +343,7 @@ pub proof fn a_prospect_is_never_wrong(
 ) {
   spec known = hunch_about(mushroom.species, forest, sightings, checks)
   claim known.prospect(forest.land.weather.days_since_rain(day))
-    != (if forest.is_up(mushroom, day) { :not_up } else { :up })
+    != (if forest.is_in_season(mushroom, day) { :not_up } else { :up })
 }
 
 pub fn Hunch.allows(self, aspect: Aspect, conditions: Conditions) -> Bool {

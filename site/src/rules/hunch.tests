@@ -5,7 +5,7 @@ import ./squares { square_count }
 fn all_sightings_of(kinds: [Species], forest: Forest) -> List<Sighting> {
   var sightings = List<Sighting>()
   for day in 1..=14 {
-    wanted = forest.up_on(day).filter(mushroom => kinds.has(mushroom.species))
+    wanted = forest.in_season_on(day).filter(mushroom => kinds.has(mushroom.species))
     sightings += read_sightings(forest, wanted.map(mushroom => Entry {
       mushroom: mushroom.id,
       day,

@@ -64,7 +64,7 @@ pub fn read_pickings(forest: Forest, entries: [Entry], saved: [Entry]) -> Basket
   (weather, noted) = (forest.land.weather, Set.of(entries))
   seen = Set.of(saved).filter(picking => {
     mushroom = forest.mushrooms.get(picking.mushroom) else return false
-    noted.has(picking) and forest.is_up(mushroom, picking.day)
+    noted.has(picking) and forest.is_in_season(mushroom, picking.day)
   })
 
   prove every picking: Entry {
@@ -134,16 +134,16 @@ pub fn Basket.has_stalk(self, mushroom: Mushroom, day: Day) -> Bool {
   first_since_rain(mushroom.id, day, @weather, @pickings) is not none
 }
 
-// The mushrooms that she can choose on a day, from north to south.
+// The mushrooms that are up on a day, which the page draws and she can choose, from north to south.
 pub fn Basket.left_up(self, forest: Forest, day: Day) -> List<Mushroom> {
   claim every mushroom: Mushroom {
     result.has(mushroom)
       == (forest.mushrooms.has(mushroom)
-        and forest.is_up(mushroom, day)
+        and forest.is_in_season(mushroom, day)
         and not @has_stalk(mushroom, day))
   }
 
-  forest.up_on(day).filter(mushroom => not @has_stalk(mushroom, day))
+  forest.in_season_on(day).filter(mushroom => not @has_stalk(mushroom, day))
 }
 
 pub fn Basket.stalks(self, forest: Forest, day: Day) -> List<Mushroom> {

@@ -56,13 +56,14 @@ test "the stalks and the basket agree with a slow model, however the journal was
   var cut = Set<Int>(), count = 0
   for day in first_day..first_day + 40 {
     if forest.land.weather.days_since_rain(day) == 0 { cut.clear() }
-    for mushroom in forest.up_on(day) {
+    for mushroom in forest.in_season_on(day) {
       today = Entry { mushroom: mushroom.id, day }
       if saved.has(today) and entries.has(today) and cut.add(mushroom.id) { count += 1 }
     }
 
     expect basket.stalks(forest, day).map(one => one.id) == cut.keys().sorted()
-    expect basket.left_up(forest, day) == forest.up_on(day).filter(one => not cut.has(one.id))
+    expect basket.left_up(forest, day)
+      == forest.in_season_on(day).filter(one => not cut.has(one.id))
   }
 
   expect basket.pickings.size == count and count > 20

@@ -65,11 +65,11 @@ pub fn raked_on(day: Day, searches: [Search]) -> Set<Square> {
   raked
 }
 
-// The unnamed mushrooms that a search turns up.
+// The unnamed mushrooms that a search turns up. None has a stalk, since only a find can be picked.
 pub fn Search.to_name(self, forest: Forest, finds: [Find]) -> List<Mushroom> {
   forest.mushrooms.filter(mushroom => {
     @covers(square_of(mushroom.place))
-      and forest.is_up(mushroom, @day)
+      and forest.is_in_season(mushroom, @day)
       and not finds.any(find => find.mushroom.id == mushroom.id)
   })
 }
@@ -105,13 +105,14 @@ fn Search.misses(
     one = find.mushroom
     one.species == kind and @covers(square_of(one.place)) and match absence {
       :picked => basket.has_stalk(one, @day)
-      :out_of_season => not basket.has_stalk(one, @day) and not forest.is_up(one, @day)
+      :out_of_season => not basket.has_stalk(one, @day) and not forest.is_in_season(one, @day)
     }
   })
 }
 
 // Each square that she has searched, with how many days after rain that was. Days that are alike in
-// this have the same mushrooms up, so it's all that the notebook needs, and it can't grow for ever.
+// this have the same mushrooms in season, so it's all that the notebook needs, and it can't grow
+// for ever.
 pub type Searched = Set<(Square, Int)>
 
 spec fn was_searched(square: Square, dry_days: Int, weather: Weather, searches: [Search]) -> Bool {
