@@ -1,5 +1,5 @@
 // The squares in which there's nothing left to find of a kind.
-import ./finds { Entry, Find, Sighting, could_be_true, read_entries, read_sightings }
+import ./finds { Entry, Find, Sighting, could_be_true, read_finds, read_sightings }
 import ./forest { Forest, Mushroom }
 import ./hunch {
   a_season_stays_ruled_out, every_noted_day_counts, hunch_about, is_season_left, likely_squares,
@@ -210,9 +210,9 @@ pub proof fn every_search_counts_afresh(
   checks: List<Check>,
 ) {
   require sums_up(searched, forest.land.weather, searches)
-  require are_checks_on(checks, forest, read_entries(forest, entries), searches, basket)
+  require are_checks_on(checks, forest, read_finds(forest, entries), searches, basket)
 
-  spec finds = read_entries(forest, entries)
+  spec finds = read_finds(forest, entries)
   spec sightings = read_sightings(forest, entries)
   claim if crossed_off(kind, forest, finds, sightings, checks, searched) returns crossed {
     every square: Square {

@@ -24,11 +24,11 @@ fn Notes.search(edit self, x: Int, y: Int, day: Day) {
 
 fn Notes.checks(self) -> List<Check> {
   basket = read_pickings(@forest, @entries, @pickings)
-  checks_on(@forest, read_entries(@forest, @entries), @searches, basket)
+  checks_on(@forest, read_finds(@forest, @entries), @searches, basket)
 }
 
 fn Notes.crossed(self, kind: Species) -> Set<Square> {
-  (finds, sightings) = (read_entries(@forest, @entries), read_sightings(@forest, @entries))
+  (finds, sightings) = (read_finds(@forest, @entries), read_sightings(@forest, @entries))
   searched = read_searches(@forest.land.weather, @searches)
   crossed_off(kind, @forest, finds, sightings, @checks(), searched)
 }

@@ -40,7 +40,7 @@ spec fn first_sightings(entries: [Entry], forest: Forest) -> [Entry] {
 }
 
 // Saved entries may have been edited, so this leaves out repeats and any that couldn't be true.
-pub fn read_entries(forest: Forest, entries: [Entry]) -> List<Find> {
+pub fn read_finds(forest: Forest, entries: [Entry]) -> List<Find> {
   claim result.map(find => find.entry()) == first_sightings(entries, forest)
 
   // No true entry is lost, however long the notebook gets.
@@ -78,7 +78,7 @@ pub fn read_entries(forest: Forest, entries: [Entry]) -> List<Find> {
 
 // Seeing a find again leaves the finds as they were, in their order and with their first days.
 pub proof fn a_second_look_is_still_one_find(forest: Forest, entries: List<Entry>, again: Entry) {
-  require any find in read_entries(forest, entries) { find.mushroom.id == again.mushroom }
+  require any find in read_finds(forest, entries) { find.mushroom.id == again.mushroom }
   claim first_sightings(entries + [again], forest) == first_sightings(entries, forest)
 }
 
@@ -132,5 +132,5 @@ test "a repeat, an unknown mushroom and one that was out of season are all left 
   late = forest.mushrooms.first_where(one => not forest.is_in_season(one, 1))
     else panic("all are in season")
   entries = [ripe.id, late.id, -1, 5000, ripe.id].map(id => Entry { mushroom: id, day: 1 })
-  expect read_entries(forest, entries).map(find => find.mushroom) == [ripe]
+  expect read_finds(forest, entries).map(find => find.mushroom) == [ripe]
 }

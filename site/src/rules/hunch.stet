@@ -1,5 +1,5 @@
 // What the notebook can work out about a species' habit from the sightings and searches so far.
-import ./finds { Entry, Find, Sighting, could_be_true, read_entries, read_sightings }
+import ./finds { Entry, Find, Sighting, could_be_true, read_finds, read_sightings }
 import ./forest { Forest, Mushroom, Saying }
 import ./habit { Aspect, Conditions, Need, all_needs }
 import ./land { Land }
@@ -144,7 +144,7 @@ pub proof fn every_noted_day_counts(
   basket: Basket,
   checks: List<Check>,
 ) {
-  require are_checks_on(checks, forest, read_entries(forest, entries), searches, basket)
+  require are_checks_on(checks, forest, read_finds(forest, entries), searches, basket)
 
   spec known = hunch_about(kind, forest, read_sightings(forest, entries), checks)
   claim every season: Season {
@@ -158,7 +158,7 @@ pub proof fn every_noted_day_counts(
     if need.aspect() != :season { known.possible.has(need) == by_sight.possible.has(need) }
   }
 
-  spec finds = read_entries(forest, entries)
+  spec finds = read_finds(forest, entries)
   every_search_counts(kind, forest, finds, searches, basket, checks)
   prove every season: Season {
     by_sight.possible.has(:season(season))

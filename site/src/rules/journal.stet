@@ -81,17 +81,16 @@ pub fn Journal.other_forests(self) -> List<ForestNumber> {
     .sorted()
 }
 
-// Another tab may have just left the forest that it was found in, or noted the same thing.
-pub fn Journal.write_down(edit self, found_in: ForestNumber, entry: Entry) {
+// Another tab may have just left the forest that it was seen in, or noted the same thing.
+pub fn Journal.note_sighting(edit self, seen_in: ForestNumber, entry: Entry) {
   claim @forest == old @forest
 
-  spec is_new = not old @notebook(found_in).entries.has(entry)
+  spec is_new = not old @notebook(seen_in).entries.has(entry)
   claim every number: ForestNumber {
     @notebook(number).day == old @notebook(number).day
       and @notebook(number).searches == old @notebook(number).searches
       and @notebook(number).entries
-        == old @notebook(number).entries
-          + (if number == found_in and is_new { [entry] } else { [] })
+        == old @notebook(number).entries + (if number == seen_in and is_new { [entry] } else { [] })
   }
 
   // Seeing a mushroom never picks it, though an edited journal may have a picking for that day.
@@ -101,12 +100,12 @@ pub fn Journal.write_down(edit self, found_in: ForestNumber, entry: Entry) {
     }
   }
 
-  if @notebook(found_in).entries.has(entry) { return }
-  if @forest == found_in {
+  if @notebook(seen_in).entries.has(entry) { return }
+  if @forest == seen_in {
     @entries.push(entry)
     @pickings.retain(picking => picking != entry)
   } else {
-    edit shelved = @shelf.get_or_insert(found_in, Notebook {})
+    edit shelved = @shelf.get_or_insert(seen_in, Notebook {})
     shelved.entries.push(entry)
     shelved.pickings.retain(picking => picking != entry)
   }

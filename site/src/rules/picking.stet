@@ -1,5 +1,5 @@
 // The mushrooms that the walker has picked, and the stalks that they leave until it rains.
-import ./finds { Entry, could_be_true, read_entries }
+import ./finds { Entry, could_be_true, read_finds }
 import ./forest { Forest, Mushroom }
 import ./weather { Day, Weather }
 
@@ -162,7 +162,7 @@ pub proof fn only_a_named_mushroom_is_picked(
   day: Day,
 ) {
   spec basket = read_pickings(forest, entries, saved)
-  spec finds = read_entries(forest, entries)
+  spec finds = read_finds(forest, entries)
   claim every picking in basket.pickings {
     any find in finds { find.mushroom.id == picking.mushroom }
   }

@@ -25,7 +25,7 @@ pub fn go_back_to(question: Size) {
 // back to the first question that she misjudged.
 pub fn write_down(mushroom: Mushroom) {
   :name(named) = copy @here else return
-  if named == mushroom.species { return walk.write_down(mushroom) }
+  if named == mushroom.species { return walk.note_sighting(mushroom) }
 
   slip = @answers.find_where(lead => not lead.fits(mushroom.species.look))
   go_back_to(slip else panic("true answers led to a wrong name"))

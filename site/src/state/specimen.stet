@@ -26,7 +26,9 @@ pub fn kneel_at(chosen: Mushroom) {
   set_tilt(0.0)
   keying.go_back_to(0)
   gaze.close_in_on(chosen.place)
-  if walk.find_of(chosen) is not none { walk.write_down(chosen) }
+
+  // A second look at a find may narrow its season.
+  if walk.find_of(chosen) is not none { walk.note_sighting(chosen) }
 }
 
 pub fn step_back() {

@@ -2,7 +2,7 @@
 import storage
 import ../art/relief { Relief }
 import ../rules/crossing { crossed_off }
-import ../rules/finds { Entry, Find, read_entries, read_sightings }
+import ../rules/finds { Entry, Find, read_finds, read_sightings }
 import ../rules/forest { Forest, ForestNumber, Mushroom }
 import ../rules/hunch { Hunch, hunch_about }
 import ../rules/journal { Journal }
@@ -26,7 +26,7 @@ pub live days_since_rain = @forest.land.weather.days_since_rain(@day)
 pub live basket = read_pickings(@forest, @journal.value.entries, @journal.value.pickings)
 pub live mushrooms = @basket.left_up(@forest, @day)
 pub live stalks = @basket.stalks(@forest, @day)
-pub live finds = read_entries(@forest, @journal.value.entries)
+pub live finds = read_finds(@forest, @journal.value.entries)
 pub live sightings = read_sightings(@forest, @journal.value.entries)
 pub live searches = @journal.value.searches
 pub live raked = raked_on(@day, @searches)
@@ -50,16 +50,17 @@ pub fn finds_of(kind: Species) -> List<Find> {
   @finds.filter(find => find.mushroom.species == kind)
 }
 
-pub fn write_down(mushroom: Mushroom) {
-  (found_in, entry) = (@number, Entry { mushroom: mushroom.id, day: @day })
-  @journal.change(it => it.write_down(found_in, entry))
+// A mushroom's first sighting makes it a find, so this is only for one that she has named.
+pub fn note_sighting(mushroom: Mushroom) {
+  (seen_in, entry) = (@number, Entry { mushroom: mushroom.id, day: @day })
+  @journal.change(it => it.note_sighting(seen_in, entry))
 }
 
 // Another tab may have moved on a day since she chose it, so today's sighting is noted too.
 pub fn pick(find: Find) {
   (picked_in, entry) = (@number, Entry { mushroom: find.mushroom.id, day: @day })
   @journal.change(it => {
-    it.write_down(picked_in, entry)
+    it.note_sighting(picked_in, entry)
     it.note_picking(picked_in, entry)
   })
 }

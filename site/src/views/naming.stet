@@ -7,14 +7,14 @@ import ../rules/wording
 import ../state/keying
 import ../state/specimen
 import ../state/walk
-import ./entry { Entry }
+import ./find_page { FindPage }
 import ./progress { Progress }
 import ./sketches { Plate, TraitSketch }
 
 pub view Naming(mushroom: Mushroom) {
   <section class="naming" aria-label="The key">
     if walk.find_of(mushroom) is some(find) {
-      <Entry find={find}/>
+      <FindPage find={find}/>
     } else {
       match keying.here {
         :fork(fork) => <Question fork={fork} key={keying.answers.size}/>

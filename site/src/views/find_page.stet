@@ -9,7 +9,7 @@ import ./habits { Habits }
 import ./kinds { OpenPage }
 import ./map { ForestMap }
 
-pub view Entry(find: Find) {
+pub view FindPage(find: Find) {
   var opened: Species? = none
   live kind = find.mushroom.species
   live is_rarest = @kind == walk.forest.rarest
