@@ -4,7 +4,7 @@ import ./forest { Forest, Mushroom }
 import ./hunch {
   a_season_stays_ruled_out, every_noted_day_counts, hunch_about, is_season_left, likely_squares,
 }
-import ./picking { Basket, read_pickings }
+import ./picking { Basket, Picking, read_pickings }
 import ./search { Check, Search, Searched, are_checks_on, sums_up }
 import ./species { Species }
 import ./squares { Square, square_of }
@@ -251,13 +251,14 @@ pub proof fn a_square_stays_crossed_off(
   after: List<Entry>,
   searches_before: List<Search>,
   searches_after: List<Search>,
-  picked_before: List<Entry>,
-  picked_after: List<Entry>,
+  picked_before: List<Picking>,
+  picked_after: List<Picking>,
 ) {
   require every entry in before { after.has(entry) }
   require every search in searches_before { searches_after.has(search) }
   require every picking in picked_after {
-    if after.has(picking) and not (before.has(picking) and picked_before.has(picking)) {
+    if after.has(picking.entry())
+        and not (before.has(picking.entry()) and picked_before.has(picking)) {
       every search in searches_before { search.day <= picking.day }
     }
   }

@@ -8,14 +8,14 @@ data Notes {
   forest: Forest = Forest(70),
   entries: List<Entry> = [],
   searches: List<Search> = [],
-  pickings: List<Entry> = [],
+  pickings: List<Picking> = [],
 }
 
 fn Notes.choose(edit self, id: Int, day: Day) { @entries.push(Entry { mushroom: id, day }) }
 
 fn Notes.pick(edit self, id: Int, day: Day) {
   @choose(id, day)
-  @pickings.push(Entry { mushroom: id, day })
+  @pickings.push(Picking { mushroom: id, day })
 }
 
 fn Notes.search(edit self, x: Int, y: Int, day: Day) {
@@ -114,7 +114,7 @@ fn Notes.is_cut(self, id: Int, day: Day) -> Bool {
   var is_cut = false
   for lived in 1..=day {
     if @forest.land.weather.days_since_rain(lived) == 0 { is_cut = false }
-    if @pickings.has(Entry { mushroom: id, day: lived }) { is_cut = true }
+    if @pickings.has(Picking { mushroom: id, day: lived }) { is_cut = true }
   }
 
   is_cut

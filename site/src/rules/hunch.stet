@@ -3,7 +3,7 @@ import ./finds { Entry, Find, Sighting, could_be_true, read_finds, read_sighting
 import ./forest { Forest, Mushroom, Saying }
 import ./habit { Aspect, Conditions, Need, all_needs }
 import ./land { Land }
-import ./picking { Basket, read_pickings, was_seen }
+import ./picking { Basket, Picking, read_pickings, was_seen }
 import ./place { Place, forest_height, forest_width }
 import ./search { Check, Search, are_checks_on }
 import ./species { Species }
@@ -237,13 +237,14 @@ pub proof fn a_season_stays_ruled_out(
   after: List<Entry>,
   searches_before: List<Search>,
   searches_after: List<Search>,
-  picked_before: List<Entry>,
-  picked_after: List<Entry>,
+  picked_before: List<Picking>,
+  picked_after: List<Picking>,
 ) {
   require every entry in before { after.has(entry) }
   require every search in searches_before { searches_after.has(search) }
   require every picking in picked_after {
-    if after.has(picking) and not (before.has(picking) and picked_before.has(picking)) {
+    if after.has(picking.entry())
+        and not (before.has(picking.entry()) and picked_before.has(picking)) {
       every search in searches_before { search.day <= picking.day }
     }
   }
@@ -261,7 +262,7 @@ pub proof fn a_season_stays_ruled_out(
     every search in searches_before {
       if basket_after.has_stalk(mushroom, search.day)
           and not basket_before.has_stalk(mushroom, search.day) {
-        was_seen(Entry { mushroom: mushroom.id, day: search.day }, forest, after)
+        was_seen(Picking { mushroom: mushroom.id, day: search.day }, forest, after)
       }
     }
   }

@@ -2,25 +2,25 @@
 import json { Json }
 import ./finds { Entry }
 import ./forest { ForestNumber }
+import ./picking { Picking }
 import ./search { Search }
 import ./weather { Day, last_day }
 
 // Everyone begins here, since its first view has every kind of tree and every color of cap.
 const first_forest = 70
 
-// How far she has got in one forest. A mushroom has an entry for each day on which she saw it, and
-// a picking is a copy of the entry for the day on which she picked it.
+// How far she has got in one forest. A mushroom has an entry for each day on which she saw it.
 data Notebook {
   day: Day = 1,
   entries: List<Entry> = [],
   searches: List<Search> = [],
-  pickings: List<Entry> = [],
+  pickings: List<Picking> = [],
 }
 
 Notebook is Json
 
-spec fn Notebook.has_picked(self, picking: Entry) -> Bool {
-  @pickings.has(picking) and @entries.has(picking)
+spec fn Notebook.has_picked(self, picking: Picking) -> Bool {
+  @pickings.has(picking) and @entries.has(picking.entry())
 }
 
 // `day`, `entries`, `searches` and `pickings` are the notebook that's open, and the shelf has the
@@ -30,7 +30,7 @@ pub type Journal {
   pub readonly day: Day = 1,
   pub readonly entries: List<Entry> = [],
   pub readonly searches: List<Search> = [],
-  pub readonly pickings: List<Entry> = [],
+  pub readonly pickings: List<Picking> = [],
   shelf: Map<ForestNumber, Notebook> = Map(),
 }
   // Nothing that she does loses a find or a sighting, in any forest.
@@ -48,7 +48,7 @@ pub type Journal {
   // Nor a picking of what she has seen. A new one is never older than a search.
   claim every method {
     every number: ForestNumber {
-      every picking: Entry {
+      every picking: Picking {
         if old @notebook(number).has_picked(picking) {
           @notebook(number).has_picked(picking)
         } else if @notebook(number).has_picked(picking) {
@@ -95,7 +95,7 @@ pub fn Journal.note_sighting(edit self, seen_in: ForestNumber, entry: Entry) {
 
   // Seeing a mushroom never picks it, though an edited journal may have a picking for that day.
   claim every number: ForestNumber {
-    every picking: Entry {
+    every picking: Picking {
       @notebook(number).has_picked(picking) == old @notebook(number).has_picked(picking)
     }
   }
@@ -103,11 +103,11 @@ pub fn Journal.note_sighting(edit self, seen_in: ForestNumber, entry: Entry) {
   if @notebook(seen_in).entries.has(entry) { return }
   if @forest == seen_in {
     @entries.push(entry)
-    @pickings.retain(picking => picking != entry)
+    @pickings.retain(picking => picking.entry() != entry)
   } else {
     edit shelved = @shelf.get_or_insert(seen_in, Notebook {})
     shelved.entries.push(entry)
-    shelved.pickings.retain(picking => picking != entry)
+    shelved.pickings.retain(picking => picking.entry() != entry)
   }
 }
 
@@ -135,10 +135,10 @@ pub fn Journal.note_search(edit self, made_in: ForestNumber, search: Search) {
 
 // Another tab may have gone on to a later day and searched. That search may have seen the mushroom
 // up, and a picking would undo what it taught her.
-pub fn Journal.note_picking(edit self, picked_in: ForestNumber, picking: Entry) {
+pub fn Journal.note_picking(edit self, picked_in: ForestNumber, picking: Picking) {
   claim @forest == old @forest
 
-  spec is_taken = old @notebook(picked_in).entries.has(picking)
+  spec is_taken = old @notebook(picked_in).entries.has(picking.entry())
     and not old @notebook(picked_in).pickings.has(picking)
     and (every search in old @notebook(picked_in).searches { search.day <= picking.day })
   claim every number: ForestNumber {
@@ -151,7 +151,7 @@ pub fn Journal.note_picking(edit self, picked_in: ForestNumber, picking: Entry) 
   }
 
   notebook = @notebook(picked_in)
-  if not notebook.entries.has(picking) or notebook.pickings.has(picking) { return }
+  if not notebook.entries.has(picking.entry()) or notebook.pickings.has(picking) { return }
   if notebook.searches.any(search => search.day > picking.day) { return }
   if @forest == picked_in {
     @pickings.push(picking)

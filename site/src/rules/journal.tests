@@ -25,31 +25,31 @@ test "a journal from before there were searches still opens" {
 }
 
 test "a picking is saved once, only of what she saw that day, and stays with its own forest" {
-  (first, second) = (Entry { mushroom: 94, day: 1 }, Entry { mushroom: 107, day: 1 })
+  (first, second) = (Picking { mushroom: 94, day: 1 }, Picking { mushroom: 107, day: 1 })
   var journal = Journal()
-  journal.note_sighting(70, first)
-  for picking in [first, first, second, Entry { ..first, day: 2 }] {
+  journal.note_sighting(70, first.entry())
+  for picking in [first, first, second, Picking { ..first, day: 2 }] {
     journal.note_picking(70, picking)
   }
 
   expect journal.pickings == [first]
 
   journal.set_out_for(1)
-  journal.note_sighting(70, second)
+  journal.note_sighting(70, second.entry())
   journal.note_picking(70, second)
   expect journal.pickings == []
   journal.set_out_for(70)
-  expect journal.pickings == [first, second] and journal.entries == [first, second]
+  expect journal.pickings == [first, second] and journal.entries == [first.entry(), second.entry()]
 }
 
 test "a picking can follow that day's search, but not a later day's" {
   (searched_on, is_saved) = each((1, true), (2, false))
-  seen = Entry { mushroom: 94, day: 1 }
+  picking = Picking { mushroom: 94, day: 1 }
   var journal = Journal()
-  journal.note_sighting(70, seen)
+  journal.note_sighting(70, picking.entry())
   journal.note_search(70, Search.at(Place { x: 1084, y: 818 }, searched_on))
-  journal.note_picking(70, seen)
-  expect journal.pickings.has(seen) == is_saved
+  journal.note_picking(70, picking)
+  expect journal.pickings.has(picking) == is_saved
 }
 
 test "seeing a mushroom doesn't bring in an edited picking that was left out" {

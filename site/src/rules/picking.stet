@@ -1,14 +1,22 @@
 // The mushrooms that the walker has picked, and the stalks that they leave until it rains.
+import json { Json }
 import ./finds { Entry, could_be_true, read_finds }
 import ./forest { Forest, Mushroom }
 import ./weather { Day, Weather }
 
+// This is all that's saved of a picking.
+pub data Picking { mushroom: Int, day: Day }
+pub Picking is Json
+
+// The entry for seeing that mushroom on that day, without which the picking doesn't count.
+pub fn Picking.entry(self) -> Entry { Entry { mushroom: @mushroom, day: @day } }
+
 // Each picking that counts in one forest.
-pub type Basket { weather: Weather, pub readonly pickings: Set<Entry> }
+pub type Basket { weather: Weather, pub readonly pickings: Set<Picking> }
 
 // The notebook has that mushroom as seen on that day.
-pub spec fn was_seen(picking: Entry, forest: Forest, entries: [Entry]) -> Bool {
-  entries.has(picking) and could_be_true(picking, forest)
+pub spec fn was_seen(picking: Picking, forest: Forest, entries: [Entry]) -> Bool {
+  entries.has(picking.entry()) and could_be_true(picking.entry(), forest)
 }
 
 // It doesn't rain after the first day, up to and including the last.
@@ -31,7 +39,7 @@ pub spec fn stalk_stands(
   day: Day,
   forest: Forest,
   entries: [Entry],
-  saved: [Entry],
+  saved: [Picking],
 ) -> Bool {
   any picking in saved {
     picking.mushroom == id
@@ -41,9 +49,9 @@ pub spec fn stalk_stands(
 }
 
 // Saved pickings may have been edited, and may be in any order.
-pub fn read_pickings(forest: Forest, entries: [Entry], saved: [Entry]) -> Basket {
+pub fn read_pickings(forest: Forest, entries: [Entry], saved: [Picking]) -> Basket {
   // Each counts once, unless she didn't see it that day or it was already picked.
-  claim every picking: Entry {
+  claim every picking: Picking {
     result.pickings.has(picking)
       == (saved.has(picking)
         and was_seen(picking, forest, entries)
@@ -64,10 +72,10 @@ pub fn read_pickings(forest: Forest, entries: [Entry], saved: [Entry]) -> Basket
   (weather, noted) = (forest.land.weather, Set.of(entries))
   seen = Set.of(saved).filter(picking => {
     mushroom = forest.mushrooms.get(picking.mushroom) else return false
-    noted.has(picking) and forest.is_in_season(mushroom, picking.day)
+    noted.has(picking.entry()) and forest.is_in_season(mushroom, picking.day)
   })
 
-  prove every picking: Entry {
+  prove every picking: Picking {
     seen.has(picking) == (saved.has(picking) and was_seen(picking, forest, entries))
   }
 
@@ -75,8 +83,8 @@ pub fn read_pickings(forest: Forest, entries: [Entry], saved: [Entry]) -> Basket
 }
 
 // Leaves out each picking of a mushroom that was already picked then, which changes no stalk.
-fn without_repeats(pickings: Set<Entry>, weather: Weather) -> Set<Entry> {
-  claim every picking: Entry {
+fn without_repeats(pickings: Set<Picking>, weather: Weather) -> Set<Picking> {
+  claim every picking: Picking {
     result.has(picking)
       == (pickings.has(picking)
         and not (any earlier in pickings {
@@ -102,9 +110,9 @@ fn without_repeats(pickings: Set<Entry>, weather: Weather) -> Set<Entry> {
 }
 
 // The first day on which a mushroom was picked, from the latest rain up to this day.
-fn first_since_rain(id: Int, day: Day, weather: Weather, pickings: Set<Entry>) -> Day? {
+fn first_since_rain(id: Int, day: Day, weather: Weather, pickings: Set<Picking>) -> Day? {
   claim if result is some(first) {
-    pickings.has(Entry { mushroom: id, day: first }) and stays_dry(weather, first, day)
+    pickings.has(Picking { mushroom: id, day: first }) and stays_dry(weather, first, day)
   }
 
   claim every picking in pickings {
@@ -120,7 +128,7 @@ fn first_since_rain(id: Int, day: Day, weather: Weather, pickings: Set<Entry>) -
   }
 
   for earlier in max(day - weather.days_since_rain(day), 1)..=day {
-    if pickings.has(Entry { mushroom: id, day: earlier }) { return earlier }
+    if pickings.has(Picking { mushroom: id, day: earlier }) { return earlier }
   }
 
   none
@@ -158,7 +166,7 @@ pub fn Basket.stalks(self, forest: Forest, day: Day) -> List<Mushroom> {
 pub proof fn only_a_named_mushroom_is_picked(
   forest: Forest,
   entries: List<Entry>,
-  saved: List<Entry>,
+  saved: List<Picking>,
   day: Day,
 ) {
   spec basket = read_pickings(forest, entries, saved)
@@ -176,8 +184,8 @@ pub proof fn only_a_named_mushroom_is_picked(
 pub proof fn it_never_comes_back_before_the_rain(
   forest: Forest,
   entries: List<Entry>,
-  saved: List<Entry>,
-  picking: Entry,
+  saved: List<Picking>,
+  picking: Picking,
   day: Day,
 ) {
   require saved.has(picking) and was_seen(picking, forest, entries) and picking.day <= day

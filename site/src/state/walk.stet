@@ -6,7 +6,7 @@ import ../rules/finds { Entry, Find, read_finds, read_sightings }
 import ../rules/forest { Forest, ForestNumber, Mushroom }
 import ../rules/hunch { Hunch, hunch_about }
 import ../rules/journal { Journal }
-import ../rules/picking { read_pickings }
+import ../rules/picking { Picking, read_pickings }
 import ../rules/search { Search, checks_on, raked_on, read_searches }
 import ../rules/species { Species }
 import ../rules/squares { Square }
@@ -58,10 +58,10 @@ pub fn note_sighting(mushroom: Mushroom) {
 
 // Another tab may have moved on a day since she chose it, so today's sighting is noted too.
 pub fn pick(find: Find) {
-  (picked_in, entry) = (@number, Entry { mushroom: find.mushroom.id, day: @day })
+  (picked_in, picking) = (@number, Picking { mushroom: find.mushroom.id, day: @day })
   @journal.change(it => {
-    it.note_sighting(picked_in, entry)
-    it.note_picking(picked_in, entry)
+    it.note_sighting(picked_in, picking.entry())
+    it.note_picking(picked_in, picking)
   })
 }
 
