@@ -185,7 +185,7 @@ pub fn search_at(tab: BrowserTab, x: Int, y: Int) {
 pub fn saved_searches(tab: BrowserTab) -> List<(Int, Int, Int)> {
   journal = json.try_decode<Journal>(tab.stored(:local, "journal") else "\{}")
     else panic("the journal can't be read")
-  journal.searches.map(search => (search.column, search.row, Int(search.day)))
+  journal.open_notebook().searches.map(search => (search.column, search.row, Int(search.day)))
 }
 
 // What the last search turned up, read from where a screen reader would hear it.

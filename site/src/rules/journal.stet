@@ -1,4 +1,5 @@
 // All that's saved: the forest that the walker is in, and her notebook for each forest.
+import format { Flat }
 import json { Json }
 import ./finds { Entry }
 import ./forest { ForestNumber }
@@ -10,64 +11,67 @@ import ./weather { Day, last_day }
 const first_forest = 70
 
 // How far she has got in one forest. A mushroom has an entry for each day on which she saw it.
-data Notebook {
+pub data Notebook {
   day: Day = 1,
   entries: List<Entry> = [],
   searches: List<Search> = [],
   pickings: List<Picking> = [],
 }
 
-Notebook is Json
+pub Notebook is Json
 
 spec fn Notebook.has_picked(self, picking: Picking) -> Bool {
   @pickings.has(picking) and @entries.has(picking.entry())
 }
 
-// `day`, `entries`, `searches` and `pickings` are the notebook that's open, and the shelf has the
-// other forests'.
+// It has lost no entry or search, and a new picking is never older than a search that was there.
+pub spec fn Notebook.has_grown_from(self, earlier: Notebook) -> Bool {
+  (every entry in earlier.entries { @entries.has(entry) })
+    and (every search in earlier.searches { @searches.has(search) })
+    and (every picking in @pickings {
+      if @has_picked(picking) and not earlier.has_picked(picking) {
+        every search in earlier.searches { search.day <= picking.day }
+      }
+    })
+}
+
+spec fn Notebook.keeps_pickings_of(self, earlier: Notebook) -> Bool {
+  every picking in earlier.pickings {
+    if earlier.has_picked(picking) { @has_picked(picking) }
+  }
+}
+
+// The notebook of the forest that she's in is open, and the shelf has the others. Flat saves the
+// open one's fields beside `forest`, which is where people's journals have them.
 pub type Journal {
   pub readonly forest: ForestNumber = first_forest,
-  pub readonly day: Day = 1,
-  pub readonly entries: List<Entry> = [],
-  pub readonly searches: List<Search> = [],
-  pub readonly pickings: List<Picking> = [],
+  open: Flat<Notebook> = Flat(Notebook {}),
   shelf: Map<ForestNumber, Notebook> = Map(),
 }
-  // Nothing that she does loses a find or a sighting, in any forest.
+  // Nothing that she does loses a find, a sighting or a search, in any forest.
   claim every method {
-    every number: ForestNumber {
-      every entry in old @notebook(number).entries { @notebook(number).entries.has(entry) }
-    }
+    every number: ForestNumber { @notebook(number).has_grown_from(old @notebook(number)) }
   }
-  // Nor does it lose a search.
+  // Nor does it lose a picking of what she has seen.
   claim every method {
-    every number: ForestNumber {
-      every search in old @notebook(number).searches { @notebook(number).searches.has(search) }
-    }
-  }
-  // Nor a picking of what she has seen. A new one is never older than a search.
-  claim every method {
-    every number: ForestNumber {
-      every picking: Picking {
-        if old @notebook(number).has_picked(picking) {
-          @notebook(number).has_picked(picking)
-        } else if @notebook(number).has_picked(picking) {
-          every search in old @notebook(number).searches { search.day <= picking.day }
-        }
-      }
-    }
+    every number: ForestNumber { @notebook(number).keeps_pickings_of(old @notebook(number)) }
   }
 
 pub Journal is Json
 
 pub fn Journal.new() -> Journal { Journal {} }
 
-fn Journal.notebook(self, number: ForestNumber) -> Notebook {
-  if number == @forest {
-    return Notebook { day: @day, entries: @entries, searches: @searches, pickings: @pickings }
-  }
+pub fn Journal.open_notebook(self) -> read Notebook { @open.value }
 
-  @shelf.get(number) else Notebook {}
+fn Journal.notebook(self, number: ForestNumber) -> Notebook {
+  if number == @forest { @open.value } else { @shelf.get(number) else Notebook {} }
+}
+
+fn Journal.put_back(edit self, number: ForestNumber, take notebook: Notebook) {
+  proved require notebook.has_grown_from(@notebook(number))
+  proved require notebook.keeps_pickings_of(@notebook(number))
+
+  if number == @forest { @open.value = notebook } else { @shelf[number] = notebook }
 }
 
 // The other forests in which she has found something, from the lowest number up.
@@ -100,15 +104,11 @@ pub fn Journal.note_sighting(edit self, seen_in: ForestNumber, entry: Entry) {
     }
   }
 
-  if @notebook(seen_in).entries.has(entry) { return }
-  if @forest == seen_in {
-    @entries.push(entry)
-    @pickings.retain(picking => picking.entry() != entry)
-  } else {
-    edit shelved = @shelf.get_or_insert(seen_in, Notebook {})
-    shelved.entries.push(entry)
-    shelved.pickings.retain(picking => picking.entry() != entry)
-  }
+  var notebook = @notebook(seen_in)
+  if notebook.entries.has(entry) { return }
+  notebook.entries.push(entry)
+  notebook.pickings.retain(picking => picking.entry() != entry)
+  @put_back(seen_in, notebook)
 }
 
 // As with an entry, another tab may have left the forest or made the same search.
@@ -125,12 +125,10 @@ pub fn Journal.note_search(edit self, made_in: ForestNumber, search: Search) {
           + (if number == made_in and is_new { [search] } else { [] })
   }
 
-  if @notebook(made_in).searches.has(search) { return }
-  if @forest == made_in {
-    @searches.push(search)
-  } else {
-    @shelf.get_or_insert(made_in, Notebook {}).searches.push(search)
-  }
+  var notebook = @notebook(made_in)
+  if notebook.searches.has(search) { return }
+  notebook.searches.push(search)
+  @put_back(made_in, notebook)
 }
 
 // Another tab may have gone on to a later day and searched. That search may have seen the mushroom
@@ -150,33 +148,22 @@ pub fn Journal.note_picking(edit self, picked_in: ForestNumber, picking: Picking
           + (if number == picked_in and is_taken { [picking] } else { [] })
   }
 
-  notebook = @notebook(picked_in)
+  var notebook = @notebook(picked_in)
   if not notebook.entries.has(picking.entry()) or notebook.pickings.has(picking) { return }
   if notebook.searches.any(search => search.day > picking.day) { return }
-  if @forest == picked_in {
-    @pickings.push(picking)
-  } else {
-    @shelf.get_or_insert(picked_in, Notebook {}).pickings.push(picking)
-  }
+  notebook.pickings.push(picking)
+  @put_back(picked_in, notebook)
 }
 
-pub fn Journal.come_back_tomorrow(edit self) { @day = min(@day + 1, last_day) }
+pub fn Journal.come_back_tomorrow(edit self) {
+  @open.value.day = min(@open.value.day + 1, last_day)
+}
 
 pub fn Journal.set_out_for(edit self, chosen: ForestNumber) {
   claim @forest == chosen
   claim every number: ForestNumber { @notebook(number) == old @notebook(number) }
 
-  @shelf[@forest] = Notebook {
-    day: @day,
-    entries: @entries,
-    searches: @searches,
-    pickings: @pickings,
-  }
-
-  opened = @shelf.swap_remove(chosen) else Notebook {}
+  @shelf[@forest] = @open.value
+  @open.value = @shelf.swap_remove(chosen) else Notebook {}
   @forest = chosen
-  @day = opened.day
-  @entries = opened.entries
-  @searches = opened.searches
-  @pickings = opened.pickings
 }

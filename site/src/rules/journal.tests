@@ -6,13 +6,13 @@ test "a search is saved once for each square and day, and stays with its own for
   var journal = Journal()
   journal.note_search(70, first)
   journal.note_search(70, Search.at(Place { x: 1051, y: 849 }, 1))
-  expect journal.searches == [first]
+  expect journal.open_notebook().searches == [first]
 
   journal.set_out_for(1)
   journal.note_search(70, next_day)
-  expect journal.searches == []
+  expect journal.open_notebook().searches == []
   journal.set_out_for(70)
-  expect journal.searches == [first, next_day]
+  expect journal.open_notebook().searches == [first, next_day]
 }
 
 test "a journal from before there were searches still opens" {
@@ -20,8 +20,9 @@ test "a journal from before there were searches still opens" {
     `{"forest":5,"day":3,"entries":[],"shelf":[[70,{"day":4,"entries":[{"mushroom":94,"day":1}]}]]}`
   var journal = json.decode<Journal>(saved)
   journal.set_out_for(70)
-  expect journal.day == 4 and journal.entries == [Entry { mushroom: 94, day: 1 }]
-  expect journal.searches == []
+  expect journal.open_notebook().day == 4
+    and journal.open_notebook().entries == [Entry { mushroom: 94, day: 1 }]
+  expect journal.open_notebook().searches == []
 }
 
 test "a picking is saved once, only of what she saw that day, and stays with its own forest" {
@@ -32,14 +33,15 @@ test "a picking is saved once, only of what she saw that day, and stays with its
     journal.note_picking(70, picking)
   }
 
-  expect journal.pickings == [first]
+  expect journal.open_notebook().pickings == [first]
 
   journal.set_out_for(1)
   journal.note_sighting(70, second.entry())
   journal.note_picking(70, second)
-  expect journal.pickings == []
+  expect journal.open_notebook().pickings == []
   journal.set_out_for(70)
-  expect journal.pickings == [first, second] and journal.entries == [first.entry(), second.entry()]
+  expect journal.open_notebook().pickings == [first, second]
+    and journal.open_notebook().entries == [first.entry(), second.entry()]
 }
 
 test "a picking can follow that day's search, but not a later day's" {
@@ -49,7 +51,7 @@ test "a picking can follow that day's search, but not a later day's" {
   journal.note_sighting(70, picking.entry())
   journal.note_search(70, Search.at(Place { x: 1084, y: 818 }, searched_on))
   journal.note_picking(70, picking)
-  expect journal.pickings.has(picking) == is_saved
+  expect journal.open_notebook().pickings.has(picking) == is_saved
 }
 
 test "seeing a mushroom doesn't bring in an edited picking that was left out" {
@@ -57,12 +59,14 @@ test "seeing a mushroom doesn't bring in an edited picking that was left out" {
   journal.set_out_for(each(70, 1))
   journal.note_sighting(70, Entry { mushroom: 94, day: 1 })
   journal.set_out_for(70)
-  expect journal.entries.size == 1 and journal.pickings == []
+  expect journal.open_notebook().entries.size == 1 and journal.open_notebook().pickings == []
 }
 
 test "a journal from before there were pickings still opens" {
   notebook = `"entries":[{"mushroom":94,"day":1}],"searches":[{"column":3,"row":4,"day":1}]`
   var journal = json.decode<Journal>("\{\"forest\":5,{notebook},\"shelf\":[[70,\{{notebook}}]]}")
   journal.set_out_for(each(5, 70))
-  expect journal.entries.size == 1 and journal.searches.size == 1 and journal.pickings == []
+  expect journal.open_notebook().entries.size == 1
+    and journal.open_notebook().searches.size == 1
+    and journal.open_notebook().pickings == []
 }

@@ -16,19 +16,21 @@ live journal = storage.slot("journal", Journal())
 // Only the opening matters. A tab that has read the journal keeps its copy if that's later damaged.
 pub var opened_unreadable = @journal.is_unreadable
 
+live notebook = @journal.value.open_notebook()
+
 pub live number = @journal.value.forest
-pub live day = @journal.value.day
+pub live day = @notebook.day
 pub live other_forests = @journal.value.other_forests()
 
 pub live forest = Forest(@number)
 pub live relief = Relief(@forest.land.terrain)
 pub live days_since_rain = @forest.land.weather.days_since_rain(@day)
-pub live basket = read_pickings(@forest, @journal.value.entries, @journal.value.pickings)
+pub live basket = read_pickings(@forest, @notebook.entries, @notebook.pickings)
 pub live mushrooms = @basket.left_up(@forest, @day)
 pub live stalks = @basket.stalks(@forest, @day)
-pub live finds = read_finds(@forest, @journal.value.entries)
-pub live sightings = read_sightings(@forest, @journal.value.entries)
-pub live searches = @journal.value.searches
+pub live finds = read_finds(@forest, @notebook.entries)
+pub live sightings = read_sightings(@forest, @notebook.entries)
+pub live searches = @notebook.searches
 pub live raked = raked_on(@day, @searches)
 pub live searched = read_searches(@forest.land.weather, @searches)
 pub live checks = checks_on(@forest, @finds, @searches, @basket)
