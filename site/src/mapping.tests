@@ -2,8 +2,8 @@ import test_tabs { BrowserTab, css }
 import ./helpers { as_finds, click_at, journal_of, name_it, open_forest, places_of, view_of }
 import ./rules/finds { Entry, read_sightings }
 import ./rules/forest { Forest }
-import ./rules/hunch { likely_squares }
 import ./rules/place { Place }
+import ./rules/shading { likely_squares }
 
 with test_tabs
 

@@ -2,12 +2,10 @@
 import ./finds { Entry, Find, Sighting, could_be_true, read_finds, read_sightings }
 import ./forest { Forest, Mushroom, Saying }
 import ./habit { Aspect, Conditions, Need, all_needs }
-import ./land { Land }
 import ./picking { Basket, Picking, read_pickings, was_seen }
-import ./place { Place, forest_height, forest_width }
 import ./search { Check, Search, are_checks_on }
 import ./species { Species }
-import ./squares { columns, rows, square_of, square_size }
+import ./squares { square_of }
 import ./weather { Day, Season }
 
 // The needs that no sighting or search has ruled out.
@@ -363,101 +361,4 @@ pub fn Hunch.fits_place(self, conditions: Conditions) -> Bool {
 
 pub fn Hunch.says_where(self) -> Bool {
   not (@is_open(:tree) and @is_open(:slope) and @is_open(:dampness))
-}
-
-// The column and row of each square in which a kind might grow, going by the sightings. A search
-// only tells of seasons, and so has no say in this.
-pub fn likely_squares(kind: Species, forest: Forest, sightings: [Sighting]) -> Set<(Int, Int)> {
-  // The map never steers the walker away from a mushroom of the kind that she's after.
-  claim every mushroom in forest.mushrooms {
-    if mushroom.species == kind { result.has(square_of(mushroom.place)) }
-  }
-
-  // It shades just the squares that fit the notebook, at their middle or at a mushroom of any kind.
-  // So it never sends her where nothing fits, and takes no account of which mushroom is which.
-  spec known = hunch_about(kind, forest, sightings, [])
-  claim every square: (Int, Int) {
-    result.has(square)
-      == (fits_at_middle(square, known, forest.land)
-        or fits_at_one_of(forest.mushrooms, square, known, forest.land))
-  }
-
-  hunch = hunch_about(kind, forest, sightings, [])
-  var squares = squares_that_fit(hunch, forest.land)
-
-  // Only a corner of a square may fit, so the places where anything at all grows are tried too.
-  for i, mushroom in forest.mushrooms {
-    invariant every done in forest.mushrooms[..i] {
-      if done.species == kind { squares.has(square_of(done.place)) }
-    }
-
-    invariant every square: (Int, Int) {
-      squares.has(square)
-        == (fits_at_middle(square, hunch, forest.land)
-          or fits_at_one_of(forest.mushrooms[..i], square, hunch, forest.land))
-    }
-
-    conditions = forest.land.conditions(mushroom.place, 1)
-    if hunch.fits_place(conditions) { squares.add(square_of(mushroom.place)) }
-  }
-
-  squares
-}
-
-spec fn fits_at_middle(square: (Int, Int), hunch: Hunch, land: Land) -> Bool {
-  (x, y) = (square.0 * square_size + square_size / 2, square.1 * square_size + square_size / 2)
-  0 < x < forest_width
-    and 0 < y < forest_height
-    and hunch.fits_place(land.conditions(Place { x, y }, 1))
-}
-
-spec fn fits_at_one_of(
-  mushrooms: [Mushroom],
-  square: (Int, Int),
-  hunch: Hunch,
-  land: Land,
-) -> Bool {
-  any mushroom in mushrooms {
-    square_of(mushroom.place) == square and hunch.fits_place(land.conditions(mushroom.place, 1))
-  }
-}
-
-fn squares_that_fit(hunch: Hunch, land: Land) -> Set<(Int, Int)> {
-  claim every square: (Int, Int) { result.has(square) == fits_at_middle(square, hunch, land) }
-
-  var squares = Set<(Int, Int)>()
-  for row in 0..rows {
-    for column in 0..columns {
-      invariant every square: (Int, Int) {
-        squares.has(square)
-          == ((square.1 < row or (square.1 == row and square.0 < column))
-            and fits_at_middle(square, hunch, land))
-      }
-
-      middle = Place {
-        x: column * square_size + square_size / 2,
-        y: row * square_size + square_size / 2,
-      }
-
-      if hunch.fits_place(land.conditions(middle, 1)) { squares.add((column, row)) }
-    }
-  }
-
-  squares
-}
-
-pub proof fn a_sighting_never_adds_to_the_shading(
-  kind: Species,
-  forest: Forest,
-  before: List<Sighting>,
-  after: List<Sighting>,
-) {
-  require every sighting in before { after.has(sighting) }
-  claim every square: (Int, Int) {
-    if likely_squares(kind, forest, after).has(square) {
-      likely_squares(kind, forest, before).has(square)
-    }
-  }
-
-  a_sighting_never_widens_a_hunch(kind, forest, before, after, [])
 }

@@ -1,8 +1,7 @@
 import ./finds { Entry, read_sightings }
-import ./squares { square_count }
 
 // Every mushroom of these kinds, seen again on each day of two weeks' walking.
-fn all_sightings_of(kinds: [Species], forest: Forest) -> List<Sighting> {
+pub fn all_sightings_of(kinds: [Species], forest: Forest) -> List<Sighting> {
   var sightings = List<Sighting>()
   for day in 1..=14 {
     wanted = forest.in_season_on(day).filter(mushroom => kinds.has(mushroom.species))
@@ -34,29 +33,4 @@ test "the sayings tell nothing about a common kind" {
   forest = Forest(1)
   sightings = all_sightings_of(forest.sayings.map(saying => saying.companion), forest)
   expect hunch_about(forest.guide.kinds[1], forest, sightings, []).possible == all_needs
-}
-
-test "the shading shrinks with each companion, to under a tenth of the map" {
-  forest = Forest(each(1, 2, 3))
-  var sightings = List<Sighting>()
-  var shaded = likely_squares(forest.rarest, forest, sightings).size
-  for saying in forest.sayings[..3] {
-    sightings += all_sightings_of([saying.companion], forest)
-    fewer = likely_squares(forest.rarest, forest, sightings).size
-    expect fewer < shaded
-    shaded = fewer
-  }
-
-  expect shaded < square_count / 10
-}
-
-// The map gives away that something grows in such a square, which README.md allows.
-test "a square is shaded for a mushroom in its corner, even if its middle doesn't fit" {
-  forest = Forest(6)
-  sightings = all_sightings_of(forest.sayings.map(saying => saying.companion), forest)
-  by_middle = squares_that_fit(hunch_about(forest.rarest, forest, sightings, []), forest.land)
-  rarest = forest.mushrooms.filter(mushroom => mushroom.species == forest.rarest)
-  cornered = rarest.map(one => square_of(one.place)).filter(square => not by_middle.has(square))
-  expect cornered.size == 1
-  expect likely_squares(forest.rarest, forest, sightings).has(cornered[0])
 }

@@ -4,10 +4,10 @@ import ../art/outline { Point, circle }
 import ../art/patches { border, filled }
 import ../rules/crossing { percent_searched }
 import ../rules/finds { Find }
-import ../rules/hunch { likely_squares }
 import ../rules/place { Place, forest_height, forest_width }
+import ../rules/shading { likely_squares }
 import ../rules/species { Species }
-import ../rules/squares { square_count, square_size }
+import ../rules/squares { Square, square_count, square_size }
 import ../rules/trees { TreeKind }
 import ../rules/wording
 import ../state/gaze
@@ -98,7 +98,7 @@ pub view Hatching() {
 }
 
 // Each square gets a dab that's just wide enough to cover its corners.
-fn wash(squares: Set<(Int, Int)>) -> Text {
+fn wash(squares: Set<Square>) -> Text {
   var path = ""
   for (column, row) in squares {
     middle = Point { x: F64(column) + 0.5, y: F64(row) + 0.5 } * F64(square_size)
