@@ -1,9 +1,10 @@
 // The squares in which there's nothing left to find of a kind.
 import ./finds { Entry, Find, Sighting, could_be_true, read_finds, read_sightings }
 import ./forest { Forest, Mushroom }
-import ./hunch { a_season_stays_ruled_out, every_noted_day_counts, hunch_about, is_season_left }
+import ./hunch { hunch_about }
 import ./picking { Basket, Picking, read_pickings }
 import ./search { Check, Search, Searched, are_checks_on, sums_up }
+import ./seasons { a_season_stays_ruled_out, every_noted_day_counts, is_season_left }
 import ./shading { likely_squares }
 import ./species { Species }
 import ./squares { Square, square_of }
