@@ -2,7 +2,8 @@
 import ./finds { Entry, Find, Sighting, could_be_true, read_finds, read_sightings }
 import ./forest { Forest, Mushroom }
 import ./hunch { hunch_about }
-import ./picking { Basket, Picking, read_pickings }
+import ./journal { Notebook }
+import ./picking { Basket, read_pickings }
 import ./search { Check, Search, Searched, are_checks_on, sums_up }
 import ./seasons { a_season_stays_ruled_out, every_noted_day_counts, is_season_left }
 import ./shading { likely_squares }
@@ -241,48 +242,29 @@ pub proof fn every_search_counts_afresh(
   }
 }
 
-// The journal only ever gains entries and searches, and a new picking is never older than a search.
-// So nothing that she does opens a square again.
+// Nothing that she does opens a square again. The requirement is what Journal claims of every
+// change.
 pub proof fn a_square_stays_crossed_off(
   square: Square,
   kind: Species,
   forest: Forest,
-  before: List<Entry>,
-  after: List<Entry>,
-  searches_before: List<Search>,
-  searches_after: List<Search>,
-  picked_before: List<Picking>,
-  picked_after: List<Picking>,
+  before: Notebook,
+  after: Notebook,
 ) {
-  require every entry in before { after.has(entry) }
-  require every search in searches_before { searches_after.has(search) }
-  require every picking in picked_after {
-    if after.has(picking.entry())
-        and not (before.has(picking.entry()) and picked_before.has(picking)) {
-      every search in searches_before { search.day <= picking.day }
-    }
+  require after.has_grown_from(before)
+
+  spec basket_before = read_pickings(forest, before.entries, before.pickings)
+  spec basket_after = read_pickings(forest, after.entries, after.pickings)
+  claim if is_crossed_off(square, kind, forest, before.entries, before.searches, basket_before) {
+    is_crossed_off(square, kind, forest, after.entries, after.searches, basket_after)
   }
 
-  require is_crossed_off(
-    square,
-    kind,
-    forest,
-    before,
-    searches_before,
-    read_pickings(forest, before, picked_before),
-  )
-  claim is_crossed_off(
-    square,
-    kind,
-    forest,
-    after,
-    searches_after,
-    read_pickings(forest, after, picked_after),
-  )
-
-  a_season_stays_ruled_out(
-    kind, forest, before, after, searches_before, searches_after, picked_before, picked_after,
-  )
+  a_season_stays_ruled_out(kind, forest, before, after)
+  prove every season: Season {
+    if has_search_in(season, square, kind, forest, before.entries, before.searches) {
+      has_search_in(season, square, kind, forest, after.entries, after.searches)
+    }
+  }
 }
 
 // When the caption says that she has named every one, she has.

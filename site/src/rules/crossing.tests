@@ -1,4 +1,5 @@
 import random
+import ./picking { Picking }
 import ./place { Place }
 import ./search { checks_on, read_searches }
 import ./weather { Day }

@@ -3,12 +3,13 @@
 import ./finds { Entry, Find, Sighting, could_be_true, read_finds, read_sightings }
 import ./forest { Forest, Mushroom }
 import ./hunch { hunch_about, tells_season_of }
+import ./journal { Notebook }
 import ./picking { Basket, Picking, read_pickings, was_seen }
 import ./search { Check, Search, are_checks_on }
 import ./species { Species }
 import ./squares { square_of }
 import ./weather { Season }
-import ./habit
+import ./habit { Need }
 
 // A kind's seasons are just those that fit every day on which she noted one, or for the rarest, one
 // of the kind that has the same season. They also have to fit whether each of those was up, on
@@ -64,7 +65,7 @@ pub proof fn every_noted_day_counts(
 
   // Searches tell of nothing but seasons.
   spec by_sight = hunch_about(kind, forest, read_sightings(forest, entries), [])
-  claim every need: habit.Need {
+  claim every need: Need {
     if need.aspect() != :season { known.possible.has(need) == by_sight.possible.has(need) }
   }
 
@@ -138,47 +139,37 @@ pub proof fn a_stalk_rules_out_nothing(
     }
   }
 
-  claim every need: habit.Need {
+  claim every need: Need {
     hunch_about(kind, forest, sightings, checks).possible.has(need)
       == hunch_about(kind, forest, sightings, []).possible.has(need)
   }
 }
 
-// The journal only ever gains entries and searches, and a new picking is never older than a search.
-// One on the day of a search takes nothing away, since she saw the mushroom that day.
+// Nothing that she does brings a season back. The requirement is what Journal claims of every
+// change.
 pub proof fn a_season_stays_ruled_out(
   kind: Species,
   forest: Forest,
-  before: List<Entry>,
-  after: List<Entry>,
-  searches_before: List<Search>,
-  searches_after: List<Search>,
-  picked_before: List<Picking>,
-  picked_after: List<Picking>,
+  before: Notebook,
+  after: Notebook,
 ) {
-  require every entry in before { after.has(entry) }
-  require every search in searches_before { searches_after.has(search) }
-  require every picking in picked_after {
-    if after.has(picking.entry())
-        and not (before.has(picking.entry()) and picked_before.has(picking)) {
-      every search in searches_before { search.day <= picking.day }
-    }
-  }
+  require after.has_grown_from(before)
 
-  spec basket_before = read_pickings(forest, before, picked_before)
-  spec basket_after = read_pickings(forest, after, picked_after)
+  spec basket_before = read_pickings(forest, before.entries, before.pickings)
+  spec basket_after = read_pickings(forest, after.entries, after.pickings)
   claim every season: Season {
-    if is_season_left(season, kind, forest, after, searches_after, basket_after) {
-      is_season_left(season, kind, forest, before, searches_before, basket_before)
+    if is_season_left(season, kind, forest, after.entries, after.searches, basket_after) {
+      is_season_left(season, kind, forest, before.entries, before.searches, basket_before)
     }
   }
 
-  // A stalk that's new on the day of an old search was cut that very day.
+  // A stalk that's new on the day of an old search was cut that very day. So it takes nothing away,
+  // since she saw the mushroom then.
   prove every mushroom in forest.mushrooms {
-    every search in searches_before {
+    every search in before.searches {
       if basket_after.has_stalk(mushroom, search.day)
           and not basket_before.has_stalk(mushroom, search.day) {
-        was_seen(Picking { mushroom: mushroom.id, day: search.day }, forest, after)
+        was_seen(Picking { mushroom: mushroom.id, day: search.day }, forest, after.entries)
       }
     }
   }
