@@ -2,7 +2,8 @@
 import random
 import test_tabs { BoundingBox, BrowserTab, css }
 import ./helpers {
-  click_ground, journal_of, marked, mushroom, open_forest, report, saved_searches, view_of, walk_to,
+  click_ground, journal_of, mushroom, open_forest, report, ring, ring_place, saved_searches,
+  view_of, walk_to,
 }
 
 with test_tabs
@@ -35,11 +36,11 @@ test "by mouse, a search and Kneel both go to a spot in the corner" {
   button = each("Search here", "Kneel")
   tab = open_forest(journal: journal_of(7, [(7, 3), (69, 3)]))
   walk_to(tab, 425, 1925)
-  chosen = marked(tab)
+  chosen = ring_place(tab)
   expect chosen.0.is_near(425.0, 10.0) and chosen.1.is_near(1925.0, 10.0)
   by_mouse(tab, button)
-  expect marked(tab) == chosen
-  expect tab.bounding_box(css(".spot")).overlaps(tab.bounding_box(css("#woods")))
+  expect ring_place(tab) == chosen
+  expect tab.bounding_box(ring()).overlaps(tab.bounding_box(css("#woods")))
   if button == "Search here" {
     expect report(tab) == ["Nothing new here. Your Hermit’s Nodkin isn’t up today."]
     expect saved_searches(tab) == [(8, 38, 7)]
@@ -60,12 +61,12 @@ test "a click marks the ground, and the ring stays there while the strip follows
   set_time_limit(120s)
   tab = open_forest(journal: journal_of(3, [(94, 1)]))
   click_ground(tab, 1210.0, 712.0)
-  expect tab.count(css(".spot")) == 1 and marked(tab) == (1210.0, 712.0)
+  expect tab.count(ring()) == 1 and ring_place(tab) == (1210.0, 712.0)
   expect tab.texts(css(".reading li"))
     == ["Pine roots", "Sunny slope", "Dry ground", "Might suit the Starlit Fuddle"]
 
   tab.point_at(css(".world"), 780.0, 830.0)
-  expect marked(tab) == (1210.0, 712.0)
+  expect ring_place(tab) == (1210.0, 712.0)
   expect tab.texts(css(".reading li")) == ["Maple roots", "Sunny slope", "Moist ground"]
   by_mouse(tab, "Search here")
   expect report(tab) == ["3 to name here."] and saved_searches(tab) == [(24, 14, 3)]
@@ -81,7 +82,7 @@ test "the ring keeps to the ground that she clicked through the wheel and a drag
     tab.point_at(css("#woods"), to_x, 200.0)
     tab.pointer_up()
     (x, y) = if is_kept { (1210.0, 712.0) } else { (view_of(tab).0, view_of(tab).1) }
-    expect marked(tab).0.is_near(x, 1.5) and marked(tab).1.is_near(y, 1.5)
+    expect ring_place(tab).0.is_near(x, 1.5) and ring_place(tab).1.is_near(y, 1.5)
   }
 }
 
@@ -89,7 +90,7 @@ test "the ring stays on the ground that she clicked when the day changes" {
   tab = open_forest(journal: journal_of(3, [(94, 1)]))
   click_ground(tab, 1210.0, 712.0)
   tab.click("Next day")
-  expect marked(tab) == (1210.0, 712.0)
+  expect ring_place(tab) == (1210.0, 712.0)
   tab.click("Search here")
   expect report(tab) == ["1 to name here."] and saved_searches(tab) == [(24, 14, 4)]
 }
@@ -100,7 +101,7 @@ test "the ring goes back to where she had walked after a zoom button, or a look 
   tab = open_forest(journal: journal_of(3, [(94, 1)]))
   click_ground(tab, 1210.0, 712.0)
   for step in steps { tab.click(step) }
-  expect marked(tab) == (1084.0, 818.0)
+  expect ring_place(tab) == (1084.0, 818.0)
   tab.click("Search here")
   expect saved_searches(tab) == [(21, 16, 3)]
 }
@@ -118,7 +119,7 @@ test "the strip keeps its reading when the mouse leaves the forest, until she mo
 test "passing the mouse over the ground marks nothing" {
   tab = open_forest(journal: journal_of(3, [(94, 1)]))
   tab.point_at(css(".world"), 1210.0, 712.0)
-  expect tab.count(css(".spot")) == 1 and marked(tab) == (1084.0, 818.0)
+  expect tab.count(ring()) == 1 and ring_place(tab) == (1084.0, 818.0)
   by_mouse(tab, "Search here")
   expect report(tab) == ["1 to name here."] and saved_searches(tab) == [(21, 16, 3)]
 }
@@ -173,13 +174,13 @@ test "at any zoom and size, both buttons go to the ring, wherever the mouse has 
   for way in Way.all.flat_map(way => List.filled(rounds, way)) {
     tab.press_in(css("#woods"), ["0", "0", "-", "+"][rng.below(4)])
     meant = move_ring(tab, way, edit rng)
-    (east, south) = marked(tab)
+    (east, south) = ring_place(tab)
     if meant is some((x, y)) { expect east.is_near(x, 12.0) and south.is_near(y, 12.0) }
 
     is_search = rng.chance(0.6)
     by_mouse(tab, if is_search { "Search here" } else { css(".top > button") })
-    expect marked(tab) == (east, south)
-    expect tab.bounding_box(css(".spot")).overlaps(tab.bounding_box(css("#woods")))
+    expect ring_place(tab) == (east, south)
+    expect tab.bounding_box(ring()).overlaps(tab.bounding_box(css("#woods")))
     if is_search {
       column = (east / 50.0).floor().to_int_clamped(0, 59)
       row = (south / 50.0).floor().to_int_clamped(0, 39)
@@ -228,8 +229,8 @@ fn trail_of_ring(seed: Int, has_mouse: Bool) -> List<(F64, F64)> {
     }
 
     if has_mouse { tab.point_at(woods, to_x, y) }
-    expect tab.count(css(".spot")) == 1
-    trail.push(marked(tab))
+    expect tab.count(ring()) == 1
+    trail.push(ring_place(tab))
   }
 
   tab.close()

@@ -85,10 +85,12 @@ pub fn places_of(tab: BrowserTab, selector: Str, picture: Str = ".world") -> Lis
   })
 }
 
-// The point of the forest that the ring marks.
-pub fn marked(tab: BrowserTab) -> (F64, F64) {
-  [x, y] = ["cx", "cy"].filter_map(name => tab.attribute(css(".spot"), name)?.to_float())
-    else panic("the marker has no place")
+pub fn ring() -> Text { css("#ring .line") }
+
+// The point of the forest that the ring is on.
+pub fn ring_place(tab: BrowserTab) -> (F64, F64) {
+  [x, y] = ["cx", "cy"].filter_map(name => tab.attribute(ring(), name)?.to_float())
+    else panic("the ring has no place")
   (x, y)
 }
 

@@ -2,7 +2,7 @@
 import test_tabs { BoundingBox, BrowserTab, css, wait }
 import ./helpers {
   answer_question, as_finds, click_ground, day_to_find, is_drawn, journal_of, mushroom, open_forest,
-  report, walk_to, words_of,
+  report, ring, walk_to, words_of,
 }
 import ./rules/forest { Forest, ForestNumber }
 import ./rules/look { Feature }
@@ -137,7 +137,7 @@ fn pose_ring(ids: [Int]) -> List<Text> {
       wait(1s)
       name = "ring-{tree.kind.name}-{height}"
       tab.screenshot(name)
-      lines.push("{name},{in_pixels(tab.bounding_box(css(".spot")), 1.0)}")
+      lines.push("{name},{in_pixels(tab.bounding_box(ring()), 1.0)}")
     }
   }
 

@@ -1,5 +1,5 @@
 import test_tabs { css, open_tab, wait }
-import ./helpers { journal_of, marked, mushroom, open_forest, view_of }
+import ./helpers { journal_of, mushroom, open_forest, ring, ring_place, view_of }
 
 with test_tabs
 
@@ -62,8 +62,8 @@ test "the reading and the drawn roots follow the pointer" {
 
   tab.point_at(css(".world"), 1600.0, 1300.0)
   expect tab.texts(css(".reading li")) == ["Birch roots", "Shaded slope", "Wet ground"]
-  ring = tab.bounding_box(css(".roots .tree-birch circle"))
-  expect (ring.width / view_of(tab).2).is_near(302.0, 8.0)
+  reach = tab.bounding_box(css(".roots .tree-birch circle"))
+  expect (reach.width / view_of(tab).2).is_near(302.0, 8.0)
 
   tab.point_at(css(".world"), 1720.0, 800.0)
   expect tab.texts(css(".reading li")) == ["Oak roots", "Sunny slope", "Dry ground"]
@@ -95,7 +95,7 @@ test "a tap marks the ground, and she kneels there" {
   tab = open_forest()
   tab.finger_down(css(".world"), 1000.0, 1120.0)
   tab.finger_up()
-  expect tab.count(css(".spot")) == 1
+  expect tab.count(ring()) == 1
   tab.click("Kneel")
   expect view_of(tab).0.is_near(1000.0, 2.0) and view_of(tab).1.is_near(1120.0, 2.0)
 }
@@ -104,15 +104,15 @@ test "the arrow keys read the ground at the forest's edge, as the mouse can" {
   set_time_limit(120s)
   tab = open_forest(journal: journal_of(4, [(7, 4)]))
   for _ in 0..8 { tab.press("left") }
-  expect marked(tab).0 == 0.0
+  expect ring_place(tab).0 == 0.0
   by_keys = tab.texts(css(".reading li"))
 
-  tab.point_at(css(".world"), 1.0, marked(tab).1)
+  tab.point_at(css(".world"), 1.0, ring_place(tab).1)
   expect tab.texts(css(".reading li")) == by_keys
 }
 
 // From the last find, which is near the south-west corner.
-test "at any zoom, the arrow keys bring the marker to a place, and keep it in view" {
+test "at any zoom, the arrow keys bring the ring to a place, and keep it in view" {
   set_time_limit(120s)
   (zoom, x, y) = each(
     ("0", 3000.0, 0.0),
@@ -129,7 +129,7 @@ test "at any zoom, the arrow keys bring the marker to a place, and keep it in vi
   // Each press goes a tenth of the way across the window.
   half_step = frame.width / 20.0 / view_of(tab).2
   for _ in 0..24 {
-    (east, south) = (x - marked(tab).0, y - marked(tab).1)
+    (east, south) = (x - ring_place(tab).0, y - ring_place(tab).1)
     if east.abs() > half_step {
       tab.press(if east > 0.0 { "right" } else { "left" })
     } else if south.abs() > half_step {
@@ -139,6 +139,6 @@ test "at any zoom, the arrow keys bring the marker to a place, and keep it in vi
     }
   }
 
-  expect marked(tab).0.is_near(x, half_step) and marked(tab).1.is_near(y, half_step)
-  expect tab.bounding_box(css(".spot")).overlaps(frame)
+  expect ring_place(tab).0.is_near(x, half_step) and ring_place(tab).1.is_near(y, half_step)
+  expect tab.bounding_box(ring()).overlaps(frame)
 }

@@ -13,10 +13,10 @@ var destination = Camera { x: 1500.0, y: 1000.0 }
 // Where she was looking before she knelt at a mushroom.
 var left_behind: Camera? = none
 
-// The ground that she has marked, until she moves on or it goes out of view.
-var marked: Place? = none
+// The ground that she has clicked or tapped, until she moves on or it goes out of view.
+var clicked: Place? = none
 
-// The ground that's under the mouse. It's only read, and has no say in where she goes.
+// The ground that the mouse was last over. It's only read, and has no say in where she goes.
 var hovered: Place? = none
 
 // She can walk right to the forest's edge, though the picture stops there.
@@ -31,11 +31,11 @@ pub live is_kneeling = @goal.is_kneeling()
 // Where she has walked to, wherever she may be pointing.
 pub live footing = @aim.middle()
 
-// Where she'll kneel or search.
-pub live ring = @marked else @footing
+// Where the ring is drawn, and so where she'll kneel or search.
+pub live ring = @clicked else @footing
 
-// The place whose ground she's reading.
-pub live spot = @hovered else @ring
+// The place whose ground the strip reads, and whose roots are drawn.
+pub live reading_place = @hovered else @ring
 
 pub fn resize(width: F64, height: F64) {
   @frame = Frame { width: max(width, 1.0), height: max(height, 1.0) }
@@ -43,8 +43,8 @@ pub fn resize(width: F64, height: F64) {
 
 pub fn hover(event: PointerEvent) { @hovered = ground_under(event) }
 
-pub fn mark(event: PointerEvent) {
-  @marked = ground_under(event)
+pub fn put_ring(event: PointerEvent) {
+  @clicked = ground_under(event)
   @hovered = none
 }
 
@@ -58,7 +58,7 @@ pub fn follow(motion: Motion) {
   dragged = @camera.dragged(@frame, motion.dx, motion.dy)
   @position = dragged.zoomed(@frame, motion.scale, motion.x, motion.y)
   @destination = @position
-  if @marked is some(place) and not @extent.holds(place) { @marked = none }
+  if @clicked is some(place) and not @extent.holds(place) { @clicked = none }
   if @hovered is some(place) and not @extent.holds(place) { @hovered = none }
 }
 
@@ -81,14 +81,14 @@ pub fn steer(event: KeyEvent) {
 pub fn zoom_by(factor: F64) { glide_to(Camera { ..@aim, zoom: @aim.zoom * factor }) }
 
 pub fn kneel_or_stand() {
-  settle(if @is_kneeling { 1.0 } else { kneeling_zoom })
+  go_to_ring(if @is_kneeling { 1.0 } else { kneeling_zoom })
 }
 
-pub fn kneel() {
-  settle(if @is_kneeling { @goal.zoom } else { kneeling_zoom })
+pub fn kneel_at_ring() {
+  go_to_ring(if @is_kneeling { @goal.zoom } else { kneeling_zoom })
 }
 
-fn settle(zoom: F64) { glide_to(Camera { x: F64(@ring.x), y: F64(@ring.y), zoom }) }
+fn go_to_ring(zoom: F64) { glide_to(Camera { x: F64(@ring.x), y: F64(@ring.y), zoom }) }
 
 pub fn walk_to(place: Place) {
   glide_to(Camera { ..@goal, x: F64(place.x), y: F64(place.y) })
@@ -107,7 +107,7 @@ pub fn keeps_still() -> Bool { Window.matches_media("(prefers-reduced-motion: re
 
 fn glide_to(camera_goal: Camera) {
   @destination = camera_goal.aimed(@frame)
-  @marked = none
+  @clicked = none
   @hovered = none
   if keeps_still() { @position = @destination }
 }
@@ -130,6 +130,6 @@ task arrive {
   @destination = Camera { x: F64(place.x), y: F64(place.y) }
   @position = @destination
   @left_behind = none
-  @marked = none
+  @clicked = none
   @hovered = none
 }

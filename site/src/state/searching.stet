@@ -19,8 +19,8 @@ pub live current = match @latest {
 }
 
 pub fn search_here() {
-  gaze.kneel()
-  search = Search.at(gaze.footing, walk.day)
+  search = Search.at(gaze.ring, walk.day)
+  gaze.kneel_at_ring()
   walk.note_search(search)
   @latest = search
   @count += 1

@@ -3,9 +3,6 @@
 .roots path { stroke-opacity: .3; stroke-width: 1.6 }
 .roots circle { stroke-opacity: .8; stroke-width: 2; stroke-dasharray: 1 7 }
 
-.marker { fill: none; stroke: #211a10b0; pointer-events: none }
-.spot { stroke: #fff6dc }
-
 .reading { display: flex; flex-wrap: wrap; gap: .1rem 1.1rem; margin: 0; list-style: none }
 .reading li { display: flex; align-items: center; gap: .4rem; margin: 0 }
 .reading :global(svg) { flex: none; color: var(--gold) }

@@ -14,29 +14,13 @@ const roots = root_system()
 pub view Roots() {
   <g class="roots">
     for tree in walk.forest.land.trees {
-      if tree.reaches(gaze.spot) {
+      if tree.reaches(gaze.reading_place) {
         <g class="tree-{tree.kind.name}" transform={placement(tree)}>
           <path d={roots}/>
           <circle r={drawn_reach}/>
         </g>
       }
     }
-  </g>
-}
-
-// It doesn't shrink with the forest, or she'd lose it when she zooms out.
-pub view Ring() {
-  live size = max(1.0, 1.0 / gaze.goal.scale(gaze.frame))
-
-  <g class="marker">
-    <circle cx={gaze.ring.x} cy={gaze.ring.y} r={5.0 * @size} stroke-width={4.5 * @size}/>
-    <circle
-      class="spot"
-      cx={gaze.ring.x}
-      cy={gaze.ring.y}
-      r={5.0 * @size}
-      stroke-width={2.0 * @size}
-    />
   </g>
 }
 

@@ -35,7 +35,7 @@ view Controls() {
     if walk.finds.is_empty() {
       <p class="tip">"Drag to roam. Choose a mushroom to kneel down and name it."</p>
     }
-    <Reading place={gaze.spot}/>
+    <Reading place={gaze.reading_place}/>
   </div>
   <div class="zoom">
     <Buttons

@@ -8,7 +8,8 @@ import ../state/specimen
 import ./ground { Ground }
 import ./mushrooms { Mushrooms }
 import ./raked { Raked }
-import ./reading { Ring, Roots }
+import ./reading { Roots }
+import ./ring { Ring }
 import ./scenery { Crowns, Floor, Trunks }
 
 pub view Woods() {
@@ -32,7 +33,7 @@ pub view Woods() {
   fn lift(event: PointerEvent) {
     touched = @pressed.take()
     if not @pointers.lift(event) { return }
-    if touched is some(mushroom) { specimen.kneel_at(mushroom) } else { gaze.mark(event) }
+    if touched is some(mushroom) { specimen.kneel_at(mushroom) } else { gaze.put_ring(event) }
   }
 
   <div
