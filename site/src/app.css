@@ -40,25 +40,8 @@ header p { margin: .3rem 0 0; font-size: .875rem; line-height: 1.3; color: var(-
 }
 
 /* These windows are too small to share, as when the browser is zoomed far in. So the page is one
-   column, which scrolls, and nothing floats over the forest. */
+   column, which scrolls. views/stage.css and views/close_up.css change at the same sizes. */
 @media (width < 35rem) and (height < 28rem), (width < 40rem) and (height < 17.5rem), (height < 15rem) {
   main { display: block; height: auto }
   .notebook { padding-inline: max(1rem, 50% - 13rem); overflow: visible }
-
-  /* The wheel and a finger move the forest and not the page, so it mustn't fill the window. */
-  main :global(.stage:not(:has(.close-up))) { --view-height: max(8rem, 100dvh - 8rem) }
-  main :global(:is(#woods, .sky)) { grid-row: 2 / 3 }
-  main :global(.stage > :is(.top, .bottom)) { margin: .5rem }
-  main :global(.tip) { order: 1 }
-
-  /* The mushroom and its button come first, and the reading goes below them. */
-  main :global(.close-up) {
-    grid-template: min(100dvh - 4.5rem, 11rem) auto auto / auto minmax(0, 1fr);
-    align-items: start;
-  }
-
-  main :global(.close-up header) { display: contents }
-  main :global(.close-up .specimen) { grid-area: 1 / 2 / 2 / 3 }
-  main :global(.close-up footer) { grid-area: 2 / 1 / 3 / 3 }
-  main :global(.close-up .reading) { z-index: 1; grid-area: 3 / 1 / 4 / 3; margin: .5rem auto 0 }
 }

@@ -85,7 +85,8 @@ test "on phones and desktops, the forest and the notebook share the window, whic
 
 type Layout = one_column | stacked | side_by_side
 
-test "the layout changes at just these sizes" {
+// Three style sheets each give the sizes for one column, and they have to agree.
+test "the page, the stage and the close-up change their layout at just these sizes" {
   set_time_limit(120s)
   tab = open_forest()
   for (width, height, layout) in [
@@ -111,5 +112,11 @@ test "the layout changes at just these sizes" {
         expect woods.y == 0.0 and notebook.y == 0.0 and notebook.x.is_near(woods.width, 0.1)
       }
     }
+
+    expect next_day.overlaps(woods) == (layout != :one_column)
+    tab.press_in(mushroom(94), "enter")
+    is_reading_last = tab.bounding_box(css(".reading")).y > tab.bounding_box("Turn it over").y
+    expect is_reading_last == (layout == :one_column)
+    tab.press("escape")
   }
 }

@@ -3,7 +3,11 @@
   position: relative;
   grid-row: 1 / -1;
   display: grid;
-  grid-template: auto minmax(var(--least-height), 1fr) auto / minmax(0, 1fr);
+  grid-template:
+    "header" auto
+    "specimen" minmax(var(--least-height), 1fr)
+    "footer" auto
+    / minmax(0, 1fr);
   padding: .75rem;
   background: radial-gradient(60% 55% at 50% 42%, #fff0b866, #2a1a0888);
   backdrop-filter: blur(14px);
@@ -13,9 +17,9 @@
 .close-up:has(:global(.shape-flat)) { --least-height: 7.75rem }
 
 header, footer { z-index: 1; display: flex; align-items: center; gap: .5rem 1rem }
-header { justify-content: space-between; align-items: start }
+header { grid-area: header; justify-content: space-between; align-items: start }
 header button { flex: none }
-footer { grid-row: 3; justify-self: center; width: min(100%, 26rem) }
+footer { grid-area: footer; justify-self: center; width: min(100%, 26rem) }
 label { flex: 1; gap: 0; font-size: .875rem; font-weight: normal; color: inherit }
 
 input {
@@ -29,7 +33,7 @@ input {
 .specimen {
   --outline: .9px;
   position: absolute;
-  grid-area: 2 / 1 / 3 / 2;
+  grid-area: specimen;
   width: 100%;
   height: 100%;
   overflow: visible;
@@ -55,4 +59,21 @@ input {
 
   /* The picture's margins go under the controls, and the mushroom never does. */
   .specimen { top: -7%; height: 120% }
+}
+
+/* Where app.css makes the page one column, the mushroom and its button come first, and the reading
+   goes below them. */
+@media (width < 35rem) and (height < 28rem), (width < 40rem) and (height < 17.5rem), (height < 15rem) {
+  .close-up {
+    grid-template:
+      "back specimen" min(100dvh - 4.5rem, 11rem)
+      "footer footer" auto
+      "reading reading" auto
+      / auto minmax(0, 1fr);
+    align-items: start;
+  }
+
+  header { display: contents }
+  header button { grid-area: back }
+  header :global(.reading) { z-index: 1; grid-area: reading; margin: .5rem auto 0 }
 }

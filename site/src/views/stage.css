@@ -1,8 +1,10 @@
-/* The forest lies behind all three rows, and the controls take the first and the last. */
+/* The controls take the first row and the last. The woods and the sky fill the rows that are named
+   "forest", which here is all three, so the controls float over them. */
 .stage {
+  --middle-row: minmax(.5rem, 1fr);
   position: relative;
   display: grid;
-  grid-template: auto minmax(var(--view-height, .5rem), 1fr) auto / minmax(0, 1fr);
+  grid-template: [forest-start] auto var(--middle-row) auto [forest-end] / minmax(0, 1fr);
   overflow: clip;
   background: #232b1c;
 }
@@ -39,4 +41,16 @@
 
   /* A small screen is pinched, and still has the Kneel button. */
   .zoom { display: none }
+}
+
+/* Where app.css makes the page one column, the controls go above and below the forest. */
+@media (width < 35rem) and (height < 28rem), (width < 40rem) and (height < 17.5rem), (height < 15rem) {
+  .stage { grid-template-rows: auto [forest-start] var(--middle-row) [forest-end] auto }
+
+  /* The wheel and a finger move the forest and not the page, so it mustn't fill the window. A
+     close-up takes the place of these controls, and sets its own height. */
+  .stage:has(> .top) { --middle-row: minmax(max(8rem, 100dvh - 8rem), 1fr) }
+
+  .top, .bottom { margin: .5rem }
+  .tip { order: 1 }
 }

@@ -3,8 +3,10 @@
 .almanac p { margin: 0; line-height: 1.15 }
 .almanac span { margin-left: .25rem }
 
+/* It covers the same rows of the stage as the woods do. */
 .sky {
   position: absolute;
+  grid-row: forest;
   inset: 0;
   container-type: size;
   overflow: clip;

@@ -1,5 +1,7 @@
+/* stage.css says which of its rows are the forest's. */
 #woods {
   position: absolute;
+  grid-row: forest;
   inset: 0;
   overflow: clip;
   cursor: grab;
