@@ -9,13 +9,13 @@ import ./habits { Habits }
 import ./kinds { OpenPage }
 import ./map { ForestMap }
 
-pub view FindPage(find: Find) {
+pub view FindPage(find: Find, heading_id: Literal) {
   var opened: Species? = none
   live kind = find.mushroom.species
   live is_rarest = @kind == walk.forest.rarest
   live is_first_of_kind = walk.finds_of(@kind).first() == find
 
-  <hgroup id="outcome">
+  <hgroup id={heading_id}>
     <p class="eyebrow">
       "Find {find.number} · day {find.day}"
       if @is_first_of_kind { " · a new kind" }

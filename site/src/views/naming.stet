@@ -11,10 +11,14 @@ import ./find_page { FindPage }
 import ./progress { Progress }
 import ./sketches { Plate, TraitSketch }
 
+// What comes of writing a name down has this id, so that it can be scrolled into view. That's the
+// message that the name was wrong, or else the find's heading.
+const outcome_id = "outcome"
+
 pub view Naming(mushroom: Mushroom) {
   <section class="naming" aria-label="The key">
     if walk.find_of(mushroom) is some(find) {
-      <FindPage find={find}/>
+      <FindPage find={find} heading_id={outcome_id}/>
     } else {
       match keying.here {
         :fork(fork) => <Question fork={fork} key={keying.answers.size}/>
@@ -30,7 +34,7 @@ view Question(fork: Fork) {
   live is_hidden = fork.feature.is_underneath and not specimen.has_seen_underside
 
   if keying.mistaken_for is some(kind) {
-    <p id="outcome" class="slip" role="alert">
+    <p id={outcome_id} class="slip" role="alert">
       "It isn’t the {kind.name}, which has {kind.look.trait_of(fork.feature).phrase()}. Look again."
     </p>
   }
@@ -62,7 +66,7 @@ view Verdict(kind: Species, mushroom: Mushroom) {
   // She may have scrolled down to her answers, and what comes of this is at the top of the page.
   fn write_down() {
     keying.write_down(mushroom)
-    Window.scroll_into_view("outcome")
+    Window.scroll_into_view(outcome_id)
   }
 
   <hgroup>
