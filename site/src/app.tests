@@ -1,10 +1,24 @@
 import test_tabs { css, role }
-import ./helpers { journal_of, mushroom, name_it, open_forest }
+import ./helpers { click_at, journal_of, mushroom, name_it, open_forest }
 import ./rules/forest { Forest }
 
 with test_tabs
 
 const notice = "Every species here is invented. Never use this page to judge a real mushroom."
+
+test "a first find goes just as README.md tells it" {
+  tab = open_forest()
+  woods = tab.bounding_box(css("#woods"))
+  click_at(tab, css("#woods"), woods.width / 2.0, woods.height / 2.0)
+  for step in ["Rounded", "Plain", "Turn it over", "Ripples", "Write it in the notebook"] {
+    tab.click(step)
+  }
+
+  expect tab.texts(css("hgroup > *")) == ["Find 1 · day 1 · a new kind", "Poacher’s Mizzle"]
+  expect tab.is_visible("Under maple")
+  tab.click("Walk on")
+  expect tab.count(css(".pin")) == 1
+}
 
 test "the page says that every species is invented, while roaming, while naming and on its page" {
   tab = open_forest()
